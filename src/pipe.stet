@@ -1,0 +1,21 @@
+// The pipe between two manholes, and the units that it's measured in.
+
+// A whole number of millimetres. The bound, 1,000 km, is only there to rule out overflow.
+pub type Distance = Int where 0 <= it <= 1_000_000_000
+
+// The micrometres of cable that one step of the wheel stands for.
+pub type Wheel = Int where 1 <= it <= 1_000_000
+
+// Distances along the pipe are measured from A. A depth is measured from where the camera went in.
+pub table Manhole | label: Str {
+  a               | "A"
+  b               | "B"
+}
+
+// Turns a depth into a distance from A, or back again.
+pub fn Manhole.convert(self, pipe_length: Int, distance: Int) -> Int {
+  match self {
+    :a => distance
+    :b => pipe_length - distance
+  }
+}

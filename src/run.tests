@@ -1,0 +1,67 @@
+const header = "pipe 30\nwheel 2.5\njoint J1 10.25\n"
+
+const every_kind_of_line = header
+  + "\nsurvey B  # upstream\r\npulses 0 1320*25\nat J1\nstart crack\nreset\nend crack\nstart roots"
+
+test "every kind of line is read" {
+  events: List<Event> = [
+    Event { line: 6, action: :pulses(Burst { pattern: [0], repeats: 1 }) },
+    Event { line: 6, action: :pulses(Burst { pattern: [1, 3, 2, 0], repeats: 25 }) },
+    Event { line: 7, action: :at_joint("J1", 10_250) },
+    Event { line: 8, action: :mark(0, :start) },
+    Event { line: 9, action: :reset },
+    Event { line: 10, action: :mark(0, :end) },
+    Event { line: 11, action: :mark(1, :start) },
+  ]
+
+  expect parse(each("", "\u{feff}") + every_kind_of_line) == Run {
+    pipe_length: 30_000,
+    wheel: 2500,
+    defect_names: ["crack", "roots"],
+    surveys: [Survey { entry: :b, events }],
+  }
+}
+
+fn refusal(text: [u8]) -> (Int, Problem)? {
+  _ = parse(text) catch e { return (e.line, e.problem) }
+  none
+}
+
+test "a bad header is refused with its line" {
+  expect refusal("") == (1, :no_pipe)
+  expect refusal("pipe 30") == (1, :no_wheel)
+  expect refusal("joint J1 1\npipe 30") == (1, :no_pipe)
+  expect refusal("pipe 30\nsurvey A\nwheel 1") == (2, :no_wheel)
+  expect refusal("pipe " + each("0", "-1", "1.0005", "1000000.001", "far")) == (1, :bad_pipe)
+  expect refusal("wheel " + each("0", "0.0001", "1000.001")) == (1, :bad_wheel)
+  expect refusal(header + each("pipe 30", "wheel 1", "joint J1 5")) == (4, :given_twice)
+  expect refusal(header + "joint J2 " + each("30.001", "-0.001", "x")) == (4, :bad_joint)
+  expect refusal(header + "survey C") == (4, :bad_manhole)
+  expect refusal(header + each("reset", "pulses 0", "at J1", "start x")) == (4, :no_survey)
+  expect refusal([0xff]) == (1, :not_utf8)
+}
+
+test "a bad survey is refused with its line" {
+  survey = header + "survey A\n"
+  expect refusal(survey + each("walk", "pulses", "start", "reset 5")) == (5, :unknown_line)
+  expect refusal(survey + "pulses " + each("0134", "*2", "é")) == (5, :bad_samples)
+  expect refusal(survey + "pulses 01*" + each("", "0", "-1", "1000001", "2*2")) == (5, :bad_repeats)
+  expect refusal(survey + "at J2") == (5, :unknown_joint)
+  expect refusal(survey + "end crack") == (5, :end_without_start)
+  expect refusal(survey + "start crack\nsurvey B\nend crack") == (7, :end_without_start)
+}
+
+test "damaged input is read or refused, without a panic" (position: u16, new_byte: u8?) {
+  var input = copy every_kind_of_line.bytes
+  index = Int(position) % input.size
+  if new_byte is some(byte) { input[index] = byte } else { input.truncate(index) }
+  _ = refusal(input)
+}
+
+test "batches hold every sample once, in order" {
+  repeats = each(1, 5461, 5462, 5463, 20_000)
+  var samples = List<Sample>()
+  Burst { pattern: [1, 3, 2], repeats }.each_batch(batch => samples.extend(batch))
+  expect samples.size == 3 * repeats
+  expect samples.chunks(3).all(chunk => chunk == [1, 3, 2])
+}
