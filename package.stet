@@ -5,3 +5,5 @@ limits src/main.stet
   may read args
 
 foreign src/decoder sandboxed
+
+foreign src/old_logger sandboxed
