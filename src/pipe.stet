@@ -6,6 +6,9 @@ pub type Distance = Int where 0 <= it <= 1_000_000_000
 // The micrometres of cable that one step of the wheel stands for.
 pub type Wheel = Int where 1 <= it <= 1_000_000
 
+// Wheel steps out, less steps in. A run's limit on samples keeps it far inside this range.
+pub type Count = Int where -1_000_000_000_000 <= it <= 1_000_000_000_000
+
 // Distances along the pipe are measured from A. A depth is measured from where the camera went in.
 pub table Manhole | label: Str {
   a               | "A"

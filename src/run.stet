@@ -6,8 +6,10 @@ import ./pipe { Distance, Manhole, Wheel }
 // An index into a Run's `defect_names`.
 pub type DefectId = Size
 
-// This keeps a few bytes of input from standing for hours of work. Write the burst again for more.
-pub type Repeats = Int where 1 <= it <= 1_000_000
+// A few bytes can stand for any number of samples, so this keeps counts of them from overflowing.
+const max_samples = 10_000_000_000
+
+pub type Repeats = Int where 1 <= it <= max_samples
 
 pub data Burst { pattern: List<Sample>, repeats: Repeats }
 pub type Edge = start | end
@@ -42,7 +44,8 @@ pub table Problem   | message: LogLine {
   bad_manhole       | "a survey starts from A or B"
   no_survey         | "a survey has to be started first"
   bad_samples       | "pulses are the digits 0 to 3"
-  bad_repeats       | "pulses can be repeated from 1 to 1000000 times"
+  bad_repeats       | "pulses can be repeated from 1 to 10000000000 times"
+  too_many_samples  | "a run can have at most 10000000000 samples"
   unknown_joint     | "no joint has that name"
   end_without_start | "that defect wasn't started in this survey"
 }
@@ -66,6 +69,7 @@ pub fn parse(input: [u8]) -> Run {
 
 type Parser {
   line: Int = 0,
+  samples: Int = 0,
   pipe_length: Distance? = none,
   wheel: Wheel? = none,
   joints: Map<Text, Distance> = Map(),
@@ -83,7 +87,7 @@ fn Parser.read_line(edit self, line: [u8]) {
     ["wheel", millimetres] => @set_wheel(millimetres)
     ["joint", name, metres] => @add_joint(name, metres)
     ["survey", label] => @start_survey(label)
-    ["pulses", _, ..] => for word in words[1..] { @record(:pulses(parse_burst(word))) }
+    ["pulses", _, ..] => for word in words[1..] { @add_burst(parse_burst(word)) }
     ["reset"] => @record(:reset)
     ["at", name] => @record(:at_joint(name, @joints.get(name) else fail Problem.unknown_joint))
     ["start", name] => @start_defect(name)
@@ -119,6 +123,12 @@ fn Parser.start_survey(edit self, label: Str) {
   entry = Manhole.all.first_where(manhole => manhole.label == label) else fail Problem.bad_manhole
   @surveys.push(Survey { entry, events: [] })
   @started_in_survey = Set()
+}
+
+fn Parser.add_burst(edit self, take burst: Burst) {
+  if burst.pattern.size > (max_samples - @samples) / burst.repeats { fail Problem.too_many_samples }
+  @samples += burst.pattern.size * burst.repeats
+  @record(:pulses(burst))
 }
 
 fn Parser.start_defect(edit self, name: Str) {

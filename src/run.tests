@@ -45,7 +45,10 @@ test "a bad survey is refused with its line" {
   survey = header + "survey A\n"
   expect refusal(survey + each("walk", "pulses", "start", "reset 5")) == (5, :unknown_line)
   expect refusal(survey + "pulses " + each("0134", "*2", "é")) == (5, :bad_samples)
-  expect refusal(survey + "pulses 01*" + each("", "0", "-1", "1000001", "2*2")) == (5, :bad_repeats)
+  expect refusal(survey + "pulses 01*" + each("", "0", "-1", "10000000001", "2*2"))
+    == (5, :bad_repeats)
+  expect refusal(survey + "pulses 01*5000000000") is none
+  expect refusal(survey + "pulses 01*5000000000\npulses 0") == (6, :too_many_samples)
   expect refusal(survey + "at J2") == (5, :unknown_joint)
   expect refusal(survey + "end crack") == (5, :end_without_start)
   expect refusal(survey + "start crack\nsurvey B\nend crack") == (7, :end_without_start)
