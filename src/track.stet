@@ -1,0 +1,69 @@
+// Decodes a survey's pulses, and keeps the count at each moment that matters. The count is the sum
+// of the decoder's steps, so resetting the old logger's counter doesn't touch it.
+import ./decoder { Decoder, Step }
+import ./pipe { Count, Distance }
+import ./run { DefectId, Edge, Survey }
+
+pub type Reason =
+  | deepest  // The camera went no deeper between the observations on either side of this.
+  | joint(line: Int, name: Text, depth: Distance)
+  | mark(line: Int, defect: DefectId, edge: Edge)
+
+pub data Point { count: Count, reason: Reason }
+
+// Returns the points in the order they happened. A defect has at most one start and one end.
+pub fn follow(survey: Survey, pipe_length: Distance) -> List<Point> {
+  var decoder = Decoder.open(), track = Track {}
+  for event in survey.events {
+    match event.action {
+      :pulses(burst) => burst.each_batch(samples => {
+        for step in decoder.decode(samples) { track.turn(step) }
+      })
+      :reset => {}
+      :at_joint(name, distance) => {
+        track.observe(:joint(event.line, name, survey.entry.convert(pipe_length, distance)))
+      }
+      :mark(defect, edge) => track.mark(event.line, defect, edge)
+    }
+  }
+
+  track.note_deepest()
+  take track.points
+}
+
+type Track {
+  count: Count = 0,
+  deepest_since_observation: Count = 0,
+  marked: Set<(DefectId, Edge)> = Set(),
+  points: List<Point> = [],
+}
+
+fn Track.turn(edit self, step: Step) {
+  @count += step
+  @deepest_since_observation = max(@deepest_since_observation, @count)
+}
+
+fn Track.mark(edit self, line: Int, defect: DefectId, edge: Edge) {
+  // Passing a defect's start or end again changes nothing, and the first time is never lost.
+  claim if (old @marked).has((defect, edge)) {
+    identical(self, old self)
+  } else {
+    @points.last() == Point { count: @count, reason: :mark(line, defect, edge) }
+  }
+
+  claim @marked.has((defect, edge))
+
+  if @marked.has((defect, edge)) { return }
+  @marked.add((defect, edge))
+  @observe(:mark(line, defect, edge))
+}
+
+fn Track.observe(edit self, take reason: Reason) {
+  @note_deepest()
+  @points.push(Point { count: @count, reason })
+}
+
+fn Track.note_deepest(edit self) {
+  @points.push(Point { count: @deepest_since_observation, reason: :deepest })
+  @deepest_since_observation = @count
+}
