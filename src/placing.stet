@@ -1,0 +1,66 @@
+// Gives each of a survey's marks a depth, corrected by the joints that the camera met.
+import ./pipe { Count, Distance, Manhole, Wheel }
+import ./run { DefectId, Edge, Survey }
+import ./scale { Anchor, Scale }
+import ./track { Point }
+
+pub data Mark {
+  defect: DefectId,
+  edge: Edge,
+  count: Count,
+  depth: Distance,
+  deepest_after: Distance,  // The furthest that the camera went from this mark on.
+}
+
+// Something in the run that couldn't be taken at its word.
+pub type Doubt = joint_not_used(name: Text) | outside_pipe(DefectId)
+pub data Warning { line: Int, doubt: Doubt }
+
+pub data Placement { entry: Manhole, reach: Distance, marks: List<Mark>, warnings: List<Warning> }
+
+pub fn place(survey: Survey, pipe_length: Distance, wheel: Wheel) -> Placement {
+  points = track.follow(survey, pipe_length)
+  var warnings = List<Warning>()
+  depths = correct(points, wheel, edit warnings)
+  deepest_after = deepest_from_each(depths, pipe_length)
+
+  var marks = List<Mark>()
+  for at, point in points {
+    :mark(line, defect, edge) = point.reason else continue
+    depth = depths[at].clamp(0, pipe_length)
+    if depth != depths[at] {
+      warnings.push(Warning { line, doubt: :outside_pipe(defect) })
+    }
+
+    marks.push(Mark { defect, edge, count: point.count, depth, deepest_after: deepest_after[at] })
+  }
+
+  warnings.sort_by(warning => warning.line)
+  Placement { entry: survey.entry, reach: deepest_after[0], marks, warnings }
+}
+
+// Returns a depth for each point.
+fn correct(points: [Point], wheel: Wheel, edit warnings: List<Warning>) -> List<Int> {
+  var scale = Scale.new(wheel)
+  for point in points {
+    :joint(line, name, depth) = point.reason else continue
+    anchor = Anchor { count: point.count, depth }
+    if not scale.anchors.has(anchor) and not scale.add(anchor) {
+      warnings.push(Warning { line, doubt: :joint_not_used(name) })
+    }
+  }
+
+  points.map(point => scale.depth_at(point.count))
+}
+
+// For each depth, returns the greatest from there on. The camera can't leave the pipe, so any cable
+// beyond its length is slack.
+fn deepest_from_each(depths: [Int], pipe_length: Distance) -> List<Distance> {
+  var deepest = List<Distance>.filled(depths.size, 0), so_far: Distance = 0
+  for at, depth in reverse depths {
+    so_far = max(so_far, depth.clamp(0, pipe_length))
+    deepest[at] = so_far
+  }
+
+  deepest
+}
