@@ -1,24 +1,31 @@
 // Gives each of a survey's marks a depth, corrected by the joints that the camera met.
-import ./pipe { Count, Distance, Manhole, Wheel }
+import ./order { Pin }
+import ./pipe { Distance, Manhole, Wheel }
 import ./run { DefectId, Edge, Survey }
 import ./scale { Anchor, Scale }
 import ./track { Point }
 
 pub data Mark {
+  line: Int,
   defect: DefectId,
   edge: Edge,
-  count: Count,
-  depth: Distance,
+  pin: Pin,
   deepest_after: Distance,  // The furthest that the camera went from this mark on.
 }
 
 // Something in the run that couldn't be taken at its word.
-pub type Doubt = joint_not_used(name: Text) | outside_pipe(DefectId)
+pub type Doubt = joint_not_used(name: Text) | outside_pipe(DefectId) | held_in_order(DefectId)
 pub data Warning { line: Int, doubt: Doubt }
 
 pub data Placement { entry: Manhole, reach: Distance, marks: List<Mark>, warnings: List<Warning> }
 
 pub fn place(survey: Survey, pipe_length: Distance, wheel: Wheel) -> Placement {
+  claim every a in result.marks {
+    every b in result.marks {
+      if a.pin.count <= b.pin.count { a.pin.depth <= b.pin.depth }
+    }
+  }
+
   points = track.follow(survey, pipe_length)
   var warnings = List<Warning>()
   depths = correct(points, wheel, edit warnings)
@@ -27,16 +34,36 @@ pub fn place(survey: Survey, pipe_length: Distance, wheel: Wheel) -> Placement {
   var marks = List<Mark>()
   for at, point in points {
     :mark(line, defect, edge) = point.reason else continue
-    depth = depths[at].clamp(0, pipe_length)
-    if depth != depths[at] {
+    pin = Pin { count: point.count, depth: depths[at].clamp(0, pipe_length) }
+    if pin.depth != depths[at] {
       warnings.push(Warning { line, doubt: :outside_pipe(defect) })
     }
 
-    marks.push(Mark { defect, edge, count: point.count, depth, deepest_after: deepest_after[at] })
+    marks.push(Mark { line, defect, edge, pin, deepest_after: deepest_after[at] })
   }
 
+  hold_in_order(edit marks, edit warnings)
   warnings.sort_by(warning => warning.line)
   Placement { entry: survey.entry, reach: deepest_after[0], marks, warnings }
+}
+
+fn hold_in_order(edit marks: List<Mark>, edit warnings: List<Warning>) {
+  claim every a in marks {
+    every b in marks {
+      if a.pin.count <= b.pin.count { a.pin.depth <= b.pin.depth }
+    }
+  }
+
+  pins = order.keep_order(marks.map(mark => mark.pin))
+  for at, pin in pins {
+    invariant marks.size == pins.size and every i in 0..at { marks[i].pin == pins[i] }
+
+    edit mark = marks[at]
+    if mark.pin == pin { continue }
+    warnings.push(Warning { line: mark.line, doubt: :held_in_order(mark.defect) })
+    mark.pin = pin
+    mark.deepest_after = max(mark.deepest_after, pin.depth)
+  }
 }
 
 // Returns a depth for each point.

@@ -1,0 +1,62 @@
+// The last word on a correction: it may move a mark, but not past another one.
+import ./pipe { Count, Distance }
+
+// `count` is the wheel's own, before any correction.
+pub data Pin { count: Count, depth: Distance }
+
+pub spec fn is_in_order(pins: [Pin]) -> Bool {
+  every a in pins {
+    every b in pins {
+      if a.count <= b.count { a.depth <= b.depth }
+    }
+  }
+}
+
+// Takes the pins in the order they were made. One that would pass an earlier pin stops level with
+// it.
+pub fn keep_order(proposed: [Pin]) -> List<Pin> {
+  claim is_in_order(result)
+  claim result.size == proposed.size
+  claim every at in 0..result.size { result[at].count == proposed[at].count }
+  claim if is_in_order(proposed) { result == proposed }
+
+  var line = PinLine {}, kept = List<Pin>()
+  for at, pin in proposed {
+    invariant kept.size == at and every i in 0..at { kept[i].count == proposed[i].count }
+    invariant every earlier in kept { line.pins.has(earlier) }
+    invariant every earlier in line.pins { kept.has(earlier) }
+    invariant if is_in_order(proposed) { kept == proposed[..at] }
+
+    kept.push(line.add(pin))
+  }
+
+  kept
+}
+
+// The pins so far, sorted by count.
+type PinLine { pins: List<Pin> = [] }
+  claim every later in 0..@pins.size {
+    every earlier in 0..later {
+      @pins[earlier].count < @pins[later].count and @pins[earlier].depth <= @pins[later].depth
+    }
+  }
+
+// Adds the pin as near as it can go to where it was proposed, and returns it.
+fn PinLine.add(edit self, proposed: Pin) -> Pin {
+  claim result.count == proposed.count and @pins.has(result)
+  claim every pin in old @pins { @pins.has(pin) }
+  claim every pin in @pins { pin == result or (old @pins).has(pin) }
+  claim result == proposed or any pin in old @pins {
+    (pin.count <= proposed.count and pin.depth > proposed.depth)
+      or (pin.count >= proposed.count and pin.depth < proposed.depth)
+  }
+
+  at = @pins.partition_point(pin => pin.count < proposed.count)
+  if at < @pins.size and @pins[at].count == proposed.count { return @pins[at] }
+
+  var pin = proposed
+  if at > 0 { pin.depth = max(pin.depth, @pins[at - 1].depth) }
+  if at < @pins.size { pin.depth = min(pin.depth, @pins[at].depth) }
+  @pins.insert(at, pin)
+  pin
+}
