@@ -1,8 +1,8 @@
 // Gives each of a survey's marks a depth, corrected by the joints that the camera met.
+import ./correction { Correction }
 import ./order { Pin }
 import ./pipe { Distance, Manhole, Wheel }
 import ./run { DefectId, Edge, Survey }
-import ./scale { Anchor, Scale }
 import ./track { Point }
 
 pub data Mark {
@@ -34,7 +34,7 @@ pub fn place(survey: Survey, pipe_length: Distance, wheel: Wheel) -> Placement {
   var marks = List<Mark>()
   for at, point in points {
     :mark(line, defect, edge) = point.reason else continue
-    pin = Pin { count: point.count, depth: depths[at].clamp(0, pipe_length) }
+    pin = Pin { count: point.reading.count, depth: depths[at].clamp(0, pipe_length) }
     if pin.depth != depths[at] {
       warnings.push(Warning { line, doubt: :outside_pipe(defect) })
     }
@@ -68,16 +68,15 @@ fn hold_in_order(edit marks: List<Mark>, edit warnings: List<Warning>) {
 
 // Returns a depth for each point.
 fn correct(points: [Point], wheel: Wheel, edit warnings: List<Warning>) -> List<Int> {
-  var scale = Scale.new(wheel)
+  var correction = Correction.new(wheel)
   for point in points {
-    :joint(line, name, depth) = point.reason else continue
-    anchor = Anchor { count: point.count, depth }
-    if not scale.anchors.has(anchor) and not scale.add(anchor) {
+    correction.add(point.reading)
+    if point.reason is :joint(line, name, depth) and not correction.use_joint(depth) {
       warnings.push(Warning { line, doubt: :joint_not_used(name) })
     }
   }
 
-  points.map(point => scale.depth_at(point.count))
+  correction.depths()
 }
 
 // For each depth, returns the greatest from there on. The camera can't leave the pipe, so any cable

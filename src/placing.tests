@@ -35,3 +35,30 @@ test "a mark outside the pipe goes to the manhole, with a warning" {
   expect placement.warnings
     == [Warning { line: 8, doubt: :outside_pipe(0) }, Warning { line: 10, doubt: :outside_pipe(0) }]
 }
+
+test "a joint that's met again undoes the slip of a reversal" {
+  // The camera backs up 100 while the wheel counts 70, or 130.
+  back = each("-70", "-130")
+  script = "survey A; +200; at J1; +20; start a; +30; end a; +50; {back}; at J1; +150; start b"
+  expect depths_of(script + "; +20; end b; +30; at J2") == [220, 250, 350, 370]
+  expect placed(script).warnings == []
+}
+
+test "slip on the way back is spread over the way back" {
+  script = "survey A; +200; at J1; +200; at J2; +50; -50; at J2; -80; start a; -80; at J1"
+  expect depths_of(script) == [300]
+  expect placed(script).reach == 450
+}
+
+test "a joint is left out if it needs more slip than the steps retraced" {
+  placement = placed("survey A; +200; at J1; +200; -5; at J1; start a")
+  expect placement.marks[0].pin.depth == 395
+  expect placement.warnings == [Warning { line: 11, doubt: :joint_not_used("J1") }]
+}
+
+test "a correction stops short of carrying a mark past an earlier one" {
+  // b has a higher count than a, and the joint would put it at 240.
+  placement = placed("survey A; +200; at J1; +50; start a; +50; -70; at J1; +40; start b")
+  expect placement.marks.map(mark => mark.pin.depth) == [250, 250]
+  expect placement.warnings == [Warning { line: 15, doubt: :held_in_order(1) }]
+}

@@ -33,6 +33,11 @@ pub fn Scale.add(edit self, anchor: Anchor) -> Bool {
   true
 }
 
+pub fn Scale.count_at_anchor(self, depth: Distance) -> Count? {
+  anchor = try @anchors.get(@anchors.partition_point(other => other.depth < depth))
+  if anchor.depth == depth { anchor.count } else { none }
+}
+
 // Rounds down. The result is outside the pipe if the count is.
 pub fn Scale.depth_at(self, count: Count) -> Int {
   claim every anchor in @anchors {

@@ -9,7 +9,10 @@ pub type Reason =
   | joint(line: Int, name: Text, depth: Distance)
   | mark(line: Int, defect: DefectId, edge: Edge)
 
-pub data Point { count: Count, reason: Reason }
+// `retraced` is the steps so far, either way, over counts that the wheel had already been past.
+pub data Reading { count: Count = 0, retraced: Int = 0 }
+
+pub data Point { reading: Reading, reason: Reason }
 
 // Returns the points in the order they happened. A defect has at most one start and one end.
 pub fn follow(survey: Survey, pipe_length: Distance) -> List<Point> {
@@ -32,15 +35,22 @@ pub fn follow(survey: Survey, pipe_length: Distance) -> List<Point> {
 }
 
 type Track {
-  count: Count = 0,
-  deepest_since_observation: Count = 0,
+  now: Reading = Reading {},
+  highest_count: Count = 0,
+  deepest_since_observation: Reading = Reading {},
   marked: Set<(DefectId, Edge)> = Set(),
   points: List<Point> = [],
 }
 
 fn Track.turn(edit self, step: Step) {
-  @count += step
-  @deepest_since_observation = max(@deepest_since_observation, @count)
+  @now.count += step
+  if @now.count > @highest_count {
+    @highest_count = @now.count
+  } else {
+    @now.retraced += step.abs()
+  }
+
+  if @now.count > @deepest_since_observation.count { @deepest_since_observation = @now }
 }
 
 fn Track.mark(edit self, line: Int, defect: DefectId, edge: Edge) {
@@ -48,7 +58,7 @@ fn Track.mark(edit self, line: Int, defect: DefectId, edge: Edge) {
   claim if (old @marked).has((defect, edge)) {
     identical(self, old self)
   } else {
-    @points.last() == Point { count: @count, reason: :mark(line, defect, edge) }
+    @points.last() == Point { reading: @now, reason: :mark(line, defect, edge) }
   }
 
   claim @marked.has((defect, edge))
@@ -60,10 +70,10 @@ fn Track.mark(edit self, line: Int, defect: DefectId, edge: Edge) {
 
 fn Track.observe(edit self, take reason: Reason) {
   @note_deepest()
-  @points.push(Point { count: @count, reason })
+  @points.push(Point { reading: @now, reason })
 }
 
 fn Track.note_deepest(edit self) {
-  @points.push(Point { count: @deepest_since_observation, reason: :deepest })
-  @deepest_since_observation = @count
+  @points.push(Point { reading: @deepest_since_observation, reason: :deepest })
+  @deepest_since_observation = @now
 }
