@@ -22,3 +22,11 @@ pub fn Manhole.convert(self, pipe_length: Int, distance: Int) -> Int {
     :b => pipe_length - distance
   }
 }
+
+// A part of the pipe. It's a single spot if its ends are equal.
+pub data Stretch { from: Distance, to: Distance } where from <= to
+
+pub fn Stretch.length(self) -> Int { @to - @from }
+
+// Whether the stretch has the millimetre that begins at `distance`.
+pub spec fn Stretch.covers(self, distance: Int) -> Bool { @from <= distance < @to }

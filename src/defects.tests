@@ -1,0 +1,56 @@
+import ./placing
+import ./scripts { short_run }
+
+// Returns the first defect's parts, each with whether it's ended.
+fn parts_of(script: Str) -> List<(Int, Int, Bool)> {
+  placements = short_run(script).surveys.map(survey => placing.place(survey, 1000, 1000))
+  gather(placements, 1, 1000)[0]
+    .parts()
+    .map(part => (Int(part.stretch.from), Int(part.stretch.to), part.is_ended))
+}
+
+test "a defect is in the same place whichever way it was marked" {
+  script = each(
+    "survey A; +100; start a; +50; end a",
+    "survey A; +150; start a; -50; end a",
+    "survey B; +850; start a; +50; end a",
+    "survey B; +900; start a; -50; end a",
+  )
+  expect parts_of(script) == [(100, 150, true)]
+}
+
+test "backing up and passing again adds nothing, even with wider marks" {
+  again = each("-60", "survey A; +90")
+  expect parts_of("survey A; +100; start a; +30; -80; +100; end a; {again}; start a; +70; end a")
+    == [(100, 150, true)]
+}
+
+test "a defect that isn't ended runs as far as the camera went" {
+  expect parts_of("survey A; +100; start a; +50; -150") == [(100, 150, false)]
+  expect parts_of("survey B; +100; start a; +50; -150") == [(850, 900, false)]
+}
+
+test "a later survey can go on with a defect that wasn't ended" {
+  first = "+100; start a; +50"
+  expect parts_of("survey A; {first}; survey A; +98; start a; +72") == [(100, 170, false)]
+  expect parts_of("survey B; {first}; survey B; +98; start a; +72") == [(830, 900, false)]
+  expect parts_of("survey A; {first}; survey A; +98; start a; +9") == [(100, 150, false)]
+  expect parts_of("survey A; {first}; survey A; +100; start a; +9; end a") == [(100, 109, true)]
+}
+
+test "halves from opposite ends make one defect, ended or not" {
+  (end_a, end_b, overlap) = (each("", "end a"), each("", "end a"), each(0, 20))
+  expect parts_of(
+    "survey A; +400; start a; +50; {end_a}; survey B; +500; start a; +{50 + overlap}; {end_b}"
+  ) == [(400, 500, true)]
+}
+
+test "a forgotten end is cut back by the other survey's start" {
+  expect parts_of("survey A; +400; start a; +500; survey B; +500; start a; +300")
+    == [(400, 500, true)]
+}
+
+test "halves that don't meet leave the gap out" {
+  expect parts_of("survey B; +500; start a; +20; survey A; +400; start a; +50")
+    == [(400, 450, false), (480, 500, false)]
+}
