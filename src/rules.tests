@@ -1,0 +1,156 @@
+// Checks the rules in NOTES.md on whole runs, from the text of the file to the defects' places.
+import ./coverage
+import ./defects
+import ./pipe { Manhole }
+import ./placing
+import ./scripts { short_run }
+
+data Outcome { defects: Map<Text, List<(Int, Int)>>, unseen: (Int, Int)? }
+
+fn outcome_of(lines: [Text]) -> Outcome {
+  inspected = short_run(lines.join("; "))
+  placements = inspected.surveys.map(survey => placing.place(survey, 1000, 1000))
+  var found = Map<Text, List<(Int, Int)>>()
+  for id, defect in defects.gather(placements, inspected.defect_names.size, 1000) {
+    found[inspected.defect_names[id]] =
+      defect.parts().map(part => { (Int(part.stretch.from), Int(part.stretch.to)) })
+  }
+
+  gap = coverage.unseen(placements, 1000)
+  Outcome { defects: found, unseen: gap.map(stretch => (Int(stretch.from), Int(stretch.to))) }
+}
+
+// A model of a real pipe. The camera moves 50 mm at a time, and the crew marks all that it passes.
+
+const true_joints: List<(Text, Int)> = [("J1", 200), ("J2", 400), ("J3", 600)]
+
+const true_defects: List<(Text, Int, Int)> = [
+  ("near", 50, 150),
+  ("across", 150, 450),
+  ("spot", 500, 500),
+  ("far", 550, 850),
+]
+
+type Stop = Int where 0 <= it <= 20
+data Trip { stops: List<Stop>, resets_at_stops: Bool }
+
+// Returns the survey's lines and how deep it really went. `slack` is extra steps for each move
+// between the manhole and the last joint that's reached.
+fn drive(entry: Manhole, trip: Trip, slack: Int) -> (List<Text>, Int) {
+  reach = 50 * (trip.stops.max() else 0)
+  joint_depths = true_joints.map(((_, at)) => if entry is :a { at } else { 1000 - at })
+  last_joint = joint_depths.filter(depth => depth <= reach).max() else 0
+
+  var lines: List<Text> = ["survey {entry.label}"], depth = 0
+  for stop in trip.stops {
+    while depth != 50 * stop {
+      next = depth + 50 * (50 * stop - depth).sign()
+      steps = if max(depth, next) <= last_joint { 50 + slack } else { 50 }
+      lines.push("{steps * (next - depth).sign()}")
+      depth = next
+
+      here = if entry is :a { depth } else { 1000 - depth }
+      for (name, at) in true_joints {
+        if at == here { lines.push("at {name}") }
+      }
+
+      for (name, from, to) in true_defects {
+        if here == if entry is :a { from } else { to } { lines.push("start {name}") }
+        if here == if entry is :a { to } else { from } { lines.push("end {name}") }
+      }
+    }
+
+    if trip.resets_at_stops { lines.push("reset") }
+  }
+
+  (lines, reach)
+}
+
+type Slack = Int where -20 <= it <= 20
+
+test "the true pipe is found, whatever the reversals, resets and steady slip" (
+  trip_a: Trip,
+  trip_b: Trip,
+  slack_a: Slack,
+  slack_b: Slack,
+) {
+  (lines_a, reach_a) = drive(:a, trip_a, slack_a)
+  (lines_b, reach_b) = drive(:b, trip_b, slack_b)
+  seen_from_b = 1000 - reach_b
+
+  var expected = Map<Text, List<(Int, Int)>>()
+  for (name, from, to) in true_defects {
+    var parts = List<(Int, Int)>()
+    if from <= reach_a { parts.push((from, min(to, reach_a))) }
+    if to >= seen_from_b { parts.push((max(from, seen_from_b), to)) }
+    if parts.size == 2 and parts[0].1 >= parts[1].0 { parts = [(from, to)] }
+    if not parts.is_empty() { expected[name] = parts }
+  }
+
+  expect outcome_of(each(lines_a + lines_b, lines_b + lines_a)) == Outcome {
+    defects: expected,
+    unseen: if reach_a < seen_from_b { (reach_a, seen_from_b) } else { none },
+  }
+}
+
+// Runs that make no sense: wrong joints, any slip, and marks in any order.
+
+type Steps = Int where -300 <= it <= 500
+type OneOfThree = Int where 1 <= it <= 3
+
+type Line = turn(Steps) | at(OneOfThree) | start(OneOfThree) | end(OneOfThree) | survey(Manhole)
+
+// Leaves out each end that has no start, since the parser refuses those.
+fn script_of(lines: [Line]) -> List<Text> {
+  var script: List<Text> = ["survey A"], started = Set<Int>()
+  for line in lines {
+    match line {
+      :turn(steps) => script.push("{steps}")
+      :at(joint) => script.push("at J{joint}")
+      :start(defect) => {
+        started.add(defect)
+        script.push("start d{defect}")
+      }
+      :end(defect) => if started.has(defect) { script.push("end d{defect}") }
+      :survey(entry) => {
+        started = Set()
+        script.push("survey {entry.label}")
+      }
+    }
+  }
+
+  script
+}
+
+test "no defect is put outside the pipe, or where nobody looked" (lines: List<Line>) {
+  outcome = outcome_of(script_of(lines))
+  for _, parts in outcome.defects {
+    expect not parts.is_empty()
+    for (from, to) in parts {
+      expect 0 <= from <= to <= 1000
+      if outcome.unseen is some((gap_from, gap_to)) { expect to <= gap_from or from >= gap_to }
+    }
+  }
+}
+
+test "a reset after every line changes nothing" (lines: List<Line>) {
+  script = script_of(lines)
+  var with_resets = List<Text>()
+  for line in script { with_resets.extend([line, "reset"]) }
+  expect outcome_of(with_resets) == outcome_of(script)
+}
+
+test "backing up and repeating every mark changes nothing" (lines: List<Line>, back: u8) {
+  script = script_of(lines)
+  var again = copy script
+  again.push("-{back}")
+  for at, line in script {
+    is_in_last_survey = not script[at..].any(later => later.starts_with("survey"))
+    if is_in_last_survey and (line.starts_with("start") or line.starts_with("end")) {
+      again.push(line)
+    }
+  }
+
+  again.push("+{back}")
+  expect outcome_of(again) == outcome_of(script)
+}
