@@ -1,31 +1,33 @@
 // Corrects one survey's readings by the joints that the camera met.
 //
 // The first meeting with a joint anchors the scale. A later meeting should have the same count, and
-// any gap is slip from a reversal. That's spread over the steps retraced since the last joint, so
-// that a slack cable on the way out of the pipe doesn't move what was logged on the way in.
-import ./pipe { Distance, Wheel }
+// any gap is slip from a reversal. That's spread over the steps that were most recently retraced,
+// so that a slack cable on the way out of the pipe doesn't move what was logged on the way in.
+import ./pipe { Count, Distance, Wheel }
 import ./scale { Anchor, Scale }
 import ./track { Reading }
 
 pub type Correction {
   scale: Scale,
-  readings: List<Reading>,  // These have the slip taken out. The first is at the manhole.
+  readings: List<Reading>,  // The first is at the manhole.
+  counts: List<Count>,      // Each reading's count, with the slip of reversals taken out.
   last_joint: Size = 0,     // The readings up to this one are settled.
   slip: Int = 0,            // This is added to each new reading's count.
 }
 
 pub fn Correction.new(wheel: Wheel) -> Correction {
-  Correction { scale: Scale.new(wheel), readings: [Reading {}] }
+  Correction { scale: Scale.new(wheel), readings: [Reading {}], counts: [0] }
 }
 
 pub fn Correction.add(edit self, reading: Reading) {
-  @readings.push(Reading { ..reading, count: reading.count + @slip })
+  @counts.push(reading.count + @slip)
+  @readings.push(reading)
 }
 
 // Takes the latest reading to be at a joint. Returns false, and changes nothing, if it can't be.
 pub fn Correction.use_joint(edit self, depth: Distance) -> Bool {
   latest = @readings.size - 1
-  count = @readings[latest].count
+  count = @counts[latest]
   is_used = match @scale.count_at_anchor(depth) {
     some(first_count) => @spread_slip(first_count - count)
     none => @scale.add(Anchor { count, depth })
@@ -39,12 +41,20 @@ pub fn Correction.use_joint(edit self, depth: Distance) -> Bool {
 // likelier cause is that the crew named the wrong joint.
 fn Correction.spread_slip(edit self, gap: Int) -> Bool {
   if gap == 0 { return true }
-  retraced_before = @readings[@last_joint].retraced
-  retraced = @readings[@readings.size - 1].retraced - retraced_before
-  if gap.abs() > retraced { return false }
+  retraced_now = @readings[@readings.size - 1].retraced
+  if gap.abs() > retraced_now - @readings[@last_joint].retraced { return false }
 
-  for edit reading in @readings[@last_joint..] {
-    reading.count += gap.mul_div(reading.retraced - retraced_before, retraced, :floor)
+  // Go back no further than needed, to when the camera last left its deepest point. A reversal
+  // before that would otherwise take a share, and stretch the defect that it was made in.
+  departure = @readings[@last_joint..].find_last_where(reading => {
+    reading.count == reading.highest_count and gap.abs() <= retraced_now - reading.retraced
+  })
+
+  first = @last_joint + (departure else 0)
+  retraced_before = @readings[first].retraced
+  for at in first..@readings.size {
+    retraced = @readings[at].retraced - retraced_before
+    @counts[at] += gap.mul_div(retraced, retraced_now - retraced_before, :floor)
       else panic("a share of the gap is no larger than the gap")
   }
 
@@ -53,6 +63,4 @@ fn Correction.spread_slip(edit self, gap: Int) -> Bool {
 }
 
 // Returns a depth for each reading that was added.
-pub fn Correction.depths(self) -> List<Int> {
-  @readings[1..].map(reading => @scale.depth_at(reading.count))
-}
+pub fn Correction.depths(self) -> List<Int> { @counts[1..].map(count => @scale.depth_at(count)) }

@@ -4,13 +4,17 @@ type Move = turn(Turn) | meet(Joint)
 
 // The joints are met at random, so the run has every kind of slip and of mistake.
 test "joints that are used land exactly, and no move is turned around" (moves: List<Move>) {
-  var correction = Correction.new(1000), now = Reading {}, highest = 0
+  var correction = Correction.new(1000), now = Reading {}
   var counts = List<Int>(), used = List<(Int, Int)>()
   for move in moves {
     if move is :turn(steps) {
       for _ in 0..steps.abs() {
         now.count += steps.sign()
-        if now.count > highest { highest = now.count } else { now.retraced += 1 }
+        if now.count > now.highest_count {
+          now.highest_count = now.count
+        } else {
+          now.retraced += 1
+        }
       }
     }
 

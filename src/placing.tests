@@ -62,3 +62,15 @@ test "a correction stops short of carrying a mark past an earlier one" {
   expect placement.marks.map(mark => mark.pin.depth) == [250, 250]
   expect placement.warnings == [Warning { line: 15, doubt: :held_in_order(1) }]
 }
+
+test "a slipping reversal inside a defect adds nothing once a joint shows it" {
+  back = each("-30", "-70")  // It's really 50.
+  expect depths_of("survey A; +200; at J1; +20; start a; +30; {back}; at J1; +100; end a")
+    == [220, 300]
+}
+
+test "slip on the way out isn't blamed on an earlier reversal inside a defect" {
+  (inside, way_out) = (each("+0", "-40; +40"), each("-50", "-100"))
+  expect depths_of("survey A; +200; at J1; +20; start a; +50; {inside}; end a; {way_out}; at J1")
+    == [220, 270]
+}

@@ -9,8 +9,11 @@ pub type Reason =
   | joint(line: Int, name: Text, depth: Distance)
   | mark(line: Int, defect: DefectId, edge: Edge)
 
-// `retraced` is the steps so far, either way, over counts that the wheel had already been past.
-pub data Reading { count: Count = 0, retraced: Int = 0 }
+pub data Reading {
+  count: Count = 0,
+  highest_count: Count = 0,
+  retraced: Int = 0,  // The steps so far, either way, that didn't raise the highest count.
+}
 
 pub data Point { reading: Reading, reason: Reason }
 
@@ -36,7 +39,6 @@ pub fn follow(survey: Survey, pipe_length: Distance) -> List<Point> {
 
 type Track {
   now: Reading = Reading {},
-  highest_count: Count = 0,
   deepest_since_observation: Reading = Reading {},
   marked: Set<(DefectId, Edge)> = Set(),
   points: List<Point> = [],
@@ -44,8 +46,8 @@ type Track {
 
 fn Track.turn(edit self, step: Step) {
   @now.count += step
-  if @now.count > @highest_count {
-    @highest_count = @now.count
+  if @now.count > @now.highest_count {
+    @now.highest_count = @now.count
   } else {
     @now.retraced += step.abs()
   }
