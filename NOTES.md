@@ -21,3 +21,25 @@
 5. Resetting the counter never moves a defect.
 6. A defect that's seen from both ends is one defect, and no part of it is counted twice.
 7. A defect is printed exactly when the two loggers disagree about its position or length.
+
+## Other rules that a user would notice
+
+- Distances are rounded down to a millimetre from the survey's own manhole. A difference of one
+  millimetre counts, and whether a defect was ended doesn't.
+- Defects are listed in the order that the run first names them.
+- A sample in which both channels changed counts as no step.
+- When a joint is met again at another count, the gap is slip. It's spread over the steps retraced
+  since the camera left its deepest point, or over earlier ones since the last joint if those are too
+  few.
+- A joint is left out, with a warning, if its count and distance put it on different sides of one
+  that was met earlier, or if it's met again with a gap larger than all the steps retraced since the
+  last joint. The earlier meeting is believed.
+- A mark that the cable puts outside the pipe goes to the manhole, with a warning. Warnings are part
+  of the report, and don't change the exit code.
+- A defect that isn't ended runs from its start to the deepest point that the camera reached after
+  that. A later survey from the same manhole may take it further, or replace it with an ended pass.
+- Passes from opposite ends that meet become one ended defect. A pass that wasn't ended stops where
+  the other one started. Passes that don't meet are listed as two parts, and the gap isn't counted.
+- Ending a defect that the same survey hasn't started is a mistake in the run.
+- The old logger gives a defect the counter at its first start, and extends it away from the manhole
+  by all the travel while it was open. One that's never ended goes on growing to the survey's end.
