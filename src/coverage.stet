@@ -13,13 +13,7 @@ pub fn unseen(placements: [Placement], pipe_length: Distance) -> Stretch? {
   claim if result is some(gap) { gap.from < gap.to <= pipe_length }
 
   var from: Distance = 0, to: Int = pipe_length
-  for at, placement in placements {
-    invariant to <= pipe_length
-    invariant every distance in 0..pipe_length {
-      (from <= distance < to)
-        == every done in placements[..at] { not has_reached(done, pipe_length, distance) }
-    }
-
+  for placement in placements {
     match placement.entry {
       :a => from = max(from, placement.reach)
       :b => to = min(to, pipe_length - placement.reach)

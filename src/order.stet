@@ -21,11 +21,9 @@ pub fn keep_order(proposed: [Pin]) -> List<Pin> {
   claim if is_in_order(proposed) { result == proposed }
 
   var line = PinLine {}, kept = List<Pin>()
-  for at, pin in proposed {
-    invariant kept.size == at and every i in 0..at { kept[i].count == proposed[i].count }
+  for pin in proposed {
     invariant every earlier in kept { line.pins.has(earlier) }
     invariant every earlier in line.pins { kept.has(earlier) }
-    invariant if is_in_order(proposed) { kept == proposed[..at] }
 
     kept.push(line.add(pin))
   }

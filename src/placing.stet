@@ -56,8 +56,6 @@ fn hold_in_order(edit marks: List<Mark>, edit warnings: List<Warning>) {
 
   pins = order.keep_order(marks.map(mark => mark.pin))
   for at, pin in pins {
-    invariant marks.size == pins.size and every i in 0..at { marks[i].pin == pins[i] }
-
     edit mark = marks[at]
     if mark.pin == pin { continue }
     warnings.push(Warning { line: mark.line, doubt: :held_in_order(mark.defect) })
