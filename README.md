@@ -73,10 +73,11 @@ These hold whenever the command gives an answer.
 
 ## What's only tested
 
-All of the C code, reading the file, counting steps, turning marks into distances from A, deciding
-which defects differ, and printing. So are the rules that resets move nothing, and that backing up
-itself adds no length. src/rules.tests checks whole runs against a model of a real pipe. Each step
-from the C decoder is checked at run time to be -1, 0 or 1.
+All of the C code, reading the file, counting steps, passing results from one proved step to the
+next, turning marks into distances from A, deciding which defects differ, and printing. So are the
+rules that resets move nothing, and that backing up itself adds no length.
+src/rules.tests checks whole runs against a model of a real pipe. Each step from the C decoder
+is checked at run time to be -1, 0 or 1.
 
 Slip can only be corrected as well as the joints show it. Between two joints it's spread evenly, so
 slip during a reversal that meets no joint again still affects the lengths in that section. Beyond

@@ -43,6 +43,8 @@ type Track {
   marked: Set<(DefectId, Edge)> = Set(),
   points: List<Point> = [],
 }
+  // A mark is never forgotten, however the camera moves afterward.
+  claim every method { @marked.has_all(old @marked) }
 
 fn Track.turn(edit self, step: Step) {
   @now.count += step
