@@ -71,3 +71,135 @@ test "a reader that goes away ends the tool with 141" with scenarios {
     expect process.wait_for_exit(1m) == 141
   })
 }
+
+// Defects that two surveys saw, in a 20 m pipe with no joints.
+
+fn expect_report(surveys: [Str], expected: Str) {
+  input = run_file("pipe 20; wheel 10; " + surveys.join("; "))
+  with_tool(() => {
+    expect run_command("", input: input) == CommandResult { stdout: expected }
+  })
+}
+
+test "passing a crack again from B doesn't lengthen it" with scenarios {
+  surveys = [
+    "survey A; pulses 0 1320*225; start crack; pulses 1320*25; end crack; pulses 1320*25",
+    "survey B; pulses 0 1320*240; start crack; pulses 1320*25; end crack; pulses 1320*10",
+  ]
+  expected = """
+    Distances are in metres from manhole A.
+    Defects that differ: 1 of 1
+
+    defect  logger    from      to  length
+    crack   old (A)  9.000  10.000   1.000
+    crack   old (B)  9.400  10.400   1.000
+    crack   new      9.000  10.000   1.000
+
+    Unseen: nothing
+
+    """
+  expect_report(surveys, expected)
+}
+
+test "passing a crack again from A doesn't lengthen it" with scenarios {
+  surveys = [
+    "survey B; pulses 0 1320*240; start crack; pulses 1320*25; end crack; pulses 1320*10",
+    "survey A; pulses 0 1320*225; start crack; pulses 1320*25; end crack; pulses 1320*25",
+  ]
+  expected = """
+    Distances are in metres from manhole A.
+    Defects that differ: 1 of 1
+
+    defect  logger    from      to  length
+    crack   old (B)  9.400  10.400   1.000
+    crack   old (A)  9.000  10.000   1.000
+    crack   new      9.400  10.400   1.000
+
+    Unseen: nothing
+
+    """
+  expect_report(surveys, expected)
+}
+
+test "a hole that two surveys put a little apart is one hole" with scenarios {
+  surveys = [
+    "survey A; pulses 0 1320*225; start hole; pulses 1320*5; end hole; pulses 1320*45",
+    "survey B; pulses 0 1320*260; start hole; pulses 1320*5; end hole; pulses 1320*10",
+  ]
+  expected = """
+    Distances are in metres from manhole A.
+    Defects that differ: 1 of 1
+
+    defect  logger    from     to  length
+    hole    old (A)  9.000  9.200   0.200
+    hole    old (B)  9.400  9.600   0.200
+    hole    new      9.000  9.200   0.200
+
+    Unseen: nothing
+
+    """
+  expect_report(surveys, expected)
+}
+
+test "a repeat that isn't ended changes nothing" with scenarios {
+  surveys = [
+    "survey A; pulses 0 1320*225; start crack; pulses 1320*75; end crack; pulses 1320*25",
+    "survey B; pulses 0 1320*190; start crack; pulses 1320*35",
+  ]
+  expected = """
+    Distances are in metres from manhole A.
+    Defects that differ: 1 of 1
+
+    defect  logger     from      to  length
+    crack   old (A)   9.000  12.000   3.000
+    crack   old (B)  11.000  12.400   1.400  not ended
+    crack   new       9.000  12.000   3.000
+
+    Unseen: nothing
+
+    """
+  expect_report(surveys, expected)
+}
+
+test "halves that were closed at a blockage still join" with scenarios {
+  surveys = [
+    "survey A; pulses 0 1320*240; start crack; pulses 1320*10; end crack",
+    "survey B; pulses 0 1320*240; start crack; pulses 1320*10; end crack",
+  ]
+  expected = """
+    Distances are in metres from manhole A.
+    Defects that differ: 1 of 1
+
+    defect  logger     from      to  length
+    crack   old (A)   9.600  10.000   0.400
+    crack   old (B)  10.000  10.400   0.400
+    crack   new       9.600  10.400   0.800
+
+    Unseen: nothing
+
+    """
+  expect_report(surveys, expected)
+}
+
+test "a pass a metre away is a repeat, and one further off gets a warning" with scenarios {
+  surveys = [
+    "survey A; pulses 0 1320*125; start hole; end hole; pulses 1320*100; start roots",
+    "end roots; pulses 1320*50",
+    "survey B; pulses 0 1320*249; start roots; end roots; pulses 1320*101; start hole",
+    "end hole; pulses 1320*25",
+  ]
+  expected = """
+    Distances are in metres from manhole A.
+    Defects that differ: 1 of 2
+
+    defect  logger    from     to  length
+    hole    old (A)  5.000  5.000   0.000
+    hole    old (B)  6.000  6.000   0.000
+    hole    new      5.000  5.000   0.000
+
+    Unseen: nothing
+    Warning: line 13: roots is more than 1 m from where an earlier survey put it
+
+    """
+  expect_report(surveys, expected)
+}
