@@ -27,3 +27,6 @@ pub fn run_file(script: Str) -> Text {
 pub const short_pipe = "pipe 1; wheel 1; joint J1 0.2; joint J2 0.4; joint J3 0.6"
 
 pub fn short_run(script: Str) -> Run { run.parse(run_file("{short_pipe}; {script}")) }
+
+// A pipe of 20 metres, long enough for two marks to be more than a metre apart. A step is 100 mm.
+pub fn long_run(script: Str) -> Run { run.parse(run_file("pipe 20; wheel 100; {script}")) }
