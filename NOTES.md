@@ -2,14 +2,16 @@
 
 ## Open questions about the spec
 
-- **Which order has to be kept?** It's taken to be the order of the cable counts at which defects
-  were marked in one survey. Two surveys share no cable, so only the joints relate them. When a joint
-  shows that the cable slipped during a reversal, the correction could carry a mark past an earlier
-  one. The spec says never, so the mark stops level with the earlier one and a warning says so, even
-  though the joint suggests that it's really further on.
-- **What if a second pass marks a defect as longer?** The spec says that it never adds, so the first
-  finished pass from each manhole stands. A crack that turns out to go on needs a new name.
-- **The spec gives no file format and no old logger.** README.md describes the ones chosen here.
+- **What if a defect is seen whole only after a pass from the same manhole was closed at a
+  blockage?** The first finished pass stands, so the whole one doesn't, and nothing is a repeat of it.
+  A pass from the other end then joins the first as a half would.
+
+The owner has settled these:
+
+- Order outranks a joint. It's the order of the cable counts at which one survey marked its defects.
+- The first finished pass from each manhole stands, even if a second is longer. A crack that turns
+  out to go on needs a new name.
+- The file format is the one in README.md.
 
 ## Rules that must always hold
 
@@ -21,6 +23,8 @@
 5. Resetting the counter never moves a defect.
 6. A defect that's seen from both ends is one defect, and no part of it is counted twice.
 7. A defect is printed exactly when the two loggers disagree about its position or length.
+8. Once a defect has been seen whole, passing it again within a metre, from either end, never moves
+   it, lengthens it or lists it twice.
 
 ## Other rules that a user would notice
 
@@ -38,8 +42,9 @@
   of the report, and don't change the exit code.
 - A defect that isn't ended runs from its start to the deepest point that the camera reached after
   that. A later survey from the same manhole may take it further, or replace it with an ended pass.
-- Passes from opposite ends that meet become one ended defect. A pass that wasn't ended stops where
-  the other one started. Passes that don't meet are listed as two parts, and the gap isn't counted.
+- Unless the later is a repeat, passes from opposite ends that meet become one ended defect. A pass
+  that wasn't ended stops where the other one started. Passes that don't meet are listed as two
+  parts, and the gap isn't counted.
 - Ending a defect that the same survey hasn't started is a mistake in the run.
 - The old logger gives a defect the counter at its first start, and extends it away from the manhole
   by all the travel while it was open. One that's never ended goes on growing to the survey's end.

@@ -55,6 +55,19 @@ Paying out goes 0, 1, 3, 2, 0, and winding in goes the other way. A survey's fir
 where the wheel stands. Lengths have up to three decimals. To rule out overflow, a pipe may be up to
 1,000 km, a step up to 1 m, and a run up to ten billion samples, which take a minute or so.
 
+## A defect that two surveys saw
+
+Surveys are taken in the run's order, and the first ended pass from each manhole stands. A pass is
+**whole** if it was ended and its survey reached further in than both of its marks.
+
+- Where a whole pass stands, a later survey's pass, from either manhole, ended or not, is a **repeat**
+  if each of its marks, as its own survey places them, is inside the whole pass or at most 1 m
+  outside. If two stand, the earlier is tried first. A repeat changes nothing about that defect.
+- Any other pass is joined as usual, so halves that were closed at a blockage make one defect. If a
+  whole pass stands, there's a warning that this one is more than 1 m from it.
+
+Otherwise, only the joints relate two surveys.
+
 ## What's proved
 
 These hold whenever the command gives an answer.
@@ -69,7 +82,7 @@ These hold whenever the command gives an answer.
 - **Joints.** The scale puts each joint that it accepts on its known distance, and more cable is never
   less depth on it. Taking the slip of reversals out of the counts first is only tested.
 - **Joining.** Joining a pass from each end counts no millimetre twice, adds none that neither pass
-  had, and drops none from a pass that was ended.
+  had, and drops none from a pass that was ended. A repeat isn't joined, so this doesn't cover it.
 
 ## What's only tested
 

@@ -19,7 +19,7 @@ pub fn compare(run: Run) -> Comparison {
 
   var differences = List<Difference>()
   for defect, old_spans in old_spans_by_defect(run) {
-    new_parts = found[defect].parts()
+    new_parts = found.defects[defect].parts()
     if not agree(old_spans, new_parts) {
       differences.push(Difference { defect, old_spans, new_parts })
     }
@@ -28,7 +28,7 @@ pub fn compare(run: Run) -> Comparison {
   Comparison {
     differences,
     unseen: coverage.unseen(placements, run.pipe_length),
-    warnings: placements.flat_map(placement => placement.warnings),
+    warnings: found.warnings,
   }
 }
 

@@ -1,53 +1,82 @@
 // Makes one defect out of all the passes that the surveys made along it.
 import ./pipe { Distance, Manhole, Stretch }
-import ./placing { Placement }
-import ./run { DefectId }
+import ./placing { Placement, Warning }
+import ./sighting { Sighting, sightings_in }
 
 // One that isn't ended runs as far as the camera went, and the defect may really stop short of that
 // or go on.
 pub data Pass { stretch: Stretch, is_ended: Bool }
 
 // The stretches are distances from A.
-pub type Defect { from_a: Pass? = none, from_b: Pass? = none }
+pub type Defect {
+  from_a: Pass? = none,
+  from_b: Pass? = none,
+  wholes: List<Stretch> = [],  // Those of the two passes that are whole, the earlier first.
+}
 
-// Returns the defects by their ids.
-pub fn gather(placements: [Placement], defect_count: Size, pipe_length: Distance) -> List<Defect> {
-  var defects = List.filled(defect_count, Defect {})
+// The defects are listed by their ids. The warnings include each placement's own.
+pub data Findings { defects: List<Defect>, warnings: List<Warning> }
+
+// How far outside a whole pass a repeat's marks may be.
+const repeat_margin: Distance = 1000
+
+pub fn gather(placements: [Placement], defect_count: Size, pipe_length: Distance) -> Findings {
+  var defects = List.filled(defect_count, Defect {}), warnings = List<Warning>()
   for placement in placements {
-    for id, pass in passes_in(placement, pipe_length) { defects[id].record(placement.entry, pass) }
+    warnings.extend(placement.warnings)
+    add_survey(edit defects, placement, pipe_length, edit warnings)
   }
 
-  defects
+  warnings.sort_by(warning => warning.line)
+  Findings { defects, warnings }
 }
 
-fn passes_in(placement: Placement, pipe_length: Distance) -> Map<DefectId, Pass> {
-  var starts = Map<DefectId, Distance>(), passes = Map<DefectId, Pass>()
-  for mark in placement.marks {
-    is_ended = mark.edge is :end
-    if not is_ended { starts[mark.defect] = mark.pin.depth }
-    start = starts.get(mark.defect) else panic("a defect's first mark is its start")
-    end = if is_ended { mark.pin.depth } else { mark.deepest_after }
+fn add_survey(
+  edit defects: List<Defect>,
+  placement: Placement,
+  pipe_length: Distance,
+  edit warnings: List<Warning>,
+) {
+  entry = placement.entry
+  for id, seen in sightings_in(placement.marks) {
+    if defects[id].repeated_by(seen, entry, pipe_length) is not none { continue }
+    if not defects[id].wholes.is_empty() {
+      warnings.push(Warning { line: seen.start.line, doubt: :far_from_earlier(id) })
+    }
 
-    one = placement.entry.convert(pipe_length, start)
-    other = placement.entry.convert(pipe_length, end)
-    stretch = Stretch { from: min(one, other), to: max(one, other) }
-    passes[mark.defect] = Pass { stretch, is_ended }
+    defects[id].record(entry, pass_of(seen, entry, pipe_length), seen.is_whole(placement.reach))
   }
-
-  passes
 }
 
-fn Defect.record(edit self, entry: Manhole, pass: Pass) {
+// Returns the whole pass that the sighting repeats, if there is one.
+fn Defect.repeated_by(self, seen: Sighting, entry: Manhole, pipe_length: Distance) -> Stretch? {
+  start = entry.convert(pipe_length, seen.start.pin.depth)
+  last = entry.convert(pipe_length, (seen.end else seen.start).pin.depth)
+  @wholes.first_where(whole => {
+    whole.from - repeat_margin <= min(start, last) and max(start, last) <= whole.to + repeat_margin
+  })
+}
+
+fn pass_of(seen: Sighting, entry: Manhole, pipe_length: Distance) -> Pass {
+  end = if seen.end is some(mark) { mark.pin.depth } else { seen.start.deepest_after }
+  one = entry.convert(pipe_length, seen.start.pin.depth)
+  other = entry.convert(pipe_length, end)
+  stretch = Stretch { from: min(one, other), to: max(one, other) }
+  Pass { stretch, is_ended: seen.end is not none }
+}
+
+fn Defect.record(edit self, entry: Manhole, pass: Pass, is_whole: Bool) {
   // Once a pass from a manhole has ended, no later one from there changes the defect.
   claim if entry is :a and old @from_a is some(first) and first.is_ended { self == old self }
   claim if entry is :b and old @from_b is some(first) and first.is_ended { self == old self }
 
   edit kept = if entry is :a { @from_a } else { @from_b }
-  kept = if kept is some(earlier) { after_repeat(entry, earlier, pass) } else { pass }
+  if kept is some(first) and first.is_ended { return }
+  kept = if kept is some(earlier) { after_unended(entry, earlier, pass) } else { pass }
+  if is_whole { @wholes.push(pass.stretch) }
 }
 
-fn after_repeat(entry: Manhole, earlier: Pass, later: Pass) -> Pass {
-  if earlier.is_ended { return earlier }
+fn after_unended(entry: Manhole, earlier: Pass, later: Pass) -> Pass {
   if later.is_ended { return later }
 
   // Neither saw the end, so the first start stands, with whichever went further.

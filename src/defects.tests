@@ -4,7 +4,7 @@ import ./scripts { short_run }
 // Returns the first defect's parts, each with whether it's ended.
 fn parts_of(script: Str) -> List<(Int, Int, Bool)> {
   placements = short_run(script).surveys.map(survey => placing.place(survey, 1000, 1000))
-  gather(placements, 1, 1000)[0]
+  gather(placements, 1, 1000).defects[0]
     .parts()
     .map(part => (Int(part.stretch.from), Int(part.stretch.to), part.is_ended))
 }

@@ -14,7 +14,12 @@ pub data Mark {
 }
 
 // Something in the run that couldn't be taken at its word.
-pub type Doubt = joint_not_used(name: Text) | outside_pipe(DefectId) | held_in_order(DefectId)
+pub type Doubt =
+  | joint_not_used(name: Text)
+  | outside_pipe(DefectId)
+  | held_in_order(DefectId)
+  | far_from_earlier(DefectId)
+
 pub data Warning { line: Int, doubt: Doubt }
 
 pub data Placement { entry: Manhole, reach: Distance, marks: List<Mark>, warnings: List<Warning> }

@@ -10,10 +10,9 @@ fn parts_by_name(lines: [Text]) -> Map<Text, List<Pass>> {
     placing.place(survey, inspected.pipe_length, inspected.wheel)
   })
 
+  found = defects.gather(placements, inspected.defect_names.size, inspected.pipe_length)
   var parts = Map<Text, List<Pass>>()
-  for id, defect in defects.gather(placements, inspected.defect_names.size, inspected.pipe_length) {
-    parts[inspected.defect_names[id]] = defect.parts()
-  }
+  for id, defect in found.defects { parts[inspected.defect_names[id]] = defect.parts() }
 
   parts
 }

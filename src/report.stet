@@ -57,6 +57,9 @@ fn describe_doubt(warning: Warning, defect_names: [Text]) -> Text {
     :held_in_order(defect) => {
       "{defect_names[defect]} was only partly corrected, or it would have passed an earlier mark"
     }
+    :far_from_earlier(defect) => {
+      "{defect_names[defect]} is more than 1 m from where an earlier survey put it"
+    }
   }
 }
 

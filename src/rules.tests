@@ -11,7 +11,7 @@ fn outcome_of(lines: [Text]) -> Outcome {
   inspected = short_run(lines.join("; "))
   placements = inspected.surveys.map(survey => placing.place(survey, 1000, 1000))
   var found = Map<Text, List<(Int, Int)>>()
-  for id, defect in defects.gather(placements, inspected.defect_names.size, 1000) {
+  for id, defect in defects.gather(placements, inspected.defect_names.size, 1000).defects {
     found[inspected.defect_names[id]] =
       defect.parts().map(part => { (Int(part.stretch.from), Int(part.stretch.to)) })
   }

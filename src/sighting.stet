@@ -1,0 +1,27 @@
+// What one survey marked of one defect.
+import ./pipe { Distance }
+import ./placing { Mark }
+import ./run { DefectId }
+
+pub data Sighting { start: Mark, end: Mark? }
+
+// Returns the sightings in the order that they were started.
+pub fn sightings_in(marks: [Mark]) -> Map<DefectId, Sighting> {
+  var sightings = Map<DefectId, Sighting>()
+  for mark in marks {
+    match mark.edge {
+      :start => sightings[mark.defect] = Sighting { start: mark, end: none }
+      :end => {
+        edit started = sightings.get(mark.defect) else panic("a defect's first mark is its start")
+        started.end = mark
+      }
+    }
+  }
+
+  sightings
+}
+
+// One that was closed where the camera stopped, as at a blockage, may be only part of the defect.
+pub fn Sighting.is_whole(self, reach: Distance) -> Bool {
+  @end is some(end) and reach > @start.pin.depth and reach > end.pin.depth
+}
