@@ -203,3 +203,52 @@ test "a pass a metre away is a repeat, and one further off gets a warning" with 
     """
   expect_report(surveys, expected)
 }
+
+test "roots that were seen after a repeated hole stay after it" with scenarios {
+  surveys = [
+    "survey A; pulses 0 1320*250; start hole; end hole; pulses 1320*25",
+    "survey A; pulses 0 1320*240; start hole; end hole; pulses 1320*5; start roots; end roots",
+    "pulses 1320*30",
+  ]
+  expected = """
+    Distances are in metres from manhole A.
+    Defects that differ: 2 of 2
+
+    defect  logger     from      to  length
+    hole    old (A)  10.000  10.000   0.000
+    hole    old (A)   9.600   9.600   0.000
+    hole    new      10.000  10.000   0.000
+    roots   old (A)   9.800   9.800   0.000
+    roots   new      10.000  10.000   0.000
+
+    Unseen: 11.000 to 20.000 (9.000 m)
+    Warning: line 13: roots was only partly corrected, or it would have passed an earlier mark
+    Warning: line 14: roots was only partly corrected, or it would have passed an earlier mark
+
+    """
+  expect_report(surveys, expected)
+}
+
+test "roots that B saw after a repeated crack stay after it" with scenarios {
+  surveys = [
+    "survey A; pulses 0 1320*225; start crack; pulses 1320*25; end crack; pulses 1320*25",
+    "survey B; pulses 0 1320*240; start crack; pulses 1320*25; end crack; pulses 1320*5",
+    "start roots; pulses 1320*20; end roots; pulses 1320*10",
+  ]
+  expected = """
+    Distances are in metres from manhole A.
+    Defects that differ: 2 of 2
+
+    defect  logger    from      to  length
+    crack   old (A)  9.000  10.000   1.000
+    crack   old (B)  9.400  10.400   1.000
+    crack   new      9.000  10.000   1.000
+    roots   old (B)  8.400   9.200   0.800
+    roots   new      8.400   9.000   0.600
+
+    Unseen: nothing
+    Warning: line 15: roots was only partly corrected, or it would have passed an earlier mark
+
+    """
+  expect_report(surveys, expected)
+}
