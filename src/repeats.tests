@@ -57,3 +57,46 @@ test "once a defect was seen whole, passing it within a metre changes nothing" (
 
   expect parts_by_name(lines) == parts_by_name(first)
 }
+
+type Error = Int where -10 <= it <= 10
+type Offset = Int where -30 <= it <= 30
+data Other { start: Offset, end: Offset }
+
+// A stretch as depths from a manhole, the nearer first.
+fn depths_of(pass: Pass, entry: Manhole) -> (Int, Int) {
+  (from, to) = (Int(pass.stretch.from), Int(pass.stretch.to))
+  if entry is :a { (from, to) } else { (20_000 - to, 20_000 - from) }
+}
+
+test "the report has defects in the order that the repeating survey saw them" (
+  first_entry: Manhole,
+  entry: Manhole,
+  length: Beyond,
+  error: Error,
+  others: List<Other>,
+  turn: u8,
+) {
+  first = survey_of(first_entry, [("start a", 100), ("end a", 100 + length)], 1)
+  var seen = List<(Text, Int, Int)>()
+  for at, other in others { seen.push(("d{at}", 100 + other.start, 100 + other.end)) }
+  seen.insert(turn % (seen.size + 1), ("a", 100 + error, 100 + length + error))
+
+  var marks = List<(Text, Int)>()
+  for (name, start, end) in seen { marks.extend([("start {name}", start), ("end {name}", end)]) }
+  parts = parts_by_name(first + survey_of(entry, marks, 1))
+
+  // Each edge of each defect, as the cable that was out there and the depth in the report.
+  var edges = List<(Int, Int)>()
+  for (name, start, end) in seen {
+    some([part]) = parts.get(name) else panic("{name} isn't listed exactly once")
+    (near, far) = depths_of(part, entry)
+    (one, other) = if entry is :a { (start, end) } else { (200 - start, 200 - end) }
+    edges.extend([(min(one, other), near), (max(one, other), far)])
+  }
+
+  for (count, depth) in edges {
+    for (other_count, other_depth) in edges {
+      if count <= other_count { expect depth <= other_depth }
+    }
+  }
+}
