@@ -5,6 +5,11 @@
 - **What if a defect is seen whole only after a pass from the same manhole was closed at a
   blockage?** The first finished pass stands, so the whole one doesn't, and nothing is a repeat of it.
   A pass from the other end then joins the first as a half would.
+- **When do two limits from repeats conflict?** It's taken to be only for a mark that can't meet
+  both. Every other mark keeps its side of both edges, since that changes the order least.
+- **May a mark be held across unseen pipe?** A repeat that's begun just short of a gap can stand for
+  an edge beyond it. The order is kept and the unseen stretch stays, so another defect can then be
+  listed as spanning pipe that's reported unseen. It has the "only partly corrected" warning.
 
 The owner has settled these:
 
@@ -16,7 +21,8 @@ The owner has settled these:
 ## Rules that must always hold
 
 1. Backing up and passing a defect again never adds to its length.
-2. Corrections never change the order of observations along the pipe.
+2. Corrections never change the order of observations along the pipe, also between a repeated defect
+   and the others that the repeating survey marked.
 3. Any stretch that the camera didn't reach is reported as unseen, with exact start and end
    distances, and no other stretch is.
 4. A joint that's used for correction lands on its known distance, and nothing lands outside the pipe.
@@ -45,6 +51,10 @@ The owner has settled these:
 - Unless the later is a repeat, passes from opposite ends that meet become one ended defect. A pass
   that wasn't ended stops where the other one started. Passes that don't meet are listed as two
   parts, and the gap isn't counted.
+- Whether a pass is whole goes by where its own survey placed it, before a repeat moves its marks.
+  Later passes are compared with where it ended up.
+- If both marks of a repeat have the same count, its start is the shallower.
+- A repeat limits only marks, and not how far the camera took a defect that isn't ended.
 - Ending a defect that the same survey hasn't started is a mistake in the run.
 - The old logger gives a defect the counter at its first start, and extends it away from the manhole
   by all the travel while it was open. One that's never ended goes on growing to the survey's end.

@@ -63,8 +63,13 @@ Surveys are taken in the run's order, and the first ended pass from each manhole
 - Where a whole pass stands, a later survey's pass, from either manhole, ended or not, is a **repeat**
   if each of its marks, as its own survey places them, is inside the whole pass or at most 1 m
   outside. If two stand, the earlier is tried first. A repeat changes nothing about that defect.
-- Any other pass is joined as usual, so halves that were closed at a blockage make one defect. If a
-  whole pass stands, there's a warning that this one is more than 1 m from it.
+- A pass that isn't a repeat is taken as usual, so halves that were closed at a blockage still join.
+  If a whole pass stands, there's a warning that this one is more than 1 m from it.
+- A repeat's shallower mark stands for the whole pass's edge nearer this survey's manhole. If the
+  repeat is itself whole, its deeper mark stands for the other edge. This survey's marks of defects
+  that aren't repeats keep their side of each such edge, going by cable count. One that would cross,
+  or has the same count, goes level with the edge, with a warning if that moves it. Where two such
+  limits conflict, the one from the earlier line wins.
 
 Otherwise, only the joints relate two surveys.
 

@@ -1,6 +1,7 @@
 // Makes one defect out of all the passes that the surveys made along it.
 import ./pipe { Distance, Manhole, Stretch }
 import ./placing { Placement, Warning }
+import ./run { DefectId }
 import ./sighting { Sighting, sightings_in }
 
 // One that isn't ended runs as far as the camera went, and the defect may really stop short of that
@@ -38,30 +39,44 @@ fn add_survey(
   edit warnings: List<Warning>,
 ) {
   entry = placement.entry
-  for id, seen in sightings_in(placement.marks) {
-    if defects[id].repeated_by(seen, entry, pipe_length) is not none { continue }
-    if not defects[id].wholes.is_empty() {
+  sightings = sightings_in(placement.marks)
+
+  // Whether a pass is a repeat, or whole, depends only on where its own survey placed it.
+  var repeated = Map<DefectId, Stretch>()
+  for id, seen in sightings {
+    if defects[id].repeated_by(seen, entry, pipe_length) is some(whole) {
+      repeated[id] = whole
+    } else if not defects[id].wholes.is_empty() {
       warnings.push(Warning { line: seen.start.line, doubt: :far_from_earlier(id) })
     }
+  }
 
-    defects[id].record(entry, pass_of(seen, entry, pipe_length), seen.is_whole(placement.reach))
+  limits = placement.marks.filter_map(mark => {
+    whole = try repeated.get(mark.defect)
+    edges = entry.convert_ends(pipe_length, whole.from, whole.to)
+    sightings[mark.defect].limit_at(mark, edges, placement.reach)
+  })
+
+  var others = placement.marks.filter(mark => not repeated.has(mark.defect))
+  placing.hold_to_limits(edit others, limits, edit warnings)
+  for id, held in sightings_in(others) {
+    is_whole = sightings[id].is_whole(placement.reach)
+    defects[id].record(entry, pass_of(held, entry, pipe_length), is_whole)
   }
 }
 
 // Returns the whole pass that the sighting repeats, if there is one.
 fn Defect.repeated_by(self, seen: Sighting, entry: Manhole, pipe_length: Distance) -> Stretch? {
-  start = entry.convert(pipe_length, seen.start.pin.depth)
-  last = entry.convert(pipe_length, (seen.end else seen.start).pin.depth)
+  last = seen.end else seen.start
+  marked = entry.convert_ends(pipe_length, seen.start.pin.depth, last.pin.depth)
   @wholes.first_where(whole => {
-    whole.from - repeat_margin <= min(start, last) and max(start, last) <= whole.to + repeat_margin
+    whole.from - repeat_margin <= marked.from and marked.to <= whole.to + repeat_margin
   })
 }
 
 fn pass_of(seen: Sighting, entry: Manhole, pipe_length: Distance) -> Pass {
   end = if seen.end is some(mark) { mark.pin.depth } else { seen.start.deepest_after }
-  one = entry.convert(pipe_length, seen.start.pin.depth)
-  other = entry.convert(pipe_length, end)
-  stretch = Stretch { from: min(one, other), to: max(one, other) }
+  stretch = entry.convert_ends(pipe_length, seen.start.pin.depth, end)
   Pass { stretch, is_ended: seen.end is not none }
 }
 

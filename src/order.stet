@@ -31,6 +31,18 @@ pub fn keep_order(proposed: [Pin]) -> List<Pin> {
   kept
 }
 
+// Keeps each pin on its side of each limit, going by count. One that would cross a limit, or has
+// its count, goes level with it. If a pin can't meet two limits, the earlier one wins.
+pub fn keep_sides(proposed: [Pin], limits: [Pin]) -> List<Pin> {
+  var line = PinLine {}
+  for pin in proposed.sorted_by(pin => pin.count) { _ = line.add(pin) }
+
+  // The earliest goes last, so that it has the last word.
+  for limit in reverse limits { line.make_way_for(limit) }
+
+  proposed.map(pin => line.pins[line.pins.partition_point(other => other.count < pin.count)])
+}
+
 // The pins so far, sorted by count.
 type PinLine { pins: List<Pin> = [] }
   claim every later in 0..@pins.size {
@@ -57,4 +69,11 @@ fn PinLine.add(edit self, proposed: Pin) -> Pin {
   if at < @pins.size { pin.depth = min(pin.depth, @pins[at].depth) }
   @pins.insert(at, pin)
   pin
+}
+
+fn PinLine.make_way_for(edit self, limit: Pin) {
+  // The pins are in order, so those that have to move are next to each other.
+  first = @pins.partition_point(pin => pin.count < limit.count and pin.depth <= limit.depth)
+  end = @pins.partition_point(pin => pin.count <= limit.count or pin.depth < limit.depth)
+  for at in first..end { @pins[at].depth = limit.depth }
 }

@@ -26,6 +26,12 @@ pub fn Manhole.convert(self, pipe_length: Int, distance: Int) -> Int {
 // A part of the pipe. It's a single spot if its ends are equal.
 pub data Stretch { from: Distance, to: Distance } where from <= to
 
+// Converts two depths, or two distances from A, and returns the stretch between them.
+pub fn Manhole.convert_ends(self, pipe_length: Int, one: Int, other: Int) -> Stretch {
+  (a, b) = (@convert(pipe_length, one), @convert(pipe_length, other))
+  Stretch { from: min(a, b), to: max(a, b) }
+}
+
 pub fn Stretch.length(self) -> Int { @to - @from }
 
 // Whether the stretch has the millimetre that begins at `distance`.

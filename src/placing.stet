@@ -11,6 +11,7 @@ pub data Mark {
   edge: Edge,
   pin: Pin,
   deepest_after: Distance,  // The furthest that the camera went from this mark on.
+  is_held: Bool = false,    // Whether it was moved to keep the order, which gets one warning.
 }
 
 // Something in the run that couldn't be taken at its word.
@@ -59,11 +60,23 @@ fn hold_in_order(edit marks: List<Mark>, edit warnings: List<Warning>) {
     }
   }
 
-  pins = order.keep_order(marks.map(mark => mark.pin))
+  move_marks(edit marks, order.keep_order(marks.map(mark => mark.pin)), edit warnings)
+}
+
+// Keeps a survey's marks on their sides of limits that earlier surveys set.
+pub fn hold_to_limits(edit marks: List<Mark>, limits: [Pin], edit warnings: List<Warning>) {
+  move_marks(edit marks, order.keep_sides(marks.map(mark => mark.pin), limits), edit warnings)
+}
+
+fn move_marks(edit marks: List<Mark>, pins: [Pin], edit warnings: List<Warning>) {
   for at, pin in pins {
     edit mark = marks[at]
     if mark.pin == pin { continue }
-    warnings.push(Warning { line: mark.line, doubt: :held_in_order(mark.defect) })
+    if not mark.is_held {
+      warnings.push(Warning { line: mark.line, doubt: :held_in_order(mark.defect) })
+    }
+
+    mark.is_held = true
     mark.pin = pin
     mark.deepest_after = max(mark.deepest_after, pin.depth)
   }

@@ -5,19 +5,28 @@ import ./pipe { Manhole }
 import ./placing
 import ./scripts { short_run }
 
-data Outcome { defects: Map<Text, List<(Int, Int)>>, unseen: (Int, Int)? }
+data Outcome {
+  defects: Map<Text, List<(Int, Int)>>,
+  unseen: (Int, Int)?,
+  held: Set<Text> = Set(),  // The defects that had a mark moved to keep the order.
+}
 
 fn outcome_of(lines: [Text]) -> Outcome {
   inspected = short_run(lines.join("; "))
   placements = inspected.surveys.map(survey => placing.place(survey, 1000, 1000))
-  var found = Map<Text, List<(Int, Int)>>()
-  for id, defect in defects.gather(placements, inspected.defect_names.size, 1000).defects {
+  findings = defects.gather(placements, inspected.defect_names.size, 1000)
+  var found = Map<Text, List<(Int, Int)>>(), held = Set<Text>()
+  for id, defect in findings.defects {
     found[inspected.defect_names[id]] =
       defect.parts().map(part => { (Int(part.stretch.from), Int(part.stretch.to)) })
   }
 
-  gap = coverage.unseen(placements, 1000)
-  Outcome { defects: found, unseen: gap.map(stretch => (Int(stretch.from), Int(stretch.to))) }
+  for warning in findings.warnings {
+    if warning.doubt is :held_in_order(id) { held.add(inspected.defect_names[id]) }
+  }
+
+  unseen = coverage.unseen(placements, 1000).map(gap => (Int(gap.from), Int(gap.to)))
+  Outcome { defects: found, unseen, held }
 }
 
 // A model of a real pipe. The camera moves 50 mm at a time, and the crew marks all that it passes.
@@ -124,11 +133,15 @@ fn script_of(lines: [Line]) -> List<Text> {
 
 test "no defect is put outside the pipe, or where nobody looked" (lines: List<Line>) {
   outcome = outcome_of(script_of(lines))
-  for _, parts in outcome.defects {
+  for name, parts in outcome.defects {
     expect not parts.is_empty()
     for (from, to) in parts {
       expect 0 <= from <= to <= 1000
-      if outcome.unseen is some((gap_from, gap_to)) { expect to <= gap_from or from >= gap_to }
+      (gap_from, gap_to) = outcome.unseen else continue
+
+      // A mark may be held level with an edge that was seen from the other side of the gap.
+      is_held_across = outcome.held.has(name) and from <= gap_from and to >= gap_to
+      expect to <= gap_from or from >= gap_to or is_held_across
     }
   }
 }
@@ -153,4 +166,15 @@ test "backing up and repeating every mark changes nothing" (lines: List<Line>, b
 
   again.push("+{back}")
   expect outcome_of(again) == outcome_of(script)
+}
+
+test "a mark goes level with a repeated defect even across unseen pipe" {
+  script: List<Text> = [
+    "survey A; start a; survey B; start b; end b; +1; survey A; start a; start b",
+  ]
+  expect outcome_of(script) == Outcome {
+    defects: Map.of_pairs([("a", [(0, 1000)]), ("b", [(1000, 1000)])]),
+    unseen: (0, 999),
+    held: Set.of(["a"]),
+  }
 }

@@ -1,7 +1,8 @@
 // What one survey marked of one defect.
-import ./pipe { Distance }
+import ./order { Pin }
+import ./pipe { Distance, Stretch }
 import ./placing { Mark }
-import ./run { DefectId }
+import ./run { DefectId, Edge }
 
 pub data Sighting { start: Mark, end: Mark? }
 
@@ -24,4 +25,17 @@ pub fn sightings_in(marks: [Mark]) -> Map<DefectId, Sighting> {
 // One that was closed where the camera stopped, as at a blockage, may be only part of the defect.
 pub fn Sighting.is_whole(self, reach: Distance) -> Bool {
   @end is some(end) and reach > @start.pin.depth and reach > end.pin.depth
+}
+
+// Returns the edge that one of a repeat's marks stands for, at that mark's count. `edges` has the
+// depths of the whole pass that's repeated.
+pub fn Sighting.limit_at(self, mark: Mark, edges: Stretch, reach: Distance) -> Pin? {
+  shallower: Edge = if @end is some(end) and end.pin.count < @start.pin.count {
+    :end
+  } else {
+    :start
+  }
+
+  if mark.edge == shallower { return Pin { count: mark.pin.count, depth: edges.from } }
+  if @is_whole(reach) { Pin { count: mark.pin.count, depth: edges.to } } else { none }
 }
