@@ -30,3 +30,26 @@ grep -qx 'Defects that differ: 20000 of 20000' out
 grep -qx 'Unseen: 20000.000 to 20001.000 (1.000 m)' out
 test "$(grep -c '^d[0-9]* *new *[0-9]*\.250 *[0-9]*\.500 *0\.250$' out)" = 20000
 test "$(grep -c Warning out)" = 0
+
+# The same length of pipe, seen whole from A. A survey from B then puts each of those 20,000 defects
+# 200 mm further from A, and finds a new one 100 mm after each, which has to be held level with it.
+awk 'BEGIN {
+  print "pipe 20001"; print "wheel 25"
+  print "survey A"; print "pulses 0"
+  for (i = 1; i <= 20000; i++) {
+    print "pulses 1320*9"; print "start d" i; print "pulses 1320"; print "end d" i
+  }
+  print "pulses 1320"
+  print "survey B"; print "pulses 0"
+  for (i = 20000; i >= 1; i--) {
+    print "pulses 1320*8"; print "start d" i; print "pulses 1320"; print "end d" i
+    print "pulses 1320"; print "start r" i; print "end r" i
+  }
+  print "pulses 1320"
+}' > twice.run
+"$PROGRAM" twice.run > out
+grep -qx 'Defects that differ: 40000 of 40000' out
+test "$(grep -c '^d[0-9]* *new *[0-9]*\.900 *[0-9]*\.000 *0\.100$' out)" = 20000
+test "$(grep -c '^r[0-9]* *new *[0-9]*\.900 *[0-9]*\.900 *0\.000$' out)" = 20000
+test "$(grep -c 'Warning: .* r[0-9]* was only partly corrected' out)" = 40000
+test "$(grep -c Warning out)" = 40000
