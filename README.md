@@ -11,6 +11,7 @@ positions or lengths differ, and any pipe that the camera didn't reach.
 | Cable slip | isn't noticed | is corrected by known joints |
 | A counter reset | moves every later defect | changes nothing |
 | Surveys from both ends | stay apart | are joined, by the defects' names |
+| A whole defect that another survey passes within a metre | is listed again | stays as it was |
 
 ## Running it
 
@@ -77,9 +78,14 @@ Otherwise, only the joints relate two surveys.
 
 These hold whenever the command gives an answer.
 
-- **Order.** Within a survey, a defect's start or end that was marked with more cable out is never
-  placed nearer the entry than one marked with less, whatever the joints say. The final step that
-  ensures this moves nothing if they're in order already.
+- **Order.** As a survey places its own marks, one that was made with more cable out is never nearer
+  the entry than one made with less, whatever the joints say. The step that ensures this moves
+  nothing if they're in order already.
+- **Repeats.** Where a whole pass stands, a survey whose marks of that defect are all within a metre
+  of it changes nothing about the defect. Deciding which passes are whole is only tested.
+- **Order around repeats.** Given the limits that a survey's repeats set, its other marks stay in
+  order, and each keeps its side of every limit that doesn't conflict with an earlier one. Working out
+  the limits, and moving a mark no further than they need, are only tested.
 - **Second passes.** Marking a defect's start or end again in a survey changes nothing. Once a pass
   from a manhole has ended, no later survey from there changes the defect.
 - **Unseen pipe.** Given how far each survey reached, the stretch that's reported is exactly the
@@ -94,8 +100,9 @@ These hold whenever the command gives an answer.
 All of the C code, reading the file, counting steps, passing results from one proved step to the
 next, turning marks into distances from A, deciding which defects differ, and printing. So are the
 rules that resets move nothing, and that backing up itself adds no length.
-src/rules.tests checks whole runs against a model of a real pipe. Each step from the C decoder
-is checked at run time to be -1, 0 or 1.
+src/rules.tests checks whole runs against a model of a real pipe, src/repeats.tests tries surveys that
+disagree, and src/model.tests compares repeats and their warnings with a slow model. Each step from
+the C decoder is checked at run time to be -1, 0 or 1.
 
 Slip can only be corrected as well as the joints show it. Between two joints it's spread evenly, so
 slip during a reversal that meets no joint again still affects the lengths in that section. Beyond

@@ -38,16 +38,38 @@ fn add_survey(
   pipe_length: Distance,
   edit warnings: List<Warning>,
 ) {
+  // Passing a whole defect again within a metre changes nothing about it.
+  claim defects.size == (old defects).size
+  claim every id, defect in old defects {
+    every whole in defect.wholes {
+      if is_marked_near(placement, pipe_length, id, whole) { defects[id] == defect }
+    }
+  }
+
   entry = placement.entry
   sightings = sightings_in(placement.marks)
 
   // Whether a pass is a repeat, or whole, depends only on where its own survey placed it.
   var repeated = Map<DefectId, Stretch>()
   for id, seen in sightings {
+    invariant every done, _ in sightings {
+      if not _rest.has(done) {
+        done < defects.size and every whole in defects[done].wholes {
+          if is_marked_near(placement, pipe_length, done, whole) { repeated.has(done) }
+        }
+      }
+    }
+
     if defects[id].repeated_by(seen, entry, pipe_length) is some(whole) {
       repeated[id] = whole
     } else if not defects[id].wholes.is_empty() {
       warnings.push(Warning { line: seen.start.line, doubt: :far_from_earlier(id) })
+    }
+  }
+
+  prove every id, _ in sightings {
+    every whole in defects[id].wholes {
+      if is_marked_near(placement, pipe_length, id, whole) { repeated.has(id) }
     }
   }
 
@@ -59,9 +81,22 @@ fn add_survey(
 
   var others = placement.marks.filter(mark => not repeated.has(mark.defect))
   placing.hold_to_limits(edit others, limits, edit warnings)
+  prove every mark in others { sightings.has(mark.defect) and not repeated.has(mark.defect) }
   for id, held in sightings_in(others) {
+    invariant defects.size == (old defects).size
+    invariant every other, defect in old defects {
+      if repeated.has(other) or not sightings.has(other) { defects[other] == defect }
+    }
+
     is_whole = sightings[id].is_whole(placement.reach)
     defects[id].record(entry, pass_of(held, entry, pipe_length), is_whole)
+  }
+}
+
+spec fn is_marked_near(placement: Placement, pipe_length: Int, id: Int, whole: Stretch) -> Bool {
+  every mark in placement.marks {
+    distance = if placement.entry is :a { mark.pin.depth } else { pipe_length - mark.pin.depth }
+    if mark.defect == id { whole.from - 1000 <= distance <= whole.to + 1000 }
   }
 }
 

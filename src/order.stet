@@ -31,16 +31,37 @@ pub fn keep_order(proposed: [Pin]) -> List<Pin> {
   kept
 }
 
+spec fn is_on_its_side(pin: Pin, limit: Pin) -> Bool {
+  (if pin.count <= limit.count { pin.depth <= limit.depth })
+    and (if pin.count >= limit.count { pin.depth >= limit.depth })
+}
+
+// Whether nothing with this count could be on its side of both limits.
+spec fn conflict_at(count: Int, a: Pin, b: Pin) -> Bool {
+  (a.count <= count <= b.count and a.depth > b.depth)
+    or (b.count <= count <= a.count and b.depth > a.depth)
+}
+
+// Whether the pin is on its side of every limit that doesn't conflict with an earlier one.
+pub spec fn respects(pin: Pin, limits: [Pin]) -> Bool {
+  every later in 0..limits.size {
+    is_on_its_side(pin, limits[later])
+      or any earlier in 0..later { conflict_at(pin.count, limits[earlier], limits[later]) }
+  }
+}
+
 // Keeps each pin on its side of each limit, going by count. One that would cross a limit, or has
 // its count, goes level with it. If a pin can't meet two limits, the earlier one wins.
 pub fn keep_sides(proposed: [Pin], limits: [Pin]) -> List<Pin> {
+  claim is_in_order(result)
+  claim result.size == proposed.size
+  claim every at in 0..result.size { result[at].count == proposed[at].count }
+  claim every pin in result { respects(pin, limits) }
+
   var line = PinLine {}
   for pin in proposed.sorted_by(pin => pin.count) { _ = line.add(pin) }
-
-  // The earliest goes last, so that it has the last word.
-  for limit in reverse limits { line.make_way_for(limit) }
-
-  proposed.map(pin => line.pins[line.pins.partition_point(other => other.count < pin.count)])
+  line.keep_sides(limits)
+  proposed.map(pin => line.with_count(pin.count))
 }
 
 // The pins so far, sorted by count.
@@ -71,7 +92,37 @@ fn PinLine.add(edit self, proposed: Pin) -> Pin {
   pin
 }
 
+fn PinLine.with_count(self, count: Count) -> Pin {
+  claim @pins.has(result) and result.count == count
+
+  pin = @pins[@pins.partition_point(other => other.count < count)]
+  if pin.count != count { panic("it was added") }
+  pin
+}
+
+fn PinLine.keep_sides(edit self, limits: [Pin]) {
+  claim every pin in @pins { respects(pin, limits) }
+
+  // The earliest goes last, so that it has the last word.
+  for done, limit in reverse limits {
+    invariant every at in 0..@pins.size {
+      every later in done..limits.size {
+        is_on_its_side(@pins[at], limits[later]) or any earlier in done..later {
+          conflict_at(@pins[at].count, limits[earlier], limits[later])
+        }
+      }
+    }
+
+    @make_way_for(limit)
+  }
+}
+
 fn PinLine.make_way_for(edit self, limit: Pin) {
+  claim @pins.size == (old @pins).size
+  claim every at, pin in old @pins {
+    @pins[at] == if is_on_its_side(pin, limit) { pin } else { Pin { ..pin, depth: limit.depth } }
+  }
+
   // The pins are in order, so those that have to move are next to each other.
   first = @pins.partition_point(pin => pin.count < limit.count and pin.depth <= limit.depth)
   end = @pins.partition_point(pin => pin.count <= limit.count or pin.depth < limit.depth)

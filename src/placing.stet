@@ -65,10 +65,23 @@ fn hold_in_order(edit marks: List<Mark>, edit warnings: List<Warning>) {
 
 // Keeps a survey's marks on their sides of limits that earlier surveys set.
 pub fn hold_to_limits(edit marks: List<Mark>, limits: [Pin], edit warnings: List<Warning>) {
+  claim every mark in marks { order.respects(mark.pin, limits) }
+  claim every a in marks {
+    every b in marks {
+      if a.pin.count <= b.pin.count { a.pin.depth <= b.pin.depth }
+    }
+  }
+
   move_marks(edit marks, order.keep_sides(marks.map(mark => mark.pin), limits), edit warnings)
 }
 
 fn move_marks(edit marks: List<Mark>, pins: [Pin], edit warnings: List<Warning>) {
+  require pins.size == marks.size
+  claim marks.size == (old marks).size
+  claim every at, mark in marks {
+    mark.pin == pins[at] and mark.defect == (old marks)[at].defect
+  }
+
   for at, pin in pins {
     edit mark = marks[at]
     if mark.pin == pin { continue }

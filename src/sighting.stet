@@ -8,6 +8,14 @@ pub data Sighting { start: Mark, end: Mark? }
 
 // Returns the sightings in the order that they were started.
 pub fn sightings_in(marks: [Mark]) -> Map<DefectId, Sighting> {
+  claim every id, seen in result {
+    marks.has(seen.start)
+      and seen.start.defect == id
+      and if seen.end is some(end) { marks.has(end) and end.defect == id }
+  }
+
+  claim every mark in marks { result.has(mark.defect) }
+
   var sightings = Map<DefectId, Sighting>()
   for mark in marks {
     match mark.edge {
