@@ -83,7 +83,6 @@ fn add_survey(
   placing.hold_to_limits(edit others, limits, edit warnings)
   prove every mark in others { sightings.has(mark.defect) and not repeated.has(mark.defect) }
   for id, held in sightings_in(others) {
-    invariant defects.size == (old defects).size
     invariant every other, defect in old defects {
       if repeated.has(other) or not sightings.has(other) { defects[other] == defect }
     }

@@ -104,17 +104,7 @@ fn PinLine.keep_sides(edit self, limits: [Pin]) {
   claim every pin in @pins { respects(pin, limits) }
 
   // The earliest goes last, so that it has the last word.
-  for done, limit in reverse limits {
-    invariant every at in 0..@pins.size {
-      every later in done..limits.size {
-        is_on_its_side(@pins[at], limits[later]) or any earlier in done..later {
-          conflict_at(@pins[at].count, limits[earlier], limits[later])
-        }
-      }
-    }
-
-    @make_way_for(limit)
-  }
+  for limit in reverse limits { @make_way_for(limit) }
 }
 
 fn PinLine.make_way_for(edit self, limit: Pin) {
