@@ -54,7 +54,8 @@ The owner has settled these:
 - Whether a pass is whole goes by where its own survey placed it, before a repeat moves its marks.
   Later passes are compared with where it ended up.
 - If both marks of a repeat have the same count, its start is the shallower.
-- A repeat limits only marks, and not how far the camera took a defect that isn't ended.
+- A repeat limits only marks, and not how far the camera took a defect that isn't ended. If its
+  start is moved deeper than that, the pass is a single spot there.
 - Ending a defect that the same survey hasn't started is a mistake in the run.
 - The old logger gives a defect the counter at its first start, and extends it away from the manhole
   by all the travel while it was open. One that's never ended goes on growing to the survey's end.

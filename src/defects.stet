@@ -1,6 +1,6 @@
 // Makes one defect out of all the passes that the surveys made along it.
 import ./pipe { Distance, Manhole, Stretch }
-import ./placing { Placement, Warning }
+import ./placing { Mark, Placement, Warning }
 import ./run { DefectId }
 import ./sighting { Sighting, sightings_in }
 
@@ -42,36 +42,19 @@ fn add_survey(
   claim defects.size == (old defects).size
   claim every id, defect in old defects {
     every whole in defect.wholes {
-      if is_marked_near(placement, pipe_length, id, whole) { defects[id] == defect }
+      is_repeat = every mark in placement.marks {
+        if mark.defect == id { is_near(mark, placement.entry, pipe_length, whole) }
+      }
+
+      if is_repeat { defects[id] == defect }
     }
   }
 
   entry = placement.entry
-  sightings = sightings_in(placement.marks)
 
   // Whether a pass is a repeat, or whole, depends only on where its own survey placed it.
-  var repeated = Map<DefectId, Stretch>()
-  for id, seen in sightings {
-    invariant every done, _ in sightings {
-      if not _rest.has(done) {
-        done < defects.size and every whole in defects[done].wholes {
-          if is_marked_near(placement, pipe_length, done, whole) { repeated.has(done) }
-        }
-      }
-    }
-
-    if defects[id].repeated_by(seen, entry, pipe_length) is some(whole) {
-      repeated[id] = whole
-    } else if not defects[id].wholes.is_empty() {
-      warnings.push(Warning { line: seen.start.line, doubt: :far_from_earlier(id) })
-    }
-  }
-
-  prove every id, _ in sightings {
-    every whole in defects[id].wholes {
-      if is_marked_near(placement, pipe_length, id, whole) { repeated.has(id) }
-    }
-  }
+  sightings = sightings_in(placement.marks)
+  repeated = find_repeats(defects, sightings, entry, pipe_length, edit warnings)
 
   limits = placement.marks.filter_map(mark => {
     whole = try repeated.get(mark.defect)
@@ -92,11 +75,39 @@ fn add_survey(
   }
 }
 
-spec fn is_marked_near(placement: Placement, pipe_length: Int, id: Int, whole: Stretch) -> Bool {
-  every mark in placement.marks {
-    distance = if placement.entry is :a { mark.pin.depth } else { pipe_length - mark.pin.depth }
-    if mark.defect == id { whole.from - 1000 <= distance <= whole.to + 1000 }
+// Returns the whole pass that each repeat is of, and warns of sightings that are too far from one.
+fn find_repeats(
+  defects: [Defect],
+  sightings: Map<DefectId, Sighting>,
+  entry: Manhole,
+  pipe_length: Distance,
+  edit warnings: List<Warning>,
+) -> Map<DefectId, Stretch> {
+  claim every id, defect in defects {
+    every whole in defect.wholes {
+      if sightings.get(id) is some(seen)
+          and is_near(seen.start, entry, pipe_length, whole)
+          and is_near(seen.end else seen.start, entry, pipe_length, whole) {
+        result.has(id)
+      }
+    }
   }
+
+  var repeated = Map<DefectId, Stretch>()
+  for id, seen in sightings {
+    if defects[id].repeated_by(seen, entry, pipe_length) is some(whole) {
+      repeated[id] = whole
+    } else if not defects[id].wholes.is_empty() {
+      warnings.push(Warning { line: seen.start.line, doubt: :far_from_earlier(id) })
+    }
+  }
+
+  repeated
+}
+
+spec fn is_near(mark: Mark, entry: Manhole, pipe_length: Int, whole: Stretch) -> Bool {
+  distance = if entry is :a { mark.pin.depth } else { pipe_length - mark.pin.depth }
+  whole.from - 1000 <= distance <= whole.to + 1000
 }
 
 // Returns the whole pass that the sighting repeats, if there is one.
