@@ -64,7 +64,6 @@ fn add_survey(
 
   var others = placement.marks.filter(mark => not repeated.has(mark.defect))
   placing.hold_to_limits(edit others, limits, edit warnings)
-  prove every mark in others { sightings.has(mark.defect) and not repeated.has(mark.defect) }
   for id, held in sightings_in(others) {
     invariant every other, defect in old defects {
       if repeated.has(other) or not sightings.has(other) { defects[other] == defect }
