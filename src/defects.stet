@@ -12,7 +12,8 @@ pub data Pass { stretch: Stretch, is_ended: Bool }
 pub type Defect {
   from_a: Pass? = none,
   from_b: Pass? = none,
-  wholes: List<Stretch> = [],  // Those of the two passes that are whole, the earlier first.
+  // Those of the two passes that are whole, the earlier first.
+  pub readonly wholes: List<Stretch> = [],
 }
 
 // The defects are listed by their ids. The warnings include each placement's own.

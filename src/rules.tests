@@ -2,7 +2,7 @@
 import ./coverage
 import ./defects
 import ./pipe { Manhole }
-import ./placing
+import ./placing { Warning }
 import ./scripts { short_run }
 
 data Outcome {
@@ -131,19 +131,53 @@ fn script_of(lines: [Line]) -> List<Text> {
   script
 }
 
+// Whether a repeat held one of the defect's marks level with an edge beyond the gap, which was seen
+// from the other manhole. In a pipe this short, every pass of a defect that's whole is a repeat.
+fn is_held_across(script: [Text], name: Str, gap_from: Int, gap_to: Int) -> Bool {
+  inspected = short_run(script.join("; "))
+  placements = inspected.surveys.map(survey => placing.place(survey, 1000, 1000))
+  warnings = defects.gather(placements, inspected.defect_names.size, 1000).warnings
+  for at, survey in placements {
+    earlier = defects.gather(placements[..at], inspected.defect_names.size, 1000).defects
+    for mark in survey.marks {
+      if inspected.defect_names[mark.defect] != name
+          or not earlier[mark.defect].wholes.is_empty()
+          or not warnings.has(Warning { line: mark.line, doubt: :held_in_order(mark.defect) }) {
+        continue
+      }
+
+      is_after_repeat = survey.marks.any(repeat => {
+        whole = earlier[repeat.defect].wholes.first() else return false
+        repeat.pin.count <= mark.pin.count
+          and if survey.entry is :a { whole.to >= gap_to } else { whole.from <= gap_from }
+      })
+
+      if is_after_repeat { return true }
+    }
+  }
+
+  false
+}
+
 test "no defect is put outside the pipe, or where nobody looked" (lines: List<Line>) {
-  outcome = outcome_of(script_of(lines))
+  script = script_of(lines)
+  outcome = outcome_of(script)
   for name, parts in outcome.defects {
     expect not parts.is_empty()
     for (from, to) in parts {
       expect 0 <= from <= to <= 1000
       (gap_from, gap_to) = outcome.unseen else continue
-
-      // A mark may be held level with an edge that was seen from the other side of the gap.
-      is_held_across = outcome.held.has(name) and from <= gap_from and to >= gap_to
-      expect to <= gap_from or from >= gap_to or is_held_across
+      expect to <= gap_from
+        or from >= gap_to
+        or (from <= gap_from and to >= gap_to and is_held_across(script, name, gap_from, gap_to))
     }
   }
+}
+
+test "a defect that only its own survey held has no excuse to span unseen pipe" {
+  script: List<Text> = ["survey A; +200; at J1; +50; start a; +50; -70; at J1; +40; start b"]
+  expect outcome_of(script).held.has("b")
+  expect not is_held_across(script, "b", 300, 1000)
 }
 
 test "a reset after every line changes nothing" (lines: List<Line>) {
@@ -177,4 +211,6 @@ test "a mark goes level with a repeated defect even across unseen pipe" {
     unseen: (0, 999),
     held: Set.of(["a"]),
   }
+
+  expect is_held_across(script, "a", 0, 999)
 }
