@@ -99,13 +99,13 @@ fn move_marks(edit marks: List<Mark>, pins: [Pin], edit warnings: List<Warning>)
 fn correct(points: [Point], wheel: Wheel, edit warnings: List<Warning>) -> List<Int> {
   var correction = Correction.new(wheel)
   for point in points {
-    correction.add(point.reading)
-    if point.reason is :joint(line, name, depth) and not correction.use_joint(depth) {
+    if point.reason is :joint(line, name, depth)
+        and not correction.use_joint(point.reading, depth) {
       warnings.push(Warning { line, doubt: :joint_not_used(name) })
     }
   }
 
-  correction.depths()
+  points.map(point => correction.depth_of(point.reading))
 }
 
 // For each depth, returns the greatest from there on. The camera can't leave the pipe, so any cable

@@ -74,3 +74,18 @@ test "slip on the way out isn't blamed on an earlier reversal inside a defect" {
   expect depths_of("survey A; +200; at J1; +20; start a; +50; {inside}; end a; {way_out}; at J1")
     == [220, 270]
 }
+
+test "marking one defect doesn't change which steps a joint blames for slip" {
+  // The camera is at its deepest twice, and the slip belongs to the way out after the second time.
+  other = each("", "start b")
+  script = "survey A; +200; at J1; +100; -50; +50; {other}; -40; start a; -40; at J1"
+  expect depths_of(script).last() == 250
+}
+
+test "slip that the way out is too short for goes back no further than needed" {
+  // The joint shows 60 steps of slip. The way out has only 20, and the last reversal has the rest.
+  other = each("", "start b")
+  script = "survey A; +200; at J1; +50; -40; start a; +40; {other}; -30; +60; -20; at J1"
+  expect depths_of(script)[0] == 210
+  expect placed(script).reach == 250
+}

@@ -9,10 +9,13 @@ pub type Reason =
   | joint(line: Int, name: Text, depth: Distance)
   | mark(line: Int, defect: DefectId, edge: Edge)
 
+// The steps so far, either way, that didn't raise the highest count.
+pub type Retraced = Count where it >= 0
+
 pub data Reading {
   count: Count = 0,
-  highest_count: Count = 0,
-  retraced: Int = 0,  // The steps so far, either way, that didn't raise the highest count.
+  retraced: Retraced = 0,
+  retraced_at_deepest: Retraced = 0,  // As it was when the count was last at its highest.
 }
 
 pub data Point { reading: Reading, reason: Reason }
@@ -39,6 +42,7 @@ pub fn follow(survey: Survey, pipe_length: Distance) -> List<Point> {
 
 type Track {
   now: Reading = Reading {},
+  highest_count: Count = 0,
   deepest_since_observation: Reading = Reading {},
   marked: Set<(DefectId, Edge)> = Set(),
   points: List<Point> = [],
@@ -48,12 +52,13 @@ type Track {
 
 fn Track.turn(edit self, step: Step) {
   @now.count += step
-  if @now.count > @now.highest_count {
-    @now.highest_count = @now.count
+  if @now.count > @highest_count {
+    @highest_count = @now.count
   } else {
     @now.retraced += step.abs()
   }
 
+  if @now.count == @highest_count { @now.retraced_at_deepest = @now.retraced }
   if @now.count > @deepest_since_observation.count { @deepest_since_observation = @now }
 }
 

@@ -26,5 +26,5 @@ test "only a defect's first start and first end are kept" {
 
 test "backing up and coming forward again are retraced, and new ground isn't" {
   points = follow(short_run("survey A; +50; -20; +100").surveys[0], 1000)
-  expect points[0].reading == Reading { count: 130, highest_count: 130, retraced: 40 }
+  expect points[0].reading == Reading { count: 130, retraced: 40, retraced_at_deepest: 40 }
 }
