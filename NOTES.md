@@ -2,6 +2,10 @@
 
 ## Open questions about the spec
 
+- **How far did the camera get, if slip would put a turn with less cable out deeper than the one with
+  the most?** It's taken to be the one with the most, between one used joint and the next, since the
+  other rests on a guess at where the slip fell. So in doubt, pipe is reported as unseen. A mark that
+  the slip would put beyond that point goes level with it, with a warning.
 - **What if a defect is seen whole only after a pass from the same manhole was closed at a
   blockage?** The first finished pass stands, so the whole one doesn't, and nothing is a repeat of it.
   A pass from the other end then joins the first as a half would.
@@ -24,7 +28,7 @@ The owner has settled these:
 2. Corrections never change the order of observations along the pipe, also between a repeated defect
    and the others that the repeating survey marked.
 3. Any stretch that the camera didn't reach is reported as unseen, with exact start and end
-   distances, and no other stretch is.
+   distances, and no other stretch is. What was marked has no bearing on it.
 4. A joint that's used for correction lands on its known distance, and nothing lands outside the pipe.
 5. Resetting the counter never moves a defect.
 6. A defect that's seen from both ends is one defect, and no part of it is counted twice.

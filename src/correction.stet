@@ -6,8 +6,8 @@
 //
 // It's told only of the joints, so marking one defect can't change how another is corrected.
 import ./pipe { Count, Distance, Wheel }
+import ./reading { Reading, Retraced }
 import ./scale { Anchor, Scale }
-import ./track { Reading, Retraced }
 
 // `gap` steps went uncounted while the steps retraced rose from `from` to `to`, and `earlier` steps
 // before that. A gap larger than the steps retraced would turn some of those steps around.

@@ -252,3 +252,35 @@ test "roots that B saw after a repeated crack stay after it" with scenarios {
     """
   expect_report(surveys, expected)
 }
+
+// The camera goes to 10 m, back to 7, on to 9.9, and meets the joint at 4.7 on its way out.
+fn slipping_return(at_second_turn: Str) -> Text {
+  "joint J 5; survey A; +500; at J; +500; -300; +290; {at_second_turn}; -520; at J"
+}
+
+test "slip on the way out doesn't move the start of the unseen pipe" with scenarios {
+  expected = """
+    Distances are in metres from manhole A.
+    Defects that differ: 0 of 0
+    Unseen: 10.000 to 20.000 (10.000 m)
+
+    """
+  expect_report([slipping_return("")], expected)
+}
+
+test "nor does a mark that the slip would put beyond it" with scenarios {
+  expected = """
+    Distances are in metres from manhole A.
+    Defects that differ: 1 of 1
+
+    defect  logger     from      to  length
+    hole    old (A)   9.900   9.900   0.000
+    hole    new      10.000  10.000   0.000
+
+    Unseen: 10.000 to 20.000 (10.000 m)
+    Warning: line 10: hole was only partly corrected, or it would be further in than the camera went
+    Warning: line 11: hole was only partly corrected, or it would be further in than the camera went
+
+    """
+  expect_report([slipping_return("start hole; end hole")], expected)
+}

@@ -1,9 +1,8 @@
 // Gives each of a survey's marks a depth, corrected by the joints that the camera met.
-import ./correction { Correction }
 import ./order { Pin }
 import ./pipe { Distance, Manhole, Wheel }
 import ./run { DefectId, Edge, Survey }
-import ./track { Point }
+import ./track
 
 pub data Mark {
   line: Int,
@@ -18,6 +17,7 @@ pub data Mark {
 pub type Doubt =
   | joint_not_used(name: Text)
   | outside_pipe(DefectId)
+  | beyond_reach(DefectId)
   | held_in_order(DefectId)
   | far_from_earlier(DefectId)
 
@@ -32,25 +32,37 @@ pub fn place(survey: Survey, pipe_length: Distance, wheel: Wheel) -> Placement {
     }
   }
 
-  points = track.follow(survey, pipe_length)
-  var warnings = List<Warning>()
-  depths = correct(points, wheel, edit warnings)
-  deepest_after = deepest_from_each(depths, pipe_length)
+  followed = track.follow(survey, pipe_length, wheel)
+  reaches = followed.route.reaches(pipe_length)
+  reach = reaches[0]
+  deepest_in_leg = followed.deepest_after_each()
+  var warnings = followed.unused_joints.map(joint => {
+    Warning { line: joint.line, doubt: :joint_not_used(joint.name) }
+  })
 
   var marks = List<Mark>()
-  for at, point in points {
-    :mark(line, defect, edge) = point.reason else continue
-    pin = Pin { count: point.reading.count, depth: depths[at].clamp(0, pipe_length) }
-    if pin.depth != depths[at] {
-      warnings.push(Warning { line, doubt: :outside_pipe(defect) })
+  for at, note in followed.notes {
+    corrected = followed.route.depth_of(note.reading)
+    pin = Pin { count: note.reading.count, depth: corrected.clamp(0, reach) }
+    if pin.depth != corrected {
+      is_outside = corrected < 0 or reach == pipe_length
+      doubt: Doubt = if is_outside {
+        :outside_pipe(note.defect)
+      } else {
+        :beyond_reach(note.defect)
+      }
+
+      warnings.push(Warning { line: note.line, doubt })
     }
 
-    marks.push(Mark { line, defect, edge, pin, deepest_after: deepest_after[at] })
+    furthest = max(followed.route.depth_of(deepest_in_leg[at]), reaches[note.leg + 1])
+    deepest_after = furthest.clamp(pin.depth, reach)
+    marks.push(Mark { line: note.line, defect: note.defect, edge: note.edge, pin, deepest_after })
   }
 
   hold_in_order(edit marks, edit warnings)
   warnings.sort_by(warning => warning.line)
-  Placement { entry: survey.entry, reach: deepest_after[0], marks, warnings }
+  Placement { entry: survey.entry, reach, marks, warnings }
 }
 
 fn hold_in_order(edit marks: List<Mark>, edit warnings: List<Warning>) {
@@ -93,29 +105,4 @@ fn move_marks(edit marks: List<Mark>, pins: [Pin], edit warnings: List<Warning>)
     mark.pin = pin
     mark.deepest_after = max(mark.deepest_after, pin.depth)
   }
-}
-
-// Returns a depth for each point.
-fn correct(points: [Point], wheel: Wheel, edit warnings: List<Warning>) -> List<Int> {
-  var correction = Correction.new(wheel)
-  for point in points {
-    if point.reason is :joint(line, name, depth)
-        and not correction.use_joint(point.reading, depth) {
-      warnings.push(Warning { line, doubt: :joint_not_used(name) })
-    }
-  }
-
-  points.map(point => correction.depth_of(point.reading))
-}
-
-// For each depth, returns the greatest from there on. The camera can't leave the pipe, so any cable
-// beyond its length is slack.
-fn deepest_from_each(depths: [Int], pipe_length: Distance) -> List<Distance> {
-  var deepest = List<Distance>.filled(depths.size, 0), so_far: Distance = 0
-  for at, depth in reverse depths {
-    so_far = max(so_far, depth.clamp(0, pipe_length))
-    deepest[at] = so_far
-  }
-
-  deepest
 }

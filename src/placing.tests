@@ -87,5 +87,18 @@ test "slip that the way out is too short for goes back no further than needed" {
   other = each("", "start b")
   script = "survey A; +200; at J1; +50; -40; start a; +40; {other}; -30; +60; -20; at J1"
   expect depths_of(script)[0] == 210
-  expect placed(script).reach == 250
+  expect placed(script).reach == 240  // The most cable was out at 280, which takes 40 of the slip.
+}
+
+test "neither a mark nor a joint that's left out changes the reach" {
+  // The slip puts the second turn at 454, though less cable was out there than at the first.
+  noted = each("", "start a", "at J1")
+  script = "survey A; +200; at J1; +100; at J2; +50; -40; +39; {noted}; -59; at J2"
+  expect placed(script).reach == 450
+}
+
+test "a defect that isn't ended stops at the same place whatever is marked after it" {
+  other = each("", "start b")
+  script = "survey A; +200; at J1; +200; -100; +50; start a; +20; -40; +39; {other}; -199; at J1"
+  expect placed(script).marks[0].deepest_after == 381
 }

@@ -54,6 +54,9 @@ fn describe_doubt(warning: Warning, defect_names: [Text]) -> Text {
     :outside_pipe(defect) => {
       "the cable puts {defect_names[defect]} outside the pipe, so it was moved to the manhole"
     }
+    :beyond_reach(defect) => {
+      "{defect_names[defect]} was only partly corrected, or it would be further in than the camera went"
+    }
     :held_in_order(defect) => {
       "{defect_names[defect]} was only partly corrected, or it would have passed an earlier mark"
     }

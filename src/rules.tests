@@ -187,6 +187,11 @@ test "a reset after every line changes nothing" (lines: List<Line>) {
   expect outcome_of(with_resets) == outcome_of(script)
 }
 
+test "the unseen pipe is the same if nothing is marked" (lines: List<Line>) {
+  unmarked = lines.filter(line => line is not (:start(_) | :end(_)))
+  expect outcome_of(script_of(unmarked)).unseen == outcome_of(script_of(lines)).unseen
+}
+
 test "backing up and repeating every mark changes nothing" (lines: List<Line>, back: u8) {
   script = script_of(lines)
   var again = copy script

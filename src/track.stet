@@ -1,65 +1,59 @@
-// Decodes a survey's pulses, and keeps the count at each moment that matters. The count is the sum
-// of the decoder's steps, so resetting the old logger's counter doesn't touch it.
+// Decodes a survey's pulses, follows its route, and keeps the reading at each mark. The count is
+// the sum of the decoder's steps, so resetting the old logger's counter doesn't touch it.
 import ./decoder { Decoder, Step }
-import ./pipe { Count, Distance }
+import ./pipe { Distance, Wheel }
+import ./reading { Reading, deeper }
+import ./route { Route }
 import ./run { DefectId, Edge, Survey }
 
-pub type Reason =
-  | deepest  // The camera went no deeper between the observations on either side of this.
-  | joint(line: Int, name: Text, depth: Distance)
-  | mark(line: Int, defect: DefectId, edge: Edge)
-
-// The steps so far, either way, that didn't raise the highest count.
-pub type Retraced = Count where it >= 0
-
-pub data Reading {
-  count: Count = 0,
-  retraced: Retraced = 0,
-  retraced_at_deepest: Retraced = 0,  // As it was when the count was last at its highest.
+// A mark as it was made.
+pub data Note {
+  line: Int,
+  defect: DefectId,
+  edge: Edge,
+  reading: Reading,
+  leg: Size,
+  deepest: Reading,  // From here to the next note, or to the end of the leg.
 }
 
-pub data Point { reading: Reading, reason: Reason }
+pub data UnusedJoint { line: Int, name: Text }
 
-// Returns the points in the order they happened. A defect has at most one start and one end.
-pub fn follow(survey: Survey, pipe_length: Distance) -> List<Point> {
-  var decoder = Decoder.open(), track = Track {}
+// The notes are in the order they were made. A defect has at most one start and one end.
+pub type Track {
+  pub readonly route: Route,
+  pub readonly notes: List<Note> = [],
+  pub readonly unused_joints: List<UnusedJoint> = [],
+  marked: Set<(DefectId, Edge)> = Set(),
+}
+  // A mark is never forgotten, however the camera moves afterward.
+  claim every method { @marked.has_all(old @marked) }
+
+pub fn follow(survey: Survey, pipe_length: Distance, wheel: Wheel) -> Track {
+  var decoder = Decoder.open(), track = Track { route: Route.new(wheel) }
   for event in survey.events {
     match event.action {
-      :pulses(burst) => burst.each_batch(samples => {
-        for step in decoder.decode(samples) { track.turn(step) }
-      })
+      :pulses(burst) => burst.each_batch(samples => track.advance(decoder.decode(samples)))
       :reset => {}
       :at_joint(name, distance) => {
-        track.observe(:joint(event.line, name, survey.entry.convert(pipe_length, distance)))
+        track.meet_joint(event.line, name, survey.entry.convert(pipe_length, distance))
       }
       :mark(defect, edge) => track.mark(event.line, defect, edge)
     }
   }
 
-  track.note_deepest()
-  take track.points
+  track
 }
 
-type Track {
-  now: Reading = Reading {},
-  highest_count: Count = 0,
-  deepest_since_observation: Reading = Reading {},
-  marked: Set<(DefectId, Edge)> = Set(),
-  points: List<Point> = [],
-}
-  // A mark is never forgotten, however the camera moves afterward.
-  claim every method { @marked.has_all(old @marked) }
-
-fn Track.turn(edit self, step: Step) {
-  @now.count += step
-  if @now.count > @highest_count {
-    @highest_count = @now.count
-  } else {
-    @now.retraced += step.abs()
+fn Track.advance(edit self, steps: [Step]) {
+  deepest = @route.advance(steps)
+  leg = @route.current_leg()
+  if edit @notes.last() is some(note) and note.leg == leg {
+    note.deepest = deeper(note.deepest, deepest)
   }
+}
 
-  if @now.count == @highest_count { @now.retraced_at_deepest = @now.retraced }
-  if @now.count > @deepest_since_observation.count { @deepest_since_observation = @now }
+fn Track.meet_joint(edit self, line: Int, name: Str, depth: Distance) {
+  if not @route.meet_joint(depth) { @unused_joints.push(UnusedJoint { line, name }) }
 }
 
 fn Track.mark(edit self, line: Int, defect: DefectId, edge: Edge) {
@@ -67,22 +61,26 @@ fn Track.mark(edit self, line: Int, defect: DefectId, edge: Edge) {
   claim if (old @marked).has((defect, edge)) {
     identical(self, old self)
   } else {
-    @points.last() == Point { reading: @now, reason: :mark(line, defect, edge) }
+    @notes.last() is some(note)
+      and (note.line, note.defect, note.edge, note.reading) == (line, defect, edge, @route.now)
   }
 
   claim @marked.has((defect, edge))
 
   if @marked.has((defect, edge)) { return }
   @marked.add((defect, edge))
-  @observe(:mark(line, defect, edge))
+  now = @route.now
+  @notes.push(Note { line, defect, edge, reading: now, leg: @route.current_leg(), deepest: now })
 }
 
-fn Track.observe(edit self, take reason: Reason) {
-  @note_deepest()
-  @points.push(Point { reading: @now, reason })
-}
+// For each note, returns the reading at which the most cable was out in the rest of its leg.
+pub fn Track.deepest_after_each(self) -> List<Reading> {
+  var deepest = @notes.map(note => note.deepest)
+  for at in reverse 1..@notes.size {
+    if @notes[at - 1].leg == @notes[at].leg {
+      deepest[at - 1] = deeper(deepest[at - 1], deepest[at])
+    }
+  }
 
-fn Track.note_deepest(edit self) {
-  @points.push(Point { reading: @deepest_since_observation, reason: :deepest })
-  @deepest_since_observation = @now
+  deepest
 }

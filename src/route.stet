@@ -1,0 +1,64 @@
+// Where the camera went in one survey, going by the wheel and the joints alone. It's never told of
+// a mark, so how far it reached can't depend on what the crew marked.
+import ./correction { Correction }
+import ./decoder { Step }
+import ./pipe { Count, Distance, Wheel }
+import ./reading { Reading, deeper }
+
+// The camera's travel from the manhole, or from a joint that was used, to the next one that was.
+// Counts can be compared within a leg, but a joint may show slip between one leg and another.
+pub data Leg { start: Reading, start_depth: Distance, deepest: Reading }
+
+pub type Route {
+  pub readonly now: Reading = Reading {},
+  pub readonly legs: List<Leg> = [Leg { start: Reading {}, start_depth: 0, deepest: Reading {} }],
+  highest_count: Count = 0,
+  correction: Correction,
+}
+
+pub fn Route.new(wheel: Wheel) -> Route { Route { correction: Correction.new(wheel) } }
+
+pub fn Route.current_leg(self) -> Size { @legs.size - 1 }
+
+// Turns the wheel, and returns the reading at which the most cable was out while it did.
+pub fn Route.advance(edit self, steps: [Step]) -> Reading {
+  var now = @now, deepest = @now, highest_count = @highest_count
+  for step in steps {
+    now.count += step
+    if now.count > highest_count { highest_count = now.count } else { now.retraced += step.abs() }
+    if now.count == highest_count { now.retraced_at_deepest = now.retraced }
+    deepest = deeper(deepest, now)
+  }
+
+  edit leg = @legs[@legs.size - 1]
+  leg.deepest = deeper(leg.deepest, deepest)
+  @now = now
+  @highest_count = highest_count
+  deepest
+}
+
+// Takes the camera to be at a joint. Returns false, and changes nothing, if it can't be.
+pub fn Route.meet_joint(edit self, depth: Distance) -> Bool {
+  if not @correction.use_joint(@now, depth) { return false }
+  @legs.push(Leg { start: @now, start_depth: depth, deepest: @now })
+  true
+}
+
+// A later joint can change the answer. It's outside the pipe if the count is.
+pub fn Route.depth_of(self, reading: Reading) -> Int { @correction.depth_of(reading) }
+
+// For each leg, returns the furthest that the camera went from its start on, and then 0 for the end
+// of the survey. So the first is the survey's reach.
+//
+// A leg is taken to be deepest where the most cable was out. Its share of some slip may put another
+// moment deeper, but that's a guess, and no reason to say that the pipe was seen. The camera can't
+// leave the pipe, so any cable beyond its length is slack.
+pub fn Route.reaches(self, pipe_length: Distance) -> List<Distance> {
+  var reaches = List<Distance>.filled(@legs.size + 1, 0)
+  for at, leg in reverse @legs {
+    furthest = max(@depth_of(leg.deepest), leg.start_depth)
+    reaches[at] = max(reaches[at + 1], min(furthest, pipe_length))
+  }
+
+  reaches
+}
