@@ -15,16 +15,53 @@ data Slip { from: Retraced, to: Retraced, gap: Int, earlier: Int }
   where from < to and from - to <= gap <= to - from and -from <= earlier <= from
 
 pub type Correction {
-  scale: Scale,
+  pub readonly scale: Scale,
   slips: List<Slip> = [],
-  settled: Retraced = 0,  // The steps retraced at the last joint. No more slip is put before that.
+  // The steps retraced at the last joint. No more slip is put before that.
+  pub readonly settled: Retraced = 0,
 }
+  claim every slip in @slips { slip.to <= @settled }
+  claim every later in 0..@slips.size {
+    every earlier in 0..later { @slips[earlier].to <= @slips[later].from }
+  }
 
 pub fn Correction.new(wheel: Wheel) -> Correction { Correction { scale: Scale.new(wheel) } }
+
+// Whether the reading is at a joint of that depth, and no later slip can move it from there.
+pub spec fn Correction.is_fixed(self, reading: Reading, depth: Int) -> Bool {
+  reading.retraced <= @settled and any anchor in @scale.anchors {
+    anchor.depth == depth and anchor.count == reading.count + @slip_at(reading.retraced)
+  }
+}
+
+// A joint's first meeting has to be in order with the others. A later one may show as much slip as
+// there were steps retraced since the last joint. The likelier cause of more than that is that the
+// crew named the wrong joint.
+spec fn Correction.fits(self, reading: Reading, depth: Int) -> Bool {
+  count = reading.count + @slip_at(reading.retraced)
+  is_first_and_in_order = every anchor in @scale.anchors {
+    (anchor.count < count and anchor.depth < depth)
+      or (anchor.count > count and anchor.depth > depth)
+  }
+
+  is_first_and_in_order or any anchor in @scale.anchors {
+    anchor.depth == depth and (anchor.count - count).abs() <= reading.retraced - @settled
+  }
+}
 
 // Takes the reading to be at a joint. Returns false, and changes nothing, if it can't be.
 pub fn Correction.use_joint(edit self, reading: Reading, depth: Distance) -> Bool {
   require reading.retraced >= @settled
+  claim result == (old self).fits(reading, depth)
+  claim if result {
+    @is_fixed(reading, depth) and @settled == reading.retraced
+  } else {
+    identical(self, old self)
+  }
+
+  // What the camera did before the last joint keeps its slip, and every joint keeps its place.
+  claim every retraced in 0..=old @settled { @slip_at(retraced) == (old self).slip_at(retraced) }
+  claim every anchor in old @scale.anchors { @scale.anchors.has(anchor) }
 
   count = @true_count(reading)
   is_used = match @scale.count_at_anchor(depth) {
@@ -36,8 +73,6 @@ pub fn Correction.use_joint(edit self, reading: Reading, depth: Distance) -> Boo
   is_used
 }
 
-// Refuses a gap larger than the steps retraced since the last joint. The likelier cause of that is
-// that the crew named the wrong joint.
 fn Correction.spread_slip(edit self, reading: Reading, gap: Int) -> Bool {
   if gap == 0 { return true }
   if gap.abs() > reading.retraced - @settled { return false }
@@ -46,11 +81,14 @@ fn Correction.spread_slip(edit self, reading: Reading, gap: Int) -> Bool {
   // before that would otherwise take a share, and stretch the defect that it was made in.
   from = min(max(reading.retraced_at_deepest, @settled), reading.retraced - gap.abs())
   @slips.push(Slip { from, to: reading.retraced, gap, earlier: @slip_at(@settled) })
+  @settled = reading.retraced
   true
 }
 
 // Returns the steps that had gone uncounted by the time that so many were retraced.
 fn Correction.slip_at(self, retraced: Retraced) -> Int {
+  claim never panics
+
   begun = @slips.partition_point(slip => slip.from < retraced)
   if begun == 0 { 0 } else { @slips[begun - 1].total_at(retraced) }
 }
@@ -69,4 +107,10 @@ fn Correction.true_count(self, reading: Reading) -> Count {
 }
 
 // Rounds down. The result is outside the pipe if the count is.
-pub fn Correction.depth_of(self, reading: Reading) -> Int { @scale.depth_at(@true_count(reading)) }
+pub fn Correction.depth_of(self, reading: Reading) -> Int {
+  claim every depth: Distance {
+    if @is_fixed(reading, depth) { result == depth }
+  }
+
+  @scale.depth_at(@true_count(reading))
+}

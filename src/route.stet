@@ -15,6 +15,8 @@ pub type Route {
   highest_count: Count = 0,
   correction: Correction,
 }
+  claim @legs.size >= 1 and @correction.settled <= @now.retraced
+  claim every leg in @legs { @correction.is_fixed(leg.start, leg.start_depth) }
 
 pub fn Route.new(wheel: Wheel) -> Route { Route { correction: Correction.new(wheel) } }
 
@@ -39,13 +41,26 @@ pub fn Route.advance(edit self, steps: [Step]) -> Reading {
 
 // Takes the camera to be at a joint. Returns false, and changes nothing, if it can't be.
 pub fn Route.meet_joint(edit self, depth: Distance) -> Bool {
+  claim if result {
+    @legs == old @legs + [Leg { start: @now, start_depth: depth, deepest: @now }]
+  } else {
+    identical(self, old self)
+  }
+
   if not @correction.use_joint(@now, depth) { return false }
   @legs.push(Leg { start: @now, start_depth: depth, deepest: @now })
   true
 }
 
 // A later joint can change the answer. It's outside the pipe if the count is.
-pub fn Route.depth_of(self, reading: Reading) -> Int { @correction.depth_of(reading) }
+pub fn Route.depth_of(self, reading: Reading) -> Int {
+  // Each joint that was used lands on its known distance, whatever slip was found before or since.
+  claim every leg in @legs {
+    if leg.start == reading { result == leg.start_depth }
+  }
+
+  @correction.depth_of(reading)
+}
 
 // For each leg, returns the furthest that the camera went from its start on, and then 0 for the end
 // of the survey. So the first is the survey's reach.
