@@ -5,9 +5,9 @@
 // so that a slack cable on the way out of the pipe doesn't move what was logged on the way in.
 //
 // It's told only of the joints, so marking one defect can't change how another is corrected.
-import ./pipe { Count, Distance, Wheel }
+import ./pipe { Distance, Wheel }
 import ./reading { Reading, Retraced }
-import ./scale { Anchor, Scale }
+import ./scale { Anchor, Scale, TrueCount }
 
 // `gap` steps went uncounted while the steps retraced rose from `from` to `to`, and `earlier` steps
 // before that. A gap larger than the steps retraced would turn some of those steps around.
@@ -34,10 +34,13 @@ pub spec fn Correction.is_fixed(self, reading: Reading, depth: Int) -> Bool {
   }
 }
 
+// Whether no joint has been met again at another count.
+pub spec fn Correction.has_no_slip(self) -> Bool { @slips.is_empty() }
+
 // A joint's first meeting has to be in order with the others. A later one may show as much slip as
 // there were steps retraced since the last joint. The likelier cause of more than that is that the
 // crew named the wrong joint.
-spec fn Correction.fits(self, reading: Reading, depth: Int) -> Bool {
+pub spec fn Correction.fits(self, reading: Reading, depth: Int) -> Bool {
   count = reading.count + @slip_at(reading.retraced)
   is_first_and_in_order = every anchor in @scale.anchors {
     (anchor.count < count and anchor.depth < depth)
@@ -62,6 +65,13 @@ pub fn Correction.use_joint(edit self, reading: Reading, depth: Distance) -> Boo
   // What the camera did before the last joint keeps its slip, and every joint keeps its place.
   claim every retraced in 0..=old @settled { @slip_at(retraced) == (old self).slip_at(retraced) }
   claim every anchor in old @scale.anchors { @scale.anchors.has(anchor) }
+
+  // Backing up is never taken for slip unless a joint shows some.
+  claim if (old self).has_no_slip() {
+    @has_no_slip() or any anchor in old @scale.anchors {
+      anchor.depth == depth and anchor.count != reading.count
+    }
+  }
 
   count = @true_count(reading)
   is_used = match @scale.count_at_anchor(depth) {
@@ -102,7 +112,7 @@ fn Slip.total_at(self, retraced: Retraced) -> Int {
 }
 
 // The reading's count, with the slip of reversals taken out.
-fn Correction.true_count(self, reading: Reading) -> Count {
+fn Correction.true_count(self, reading: Reading) -> TrueCount {
   reading.count + @slip_at(reading.retraced)
 }
 
@@ -111,6 +121,8 @@ pub fn Correction.depth_of(self, reading: Reading) -> Int {
   claim every depth: Distance {
     if @is_fixed(reading, depth) { result == depth }
   }
+
+  claim if @has_no_slip() { result == @scale.depth_at(reading.count) }
 
   @scale.depth_at(@true_count(reading))
 }

@@ -4,6 +4,7 @@ import ./correction { Correction }
 import ./decoder { Step }
 import ./pipe { Count, Distance, Wheel }
 import ./reading { Reading, deeper }
+import ./scale
 
 // The camera's travel from the manhole, or from a joint that was used, to the next one that was.
 // Counts can be compared within a leg, but a joint may show slip between one leg and another.
@@ -12,11 +13,14 @@ pub data Leg { start: Reading, start_depth: Distance, deepest: Reading }
 pub type Route {
   pub readonly now: Reading = Reading {},
   pub readonly legs: List<Leg> = [Leg { start: Reading {}, start_depth: 0, deepest: Reading {} }],
-  highest_count: Count = 0,
-  correction: Correction,
+  pub readonly highest_count: Count = 0,
+  pub readonly correction: Correction,
 }
   claim @legs.size >= 1 and @correction.settled <= @now.retraced
   claim every leg in @legs { @correction.is_fixed(leg.start, leg.start_depth) }
+  claim @now.count <= @legs[@legs.size - 1].deepest.count
+  claim every leg in @legs { leg.start.count <= leg.deepest.count <= @highest_count }
+  claim any leg in @legs { leg.deepest.count == @highest_count }
 
 pub fn Route.new(wheel: Wheel) -> Route { Route { correction: Correction.new(wheel) } }
 
@@ -24,8 +28,30 @@ pub fn Route.current_leg(self) -> Size { @legs.size - 1 }
 
 // Turns the wheel, and returns the reading at which the most cable was out while it did.
 pub fn Route.advance(edit self, steps: [Step]) -> Reading {
+  // Steps back cancel steps forward, and change nothing that the joints have shown.
+  claim @now.count == old @now.count + steps.sum()
+  claim identical(@correction, old @correction)
+
+  // No moment is missed, however briefly the camera was there, and none is made up.
+  claim every done in 0..=steps.size { old @now.count + steps[..done].sum() <= result.count }
+  claim any done in 0..=steps.size { old @now.count + steps[..done].sum() == result.count }
+  claim result.count >= old @now.count
+  claim @highest_count == max(old @highest_count, result.count)
+  claim @legs.size == (old @legs).size
+  claim every at, leg in old @legs {
+    is_deeper = at == @legs.size - 1 and result.count > leg.deepest.count
+    @legs[at] == if is_deeper { Leg { ..leg, deepest: result } } else { leg }
+  }
+
   var now = @now, deepest = @now, highest_count = @highest_count
-  for step in steps {
+  for at, step in steps {
+    invariant now.count == @now.count + steps[..at].sum()
+    invariant every done in 0..=at { @now.count + steps[..done].sum() <= deepest.count }
+    invariant any done in 0..=at { @now.count + steps[..done].sum() == deepest.count }
+    invariant highest_count == max(@highest_count, deepest.count)
+    invariant now.count <= deepest.count and @now.count <= deepest.count
+    invariant now.retraced >= @now.retraced
+
     now.count += step
     if now.count > highest_count { highest_count = now.count } else { now.retraced += step.abs() }
     if now.count == highest_count { now.retraced_at_deepest = now.retraced }
@@ -41,6 +67,8 @@ pub fn Route.advance(edit self, steps: [Step]) -> Reading {
 
 // Takes the camera to be at a joint. Returns false, and changes nothing, if it can't be.
 pub fn Route.meet_joint(edit self, depth: Distance) -> Bool {
+  claim @now == old @now and @highest_count == old @highest_count
+  claim result == (old @correction).fits(@now, depth)
   claim if result {
     @legs == old @legs + [Leg { start: @now, start_depth: depth, deepest: @now }]
   } else {
@@ -54,6 +82,8 @@ pub fn Route.meet_joint(edit self, depth: Distance) -> Bool {
 
 // A later joint can change the answer. It's outside the pipe if the count is.
 pub fn Route.depth_of(self, reading: Reading) -> Int {
+  claim never panics
+
   // Each joint that was used lands on its known distance, whatever slip was found before or since.
   claim every leg in @legs {
     if leg.start == reading { result == leg.start_depth }
@@ -69,11 +99,41 @@ pub fn Route.depth_of(self, reading: Reading) -> Int {
 // moment deeper, but that's a guess, and no reason to say that the pipe was seen. The camera can't
 // leave the pipe, so any cable beyond its length is slack.
 pub fn Route.reaches(self, pipe_length: Distance) -> List<Distance> {
+  claim result.size == @legs.size + 1
+  claim every from, reach in result { @is_reach(from, pipe_length, reach) }
+
   var reaches = List<Distance>.filled(@legs.size + 1, 0)
   for at, leg in reverse @legs {
+    invariant reaches.size == @legs.size + 1
+    invariant every from in at..=@legs.size { @is_reach(from, pipe_length, reaches[from]) }
+
     furthest = max(@depth_of(leg.deepest), leg.start_depth)
     reaches[at] = max(reaches[at + 1], min(furthest, pipe_length))
   }
 
   reaches
+}
+
+// Whether `reach` is the depth of the furthest joint or deepest point in the legs from `from` on.
+pub spec fn Route.is_reach(self, from: Int, pipe_length: Int, reach: Int) -> Bool {
+  0 <= reach <= pipe_length
+    and every at in max(from, 0)..@legs.size { reach >= min(@furthest_in(@legs[at]), pipe_length) }
+    and (reach == 0 or any at in max(from, 0)..@legs.size { reach <= @furthest_in(@legs[at]) })
+}
+
+spec fn Route.furthest_in(self, leg: Leg) -> Int { max(@depth_of(leg.deepest), leg.start_depth) }
+
+// Unless a joint shows slip in a reversal, the reach is just where the most cable was ever out.
+pub proof fn reach_is_at_the_highest_count(route: Route, pipe_length: Distance, reach: Distance) {
+  require route.correction.has_no_slip(), route.is_reach(0, pipe_length, reach)
+
+  claim reach == route.correction.scale.depth_at(route.highest_count).clamp(0, pipe_length)
+
+  prove every leg in route.legs {
+    route.furthest_in(leg) <= route.correction.scale.depth_at(route.highest_count)
+  } by {
+    scale.more_cable_is_never_nearer(route.correction.scale, leg.start.count, route.highest_count)
+    scale.more_cable_is_never_nearer(route.correction.scale, leg.deepest.count, route.highest_count)
+    prove route.depth_of(leg.start) == leg.start_depth
+  }
 }

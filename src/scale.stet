@@ -1,8 +1,11 @@
 // Turns a count of wheel steps into a depth, for one survey. Joints are anchors, where both are
 // known. Slip is spread evenly between two anchors, and beyond them the wheel is taken at its word.
-import ./pipe { Count, Distance, Wheel }
+import ./pipe { Distance, Wheel }
 
-pub data Anchor { count: Count, depth: Distance }
+// A count with the slip of reversals taken out, which is no more than the steps retraced.
+pub type TrueCount = Int where -2_000_000_000_000 <= it <= 2_000_000_000_000
+
+pub data Anchor { count: TrueCount, depth: Distance }
 
 pub type Scale { wheel: Wheel, pub readonly anchors: List<Anchor> }
   claim @anchors.size >= 1
@@ -33,13 +36,13 @@ pub fn Scale.add(edit self, anchor: Anchor) -> Bool {
   true
 }
 
-pub fn Scale.count_at_anchor(self, depth: Distance) -> Count? {
+pub fn Scale.count_at_anchor(self, depth: Distance) -> TrueCount? {
   anchor = try @anchors.get(@anchors.partition_point(other => other.depth < depth))
   if anchor.depth == depth { anchor.count } else { none }
 }
 
 // Rounds down. The result is outside the pipe if the count is.
-pub fn Scale.depth_at(self, count: Count) -> Int {
+pub fn Scale.depth_at(self, count: TrueCount) -> Int {
   claim every anchor in @anchors {
     if anchor.count == count { result == anchor.depth }
   }
@@ -50,11 +53,11 @@ pub fn Scale.depth_at(self, count: Count) -> Int {
   between(@anchors[next - 1], @anchors[next], count)
 }
 
-fn beyond(anchor: Anchor, count: Count, wheel: Wheel) -> Int {
+fn beyond(anchor: Anchor, count: TrueCount, wheel: Wheel) -> Int {
   anchor.depth + ((count - anchor.count) * wheel).floor_div(1000)
 }
 
-fn between(near: Anchor, far: Anchor, count: Count) -> Int {
+fn between(near: Anchor, far: Anchor, count: TrueCount) -> Int {
   require is_before(near, far), near.count <= count <= far.count
   claim near.depth <= result <= far.depth
 
@@ -63,7 +66,7 @@ fn between(near: Anchor, far: Anchor, count: Count) -> Int {
 }
 
 // However the cable slipped, more cable is never less depth.
-pub proof fn more_cable_is_never_nearer(scale: Scale, less: Count, more: Count) {
+pub proof fn more_cable_is_never_nearer(scale: Scale, less: TrueCount, more: TrueCount) {
   require less <= more
 
   claim scale.depth_at(less) <= scale.depth_at(more)

@@ -1,10 +1,10 @@
 // Decodes a survey's pulses, follows its route, and keeps the reading at each mark. The count is
 // the sum of the decoder's steps, so resetting the old logger's counter doesn't touch it.
 import ./decoder { Decoder, Step }
-import ./pipe { Distance, Wheel }
+import ./pipe { Distance, Manhole, Wheel }
 import ./reading { Reading, deeper }
 import ./route { Route }
-import ./run { DefectId, Edge, Survey }
+import ./run { DefectId, Edge, Event, Survey }
 
 // A mark as it was made.
 pub data Note {
@@ -30,18 +30,39 @@ pub type Track {
 
 pub fn follow(survey: Survey, pipe_length: Distance, wheel: Wheel) -> Track {
   var decoder = Decoder.open(), track = Track { route: Route.new(wheel) }
-  for event in survey.events {
-    match event.action {
-      :pulses(burst) => burst.each_batch(samples => track.advance(decoder.decode(samples)))
-      :reset => {}
-      :at_joint(name, distance) => {
-        track.meet_joint(event.line, name, survey.entry.convert(pipe_length, distance))
-      }
-      :mark(defect, edge) => track.mark(event.line, defect, edge)
+  for event in survey.events { track.add(event, edit decoder, survey.entry, pipe_length) }
+  track
+}
+
+fn Track.add(
+  edit self,
+  event: Event,
+  edit decoder: Decoder,
+  entry: Manhole,
+  pipe_length: Distance,
+) {
+  // A reset changes nothing, and a mark changes nothing about the route.
+  claim if event.action is :reset { identical(self, old self) }
+  claim if event.action is :mark(_, _) { identical(@route, old @route) }
+  claim if event.action is not :pulses(_) { Decoder.decode never called }
+
+  // A joint that fits starts a leg at its depth from this manhole, and any other is left out.
+  claim if event.action is :at_joint(name, distance) {
+    depth = if entry is :a { distance } else { pipe_length - distance }
+    now = old @route.now
+    if (old @route).correction.fits(now, depth) {
+      @route.legs.last() is some(leg) and leg.start == now and leg.start_depth == depth
+    } else {
+      identical(@route, old @route) and @unused_joints.has(UnusedJoint { line: event.line, name })
     }
   }
 
-  track
+  match event.action {
+    :pulses(burst) => burst.each_batch(samples => @advance(decoder.decode(samples)))
+    :reset => {}
+    :at_joint(name, distance) => @meet_joint(event.line, name, entry.convert(pipe_length, distance))
+    :mark(defect, edge) => @mark(event.line, defect, edge)
+  }
 }
 
 fn Track.advance(edit self, steps: [Step]) {
