@@ -19,6 +19,15 @@ pub fn keep_order(proposed: [Pin]) -> List<Pin> {
   claim result.size == proposed.size
   claim every at in 0..result.size { result[at].count == proposed[at].count }
   claim if is_in_order(proposed) { result == proposed }
+  claim every pin in result {
+    any other in proposed { other.depth == pin.depth }
+  }
+
+  claim every at, pin in result {
+    pin == proposed[at] or any earlier in 0..at {
+      pin.depth == result[earlier].depth and not is_on_its_side(proposed[at], result[earlier])
+    }
+  }
 
   var line = PinLine {}, kept = List<Pin>()
   for pin in proposed {
@@ -78,8 +87,7 @@ fn PinLine.add(edit self, proposed: Pin) -> Pin {
   claim every pin in old @pins { @pins.has(pin) }
   claim every pin in @pins { pin == result or (old @pins).has(pin) }
   claim result == proposed or any pin in old @pins {
-    (pin.count <= proposed.count and pin.depth > proposed.depth)
-      or (pin.count >= proposed.count and pin.depth < proposed.depth)
+    result.depth == pin.depth and not is_on_its_side(proposed, pin)
   }
 
   at = @pins.partition_point(pin => pin.count < proposed.count)

@@ -2,7 +2,9 @@
 import ./order { Pin }
 import ./pipe { Distance, Manhole, Wheel }
 import ./run { DefectId, Edge, Survey }
-import ./track
+import ./route
+import ./scale
+import ./track { Note, Track }
 
 pub data Mark {
   line: Int,
@@ -23,23 +25,116 @@ pub type Doubt =
 
 pub data Warning { line: Int, doubt: Doubt }
 
-pub data Placement { entry: Manhole, reach: Distance, marks: List<Mark>, warnings: List<Warning> }
+// The marks are in the order they were made.
+pub type Placement {
+  pub readonly entry: Manhole,
+  pub readonly reach: Distance,
+  pub readonly marks: List<Mark>,
+  pub readonly warnings: List<Warning>,
+}
+  claim are_in_order(@marks) and are_distinct(@marks)
+  claim every mark in @marks { mark.pin.depth <= mark.deepest_after <= @reach }
 
-pub fn place(survey: Survey, pipe_length: Distance, wheel: Wheel) -> Placement {
-  claim every a in result.marks {
-    every b in result.marks {
+pub spec fn are_in_order(marks: [Mark]) -> Bool {
+  every a in marks {
+    every b in marks {
       if a.pin.count <= b.pin.count { a.pin.depth <= b.pin.depth }
     }
   }
+}
 
-  followed = track.follow(survey, pipe_length, wheel)
+// Whether each defect has at most one start and one end.
+pub spec fn are_distinct(marks: [Mark]) -> Bool {
+  every later in 0..marks.size {
+    every earlier in 0..later {
+      marks[earlier].defect != marks[later].defect or marks[earlier].edge != marks[later].edge
+    }
+  }
+}
+
+pub fn place(survey: Survey, pipe_length: Distance, wheel: Wheel) -> Placement {
+  claim result.entry == survey.entry and result.reach <= pipe_length
+
+  // Every start and end is placed, from the first line that marks it, and nothing else is.
+  claim every event in survey.events {
+    if event.action is :mark(defect, edge) {
+      any mark in result.marks { mark.defect == defect and mark.edge == edge }
+    }
+  }
+
+  claim every mark in result.marks {
+    track.is_first_mark(survey.events, mark.line, mark.defect, mark.edge)
+  }
+
+  place_notes(track.follow(survey, pipe_length, wheel), survey.entry, pipe_length)
+}
+
+fn place_notes(followed: Track, entry: Manhole, pipe_length: Distance) -> Placement {
+  claim result.entry == entry and followed.route.is_reach(0, pipe_length, result.reach)
+  claim result.marks.size == followed.notes.size
+  claim every at, note in followed.notes { is_made_from(result.marks[at], note) }
+
+  // A mark is where the joints put it, or else its line has a warning.
+  claim every at, mark in result.marks {
+    mark.pin.depth == followed.route.depth_of(followed.notes[at].reading)
+      or any warning in result.warnings { warning.line == mark.line }
+  }
+
+  // Unless a joint shows slip, a mark's depth goes by its count alone. So no amount of backing up
+  // between a defect's start and its end adds to its length.
+  claim if followed.route.correction.has_no_slip() {
+    every mark in result.marks {
+      mark.pin.depth
+        == followed.route.correction.scale.depth_at(mark.pin.count).clamp(0, pipe_length)
+    }
+  }
+
   reaches = followed.route.reaches(pipe_length)
-  reach = reaches[0]
-  deepest_in_leg = followed.deepest_after_each()
   var warnings = followed.unused_joints.map(joint => {
     Warning { line: joint.line, doubt: :joint_not_used(joint.name) }
   })
 
+  var marks = propose_marks(followed, reaches, pipe_length, edit warnings)
+  prove if followed.route.correction.has_no_slip() {
+    are_in_order(marks) and every mark in marks {
+      mark.pin.depth
+        == followed.route.correction.scale.depth_at(mark.pin.count).clamp(0, pipe_length)
+    }
+  } by {
+    route.reach_is_at_the_highest_count(followed.route, pipe_length, reaches[0])
+    scale.keeps_order(followed.route.correction.scale)
+  }
+
+  hold_in_order(edit marks, edit warnings)
+  warnings.sort_by(warning => warning.line)
+  Placement { entry, reach: reaches[0], marks, warnings }
+}
+
+spec fn is_made_from(mark: Mark, note: Note) -> Bool {
+  (mark.line, mark.defect, mark.edge, mark.pin.count)
+    == (note.line, note.defect, note.edge, note.reading.count)
+}
+
+// Puts each mark where the joints do, but only in pipe that the camera reached.
+fn propose_marks(
+  followed: Track,
+  reaches: [Distance],
+  pipe_length: Distance,
+  edit warnings: List<Warning>,
+) -> List<Mark> {
+  require reaches.size > 0
+  claim result.size == followed.notes.size
+  claim every at, mark in result {
+    corrected = followed.route.depth_of(followed.notes[at].reading)
+    is_made_from(mark, followed.notes[at])
+      and not mark.is_held
+      and mark.pin.depth == corrected.clamp(0, reaches[0])
+      and mark.pin.depth <= mark.deepest_after <= reaches[0]
+      and (mark.pin.depth == corrected or any warning in warnings { warning.line == mark.line })
+  }
+
+  reach = reaches[0]
+  deepest_in_leg = followed.deepest_after_each()
   var marks = List<Mark>()
   for at, note in followed.notes {
     corrected = followed.route.depth_of(note.reading)
@@ -60,16 +155,15 @@ pub fn place(survey: Survey, pipe_length: Distance, wheel: Wheel) -> Placement {
     marks.push(Mark { line: note.line, defect: note.defect, edge: note.edge, pin, deepest_after })
   }
 
-  hold_in_order(edit marks, edit warnings)
-  warnings.sort_by(warning => warning.line)
-  Placement { entry: survey.entry, reach, marks, warnings }
+  marks
 }
 
 fn hold_in_order(edit marks: List<Mark>, edit warnings: List<Warning>) {
-  claim every a in marks {
-    every b in marks {
-      if a.pin.count <= b.pin.count { a.pin.depth <= b.pin.depth }
-    }
+  claim are_in_order(marks)
+  claim if are_in_order(old marks) { marks == old marks }
+  claim marks.size == (old marks).size
+  claim every mark in marks {
+    any other in old marks { other.pin.depth == mark.pin.depth }
   }
 
   move_marks(edit marks, order.keep_order(marks.map(mark => mark.pin)), edit warnings)
@@ -90,19 +184,27 @@ pub fn hold_to_limits(edit marks: List<Mark>, limits: [Pin], edit warnings: List
 fn move_marks(edit marks: List<Mark>, pins: [Pin], edit warnings: List<Warning>) {
   require pins.size == marks.size
   claim marks.size == (old marks).size
-  claim every at, mark in marks {
-    mark.pin == pins[at] and mark.defect == (old marks)[at].defect
+  claim every at, mark in old marks { marks[at] == moved(mark, pins[at]) }
+  claim every warning in old warnings { warnings.has(warning) }
+  claim every at, mark in old marks {
+    mark.pin == pins[at] or mark.is_held or any warning in warnings { warning.line == mark.line }
   }
 
-  for at, pin in pins {
-    edit mark = marks[at]
-    if mark.pin == pin { continue }
-    if not mark.is_held {
-      warnings.push(Warning { line: mark.line, doubt: :held_in_order(mark.defect) })
-    }
+  for at, pin in pins { marks[at].move_to(pin, edit warnings) }
+}
 
-    mark.is_held = true
-    mark.pin = pin
-    mark.deepest_after = max(mark.deepest_after, pin.depth)
+spec fn moved(mark: Mark, pin: Pin) -> Mark {
+  if mark.pin == pin { return mark }
+  Mark { ..mark, pin, is_held: true, deepest_after: max(mark.deepest_after, pin.depth) }
+}
+
+fn Mark.move_to(edit self, pin: Pin, edit warnings: List<Warning>) {
+  if @pin == pin { return }
+  if not @is_held {
+    warnings.push(Warning { line: @line, doubt: :held_in_order(@defect) })
   }
+
+  @is_held = true
+  @pin = pin
+  @deepest_after = max(@deepest_after, pin.depth)
 }

@@ -71,3 +71,13 @@ pub proof fn more_cable_is_never_nearer(scale: Scale, less: TrueCount, more: Tru
 
   claim scale.depth_at(less) <= scale.depth_at(more)
 }
+
+pub proof fn keeps_order(scale: Scale) {
+  claim every less: TrueCount {
+    every more: TrueCount {
+      if less <= more { scale.depth_at(less) <= scale.depth_at(more) }
+    }
+  } by {
+    more_cable_is_never_nearer(scale, less, more)
+  }
+}

@@ -27,10 +27,51 @@ pub type Track {
 }
   // A mark is never forgotten, however the camera moves afterward.
   claim every method { @marked.has_all(old @marked) }
+  claim every note in @notes { @marked.has((note.defect, note.edge)) }
+  claim every (defect, edge) in @marked {
+    any note in @notes { note.defect == defect and note.edge == edge }
+  }
+
+  claim every later in 0..@notes.size {
+    every earlier in 0..later {
+      @notes[earlier].defect != @notes[later].defect or @notes[earlier].edge != @notes[later].edge
+    }
+  }
+
+  claim every note in @notes { note.reading.count <= @route.highest_count }
+
+// Whether the line is the first among the events to make that mark.
+pub spec fn is_first_mark(events: [Event], line: Int, defect: DefectId, edge: Edge) -> Bool {
+  any at, event in events {
+    event == Event { line, action: :mark(defect, edge) }
+      and every earlier in 0..at { events[earlier].action != event.action }
+  }
+}
 
 pub fn follow(survey: Survey, pipe_length: Distance, wheel: Wheel) -> Track {
+  claim every event in survey.events {
+    if event.action is :mark(defect, edge) {
+      any note in result.notes { note.defect == defect and note.edge == edge }
+    }
+  }
+
+  claim every note in result.notes {
+    is_first_mark(survey.events, note.line, note.defect, note.edge)
+  }
+
   var decoder = Decoder.open(), track = Track { route: Route.new(wheel) }
-  for event in survey.events { track.add(event, edit decoder, survey.entry, pipe_length) }
+  for at, event in survey.events {
+    invariant every earlier in 0..at {
+      if survey.events[earlier].action is :mark(defect, edge) { track.marked.has((defect, edge)) }
+    }
+
+    invariant every note in track.notes {
+      is_first_mark(survey.events, note.line, note.defect, note.edge)
+    }
+
+    track.add(event, edit decoder, survey.entry, pipe_length)
+  }
+
   track
 }
 
@@ -45,6 +86,18 @@ fn Track.add(
   claim if event.action is :reset { identical(self, old self) }
   claim if event.action is :mark(_, _) { identical(@route, old @route) }
   claim if event.action is not :pulses(_) { Decoder.decode never called }
+
+  // Only a first mark adds a note, and nothing changes where an earlier one was made.
+  claim if event.action is :mark(defect, edge) and not (old @marked).has((defect, edge)) {
+    @notes.size == (old @notes).size + 1
+      and @notes.last() is some(note)
+      and (note.line, note.defect, note.edge, note.reading)
+        == (event.line, defect, edge, @route.now)
+  } else {
+    @notes.size == (old @notes).size
+  }
+
+  claim every at, note in old @notes { @notes[at] == Note { ..note, deepest: @notes[at].deepest } }
 
   // A joint that fits starts a leg at its depth from this manhole, and any other is left out.
   claim if event.action is :at_joint(name, distance) {
