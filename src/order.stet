@@ -59,6 +59,30 @@ pub spec fn respects(pin: Pin, limits: [Pin]) -> Bool {
   }
 }
 
+// The depth that the limits leave a pin at. The earliest has the last word.
+pub spec fn held_depth(pin: Pin, limits: [Pin]) -> Distance {
+  claim respects(Pin { ..pin, depth: result }, limits)
+
+  // It's moved no further than some limit needs it to be.
+  claim if result > pin.depth {
+    any limit in limits { limit.count <= pin.count and limit.depth >= result }
+  }
+
+  claim if result < pin.depth {
+    any limit in limits { limit.count >= pin.count and limit.depth <= result }
+  }
+
+  first = limits.first() else return pin.depth
+  depth = held_depth(pin, limits[1..])
+  if is_on_its_side(Pin { ..pin, depth }, first) { depth } else { first.depth }
+}
+
+pub proof fn holding_keeps_order(a: Pin, b: Pin, limits: [Pin]) {
+  require a.count <= b.count, a.depth <= b.depth
+
+  claim held_depth(a, limits) <= held_depth(b, limits)
+}
+
 // Keeps each pin on its side of each limit, going by count. One that would cross a limit, or has
 // its count, goes level with it. If a pin can't meet two limits, the earlier one wins.
 pub fn keep_sides(proposed: [Pin], limits: [Pin]) -> List<Pin> {
@@ -66,9 +90,19 @@ pub fn keep_sides(proposed: [Pin], limits: [Pin]) -> List<Pin> {
   claim result.size == proposed.size
   claim every at in 0..result.size { result[at].count == proposed[at].count }
   claim every pin in result { respects(pin, limits) }
+  claim if is_in_order(proposed) {
+    every at, pin in proposed { result[at].depth == held_depth(pin, limits) }
+  }
 
   var line = PinLine {}
-  for pin in proposed.sorted_by(pin => pin.count) { _ = line.add(pin) }
+  for pin in proposed.sorted_by(pin => pin.count) {
+    invariant if is_in_order(proposed) {
+      every added in line.pins { proposed.has(added) }
+    }
+
+    _ = line.add(pin)
+  }
+
   line.keep_sides(limits)
   proposed.map(pin => line.with_count(pin.count))
 }
@@ -110,9 +144,18 @@ fn PinLine.with_count(self, count: Count) -> Pin {
 
 fn PinLine.keep_sides(edit self, limits: [Pin]) {
   claim every pin in @pins { respects(pin, limits) }
+  claim @pins.size == (old @pins).size
+  claim every at, pin in old @pins { @pins[at] == Pin { ..pin, depth: held_depth(pin, limits) } }
 
   // The earliest goes last, so that it has the last word.
-  for limit in reverse limits { @make_way_for(limit) }
+  for done, limit in reverse limits {
+    invariant @pins.size == (old @pins).size
+    invariant every at, pin in old @pins {
+      @pins[at] == Pin { ..pin, depth: held_depth(pin, limits[done..]) }
+    }
+
+    @make_way_for(limit)
+  }
 }
 
 fn PinLine.make_way_for(edit self, limit: Pin) {

@@ -172,13 +172,17 @@ fn hold_in_order(edit marks: List<Mark>, edit warnings: List<Warning>) {
 // Keeps a survey's marks on their sides of limits that earlier surveys set.
 pub fn hold_to_limits(edit marks: List<Mark>, limits: [Pin], edit warnings: List<Warning>) {
   claim every mark in marks { order.respects(mark.pin, limits) }
-  claim every a in marks {
-    every b in marks {
-      if a.pin.count <= b.pin.count { a.pin.depth <= b.pin.depth }
-    }
+  claim are_in_order(marks)
+  claim marks.size == (old marks).size
+  claim if are_in_order(old marks) {
+    every at, mark in old marks { marks[at] == held(mark, limits) }
   }
 
   move_marks(edit marks, order.keep_sides(marks.map(mark => mark.pin), limits), edit warnings)
+}
+
+pub spec fn held(mark: Mark, limits: [Pin]) -> Mark {
+  moved(mark, Pin { ..mark.pin, depth: order.held_depth(mark.pin, limits) })
 }
 
 fn move_marks(edit marks: List<Mark>, pins: [Pin], edit warnings: List<Warning>) {
