@@ -1,8 +1,11 @@
 // Makes one defect out of all the passes that the surveys made along it.
+part defect_rules
+
+import ./order { Pin }
 import ./pipe { Distance, Manhole, Stretch }
 import ./placing { Mark, Placement, Warning }
 import ./run { DefectId }
-import ./sighting { Sighting, sightings_in }
+import ./sighting { Sighting, sighting_of, sightings_in }
 
 // One that isn't ended runs as far as the camera went, and the defect may really stop short of that
 // or go on.
@@ -51,28 +54,94 @@ fn add_survey(
     }
   }
 
+  // Each defect takes this survey's pass, held to the limits, unless that's a repeat.
+  claim every id, defect in old defects {
+    if sighting_of(placement.marks, id) is some(seen)
+        and whole_near(defect, seen, placement.entry, pipe_length) is none {
+      limits = limits_for(old defects, placement, pipe_length)
+      has_taken(defects[id], defect, seen, placement, limits, pipe_length)
+    } else {
+      defects[id] == defect
+    }
+  }
+
   entry = placement.entry
 
   // Whether a pass is a repeat, or whole, depends only on where its own survey placed it.
   sightings = sightings_in(placement.marks)
   repeated = find_repeats(defects, sightings, entry, pipe_length, edit warnings)
+  limits = find_limits(placement, sightings, repeated, pipe_length)
+  prove every mark in placement.marks {
+    limit_of(mark, sightings[mark.defect], repeated.get(mark.defect), placement, pipe_length)
+      == limit_for(mark, defects, placement, pipe_length)
+  }
 
-  limits = placement.marks.filter_map(mark => {
-    whole = try repeated.get(mark.defect)
-    edges = entry.convert_ends(pipe_length, whole.from, whole.to)
-    sightings[mark.defect].limit_at(mark, edges, placement.reach)
-  })
+  prove limits == limits_for(defects, placement, pipe_length)
 
-  var others = placement.marks.filter(mark => not repeated.has(mark.defect))
-  placing.hold_to_limits(edit others, limits, edit warnings)
-  for id, held in sightings_in(others) {
+  others = hold_others(placement, repeated, limits, edit warnings)
+  for id, held in others {
+    invariant defects.size == (old defects).size
     invariant every other, defect in old defects {
-      if repeated.has(other) or not sightings.has(other) { defects[other] == defect }
+      if sightings.get(other) is some(seen) and not repeated.has(other) and not _rest.has(other) {
+        has_taken(defects[other], defect, seen, placement, limits, pipe_length)
+      } else {
+        defects[other] == defect
+      }
     }
 
     is_whole = sightings[id].is_whole(placement.reach)
     defects[id].record(entry, pass_of(held, entry, pipe_length), is_whole)
   }
+}
+
+// Returns a limit for each of the repeats' marks that sets one, in the order they were made.
+fn find_limits(
+  placement: Placement,
+  sightings: Map<DefectId, Sighting>,
+  repeated: Map<DefectId, Stretch>,
+  pipe_length: Distance,
+) -> List<Pin> {
+  claim result == placement.marks.filter_map(mark => {
+    limit_of(
+      mark,
+      try sightings.get(mark.defect),
+      repeated.get(mark.defect),
+      placement,
+      pipe_length,
+    )
+  })
+
+  placement.marks.filter_map(mark => {
+    whole = try repeated.get(mark.defect)
+    edges = placement.entry.convert_ends(pipe_length, whole.from, whole.to)
+    sightings[mark.defect].limit_at(mark, edges, placement.reach)
+  })
+}
+
+// Returns the sightings that aren't repeats, with their marks held to the limits.
+fn hold_others(
+  placement: Placement,
+  repeated: Map<DefectId, Stretch>,
+  limits: [Pin],
+  edit warnings: List<Warning>,
+) -> Map<DefectId, Sighting> {
+  claim every id: DefectId {
+    if sighting_of(placement.marks, id) is some(seen) and not repeated.has(id) {
+      result.get(id) is some(held)
+        and held.start == placing.held(seen.start, limits)
+        and if seen.end is some(end) {
+          held.end == placing.held(end, limits)
+        } else {
+          held.end is none
+        }
+    } else {
+      not result.has(id)
+    }
+  }
+
+  var others = placement.marks.filter(mark => not repeated.has(mark.defect))
+  placing.hold_to_limits(edit others, limits, edit warnings)
+  sightings_in(others)
 }
 
 // Returns the whole pass that each repeat is of, and warns of sightings that are too far from one.
@@ -83,18 +152,21 @@ fn find_repeats(
   pipe_length: Distance,
   edit warnings: List<Warning>,
 ) -> Map<DefectId, Stretch> {
-  claim every id, defect in defects {
-    every whole in defect.wholes {
-      if sightings.get(id) is some(seen)
-          and is_near(seen.start, entry, pipe_length, whole)
-          and is_near(seen.end else seen.start, entry, pipe_length, whole) {
-        result.has(id)
-      }
-    }
+  claim every id, seen in sightings {
+    id < defects.size and result.get(id) == whole_near(defects[id], seen, entry, pipe_length)
   }
+
+  claim every id, _ in result { sightings.has(id) }
 
   var repeated = Map<DefectId, Stretch>()
   for id, seen in sightings {
+    invariant every other, _ in repeated { sightings.has(other) and not _rest.has(other) }
+    invariant every other, done in sightings {
+      _rest.has(other)
+        or (other < defects.size
+          and repeated.get(other) == whole_near(defects[other], done, entry, pipe_length))
+    }
+
     if defects[id].repeated_by(seen, entry, pipe_length) is some(whole) {
       repeated[id] = whole
     } else if not defects[id].wholes.is_empty() {
@@ -105,13 +177,10 @@ fn find_repeats(
   repeated
 }
 
-spec fn is_near(mark: Mark, entry: Manhole, pipe_length: Int, whole: Stretch) -> Bool {
-  distance = if entry is :a { mark.pin.depth } else { pipe_length - mark.pin.depth }
-  whole.from - 1000 <= distance <= whole.to + 1000
-}
-
 // Returns the whole pass that the sighting repeats, if there is one.
 fn Defect.repeated_by(self, seen: Sighting, entry: Manhole, pipe_length: Distance) -> Stretch? {
+  claim result == whole_near(self, seen, entry, pipe_length)
+
   last = seen.end else seen.start
   marked = entry.convert_ends(pipe_length, seen.start.pin.depth, last.pin.depth)
   @wholes.first_where(whole => {

@@ -36,3 +36,12 @@ pub fn Stretch.length(self) -> Int { @to - @from }
 
 // Whether the stretch has the millimetre that begins at `distance`.
 pub spec fn Stretch.covers(self, distance: Int) -> Bool { @from <= distance < @to }
+
+// The depths of the stretch's two edges, for a camera that went in at `entry`.
+pub spec fn Stretch.near_edge(self, entry: Manhole, pipe_length: Int) -> Int {
+  if entry is :a { @from } else { pipe_length - @to }
+}
+
+pub spec fn Stretch.far_edge(self, entry: Manhole, pipe_length: Int) -> Int {
+  if entry is :a { @to } else { pipe_length - @from }
+}

@@ -6,6 +6,11 @@ import ./run { DefectId, Edge }
 
 pub data Sighting { start: Mark, end: Mark? }
 
+pub spec fn sighting_of(marks: [Mark], id: Int) -> Sighting? {
+  start = try marks.first_where(mark => mark.defect == id and mark.edge is :start)
+  Sighting { start, end: marks.first_where(mark => mark.defect == id and mark.edge is :end) }
+}
+
 // Returns the sightings in the order that they were started.
 pub fn sightings_in(marks: [Mark]) -> Map<DefectId, Sighting> {
   claim every id, seen in result {
@@ -15,9 +20,29 @@ pub fn sightings_in(marks: [Mark]) -> Map<DefectId, Sighting> {
   }
 
   claim every mark in marks { result.has(mark.defect) }
+  claim if placing.are_distinct(marks) {
+    every id: DefectId { result.get(id) == sighting_of(marks, id) }
+  }
 
   var sightings = Map<DefectId, Sighting>()
-  for mark in marks {
+  for at, mark in marks {
+    invariant every id, seen in sightings {
+      marks[..at].has(seen.start)
+        and seen.start.defect == id
+        and seen.start.edge is :start
+        and if seen.end is some(end) {
+          marks[..at].has(end) and end.defect == id and end.edge is :end
+        }
+    }
+
+    invariant every earlier in marks[..at] { sightings.has(earlier.defect) }
+    invariant if placing.are_distinct(marks) {
+      every earlier in marks[..at] {
+        seen = sightings[earlier.defect]
+        if earlier.edge is :start { seen.start == earlier } else { seen.end == earlier }
+      }
+    }
+
     match mark.edge {
       :start => sightings[mark.defect] = Sighting { start: mark, end: none }
       :end => {
