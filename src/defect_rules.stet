@@ -109,3 +109,58 @@ spec fn has_taken(
     and far == max(earlier.stretch.far_edge(entry, pipe_length), end)
     and after.wholes == before.wholes
 }
+
+// The depth of the edge that stands for the mark, in the defect's pass from that survey's manhole.
+spec fn shown_depth(defects: [Defect], placement: Placement, mark: Mark, pipe_length: Int) -> Int? {
+  seen = try sighting_of(placement.marks, mark.defect)
+  pass = try (try defects.get(mark.defect)).pass_from(placement.entry)
+  if is_shallower(mark, seen) {
+    pass.stretch.near_edge(placement.entry, pipe_length)
+  } else {
+    pass.stretch.far_edge(placement.entry, pipe_length)
+  }
+}
+
+// Whether the two marks are shown, and in the order of their counts.
+spec fn are_shown_in_order(
+  defects: [Defect],
+  placement: Placement,
+  a: Mark,
+  b: Mark,
+  pipe_length: Int,
+) -> Bool {
+  shown_depth(defects, placement, a, pipe_length) is some(a_depth)
+    and shown_depth(defects, placement, b, pipe_length) is some(b_depth)
+    and if a.pin.count <= b.pin.count { a_depth <= b_depth }
+}
+
+// Whether this survey's pass of the defect will stand, given the defects as they were before it.
+spec fn will_stand(defects: [Defect], placement: Placement, id: Int, pipe_length: Int) -> Bool {
+  sighting_of(placement.marks, id) is some(seen)
+    and defects.get(id) is some(defect)
+    and whole_near(defect, seen, placement.entry, pipe_length) is none
+    and defect.has_room_for(placement.entry, seen.end is not none)
+}
+
+spec fn has_marked(placement: Placement, id: Int) -> Bool {
+  any mark in placement.marks { mark.defect == id }
+}
+
+spec fn has_ended(placement: Placement, id: Int) -> Bool {
+  sighting_of(placement.marks, id) is some(seen) and seen.end is not none
+}
+
+// Whether that survey was the first to mark the defect, and either ended it or was also the last.
+spec fn is_settled_by(placements: [Placement], survey: Int, id: Int) -> Bool {
+  0 <= survey < placements.size
+    and every earlier in 0..survey { not has_marked(placements[earlier], id) }
+    and (has_ended(placements[survey], id)
+      or every later in survey + 1..placements.size { not has_marked(placements[later], id) })
+}
+
+spec fn Defect.has_passes_that_meet(self) -> Bool {
+  @from_a is some(a)
+    and @from_b is some(b)
+    and a.stretch.from <= b.stretch.to
+    and b.stretch.from <= a.stretch.to
+}

@@ -26,8 +26,49 @@ pub data Findings { defects: List<Defect>, warnings: List<Warning> }
 const repeat_margin: Distance = 1000
 
 pub fn gather(placements: [Placement], defect_count: Size, pipe_length: Distance) -> Findings {
+  claim result.defects.size == defect_count
+
+  // The defects that a survey settled end up in the order that it saw them, whatever comes later.
+  claim every survey, placement in placements {
+    every a in placement.marks {
+      every b in placement.marks {
+        if is_settled_by(placements, survey, a.defect)
+            and is_settled_by(placements, survey, b.defect) {
+          are_shown_in_order(result.defects, placement, a, b, pipe_length)
+        }
+      }
+    }
+  }
+
   var defects = List.filled(defect_count, Defect {}), warnings = List<Warning>()
-  for placement in placements {
+  for done, placement in placements {
+    invariant defects.size == defect_count
+    invariant every id, defect in defects {
+      defect == Defect {} or any survey in 0..done { has_marked(placements[survey], id) }
+    }
+
+    invariant every survey in 0..done {
+      every mark in placements[survey].marks {
+        if has_ended(placements[survey], mark.defect)
+            and is_settled_by(placements, survey, mark.defect) {
+          defects.get(mark.defect) is some(defect)
+            and defect.pass_from(placements[survey].entry) is some(pass)
+            and pass.is_ended
+        }
+      }
+    }
+
+    invariant every survey in 0..done {
+      every a in placements[survey].marks {
+        every b in placements[survey].marks {
+          if is_settled_by(placements, survey, a.defect)
+              and is_settled_by(placements, survey, b.defect) {
+            are_shown_in_order(defects, placements[survey], a, b, pipe_length)
+          }
+        }
+      }
+    }
+
     warnings.extend(placement.warnings)
     add_survey(edit defects, placement, pipe_length, edit warnings)
   }
@@ -62,6 +103,38 @@ fn add_survey(
       has_taken(defects[id], defect, seen, placement, limits, pipe_length)
     } else {
       defects[id] == defect
+    }
+  }
+
+  // No later survey changes a pass that has ended.
+  claim every id, defect in old defects {
+    every manhole: Manhole {
+      if defect.pass_from(manhole) is some(pass) and pass.is_ended {
+        defects[id].pass_from(manhole) == pass
+      }
+    }
+  }
+
+  claim every mark in placement.marks {
+    mark.defect < defects.size and sighting_of(placement.marks, mark.defect) is not none
+  }
+
+  // Each edge of a pass that stands is on its side of the repeated defects, and of the others.
+  claim every mark in placement.marks {
+    if will_stand(old defects, placement, mark.defect, pipe_length) {
+      limits = limits_for(old defects, placement, pipe_length)
+      depth = order.held_depth(mark.pin, limits)
+      shown_depth(defects, placement, mark, pipe_length) == depth
+        and order.respects(Pin { ..mark.pin, depth }, limits)
+    }
+  }
+
+  claim every a in placement.marks {
+    every b in placement.marks {
+      if will_stand(old defects, placement, a.defect, pipe_length)
+          and will_stand(old defects, placement, b.defect, pipe_length) {
+        are_shown_in_order(defects, placement, a, b, pipe_length)
+      }
     }
   }
 
@@ -220,6 +293,17 @@ fn after_unended(entry: Manhole, earlier: Pass, later: Pass) -> Pass {
 
 // Returns where the defect is, in order along the pipe.
 pub fn Defect.parts(self) -> List<Pass> {
+  // A pass is listed just as it stands, unless it meets one from the other manhole.
+  claim every entry: Manhole {
+    if @pass_from(entry) is some(pass) and not @has_passes_that_meet() { result.has(pass) }
+  }
+
+  claim if @has_passes_that_meet() {
+    result.size == 1
+  } else {
+    result.size == [@from_a, @from_b].count(pass => pass is not none)
+  }
+
   match (@from_a, @from_b) {
     (some(from_a), some(from_b)) => join(from_a, from_b)
     (some(only), none) | (none, some(only)) => [only]

@@ -78,6 +78,8 @@ pub spec fn held_depth(pin: Pin, limits: [Pin]) -> Distance {
 }
 
 pub proof fn holding_keeps_order(a: Pin, b: Pin, limits: [Pin]) {
+  about held_depth(a, limits), held_depth(b, limits)
+
   require a.count <= b.count, a.depth <= b.depth
 
   claim held_depth(a, limits) <= held_depth(b, limits)
