@@ -164,3 +164,32 @@ spec fn Defect.has_passes_that_meet(self) -> Bool {
     and a.stretch.from <= b.stretch.to
     and b.stretch.from <= a.stretch.to
 }
+
+// A distance is never negative, so only the far manhole can be passed.
+pub spec fn Defect.is_inside(self, pipe_length: Int) -> Bool {
+  (if @from_a is some(pass) { pass.stretch.to <= pipe_length })
+    and (if @from_b is some(pass) { pass.stretch.to <= pipe_length })
+    and every whole in @wholes { whole.to <= pipe_length }
+}
+
+proof fn limits_are_inside(defects: [Defect], placement: Placement, pipe_length: Int) {
+  require every defect in defects { defect.is_inside(pipe_length) }
+
+  claim every limit in limits_for(defects, placement, pipe_length) { limit.depth <= pipe_length }
+}
+
+proof fn taking_stays_inside(
+  after: Defect,
+  before: Defect,
+  seen: Sighting,
+  placement: Placement,
+  limits: [Pin],
+  pipe_length: Int,
+) {
+  require has_taken(after, before, seen, placement, limits, pipe_length)
+  require before.is_inside(pipe_length), placement.reach <= pipe_length
+  require every limit in limits { limit.depth <= pipe_length }
+  require placement.marks.has(seen.start), placement.marks.has(seen.end else seen.start)
+
+  claim after.is_inside(pipe_length)
+}

@@ -26,7 +26,9 @@ pub data Findings { defects: List<Defect>, warnings: List<Warning> }
 const repeat_margin: Distance = 1000
 
 pub fn gather(placements: [Placement], defect_count: Size, pipe_length: Distance) -> Findings {
+  proved require every placement in placements { placement.reach <= pipe_length }
   claim result.defects.size == defect_count
+  claim every defect in result.defects { defect.is_inside(pipe_length) }
 
   // The defects that a survey settled end up in the order that it saw them, whatever comes later.
   claim every survey, placement in placements {
@@ -43,6 +45,7 @@ pub fn gather(placements: [Placement], defect_count: Size, pipe_length: Distance
   var defects = List.filled(defect_count, Defect {}), warnings = List<Warning>()
   for done, placement in placements {
     invariant defects.size == defect_count
+    invariant every defect in defects { defect.is_inside(pipe_length) }
     invariant every id, defect in defects {
       defect == Defect {} or any survey in 0..done { has_marked(placements[survey], id) }
     }
@@ -106,6 +109,11 @@ fn add_survey(
     }
   }
 
+  claim if placement.reach <= pipe_length
+      and every defect in old defects { defect.is_inside(pipe_length) } {
+    every defect in defects { defect.is_inside(pipe_length) }
+  }
+
   // No later survey changes a pass that has ended.
   claim every id, defect in old defects {
     every manhole: Manhole {
@@ -164,6 +172,18 @@ fn add_survey(
 
     is_whole = sightings[id].is_whole(placement.reach)
     defects[id].record(entry, pass_of(held, entry, pipe_length), is_whole)
+  }
+
+  prove if placement.reach <= pipe_length
+      and every defect in old defects { defect.is_inside(pipe_length) } {
+    every id in 0..defects.size { defects[id].is_inside(pipe_length) }
+  } by {
+    limits_are_inside(old defects, placement, pipe_length)
+    prove every id in 0..defects.size { defects[id].is_inside(pipe_length) } by {
+      if sightings.get(id) is some(seen) and not repeated.has(id) {
+        taking_stays_inside(defects[id], (old defects)[id], seen, placement, limits, pipe_length)
+      }
+    }
   }
 }
 
@@ -296,6 +316,12 @@ pub fn Defect.parts(self) -> List<Pass> {
   // A pass is listed just as it stands, unless it meets one from the other manhole.
   claim every entry: Manhole {
     if @pass_from(entry) is some(pass) and not @has_passes_that_meet() { result.has(pass) }
+  }
+
+  claim every pipe_length: Distance {
+    if @is_inside(pipe_length) {
+      every part in result { part.stretch.to <= pipe_length }
+    }
   }
 
   claim if @has_passes_that_meet() {
