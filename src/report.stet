@@ -1,9 +1,10 @@
 // Words a comparison for the crew.
 import printf
 import unicode
-import ./comparison { Comparison, Difference }
-import ./pipe { Stretch }
+import ./comparison { Comparison, Difference, OldSpan }
+import ./pipe { Manhole, Stretch }
 import ./placing { Warning }
+import ./run { DefectId }
 
 pub fn format(compared: Comparison, defect_names: [Text]) -> Text {
   var report = "Distances are in metres from manhole A.\n"
@@ -21,25 +22,74 @@ pub fn format(compared: Comparison, defect_names: [Text]) -> Text {
   report
 }
 
-fn difference_table(differences: [Difference], defect_names: [Text]) -> Text {
-  var rows: List<List<Text>> = [["defect", "logger", "from", "to", "length"]]
-  for difference in differences {
-    name = defect_names[difference.defect]
-    for span in difference.old_spans {
-      rows.push(row(name, "old ({span.entry.label})", span.from, span.to, span.is_ended))
-    }
+// One line of the table, before it's put into words. A new part has no `old_entry`.
+data Row { defect: DefectId, old_entry: Manhole?, from: Int, to: Int, is_ended: Bool }
 
-    for part in difference.new_parts {
-      rows.push(row(name, "new", part.stretch.from, part.stretch.to, part.is_ended))
-    }
+fn rows_of(differences: [Difference]) -> List<Row> {
+  // Each of a difference's distances gets to the table as it is, and nothing else does.
+  claim every row: Row {
+    result.has(row) == any difference in differences { is_row_of(row, difference) }
   }
 
-  unicode.format_table(rows, [:left, :left, :right, :right, :right])
+  claim result.size == differences.sum(one => one.old_spans.size + one.new_parts.size)
+
+  differences.flat_map(rows_for)
 }
 
-fn row(name: Str, logger: Str, from: Int, to: Int, is_ended: Bool) -> List<Text> {
-  var cells: List<Text> = [name, logger, metres(from), metres(to), metres(to - from)]
-  if not is_ended { cells.push("not ended") }
+fn rows_for(difference: Difference) -> List<Row> {
+  claim every row: Row { result.has(row) == is_row_of(row, difference) }
+  claim result.size == difference.old_spans.size + difference.new_parts.size
+
+  defect = difference.defect
+  old_rows = difference.old_spans.map(span => {
+    Row { defect, old_entry: span.entry, from: span.from, to: span.to, is_ended: span.is_ended }
+  })
+
+  new_rows = difference.new_parts.map(part => {
+    Row {
+      defect,
+      old_entry: none,
+      from: part.stretch.from,
+      to: part.stretch.to,
+      is_ended: part.is_ended,
+    }
+  })
+
+  old_rows + new_rows
+}
+
+spec fn is_row_of(row: Row, difference: Difference) -> Bool {
+  row.defect == difference.defect and match row.old_entry {
+    some(entry) => {
+      difference.old_spans.has(OldSpan {
+        entry,
+        from: row.from,
+        to: row.to,
+        is_ended: row.is_ended,
+      })
+    }
+    none => any part in difference.new_parts {
+      part.stretch.from == row.from and part.stretch.to == row.to and part.is_ended == row.is_ended
+    }
+  }
+}
+
+fn difference_table(differences: [Difference], defect_names: [Text]) -> Text {
+  var lines: List<List<Text>> = [["defect", "logger", "from", "to", "length"]]
+  for row in rows_of(differences) { lines.push(row.cells(defect_names)) }
+  unicode.format_table(lines, [:left, :left, :right, :right, :right])
+}
+
+fn Row.cells(self, defect_names: [Text]) -> List<Text> {
+  logger: Text = if @old_entry is some(entry) { "old ({entry.label})" } else { "new" }
+  var cells: List<Text> = [
+    defect_names[@defect],
+    logger,
+    metres(@from),
+    metres(@to),
+    metres(@to - @from),
+  ]
+  if not @is_ended { cells.push("not ended") }
   cells
 }
 
