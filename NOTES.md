@@ -48,10 +48,12 @@ The owner has settled these:
 - A joint is left out, with a warning, if its count and distance put it on different sides of one
   that was met earlier, or if it's met again with a gap larger than all the steps retraced since the
   last joint. The earlier meeting is believed.
-- A mark that the cable puts outside the pipe goes to the manhole, with a warning. Warnings are part
-  of the report, and don't change the exit code.
+- A mark that the cable puts outside the pipe goes to the manhole, with a warning, or to the survey's
+  reach if that's short of the far manhole. Warnings are part of the report, and don't change the
+  exit code.
 - A defect that isn't ended runs from its start to the deepest point that the camera reached after
-  that. A later survey from the same manhole may take it further, or replace it with an ended pass.
+  that, which is found as the survey's reach is. A later survey from the same manhole may take it
+  further, or replace it with an ended pass.
 - Unless the later is a repeat, passes from opposite ends that meet become one ended defect. A pass
   that wasn't ended stops where the other one started. Passes that don't meet are listed as two
   parts, and the gap isn't counted.

@@ -76,33 +76,62 @@ Otherwise, only the joints relate two surveys.
 
 ## What's proved
 
-These hold whenever the command gives an answer.
+These hold whenever the command gives an answer. They start from the run as it was read and the steps
+that the C decoder gives, and stop at the numbers in the table's rows and in the unseen stretch.
 
-- **Order.** As a survey places its own marks, one that was made with more cable out is never nearer
-  the entry than one made with less, whatever the joints say. The step that ensures this moves
-  nothing if they're in order already.
-- **Repeats.** Where a whole pass stands, a survey whose marks of that defect are all within a metre
-  of it changes nothing about the defect. Deciding which passes are whole is only tested.
-- **Order around repeats.** Given the limits that a survey's repeats set, its other marks stay in
-  order, and each keeps its side of every limit that doesn't conflict with an earlier one. Working out
-  the limits, and moving a mark no further than they need, are only tested.
-- **Second passes.** Marking a defect's start or end again in a survey changes nothing. Once a pass
-  from a manhole has ended, no later survey from there changes the defect.
-- **Unseen pipe.** Given how far each survey reached, the stretch that's reported is exactly the
-  millimetres that none of them did. Working out each reach is only tested.
-- **Joints.** The scale puts each joint that it accepts on its known distance, and more cable is never
-  less depth on it. Taking the slip of reversals out of the counts first is only tested.
+**Within one survey**
+
+- **Marks.** Every start and end is placed, from the first line that marks it, and nothing else is.
+  Marking it again changes nothing. It's where the joints put it, or its line has a warning.
+- **Resets.** A reset changes nothing in the new positioning.
+- **Backing up.** The count is the steps out less the steps in. Unless a joint is met again at another
+  count, a mark's depth goes by its count alone, so backing up between a start and an end adds no
+  length.
+- **Joints.** A joint is used exactly when it fits the earlier ones. One that's used lands on its known
+  distance, with the slip of reversals taken out, whatever later joints show. A mark that's made
+  there can still be moved to keep the order.
+- **Order.** A mark that was made with more cable out is never nearer the entry than one made with
+  less, whatever the joints say. To ensure that, a mark only goes level with an earlier one that it
+  would have passed.
+- **Reach.** A mark changes nothing that the reach is worked out from. The reach is the furthest of the
+  joints that were used and the points between them where the most cable was out, and no step is
+  missed in finding those. With no slip in reversals, it's where the most cable was ever out. The
+  survey puts none of its marks beyond it.
+
+**Across surveys**
+
+- **Unseen pipe.** The stretch that's reported is exactly the millimetres beyond every survey's reach.
+- **Repeats.** Which passes are whole, which are repeats, and the limits that those set are just as
+  the section above says. A repeat changes nothing about its defect. Any other pass is recorded from
+  its marks, and once a pass has ended, no later survey changes it.
+- **Order around repeats.** Each edge of a pass that stands keeps its side of every limit that doesn't
+  conflict with an earlier one, and is moved no further than some limit needs.
+- **Order in the report.** The passes that stand from one survey have their edges in the order of its
+  counts. They still do after the last survey, for defects that it was the first to mark, and either
+  ended or was the last to mark. A pass is listed as it stands unless it's joined to one from the
+  other manhole, and no order is claimed for a joined one.
 - **Joining.** Joining a pass from each end counts no millimetre twice, adds none that neither pass
-  had, and drops none from a pass that was ended. A repeat isn't joined, so this doesn't cover it.
+  had, and drops none from a pass that was ended.
+- **Inside the pipe.** No new position is outside it.
+- **What's listed.** Given the old logger's entries, a defect is listed exactly when one logger has a
+  position and length that the other doesn't. It's listed once, and its rows have just those loggers'
+  distances.
 
 ## What's only tested
 
-All of the C code, reading the file, counting steps, passing results from one proved step to the
-next, turning marks into distances from A, deciding which defects differ, and printing. So are the
-rules that resets move nothing, and that backing up itself adds no length.
-src/rules.tests checks whole runs against a model of a real pipe, src/repeats.tests tries surveys that
-disagree, and src/model.tests compares repeats and their warnings with a slow model. Each step from
-the C decoder is checked at run time to be -1, 0 or 1.
+- All of the C code, reading the file, passing pulses to the decoder, and turning the old logger's
+  entries into distances from A. Each step from the decoder is checked at run time to be -1, 0 or 1.
+- Passing each survey's placement to the comparison, and turning the result into text.
+- Where a mark lands between two joints, and how a reversal's slip is shared among its steps. So where
+  a joint shows such slip, it's only tested that backing up adds no length.
+- How far a defect that isn't ended runs, apart from its being between its start and the reach.
+- Which warning a line gets, and the warnings about repeats.
+- That a defect spans unseen pipe only if a repeat held it there.
+
+src/rules.tests checks whole runs against a model of a real pipe, with slip that differs by section,
+direction and reversal, and reads the printed report back. src/slip.tests compares one survey with a
+slow model that keeps every step. src/repeats.tests tries surveys that disagree, and src/model.tests
+compares repeats and their warnings with a slow model.
 
 Slip can only be corrected as well as the joints show it. Between two joints it's spread evenly, so
 slip during a reversal that meets no joint again still affects the lengths in that section. Beyond
