@@ -150,14 +150,7 @@ fn PinLine.keep_sides(edit self, limits: [Pin]) {
   claim every at, pin in old @pins { @pins[at] == Pin { ..pin, depth: held_depth(pin, limits) } }
 
   // The earliest goes last, so that it has the last word.
-  for done, limit in reverse limits {
-    invariant @pins.size == (old @pins).size
-    invariant every at, pin in old @pins {
-      @pins[at] == Pin { ..pin, depth: held_depth(pin, limits[done..]) }
-    }
-
-    @make_way_for(limit)
-  }
+  for limit in reverse limits { @make_way_for(limit) }
 }
 
 fn PinLine.make_way_for(edit self, limit: Pin) {

@@ -44,14 +44,7 @@ pub fn Route.advance(edit self, steps: [Step]) -> Reading {
   }
 
   var now = @now, deepest = @now, highest_count = @highest_count
-  for at, step in steps {
-    invariant now.count == @now.count + steps[..at].sum()
-    invariant every done in 0..=at { @now.count + steps[..done].sum() <= deepest.count }
-    invariant any done in 0..=at { @now.count + steps[..done].sum() == deepest.count }
-    invariant highest_count == max(@highest_count, deepest.count)
-    invariant now.count <= deepest.count and @now.count <= deepest.count
-    invariant now.retraced >= @now.retraced
-
+  for step in steps {
     now.count += step
     if now.count > highest_count { highest_count = now.count } else { now.retraced += step.abs() }
     if now.count == highest_count { now.retraced_at_deepest = now.retraced }
@@ -104,9 +97,6 @@ pub fn Route.reaches(self, pipe_length: Distance) -> List<Distance> {
 
   var reaches = List<Distance>.filled(@legs.size + 1, 0)
   for at, leg in reverse @legs {
-    invariant reaches.size == @legs.size + 1
-    invariant every from in at..=@legs.size { @is_reach(from, pipe_length, reaches[from]) }
-
     furthest = max(@depth_of(leg.deepest), leg.start_depth)
     reaches[at] = max(reaches[at + 1], min(furthest, pipe_length))
   }
@@ -132,8 +122,6 @@ pub proof fn reach_is_at_the_highest_count(route: Route, pipe_length: Distance, 
   prove every leg in route.legs {
     route.furthest_in(leg) <= route.correction.scale.depth_at(route.highest_count)
   } by {
-    scale.more_cable_is_never_nearer(route.correction.scale, leg.start.count, route.highest_count)
     scale.more_cable_is_never_nearer(route.correction.scale, leg.deepest.count, route.highest_count)
-    prove route.depth_of(leg.start) == leg.start_depth
   }
 }

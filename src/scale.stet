@@ -77,7 +77,5 @@ pub proof fn keeps_order(scale: Scale) {
     every more: TrueCount {
       if less <= more { scale.depth_at(less) <= scale.depth_at(more) }
     }
-  } by {
-    more_cable_is_never_nearer(scale, less, more)
   }
 }

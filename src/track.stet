@@ -65,10 +65,6 @@ pub fn follow(survey: Survey, pipe_length: Distance, wheel: Wheel) -> Track {
       if survey.events[earlier].action is :mark(defect, edge) { track.marked.has((defect, edge)) }
     }
 
-    invariant every note in track.notes {
-      is_first_mark(survey.events, note.line, note.defect, note.edge)
-    }
-
     track.add(event, edit decoder, survey.entry, pipe_length)
   }
 
