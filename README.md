@@ -104,12 +104,12 @@ that the C decoder gives, and stop at the numbers in the table's rows and in the
 - **Repeats.** Which passes are whole, which are repeats, and the limits that those set are just as
   the section above says. A repeat changes nothing about its defect. Any other pass is recorded from
   its marks, and once a pass has ended, no later survey changes it.
-- **Order around repeats.** Each edge of a pass that stands keeps its side of every limit that doesn't
-  conflict with an earlier one, and is moved no further than some limit needs.
-- **Order in the report.** The passes that stand from one survey have their edges in the order of its
-  counts. They still do after the last survey, for defects that it was the first to mark, and either
-  ended or was the last to mark. A pass is listed as it stands unless it's joined to one from the
-  other manhole, and no order is claimed for a joined one.
+- **Order around repeats.** Each marked edge of a pass that stands keeps its side of every limit that
+  doesn't conflict with an earlier one, and is moved no further than some limit needs.
+- **Order in the report.** The passes that stand from one survey have their marked edges in the order
+  of its counts. They still do after the last survey, for defects that it was the first to mark, and
+  either ended or was the last to mark. A pass is listed as it stands unless it's joined to one from
+  the other manhole, and no order is claimed for a joined one.
 - **Joining.** Joining a pass from each end counts no millimetre twice, adds none that neither pass
   had, and drops none from a pass that was ended.
 - **Inside the pipe.** No new position is outside it.
@@ -119,9 +119,10 @@ that the C decoder gives, and stop at the numbers in the table's rows and in the
 
 ## What's only tested
 
-- All of the C code, reading the file, passing pulses to the decoder, and turning the old logger's
-  entries into distances from A. Each step from the decoder is checked at run time to be -1, 0 or 1.
-- Passing each survey's placement to the comparison, and turning the result into text.
+- All of the C code, reading the file, passing pulses through the decoder, and turning the old
+  logger's entries into distances from A. Each step from the decoder is checked at run time to be
+  -1, 0 or 1.
+- Passing results from one proved step to the next, and turning the rows into text.
 - Where a mark lands between two joints, and how a reversal's slip is shared among its steps. So where
   a joint shows such slip, it's only tested that backing up adds no length.
 - How far a defect that isn't ended runs, apart from its being between its start and the reach.

@@ -25,7 +25,11 @@ pub type Correction {
     every earlier in 0..later { @slips[earlier].to <= @slips[later].from }
   }
 
-pub fn Correction.new(wheel: Wheel) -> Correction { Correction { scale: Scale.new(wheel) } }
+pub fn Correction.new(wheel: Wheel) -> Correction {
+  claim result.has_no_slip() and result.scale.anchors == [Anchor { count: 0, depth: 0 }]
+
+  Correction { scale: Scale.new(wheel) }
+}
 
 // Whether the reading is at a joint of that depth, and no later slip can move it from there.
 pub spec fn Correction.is_fixed(self, reading: Reading, depth: Int) -> Bool {

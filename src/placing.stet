@@ -161,6 +161,7 @@ fn propose_marks(
 fn hold_in_order(edit marks: List<Mark>, edit warnings: List<Warning>) {
   claim are_in_order(marks)
   claim if are_in_order(old marks) { marks == old marks }
+  claim marks.map(mark => mark.pin) == order.keep_order((old marks).map(mark => mark.pin))
   claim marks.size == (old marks).size
   claim every mark in marks {
     any other in old marks { other.pin.depth == mark.pin.depth }

@@ -49,6 +49,10 @@ pub spec fn is_first_mark(events: [Event], line: Int, defect: DefectId, edge: Ed
 }
 
 pub fn follow(survey: Survey, pipe_length: Distance, wheel: Wheel) -> Track {
+  // Each event is added once, in order.
+  claim Track.add.calls.size == survey.events.size
+  claim before Track.add(_, event, _, _, _) { survey.events.get(Track.add.calls.size) == event }
+
   claim every event in survey.events {
     if event.action is :mark(defect, edge) {
       any note in result.notes { note.defect == defect and note.edge == edge }
