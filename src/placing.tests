@@ -102,3 +102,15 @@ test "a defect that isn't ended stops at the same place whatever is marked after
   script = "survey A; +200; at J1; +200; -100; +50; start a; +20; -40; +39; {other}; -199; at J1"
   expect placed(script).marks[0].deepest_after == 381
 }
+
+test "more cable after a joint showed slip needn't be further in" {
+  // The count gets to 310, but by then 30 of it is known to be slack.
+  placement = placed("survey A; +200; at J1; start a; +100; -70; at J1; +80")
+  expect placement.reach == 300 and placement.marks[0].deepest_after == 300
+}
+
+test "a mark that slip puts past a manhole that wasn't reached stops at the reach" {
+  placement = placed("survey A; +600; at J3; +395; -300; +299; start a; -494; at J3")
+  expect placement.marks[0].pin.depth == 995
+  expect placement.warnings == [Warning { line: 12, doubt: :beyond_reach(0) }]
+}
