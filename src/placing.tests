@@ -114,3 +114,21 @@ test "a mark that slip puts past a manhole that wasn't reached stops at the reac
   expect placement.marks[0].pin.depth == 995
   expect placement.warnings == [Warning { line: 12, doubt: :beyond_reach(0) }]
 }
+
+test "backing out of a second way in doesn't lengthen a defect that was marked on it" {
+  way_out = each("-120", "-150", "-180")  // It's really 150.
+  script = "survey A; +200; at J1; +190; -190; at J1; +50; start a; +100; end a; {way_out}; at J1"
+  expect depths_of(script) == [250, 350]
+}
+
+test "going in again less far adds nothing to the reach, or to a defect that isn't ended" {
+  placement = placed("survey A; +200; at J1; +90; start a; +10; -100; at J1; +99; -119; at J1")
+  expect (placement.reach, placement.marks[0].deepest_after) == (300, 300)
+}
+
+test "new ground keeps its place even if an earlier slip left less cable out" {
+  way_out = each("-100", "-120", "-140")  // It's really 120.
+  script = "survey A; +200; at J1; +100; -130; at J1; +105; start a; +15; end a; {way_out}; at J1"
+  expect depths_of(script) == [305, 320]
+  expect placed(script).reach == 320
+}
