@@ -194,6 +194,33 @@ test "defects that are marked only on the slipping way out are found too" (
   expect outcome_of(way_in + way_out + ["joint A 0; at A"]) == true_outcome(1000, 0)
 }
 
+// The camera goes in from a joint, over a new defect, and is pulled back to the joint. On the way
+// in it backs up inside the defect. On the way out the wheel is wrong by `slip` percent.
+data Foray { before: u8, length: u8, back: u8, is_ended: Bool, beyond: u8, slip: Percent }
+type Percent = Int where -50 <= it <= 50
+
+fn drive_forays(entry: Manhole, forays: [Foray]) -> List<Text> {
+  joint = if entry is :a { "J1" } else { "J3" }
+  var lines: List<Text> = ["survey {entry.label}; +200; at {joint}"]
+  for at, Foray { before, length, back, is_ended, beyond, slip } in forays {
+    lines.push("{before}; start d{at}; -{back}; {back}; {length}")
+    if is_ended { lines.push("end d{at}") }
+    way_in = Int(before) + length + beyond
+    lines.push("{beyond}; -{way_in + way_in * slip / 100}; at {joint}")
+  }
+
+  lines
+}
+
+test "slip on a way out moves nothing that was seen before it, whichever way in it follows" (
+  entry: Manhole,
+  earlier: List<Foray>,
+  last: Foray,
+) {
+  expect outcome_of(drive_forays(entry, earlier + [last]))
+    == outcome_of(drive_forays(entry, earlier + [Foray { ..last, slip: 0 }]))
+}
+
 // Runs that make no sense: wrong joints, any slip, and marks in any order.
 
 type Steps = Int where -300 <= it <= 500
