@@ -42,9 +42,10 @@ The owner has settled these:
   millimetre counts, and whether a defect was ended doesn't.
 - Defects are listed in the order that the run first names them.
 - A sample in which both channels changed counts as no step.
-- When a joint is met again at another count, the gap is slip. It's spread over the steps retraced
-  since the camera last left its deepest point, or since the last joint if that's later. If those are
-  too few, it takes as many earlier ones as it needs. What was marked has no say in this.
+- When a joint is met again at another count, the gap is slip. It's spread over the way out: the
+  steps since the camera last left its deepest point after the last joint. If those are too few, it's
+  spread over the steps retraced since the survey's most cable was out, or since the last joint if
+  that's later, and over as many earlier ones as it needs. What was marked has no say in this.
 - A joint is left out, with a warning, if its count and distance put it on different sides of one
   that was met earlier, or if it's met again with a gap larger than all the steps retraced since the
   last joint. The earlier meeting is believed.

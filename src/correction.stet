@@ -56,9 +56,10 @@ pub spec fn Correction.fits(self, reading: Reading, depth: Int) -> Bool {
   }
 }
 
-// Takes the reading to be at a joint. Returns false, and changes nothing, if it can't be.
-pub fn Correction.use_joint(edit self, reading: Reading, depth: Distance) -> Bool {
-  require reading.retraced >= @settled
+// Takes the reading to be at a joint. Returns false, and changes nothing, if it can't be. `turn` is
+// the steps that had been retraced when the camera began its way out to this joint.
+pub fn Correction.use_joint(edit self, reading: Reading, depth: Distance, turn: Retraced) -> Bool {
+  require @settled <= turn <= reading.retraced
   claim result == (old self).fits(reading, depth)
   claim if result {
     @is_fixed(reading, depth) and @settled == reading.retraced
@@ -70,6 +71,14 @@ pub fn Correction.use_joint(edit self, reading: Reading, depth: Distance) -> Boo
   claim every retraced in 0..=old @settled { @slip_at(retraced) == (old self).slip_at(retraced) }
   claim every anchor in old @scale.anchors { @scale.anchors.has(anchor) }
 
+  // Slip that the way out is long enough for moves nothing that came before the turn.
+  claim every anchor in old @scale.anchors {
+    gap = anchor.count - reading.count - (old self).slip_at(reading.retraced)
+    if anchor.depth == depth and gap.abs() <= reading.retraced - turn {
+      every retraced in 0..=turn { @slip_at(retraced) == (old self).slip_at(retraced) }
+    }
+  }
+
   // Backing up is never taken for slip unless a joint shows some.
   claim if (old self).has_no_slip() {
     @has_no_slip() or any anchor in old @scale.anchors {
@@ -79,7 +88,7 @@ pub fn Correction.use_joint(edit self, reading: Reading, depth: Distance) -> Boo
 
   count = @true_count(reading)
   is_used = match @scale.count_at_anchor(depth) {
-    some(first_count) => @spread_slip(reading, first_count - count)
+    some(first_count) => @spread_slip(reading, first_count - count, turn)
     none => @scale.add(Anchor { count, depth })
   }
 
@@ -87,13 +96,16 @@ pub fn Correction.use_joint(edit self, reading: Reading, depth: Distance) -> Boo
   is_used
 }
 
-fn Correction.spread_slip(edit self, reading: Reading, gap: Int) -> Bool {
+fn Correction.spread_slip(edit self, reading: Reading, gap: Int, turn: Retraced) -> Bool {
+  require turn >= @settled
+
   if gap == 0 { return true }
   if gap.abs() > reading.retraced - @settled { return false }
 
-  // Go back to when the camera last left its deepest point, and no further than needed. A reversal
-  // before that would otherwise take a share, and stretch the defect that it was made in.
-  from = min(max(reading.retraced_at_deepest, @settled), reading.retraced - gap.abs())
+  // The way out takes it all if it can, since a share would stretch a defect on the way in. If it
+  // can't, go back to when the most cable was out, and further only as far as needed.
+  latest = reading.retraced - gap.abs()
+  from = if turn <= latest { turn } else { min(max(reading.retraced_at_deepest, @settled), latest) }
   @slips.push(Slip { from, to: reading.retraced, gap, earlier: @slip_at(@settled) })
   @settled = reading.retraced
   true

@@ -6,17 +6,20 @@ type Move = turn(Turn) | meet(Joint)
 test "joints that are used land exactly, and no move is turned around" (moves: List<Move>) {
   var correction = Correction.new(1000), now = Reading {}, highest_count = 0
   var readings: List<Reading> = [now], used = List<(Reading, Int)>()
+  var turn = now
   for move in moves {
     if move is :turn(steps) {
       for _ in 0..steps.abs() {
         now.count += steps.sign()
         if now.count > highest_count { highest_count = now.count } else { now.retraced += 1 }
         if now.count == highest_count { now.retraced_at_deepest = now.retraced }
+        if now.count >= turn.count { turn = now }
         readings.push(now)
       }
     }
 
-    if move is :meet(joint) and correction.use_joint(now, joint * 30) {
+    if move is :meet(joint) and correction.use_joint(now, joint * 30, turn.retraced) {
+      turn = now
       used.push((now, joint * 30))
     }
   }

@@ -132,3 +132,8 @@ test "new ground keeps its place even if an earlier slip left less cable out" {
   expect depths_of(script) == [305, 320]
   expect placed(script).reach == 320
 }
+
+test "slip on a second way in from one joint to the next is spread over that way in" {
+  script = "survey A; +200; at J1; +200; at J2; -200; at J1; +80; start a; +80; at J2"
+  expect depths_of(script) == [300]
+}

@@ -3,7 +3,7 @@
 import ./correction { Correction }
 import ./decoder { Step }
 import ./pipe { Count, Distance, Wheel }
-import ./reading { Reading, deeper }
+import ./reading { Reading, Retraced, deeper }
 import ./scale
 
 // The camera's travel from the manhole, or from a joint that was used, to the next one that was.
@@ -15,8 +15,9 @@ pub type Route {
   pub readonly legs: List<Leg> = [Leg { start: Reading {}, start_depth: 0, deepest: Reading {} }],
   pub readonly highest_count: Count = 0,
   pub readonly correction: Correction,
+  turn: Retraced = 0,  // The steps retraced when the count was last at its highest in this leg.
 }
-  claim @legs.size >= 1 and @correction.settled <= @now.retraced
+  claim @legs.size >= 1 and @correction.settled <= @turn <= @now.retraced
   claim every leg in @legs { @correction.is_fixed(leg.start, leg.start_depth) }
   claim @now.count <= @legs[@legs.size - 1].deepest.count
   claim every leg in @legs { leg.start.count <= leg.deepest.count <= @highest_count }
@@ -43,18 +44,20 @@ pub fn Route.advance(edit self, steps: [Step]) -> Reading {
     @legs[at] == if is_deeper { Leg { ..leg, deepest: result } } else { leg }
   }
 
-  var now = @now, deepest = @now, highest_count = @highest_count
+  edit leg = @legs[@legs.size - 1]
+  var now = @now, deepest = @now, highest_count = @highest_count, turn = @turn
   for step in steps {
     now.count += step
     if now.count > highest_count { highest_count = now.count } else { now.retraced += step.abs() }
     if now.count == highest_count { now.retraced_at_deepest = now.retraced }
     deepest = deeper(deepest, now)
+    if now.count >= max(deepest.count, leg.deepest.count) { turn = now.retraced }
   }
 
-  edit leg = @legs[@legs.size - 1]
   leg.deepest = deeper(leg.deepest, deepest)
   @now = now
   @highest_count = highest_count
+  @turn = turn
   deepest
 }
 
@@ -68,7 +71,8 @@ pub fn Route.meet_joint(edit self, depth: Distance) -> Bool {
     identical(self, old self)
   }
 
-  if not @correction.use_joint(@now, depth) { return false }
+  if not @correction.use_joint(@now, depth, @turn) { return false }
+  @turn = @now.retraced
   @legs.push(Leg { start: @now, start_depth: depth, deepest: @now })
   true
 }

@@ -41,7 +41,12 @@ fn Model.meet(edit self, depth: Int) -> Bool {
   if @anchors().first_where(((_, known)) => known == depth) is some((first_count, _)) {
     gap = first_count - now.corrected
     last_joint = @joints[@joints.size - 1].0
-    var from = max(@departure, last_joint)
+    var from = last_joint
+    for tick in last_joint..@ticks.size {
+      if @ticks[tick].count >= @ticks[from].count { from = tick }
+    }
+
+    if now.retraced - @ticks[from].retraced < gap.abs() { from = max(@departure, last_joint) }
     while now.retraced - @ticks[from].retraced < gap.abs() {
       if from == last_joint { return false }
       from -= 1
