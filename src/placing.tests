@@ -137,3 +137,23 @@ test "slip on a second way in from one joint to the next is spread over that way
   script = "survey A; +200; at J1; +200; at J2; -200; at J1; +80; start a; +80; at J2"
   expect depths_of(script) == [300]
 }
+
+test "slack cable after a reversal doesn't take back the way in" {
+  // The camera gets to 500 before it ever backs up. Then about as much cable is paid out again.
+  forward = each("+289", "+290", "+291")
+  script = "survey A; +200; at J1; +280; start a; +10; end a; start b; +10; -290; {forward}; -20"
+  placement = placed(script + "; at J1")
+  expect placement.marks.map(mark => mark.pin.depth) == [480, 490, 490]
+  expect (placement.reach, placement.marks[2].deepest_after) == (500, 500)
+  expect placement.warnings == []
+}
+
+test "nor does it shorten a defect that was started after the deepest turn" {
+  placement = placed("survey A; +200; at J1; +300; -150; start a; +50; -190; +291; -20; at J1")
+  expect (placement.marks[0].pin.depth, placement.marks[0].deepest_after) == (350, 400)
+}
+
+test "the turn before the slack counts even inside one word of pulses" {
+  // After the joint, that's 2 steps in, 4 out and 5 in.
+  expect placed("survey A; +200; at J1; pulses 13102320132; at J1").reach == 202
+}
