@@ -221,6 +221,31 @@ test "slip on a way out moves nothing that was seen before it, whichever way in 
     == outcome_of(drive_forays(entry, earlier + [Foray { ..last, slip: 0 }]))
 }
 
+test "what was reached before a reversal stays reached, whatever slack is paid out after it" (
+  earlier: List<Foray>,
+  way_in: List<u8>,
+  slack: u8,
+  way_out: u8,
+) {
+  // The camera goes to each of these depths beyond the joint, and a defect is left open at each.
+  var lines = drive_forays(:a, earlier), depth = 0
+  for at, next in way_in {
+    lines.push("{Int(next) - depth}; start open{at}")
+    depth = next
+  }
+
+  // The reversal is long enough for all the slip, and only the slack can have taken it further.
+  most = Int(way_in.max() else 0) + slack
+  before = outcome_of(lines)
+  after = outcome_of(lines + ["-300; +300; {most - depth}; -{way_out}; at J1"])
+  (reach, new_reach) = (before.unseen?.0 else 1000, after.unseen?.0 else 1000)
+  expect reach <= new_reach <= max(reach, 200 + most)
+  for name, parts in before.defects {
+    ((from, to), (new_from, new_to)) = (parts[0], after.defects[name][0])
+    expect new_from == from and to <= new_to <= max(to, 200 + most)
+  }
+}
+
 // Runs that make no sense: wrong joints, any slip, and marks in any order.
 
 type Steps = Int where -300 <= it <= 500
