@@ -4,8 +4,9 @@
 
 - **How far did the camera get, if slip would put a turn with less cable out deeper than the one with
   the most?** It's taken to be the one with the most, between one used joint and the next, since the
-  other rests on a guess at where the slip fell. So in doubt, pipe is reported as unseen. A mark that
-  the slip would put beyond that point goes level with it, with a warning.
+  other rests on a guess at where the slip fell. A point that takes no share of the slip always
+  counts as reached. So in doubt, pipe is reported as unseen. A mark that the slip would put beyond
+  the reach goes level with it, with a warning.
 - **What if a defect is seen whole only after a pass from the same manhole was closed at a
   blockage?** The first finished pass stands, so the whole one doesn't, and nothing is a repeat of it.
   A pass from the other end then joins the first as a half would.
@@ -43,9 +44,10 @@ The owner has settled these:
 - Defects are listed in the order that the run first names them.
 - A sample in which both channels changed counts as no step.
 - When a joint is met again at another count, the gap is slip. It's spread over the way out: the
-  steps since the camera last left its deepest point after the last joint. If those are too few, it's
-  spread over the steps retraced since the survey's most cable was out, or since the last joint if
-  that's later, and over as many earlier ones as it needs. What was marked has no say in this.
+  steps since the camera last left its deepest point after the last joint. If those are too few, it takes
+  as many earlier retraced steps as it needs. If this joint is then deeper than the last one, it takes
+  at least all those since the survey's most cable was out, or since the last joint if that's later.
+  What was marked has no say in this.
 - A joint is left out, with a warning, if its count and distance put it on different sides of one
   that was met earlier, or if it's met again with a gap larger than all the steps retraced since the
   last joint. The earlier meeting is believed.

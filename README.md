@@ -93,10 +93,10 @@ that the C decoder gives, and stop at the numbers in the table's rows and in the
 - **Order.** A mark that was made with more cable out is never nearer the entry than one made with
   less, whatever the joints say. To ensure that, a mark only goes level with an earlier one that it
   would have passed.
-- **Reach.** A mark changes nothing that the reach is worked out from. The reach is the furthest of the
-  joints that were used and the points between them where the most cable was out, and no step is
-  missed in finding those. With no slip in reversals, it's where the most cable was ever out. The
-  survey puts none of its marks beyond it.
+- **Reach.** The reach is at least as far as the joints that were used and the points between them
+  where the most cable was out. No step is missed in finding those, and a mark changes none of them.
+  With no slip in reversals, the reach is just where the most cable was ever out. The survey puts none
+  of its marks beyond it.
 
 **Across surveys**
 
@@ -125,6 +125,8 @@ that the C decoder gives, and stop at the numbers in the table's rows and in the
 - Passing results from one proved step to the next, and turning the rows into text.
 - Where a mark lands between two joints, and how a reversal's slip is shared among its steps. So where
   a joint shows such slip, it's only tested that backing up adds no length.
+- That the reach also takes in the furthest point before each slip began, and nothing further,
+  whatever was marked.
 - How far a defect that isn't ended runs, apart from its being between its start and the reach.
 - Which warning a line gets, and the warnings about repeats.
 - That a defect spans unseen pipe only if a repeat held it there.

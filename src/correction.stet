@@ -19,6 +19,7 @@ pub type Correction {
   slips: List<Slip> = [],
   // The steps retraced at the last joint. No more slip is put before that.
   pub readonly settled: Retraced = 0,
+  last_depth: Distance = 0,  // That joint's.
 }
   claim every slip in @slips { slip.to <= @settled }
   claim every later in 0..@slips.size {
@@ -88,27 +89,44 @@ pub fn Correction.use_joint(edit self, reading: Reading, depth: Distance, turn: 
 
   count = @true_count(reading)
   is_used = match @scale.count_at_anchor(depth) {
-    some(first_count) => @spread_slip(reading, first_count - count, turn)
+    some(first_count) => @spread_slip(reading, depth, first_count - count, turn)
     none => @scale.add(Anchor { count, depth })
   }
 
-  if is_used { @settled = reading.retraced }
-  is_used
+  if not is_used { return false }
+  @settled = reading.retraced
+  @last_depth = depth
+  true
 }
 
-fn Correction.spread_slip(edit self, reading: Reading, gap: Int, turn: Retraced) -> Bool {
+fn Correction.spread_slip(
+  edit self,
+  reading: Reading,
+  depth: Distance,
+  gap: Int,
+  turn: Retraced,
+) -> Bool {
   require turn >= @settled
 
   if gap == 0 { return true }
   if gap.abs() > reading.retraced - @settled { return false }
 
-  // The way out takes it all if it can, since a share would stretch a defect on the way in. If it
-  // can't, go back to when the most cable was out, and further only as far as needed.
+  // The way out takes all that it can, since a share would stretch a defect on the way in. But if
+  // it's too short, and the camera has gone on to a deeper joint, it's the way in that slipped.
   latest = reading.retraced - gap.abs()
-  from = if turn <= latest { turn } else { min(max(reading.retraced_at_deepest, @settled), latest) }
+  is_on_way_in = turn > latest and depth > @last_depth
+  from = min(if is_on_way_in { max(reading.retraced_at_deepest, @settled) } else { turn }, latest)
   @slips.push(Slip { from, to: reading.retraced, gap, earlier: @slip_at(@settled) })
   @settled = reading.retraced
   true
+}
+
+// Returns the start of the first slip that wasn't over by the time that so many steps were
+// retraced.
+pub fn Correction.next_slip_start(self, retraced: Retraced) -> Retraced? {
+  claim if @has_no_slip() { result is none }
+
+  @slips.get(@slips.partition_point(slip => slip.to <= retraced))?.from
 }
 
 // Returns the steps that had gone uncounted by the time that so many were retraced.

@@ -1,5 +1,6 @@
 // Gives each of a survey's marks a depth, corrected by the joints that the camera met.
 import ./order { Pin }
+import ./peaks { Peaks }
 import ./pipe { Distance, Manhole, Wheel }
 import ./run { DefectId, Edge, Survey }
 import ./route
@@ -66,13 +67,29 @@ pub fn place(survey: Survey, pipe_length: Distance, wheel: Wheel) -> Placement {
     track.is_first_mark(survey.events, mark.line, mark.defect, mark.edge)
   }
 
-  place_notes(track.follow(survey, pipe_length, wheel), survey.entry, pipe_length)
+  followed = track.follow(survey, pipe_length, wheel)
+  before_slips = peaks.find(survey, followed.route.correction, pipe_length)
+  place_notes(followed, before_slips, survey.entry, pipe_length)
 }
 
-fn place_notes(followed: Track, entry: Manhole, pipe_length: Distance) -> Placement {
-  claim result.entry == entry and followed.route.is_reach(0, pipe_length, result.reach)
+fn place_notes(
+  followed: Track,
+  before_slips: Peaks,
+  entry: Manhole,
+  pipe_length: Distance,
+) -> Placement {
+  proved require before_slips.furthest() <= pipe_length
+  proved require if followed.route.correction.has_no_slip() { before_slips.furthest() == 0 }
+  claim result.entry == entry and result.reach <= pipe_length
+  claim result.reach == max(followed.route.reaches(pipe_length)[0], before_slips.furthest())
   claim result.marks.size == followed.notes.size
   claim every at, note in followed.notes { is_made_from(result.marks[at], note) }
+
+  // Unless a joint shows slip, the reach is just where the most cable was out.
+  claim if followed.route.correction.has_no_slip() {
+    deepest = followed.route.correction.scale.depth_at(followed.route.highest_count)
+    result.reach == deepest.clamp(0, pipe_length)
+  }
 
   // A mark is where the joints put it, or else its line has a warning.
   claim every at, mark in result.marks {
@@ -94,7 +111,7 @@ fn place_notes(followed: Track, entry: Manhole, pipe_length: Distance) -> Placem
     Warning { line: joint.line, doubt: :joint_not_used(joint.name) }
   })
 
-  var marks = propose_marks(followed, reaches, pipe_length, edit warnings)
+  var marks = propose_marks(followed, reaches, before_slips, pipe_length, edit warnings)
   prove if followed.route.correction.has_no_slip() {
     are_in_order(marks) and every mark in marks {
       mark.pin.depth
@@ -107,7 +124,7 @@ fn place_notes(followed: Track, entry: Manhole, pipe_length: Distance) -> Placem
 
   hold_in_order(edit marks, edit warnings)
   warnings.sort_by(warning => warning.line)
-  Placement { entry, reach: reaches[0], marks, warnings }
+  Placement { entry, reach: max(reaches[0], before_slips.furthest()), marks, warnings }
 }
 
 spec fn is_made_from(mark: Mark, note: Note) -> Bool {
@@ -119,6 +136,7 @@ spec fn is_made_from(mark: Mark, note: Note) -> Bool {
 fn propose_marks(
   followed: Track,
   reaches: [Distance],
+  before_slips: Peaks,
   pipe_length: Distance,
   edit warnings: List<Warning>,
 ) -> List<Mark> {
@@ -126,14 +144,15 @@ fn propose_marks(
   claim result.size == followed.notes.size
   claim every at, mark in result {
     corrected = followed.route.depth_of(followed.notes[at].reading)
+    reach = max(reaches[0], before_slips.furthest())
     is_made_from(mark, followed.notes[at])
       and not mark.is_held
-      and mark.pin.depth == corrected.clamp(0, reaches[0])
-      and mark.pin.depth <= mark.deepest_after <= reaches[0]
+      and mark.pin.depth == corrected.clamp(0, reach)
+      and mark.pin.depth <= mark.deepest_after <= reach
       and (mark.pin.depth == corrected or any warning in warnings { warning.line == mark.line })
   }
 
-  reach = reaches[0]
+  reach = max(reaches[0], before_slips.furthest())
   deepest_in_leg = followed.deepest_after_each()
   var marks = List<Mark>()
   for at, note in followed.notes {
@@ -151,7 +170,7 @@ fn propose_marks(
     }
 
     furthest = max(followed.route.depth_of(deepest_in_leg[at]), reaches[note.leg + 1])
-    deepest_after = furthest.clamp(pin.depth, reach)
+    deepest_after = max(furthest, before_slips.furthest_after(note.line)).clamp(pin.depth, reach)
     marks.push(Mark { line: note.line, defect: note.defect, edge: note.edge, pin, deepest_after })
   }
 

@@ -87,7 +87,7 @@ test "slip that the way out is too short for goes back no further than needed" {
   other = each("", "start b")
   script = "survey A; +200; at J1; +50; -40; start a; +40; {other}; -30; +60; -20; at J1"
   expect depths_of(script)[0] == 210
-  expect placed(script).reach == 240  // The most cable was out at 280, which takes 40 of the slip.
+  expect placed(script).reach == 250  // The first turn. The one at 280 takes 40 of the slip.
 }
 
 test "neither a mark nor a joint that's left out changes the reach" {
@@ -156,4 +156,9 @@ test "nor does it shorten a defect that was started after the deepest turn" {
 test "the turn before the slack counts even inside one word of pulses" {
   // After the joint, that's 2 steps in, 4 out and 5 in.
   expect placed("survey A; +200; at J1; pulses 13102320132; at J1").reach == 202
+}
+
+test "slack after a second way in doesn't take that back either" {
+  script = "survey A; +200; at J1; +300; -300; at J1; +50; start a; +50; end a; -90; +95; at J1"
+  expect depths_of(script) == [250, 300]
 }

@@ -45,11 +45,9 @@ pub fn Route.advance(edit self, steps: [Step]) -> Reading {
   }
 
   edit leg = @legs[@legs.size - 1]
-  var now = @now, deepest = @now, highest_count = @highest_count, turn = @turn
+  var now = @now, deepest = @now, highest_count: Count = @highest_count, turn = @turn
   for step in steps {
-    now.count += step
-    if now.count > highest_count { highest_count = now.count } else { now.retraced += step.abs() }
-    if now.count == highest_count { now.retraced_at_deepest = now.retraced }
+    now.take_step(step, edit highest_count)
     deepest = deeper(deepest, now)
     if now.count >= max(deepest.count, leg.deepest.count) { turn = now.retraced }
   }
@@ -90,7 +88,7 @@ pub fn Route.depth_of(self, reading: Reading) -> Int {
 }
 
 // For each leg, returns the furthest that the camera went from its start on, and then 0 for the end
-// of the survey. So the first is the survey's reach.
+// of the survey. The survey's reach is the first, unless peaks.stet finds a point beyond that.
 //
 // A leg is taken to be deepest where the most cable was out. Its share of some slip may put another
 // moment deeper, but that's a guess, and no reason to say that the pipe was seen. The camera can't

@@ -7,7 +7,7 @@ import ./run { Edge }
 import ./scripts { long_run }
 
 // The wheel's count, that count without the slip, and the steps retraced.
-data Tick { count: Int, corrected: Int, retraced: Int }
+data Tick { count: Int, corrected: Int, retraced: Int, is_slipping: Bool = false }
 data Made { line: Int, defect: Int, edge: Edge, tick: Int }
 
 data Model {
@@ -40,13 +40,14 @@ fn Model.meet(edit self, depth: Int) -> Bool {
   now = @now()
   if @anchors().first_where(((_, known)) => known == depth) is some((first_count, _)) {
     gap = first_count - now.corrected
-    last_joint = @joints[@joints.size - 1].0
+    (last_joint, last_depth) = @joints[@joints.size - 1]
     var from = last_joint
     for tick in last_joint..@ticks.size {
       if @ticks[tick].count >= @ticks[from].count { from = tick }
     }
 
-    if now.retraced - @ticks[from].retraced < gap.abs() { from = max(@departure, last_joint) }
+    is_short = now.retraced - @ticks[from].retraced < gap.abs()
+    if is_short and depth > last_depth { from = max(@departure, last_joint) }
     while now.retraced - @ticks[from].retraced < gap.abs() {
       if from == last_joint { return false }
       from -= 1
@@ -54,6 +55,7 @@ fn Model.meet(edit self, depth: Int) -> Bool {
 
     before = @ticks[from].retraced
     for edit tick in @ticks[from..] {
+      if gap != 0 and tick.retraced > before { tick.is_slipping = true }
       tick.corrected += (gap * (tick.retraced - before)).floor_div(max(now.retraced - before, 1))
     }
   } else if @anchors().any(((count, known)) => (now.corrected - count) * (depth - known) <= 0) {
@@ -73,7 +75,8 @@ fn Model.depth_at(self, tick: Int) -> Int {
   near + (far - near) * (count - near_count) / (far_count - near_count)
 }
 
-// The furthest that the camera went from a tick on, in the leg that it's in and the later ones.
+// The furthest that the camera went from a tick on: where each leg had the most cable out, or
+// anywhere that the cable wasn't slipping.
 fn Model.furthest(self, from: Int) -> Int {
   var furthest = 0
   for at, (start, _) in @joints {
@@ -85,6 +88,12 @@ fn Model.furthest(self, from: Int) -> Int {
     }
 
     furthest = max(furthest, max(@depth_at(deepest), @depth_at(max(start, from))))
+  }
+
+  later = List.filled_by(@ticks.size - from, at => from + at)
+  steady = later.filter(tick => not @ticks[tick].is_slipping)
+  if steady.max_by(tick => @ticks[tick].corrected) is some(tick) {
+    furthest = max(furthest, @depth_at(tick))
   }
 
   min(furthest, 20_000)
