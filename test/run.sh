@@ -53,3 +53,14 @@ test "$(grep -c '^d[0-9]* *new *[0-9]*\.900 *[0-9]*\.000 *0\.100$' out)" = 20000
 test "$(grep -c '^r[0-9]* *new *[0-9]*\.900 *[0-9]*\.900 *0\.000$' out)" = 20000
 test "$(grep -c 'Warning: .* r[0-9]* was only partly corrected' out)" = 40000
 test "$(grep -c Warning out)" = 40000
+
+# After 200,000 defects, each of 20,000 surveys finds one more. That takes a few seconds, unless each
+# survey pays for all the defects before it.
+awk 'BEGIN {
+  print "pipe 1"; print "wheel 1"
+  print "survey A"
+  for (i = 1; i <= 200000; i++) print "start old" i
+  for (i = 1; i <= 20000; i++) { print "survey A"; print "start new" i }
+}' > many.run
+timeout 30 "$PROGRAM" many.run > out
+grep -qx 'Defects that differ: 0 of 220000' out
