@@ -1,5 +1,6 @@
 // These tests call the real C code. Most of them pin down faults that the comparison is there to
 // show.
+import ./run { Burst, Edge, Event }
 import ./scripts { short_run }
 
 fn logged(script: Str, wheel: Wheel = 1000) -> List<(Int, Int)> {
@@ -40,4 +41,19 @@ test "any number of defects can be open at once" {
 test "a survey lists only its own defects" {
   surveys = short_run("survey A; start a; survey B; start b").surveys
   expect replay(surveys[1], 1000).map(entry => entry.defect) == [1]
+}
+
+test "a survey needs no room for the defects that only others marked" (marks: List<(u8, Edge)>) {
+  // No machine has room for this many.
+  others = 1 << 50
+  var few = List<Event>(), many = List<Event>()
+  for line, (defect, edge) in marks {
+    move = Event { line, action: :pulses(Burst { pattern: [1, 3, 2, 0], repeats: 1 }) }
+    few.extend([move, Event { line, action: :mark(defect % 8, edge) }])
+    many.extend([move, Event { line, action: :mark(others + defect % 8, edge) }])
+  }
+
+  expected = replay(Survey { entry: :a, events: few }, 1000)
+  expect replay(Survey { entry: :a, events: many }, 1000)
+    == expected.map(entry => Entry { ..entry, defect: others + entry.defect })
 }
