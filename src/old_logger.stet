@@ -20,16 +20,21 @@ pub port OldLogging {
 
 // Returns an entry for each defect that the survey started.
 pub fn replay(survey: Survey, wheel: Wheel) -> List<Entry> {
-  var logger = Logger.open(wheel)
+  // The logger has a slot for every number up to the highest, so each survey numbers its own.
+  var logger = Logger.open(wheel), numbers = Map<DefectId, Size>()
   for event in survey.events {
     match event.action {
       :pulses(burst) => burst.each_batch(samples => logger.read_samples(samples))
       :reset => logger.reset_counter()
       :at_joint(_, _) => {}
-      :mark(defect, :start) => logger.start_defect(defect)
-      :mark(defect, :end) => logger.end_defect(defect)
+      :mark(defect, edge) => {
+        next_number = numbers.size
+        number = numbers.get_or_insert(defect, next_number)
+        if edge is :start { logger.start_defect(number) } else { logger.end_defect(number) }
+      }
     }
   }
 
-  logger.entries()
+  defects = numbers.keys()
+  logger.entries().map(entry => Entry { ..entry, defect: defects[entry.defect] })
 }
