@@ -89,7 +89,7 @@ that the C decoder gives, and stop at the numbers in the table's rows and in the
   length.
 - **Joints.** A joint is used exactly when it fits the earlier ones. One that's used lands on its known
   distance, with the slip of reversals taken out, whatever later joints show. A mark that's made
-  there can still be moved to keep the order.
+  there can still be moved to keep the order. Beyond the deepest joint, a step is the wheel's length.
 - **Order.** A mark that was made with more cable out is never nearer the entry than one made with
   less, whatever the joints say. To ensure that, a mark only goes level with an earlier one that it
   would have passed.
@@ -111,7 +111,7 @@ that the C decoder gives, and stop at the numbers in the table's rows and in the
   either ended or was the last to mark. A pass is listed as it stands unless it's joined to one from
   the other manhole, and no order is claimed for a joined one.
 - **Joining.** Joining a pass from each end counts no millimetre twice, adds none that neither pass
-  had, and drops none from a pass that was ended.
+  had, and drops none from a pass that was ended. It keeps the start of one that wasn't.
 - **Inside the pipe.** No new position is outside it.
 - **What's listed.** Given the old logger's entries, a defect is listed exactly when one logger has a
   position and length that the other doesn't. It's listed once, and its rows have just those loggers'

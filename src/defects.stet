@@ -354,6 +354,11 @@ fn join(from_a: Pass, from_b: Pass) -> List<Pass> {
     }
   }
 
+  // Where either camera saw the defect start is never dropped, whether or not it saw an end.
+  claim every start in [from_a.stretch.from, from_b.stretch.to] {
+    any part in result { part.stretch.from <= start <= part.stretch.to }
+  }
+
   (a, b) = (from_a.stretch, from_b.stretch)
   if a.to < b.from { return [from_a, from_b] }
   if b.to < a.from { return [from_b, from_a] }

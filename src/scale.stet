@@ -47,6 +47,12 @@ pub fn Scale.depth_at(self, count: TrueCount) -> Int {
     if anchor.count == count { result == anchor.depth }
   }
 
+  // Beyond the deepest joint, each step is the wheel's own length.
+  claim if @anchors.last() is some(last) and count >= last.count {
+    micrometres = 1000 * last.depth + (count - last.count) * @wheel
+    1000 * result <= micrometres < 1000 * (result + 1)
+  }
+
   next = @anchors.partition_point(anchor => anchor.count <= count)
   if next == 0 { return beyond(@anchors[0], count, @wheel) }
   if next == @anchors.size { return beyond(@anchors[next - 1], count, @wheel) }
