@@ -35,7 +35,8 @@ Build it with `stet build`, which needs a C compiler. Keep the folder main.forei
 
 `old (B)` is the old logger's entry for a survey from B, turned around to be measured from A. With no
 file, the run is read from standard input. The exit code is 0 after a report, 1 for a mistake in the
-run, 2 for a wrong option or an unreadable file, and 3 if the output was lost.
+run, 2 for a wrong option or an unreadable file, and 3 if the output was lost. If its reader has gone,
+as after `| head`, the command ends quietly with 141.
 
 ## A run file
 
@@ -54,7 +55,7 @@ Each line is one of these, and `#` starts a comment. Names are single words.
 
 Paying out goes 0, 1, 3, 2, 0, and winding in goes the other way. A survey's first sample only shows
 where the wheel stands. Lengths have up to three decimals. To rule out overflow, a pipe may be up to
-1,000 km, a step up to 1 m, and a run up to ten billion samples, which take a minute or so.
+1,000 km, a step up to 1 m, and a run up to ten billion samples, which take a few minutes.
 
 ## A defect that two surveys saw
 
@@ -123,8 +124,10 @@ that the C decoder gives, and stop at the numbers in the table's rows and in the
   logger's entries into distances from A. Each step from the decoder is checked at run time to be
   -1, 0 or 1.
 - Passing results from one proved step to the next, and turning the rows into text.
-- Where a mark lands between two joints, and how a reversal's slip is shared among its steps. So where
-  a joint shows such slip, it's only tested that backing up adds no length.
+- Where a mark lands between two joints, and counting the steps retraced, which limit the slip that a
+  joint may show.
+- Where the way out to a joint begins, and how slip is shared among its steps. So it's only tested
+  that slip on the way out adds no length to a defect that was marked before it.
 - That the reach also takes in the furthest point before each slip began, and nothing further,
   whatever was marked.
 - How far a defect that isn't ended runs, apart from its being between its start and the reach.
@@ -138,4 +141,5 @@ compares repeats and their warnings with a slow model.
 
 Slip can only be corrected as well as the joints show it. Between two joints it's spread evenly, so
 slip during a reversal that meets no joint again still affects the lengths in that section. Beyond
-the last joint that was met, the wheel is taken at its word.
+the last joint that was met, the wheel is taken at its word. NOTES.md begins with the cases in which a
+defect can still grow, or two can change places.
