@@ -2,32 +2,16 @@
 
 ## Open questions about the spec
 
-- **May a joint that's met after backing up lengthen a defect?** It can, against the letter of rule 1,
-  since nothing in a run says where the slip fell. Meet a joint at 5 m, go to 8, back to 5.5, mark a
-  crack up to 7.5, and come back to meet the joint at 4.4. The crack takes a share, and is 2.160 m.
-  Blaming only the steps wound in would leave it at 2.000. Or mark a crack from 1 to 3, go to 10, and
-  first name that joint on the way back, at 4. That rescales the way in, and the crack is 2.500 m.
 - **Should anything relate two surveys' passes where no whole one stands?** Nothing does, as the owner
   asked, so rules 1 and 2 can fail there. Open passes from A at 9 to 10 and 9.4 to 10.4 make 1.400 m.
   And if one survey starts a crack at 10 and stops at a hole at 10.1, and the next has the crack from
   10.3 to 10.5 with the hole at 10.4, the hole is put before the crack, with no warning. Treating any
   earlier pass within a metre as a limit would keep the order.
-- **How far did the camera get, if slip would put a turn with less cable out deeper than the one with
-  the most?** It's taken to be the one with the most, between one used joint and the next, since the
-  other rests on a guess at where the slip fell. A point that takes no share of the slip always
-  counts as reached. So in doubt, pipe is reported as unseen. A mark that the slip would put beyond
-  the reach goes level with it, with a warning.
 - **What if a defect is seen whole only after a pass from the same manhole was closed at a
   blockage?** The first finished pass stands, so the whole one doesn't, and nothing is a repeat of it.
   A pass from the other end then joins the first as a half would, against the letter of rule 8: a
   crack that A put at 9 to 10 both times, and B at 9.4 to 10.4, is 1.400 m. Letting a whole pass
   replace one that was closed at a blockage would make it 1.000.
-- **When do two limits from repeats conflict?** It's taken to be only for a mark that can't meet
-  both. Every other mark keeps its side of both edges, since that changes the order least.
-- **May a mark be held across unseen pipe?** A repeat that's begun just short of a gap can stand for
-  an edge beyond it. The order is kept and the unseen stretch stays, so another defect can then be
-  listed as spanning pipe that's reported unseen. It has the "only partly corrected" warning.
-  Stopping it at its survey's reach would keep its length nearer the truth, and lose the order.
 - **Should `#` inside a word start a comment?** It does, so `crack#1` and `crack#2` are silently one
   defect, and the second is lost. It could start one only after a space.
 
@@ -40,11 +24,13 @@ The owner has settled these:
 
 ## Rules that must always hold
 
-1. Backing up and passing a defect again never adds to its length.
+1. Backing up and passing a defect again never adds to its length. A joint that's met after backing
+   up may still correct it.
 2. Corrections never change the order of observations along the pipe, also between a repeated defect
    and the others that the repeating survey marked.
 3. Any stretch that the camera didn't reach is reported as unseen, with exact start and end
-   distances, and no other stretch is. What was marked has no bearing on it.
+   distances, with or without slip, and no other stretch is. Pipe that only a share of slip would
+   reach wasn't reached. What was marked has no bearing on it.
 4. A joint that's used for correction lands on its known distance, and nothing lands outside the pipe.
 5. Resetting the counter never moves a defect.
 6. A defect that's seen from both ends is one defect, and no part of it is counted twice.

@@ -70,8 +70,8 @@ Surveys are taken in the run's order, and the first ended pass from each manhole
 - A repeat's shallower mark stands for the whole pass's edge nearer this survey's manhole. If the
   repeat is itself whole, its deeper mark stands for the other edge. This survey's marks of defects
   that aren't repeats keep their side of each such edge, going by cable count. One that would cross,
-  or has the same count, goes level with the edge, with a warning if that moves it. Where two such
-  limits conflict, the one from the earlier line wins.
+  or has the same count, goes level with the edge, with a warning if that moves it. Two such limits
+  conflict only for a mark that can't meet both, and then the one from the earlier line wins.
 
 Otherwise, only the joints relate two surveys.
 
@@ -139,7 +139,20 @@ direction and reversal, and reads the printed report back. src/slip.tests compar
 slow model that keeps every step. src/repeats.tests tries surveys that disagree, and src/model.tests
 compares repeats and their warnings with a slow model.
 
-Slip can only be corrected as well as the joints show it. Between two joints it's spread evenly, so
-slip during a reversal that meets no joint again still affects the lengths in that section. Beyond
-the last joint that was met, the wheel is taken at its word. NOTES.md begins with the cases in which a
-defect can still grow, or two can change places.
+## Limits
+
+- Slip can only be corrected as well as the joints show it. Between two joints it's spread evenly, so
+  slip during a reversal that meets no joint again still affects the lengths in that section. Beyond
+  the last joint that was met, the wheel is taken at its word.
+- A joint that's met after backing up may change a length in its section. That's a correction. Mark a
+  crack from 1 to 3 m, go on, and first name the joint at 5 m on the way back, with 4 m out: the crack
+  is 2.500 m long.
+- Pipe that only a share of slip would reach is unseen. Between one used joint and the next, the
+  camera is taken to have reached the point with the most cable out, and any point that takes no
+  share of the slip. A mark that the slip would put further goes level with the reach, with a warning.
+- Two limits conflict only for a mark that can't meet both. Every other mark keeps its side of both.
+- A mark that's held to keep the order may take a defect across unseen pipe. The mark has its "only
+  partly corrected" warning, and the pipe is still reported as unseen.
+- Passes from opposite manholes that aren't repeats are joined if they meet, so their disagreement can
+  show in the length. If A closes a crack at a blockage, from 9 to 10 m, and B has it from 9.4 to
+  10.4, it's 1.400 m long.
