@@ -284,3 +284,22 @@ test "nor does a mark that the slip would put beyond it" with scenarios {
     """
   expect_report([slipping_return("start hole; end hole")], expected)
 }
+
+test "names that differ only after a # are two defects" with scenarios {
+  surveys = [
+    "survey A; +500; start crack#1 # by the lateral; +100; end crack#1; reset",
+    "+600; start crack#2; +100; end crack#2; +200",
+  ]
+  expected = """
+    Distances are in metres from manhole A.
+    Defects that differ: 1 of 2
+
+    defect   logger     from      to  length
+    crack#2  old (A)   6.000   7.000   1.000
+    crack#2  new      12.000  13.000   1.000
+
+    Unseen: 15.000 to 20.000 (5.000 m)
+
+    """
+  expect_report(surveys, expected)
+}
