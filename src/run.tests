@@ -22,6 +22,39 @@ test "every kind of line is read" {
   }
 }
 
+// Returns a word that doesn't begin with #, though it often has one.
+fn word_of(letters: [Char?]) -> Text {
+  var word = "n"
+  for letter in letters {
+    word.push_char(if letter is some(drawn) and not drawn.is_space() { drawn } else { '#' })
+  }
+
+  word
+}
+
+test "a name is read whole, and a comment after any space is left out" (
+  words: List<List<Char?>>,
+  remark: List<u8>,
+) {
+  names = Set.of(words.map(word => word_of(word))).keys()
+  comment = concat(["#", remark.filter(byte => byte != '\n'), "\n"])
+  space = each(" ", "\t", "\r", "\u{c}", "\n")
+
+  var input = concat([each("", "\u{feff}"), comment, "pipe 30\nwheel 1\nsurvey A\n"])
+  var actions = List<Action>()
+  for id, name in names {
+    for line in ["joint {name} 5", "at {name}", "start {name}", "end {name}"] {
+      input += concat([line, space, comment])
+    }
+
+    actions.extend([:at_joint(name, 5000), :mark(id, :start), :mark(id, :end)])
+  }
+
+  parsed = parse(input)
+  expect parsed.defect_names == names
+  expect parsed.surveys[0].events.map(event => event.action) == actions
+}
+
 fn refusal(text: [u8]) -> (Int, Problem)? {
   _ = parse(text) catch e { return (e.line, e.problem) }
   none
