@@ -12,8 +12,6 @@
   A pass from the other end then joins the first as a half would, against the letter of rule 8: a
   crack that A put at 9 to 10 both times, and B at 9.4 to 10.4, is 1.400 m. Letting a whole pass
   replace one that was closed at a blockage would make it 1.000.
-- **Should `#` inside a word start a comment?** It does, so `crack#1` and `crack#2` are silently one
-  defect, and the second is lost. It could start one only after a space.
 
 The owner has settled these:
 

@@ -40,7 +40,8 @@ as after `| head`, the command ends quietly with 141.
 
 ## A run file
 
-Each line is one of these, and `#` starts a comment. Names are single words.
+Each line is one of these. A `#` that begins a word starts a comment. Names are single words, such as
+`roots` or `crack#2`.
 
 | Line | Meaning |
 |-|-|

@@ -79,8 +79,7 @@ type Parser {
 }
 
 fn Parser.read_line(edit self, line: [u8]) {
-  text = line.cut('#').0.utf8() else fail Problem.not_utf8
-  words = text.trim_prefix("\u{feff}").words().list()
+  words = words_before_comment(line.strip_prefix("\u{feff}") else line)
   match words {
     [] => {}
     ["pipe", metres] => @set_pipe_length(metres)
@@ -94,6 +93,16 @@ fn Parser.read_line(edit self, line: [u8]) {
     ["end", name] => @end_defect(name)
     else => fail Problem.unknown_line
   }
+}
+
+fn words_before_comment(line: [u8]) -> List<Str> {
+  var words = List<Str>()
+  for word in line.words() {
+    if word.starts_with("#") { break }
+    words.push(word.utf8() else fail Problem.not_utf8)
+  }
+
+  words
 }
 
 fn Parser.set_pipe_length(edit self, metres: Str) {
