@@ -100,3 +100,94 @@ test "the report has defects in the order that the repeating survey saw them" (
     }
   }
 }
+
+// The place that's so many steps in from the manhole.
+fn place_at(entry: Manhole, depth: Int) -> Int {
+  if entry is :a { depth } else { 200 - depth }
+}
+
+// The camera is stuck at its deepest mark unless it goes `beyond`.
+data Attempt { start: Depth, end: Depth?, beyond: Beyond? }
+type Depth = Int where 0 <= it <= 20
+
+test "going in again keeps the near edge, and gives a length that one survey measured" (
+  entry: Manhole,
+  first: Attempt,
+  later: List<Attempt>,
+) {
+  near = min(first.start, first.end else first.start)
+  var lines = List<Text>(), reach = 0, longest = 0, whole_length: Int? = none
+  for Attempt { start, end, beyond } in [first] + later {
+    var marks: List<(Text, Int)> = [("start a", place_at(entry, start))]
+    if end is some(depth) { marks.push(("end a", place_at(entry, depth))) }
+    lines += survey_of(entry, marks, beyond else 0)
+
+    (shallower, deeper) = (min(start, end else start), max(start, end else start))
+    own_reach = deeper + (beyond else 0)
+    reach = max(reach, own_reach)
+    if (shallower - near).abs() <= 10 {
+      length = if end is none { own_reach - start } else { deeper - shallower }
+      longest = max(longest, length)
+      if whole_length is none and end is not none and own_reach > deeper {
+        whole_length = min(length, reach - near)
+      }
+    }
+  }
+
+  [part] = parts_by_name(lines)["a"] else panic("it isn't listed exactly once")
+  (from, to) = depths_of(part, entry)
+  expect from == 100 * near and to <= 100 * min(near + longest, reach)
+  if whole_length is some(steps) { expect to - from == 100 * steps and part.is_ended }
+}
+
+// Defects begin and end at five spots. Each survey counts its own steps from one to the next, so
+// two surveys may disagree by up to a metre.
+type Spot = Int where 0 <= it <= 4
+type Gap = Int where 1 <= it <= 3
+
+// The camera is stuck at `stop`, where the crew may end the defects that are open.
+data Try { gaps: [Gap; 5], stop: Spot, closes: Bool }
+
+fn marks_of(entry: Manhole, trip: Try, true_defects: [(Int, Int)]) -> List<(Text, Int)> {
+  var marks = List<(Text, Int)>()
+  for spot in 0..=trip.stop {
+    place = place_at(entry, trip.gaps[..=spot].sum(gap => Int(gap)))
+    for at, (from, to) in true_defects {
+      if spot == from { marks.push(("start d{at}", place)) }
+      if spot == to or (from <= spot == trip.stop and trip.closes) {
+        marks.push(("end d{at}", place))
+      }
+    }
+  }
+
+  marks
+}
+
+test "however often the camera gets stuck, the edges end up in their true order" (
+  entry: Manhole,
+  spots: List<(Spot, Spot)>,
+  stuck: List<Try>,
+  gaps: [Gap; 5],
+) {
+  true_defects = spots.map(((one, other)) => (min(one, other), max(one, other)))
+  var lines = List<Text>()
+  for trip in stuck {
+    lines += survey_of(entry, marks_of(entry, trip, true_defects), 0)
+  }
+
+  clear = Try { gaps, stop: 4, closes: false }
+  parts = parts_by_name(lines + survey_of(entry, marks_of(entry, clear, true_defects), 1))
+
+  var edges = List<(Int, Int)>()
+  for at, (from, to) in true_defects {
+    [part] = parts["d{at}"] else panic("d{at} isn't listed exactly once")
+    (near, far) = depths_of(part, entry)
+    edges.extend([(from, near), (to, far)])
+  }
+
+  for (spot, depth) in edges {
+    for (other_spot, other_depth) in edges {
+      if spot <= other_spot { expect depth <= other_depth }
+    }
+  }
+}
