@@ -1,5 +1,5 @@
 // The last word on a correction: it may move a mark, but not past another one.
-import ./pipe { Count, Distance }
+import ./pipe { Count, Distance, max_distance }
 
 // `count` is the wheel's own, before any correction.
 pub data Pin { count: Count, depth: Distance }
@@ -28,6 +28,8 @@ pub fn keep_order(proposed: [Pin]) -> List<Pin> {
       pin.depth == result[earlier].depth and not is_on_its_side(proposed[at], result[earlier])
     }
   }
+
+  claim every pin in result { is_pushed_by(pin, proposed) and is_stopped_by(pin, proposed) }
 
   var line = PinLine {}, kept = List<Pin>()
   for pin in proposed {
@@ -107,6 +109,71 @@ pub fn keep_sides(proposed: [Pin], limits: [Pin]) -> List<Pin> {
 
   line.keep_sides(limits)
   proposed.map(pin => line.with_count(pin.count))
+}
+
+// Keeps each pin on its side of each limit, and then of each pin that was made before it. Unlike
+// `keep_sides`, this is for pins that may be out of order, where a limit may already part two of
+// them.
+pub fn keep_sides_and_order(proposed: [Pin], limits: [Pin]) -> List<Pin> {
+  claim is_in_order(result)
+  claim result.size == proposed.size
+  claim every at in 0..result.size { result[at].count == proposed[at].count }
+  claim every pin in result { respects(pin, limits) }
+
+  // A pin is moved no further than a limit, or another pin, needs it to be.
+  claim every pin in result { is_pushed_by(pin, proposed) or is_pushed_by(pin, limits) }
+  claim every pin in result { is_stopped_by(pin, proposed) or is_stopped_by(pin, limits) }
+
+  keep_order(hold_each(proposed, limits))
+}
+
+// Whether the pin couldn't be any shallower without passing one of the others.
+pub spec fn is_pushed_by(pin: Pin, others: [Pin]) -> Bool {
+  any other in others { other.count <= pin.count and other.depth >= pin.depth }
+}
+
+// Whether the pin couldn't be any deeper without passing one of the others.
+pub spec fn is_stopped_by(pin: Pin, others: [Pin]) -> Bool {
+  any other in others { other.count >= pin.count and other.depth <= pin.depth }
+}
+
+// Keeps each pin on its side of each limit, whatever the other pins are.
+fn hold_each(proposed: [Pin], limits: [Pin]) -> List<Pin> {
+  claim result.size == proposed.size
+  claim every at, pin in proposed { result[at] == Pin { ..pin, depth: held_depth(pin, limits) } }
+
+  // Trying every limit on every pin would take quadratic time. So this holds two lines of pins that
+  // are in order, one on each side of those proposed, and keeps each pin between them.
+  line = keep_sides(proposed, [])
+  var margin: Distance = 0
+  for at, pin in proposed { margin = max(margin, (pin.depth - line[at].depth).abs()) }
+
+  least = keep_sides(line.map(pin => pin.shifted(-margin)), limits)
+  most = keep_sides(line.map(pin => pin.shifted(margin)), limits)
+  prove every at, pin in proposed {
+    held_depth(pin, limits) == max(least[at].depth, min(pin.depth, most[at].depth))
+  } by {
+    prove is_in_order(line.map(other => other.shifted(-margin)))
+    prove is_in_order(line.map(other => other.shifted(margin)))
+    holding_is_clamping(line[at].shifted(-margin), pin, line[at].shifted(margin), limits)
+  }
+
+  List.filled_by(proposed.size, at => {
+    Pin { ..proposed[at], depth: proposed[at].depth.clamp(least[at].depth, most[at].depth) }
+  })
+}
+
+proof fn holding_is_clamping(least: Pin, pin: Pin, most: Pin, limits: [Pin]) {
+  require least.count == pin.count, pin.count == most.count
+  require least.depth <= pin.depth <= most.depth
+
+  claim held_depth(pin, limits)
+    == max(held_depth(least, limits), min(pin.depth, held_depth(most, limits)))
+}
+
+// Stops at the least or the greatest distance.
+fn Pin.shifted(self, shift: Int) -> Pin {
+  Pin { ..self, depth: (@depth + shift).clamp(0, max_distance) }
 }
 
 // The pins so far, sorted by count.

@@ -32,3 +32,17 @@ test "the earlier limit wins, but only for the pins that can't meet both" {
   expect sided(pins, [(20, 10), (10, 20)]) == [10, 10, 20]
   expect sided(pins, [(15, 10), (15, 20)]) == [10, 10, 20]
 }
+
+fn sided_and_kept(pins: [(Count, Distance)], limits: [(Count, Distance)]) -> List<Int> {
+  keep_sides_and_order(pins_of(pins), pins_of(limits)).map(pin => Int(pin.depth))
+}
+
+test "pins that are out of order give way to the limits first, and then to the earlier pin" {
+  pins: List<(Count, Distance)> = [(10, 50), (30, 25)]
+  expect sided_and_kept([], [(20, 20)]) == []
+  expect sided_and_kept(pins, []) == [50, 50]
+  expect sided_and_kept(pins.reversed(), []) == [25, 25]
+  expect sided_and_kept(pins, [(20, 20)]) == [20, 25]
+  expect sided_and_kept(pins, [(40, 30)]) == [30, 30]
+  expect sided_and_kept(pins.reversed(), [(20, 60)]) == [60, 50]
+}

@@ -1,7 +1,10 @@
 // The pipe between two manholes, and the units that it's measured in.
 
-// A whole number of millimetres. The bound, 1,000 km, is only there to rule out overflow.
-pub type Distance = Int where 0 <= it <= 1_000_000_000
+// This bound, 1,000 km, is only there to rule out overflow.
+pub const max_distance = 1_000_000_000
+
+// A whole number of millimetres.
+pub type Distance = Int where 0 <= it <= max_distance
 
 // The micrometres of cable that one step of the wheel stands for.
 pub type Wheel = Int where 1 <= it <= 1_000_000
