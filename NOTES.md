@@ -2,22 +2,19 @@
 
 ## Open questions about the spec
 
-- **Should anything relate two surveys' passes where no whole one stands?** Nothing does, as the owner
-  asked, so rules 1 and 2 can fail there. Open passes from A at 9 to 10 and 9.4 to 10.4 make 1.400 m.
-  And if one survey starts a crack at 10 and stops at a hole at 10.1, and the next has the crack from
-  10.3 to 10.5 with the hole at 10.4, the hole is put before the crack, with no warning. Treating any
-  earlier pass within a metre as a limit would keep the order.
-- **What if a defect is seen whole only after a pass from the same manhole was closed at a
-  blockage?** The first finished pass stands, so the whole one doesn't, and nothing is a repeat of it.
-  A pass from the other end then joins the first as a half would, against the letter of rule 8: a
-  crack that A put at 9 to 10 both times, and B at 9.4 to 10.4, is 1.400 m. Letting a whole pass
-  replace one that was closed at a blockage would make it 1.000.
+- **What if a survey sees two standing edges in the other order?** Each stays where it is, with no
+  warning, as it does for two repeats. If one survey starts a crack at 10 and a hole at 10.1, and a
+  retry starts the hole first, the crack still starts first. No answer keeps both surveys' orders.
+- **Does an end that a retry replaces still have a place in its survey's order?** It's taken not to.
+  If A closes roots from 9 to 9.5 at a blockage, with a hole at 9.4, and a whole retry measures 0.3 m
+  without marking the hole, the roots end at 9.300, before the hole. Keeping the old end's place would
+  also stop roots from ever growing past a hole that was marked at the blockage.
 
 The owner has settled these:
 
 - Order outranks a joint. It's the order of the cable counts at which one survey marked its defects.
-- The first finished pass from each manhole stands, even if a second is longer. A crack that turns
-  out to go on needs a new name.
+- Only a whole pass is final, even if a later one is longer. A crack that was seen whole, and turns out
+  to go on, needs a new name.
 - The file format is the one in README.md.
 
 ## Rules that must always hold
@@ -35,6 +32,9 @@ The owner has settled these:
 7. A defect is printed exactly when the two loggers disagree about its position or length.
 8. Once a defect has been seen whole, passing it again within a metre, from either end, never moves
    it, lengthens it or lists it twice.
+9. Going in again from the same manhole never moves the near edge of its pass, and never makes it
+   longer than the longest that one survey measured, except to keep the order.
+10. A retry never changes the order of the marks that one survey made.
 
 ## Other rules that a user would notice
 
@@ -54,16 +54,19 @@ The owner has settled these:
   reach if that's short of the far manhole. Warnings are part of the report, and don't change the
   exit code.
 - A defect that isn't ended runs from its start to the deepest point that the camera reached after
-  that, which is found as the survey's reach is. A later survey from the same manhole may take it
-  further, or replace it with an ended pass.
+  that, which is found as the survey's reach is.
 - Unless the later is a repeat, passes from opposite ends that meet become one ended defect. A pass
   that wasn't ended stops where the other one started. Passes that don't meet are listed as two
   parts, and the gap isn't counted.
-- Whether a pass is whole goes by where its own survey placed it, before a repeat moves its marks.
+- Whether a pass is whole goes by where its own survey placed it, before a limit moves its marks.
   Later passes are compared with where it ended up.
-- If both marks of a repeat have the same count, its start is the shallower.
-- A repeat limits only marks, and not how far the camera took a defect that isn't ended. If its
-  start is moved deeper than that, the pass is a single spot there.
+- If both marks of a repeat or a retry have the same count, its start is the shallower.
+- A repeat or a retry limits only marks, and not how far the camera took a defect that isn't ended. If
+  its start is moved deeper than that, the pass is a single spot there.
+- Whether a retry is longer goes by what its survey measured, before that's cut short or held.
+- A retry's new far edge gives way to every edge that already stood, whichever line marks it, and then
+  to the new far edges from earlier lines. It's never cut or held back past its own near edge.
+- A retry that doesn't replace gets no warning about order, since its deeper mark isn't placed.
 - Ending a defect that the same survey hasn't started is a mistake in the run.
 - The old logger gives a defect the counter at its first start, and extends it away from the manhole
   by all the travel while it was open. One that's never ended goes on growing to the survey's end.

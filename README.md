@@ -12,6 +12,7 @@ positions or lengths differ, and any pipe that the camera didn't reach.
 | A counter reset | moves every later defect | changes nothing |
 | Surveys from both ends | stay apart | are joined, by the defects' names |
 | A whole defect that another survey passes within a metre | is listed again | stays as it was |
+| Going in again after a blockage | lists the defect again | keeps its near edge, and may correct its length |
 
 ## Running it
 
@@ -60,19 +61,28 @@ where the wheel stands. Lengths have up to three decimals. To rule out overflow,
 
 ## A defect that two surveys saw
 
-Surveys are taken in the run's order, and the first ended pass from each manhole stands. A pass is
-**whole** if it was ended and its survey reached further in than both of its marks.
+Surveys are taken in the run's order, and a defect's first pass from each manhole stands. A pass is
+**whole** if it was ended and its survey reached further in than both of its marks. Only a whole pass
+is final.
 
 - Where a whole pass stands, a later survey's pass, from either manhole, ended or not, is a **repeat**
   if each of its marks, as its own survey places them, is inside the whole pass or at most 1 m
   outside. If two stand, the earlier is tried first. A repeat changes nothing about that defect.
 - A pass that isn't a repeat is taken as usual, so halves that were closed at a blockage still join.
   If a whole pass stands, there's a warning that this one is more than 1 m from it.
+- Where the pass that stands from a manhole isn't whole, a later one from there that isn't a repeat is
+  a **retry** if its own survey puts its shallower mark at most 1 m from the standing near edge.
+  Otherwise it changes nothing, and its start's line gets the "more than 1 m" warning, once.
+- A retry replaces the standing pass if it's whole, or longer, or as long and the only ended one. The
+  near edge stays. The length is what the retry's own survey measured, cut short silently at the
+  furthest reach so far from that manhole. It's ended, or whole, if the retry was.
 - A repeat's shallower mark stands for the whole pass's edge nearer this survey's manhole. If the
-  repeat is itself whole, its deeper mark stands for the other edge. This survey's marks of defects
-  that aren't repeats keep their side of each such edge, going by cable count. One that would cross,
-  or has the same count, goes level with the edge, with a warning if that moves it. Two such limits
-  conflict only for a mark that can't meet both, and then the one from the earlier line wins.
+  repeat is itself whole, its deeper mark stands for the other edge. Every retry's shallower mark
+  stands for the near edge. If it replaces and was ended, its deeper mark stands for the new far edge.
+- This survey's marks of other defects keep their side of each such edge, going by cable count. One
+  that would cross, or has the same count, goes level with the edge, with a warning if that moves it.
+  Two such limits conflict only for a mark that can't meet both, and then the one from the earlier
+  line wins. Order outranks length, so a retry's new far edge is held too where it must be.
 
 Otherwise, only the joints relate two surveys.
 

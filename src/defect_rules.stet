@@ -25,61 +25,128 @@ spec fn is_shallower(mark: Mark, seen: Sighting) -> Bool {
   (mark.edge is :start) == (seen.start.pin.count <= last.pin.count)
 }
 
-spec fn limit_for(mark: Mark, defects: [Defect], placement: Placement, pipe_length: Int) -> Pin? {
-  seen = try sighting_of(placement.marks, mark.defect)
-  whole = whole_near(try defects.get(mark.defect), seen, placement.entry, pipe_length)
-  limit_of(mark, seen, whole, placement, pipe_length)
+spec fn measured_length(seen: Sighting) -> Int {
+  ((seen.end?.pin.depth else seen.start.deepest_after) - seen.start.pin.depth).abs()
 }
 
-// A repeat's shallower mark stands for the near edge of the whole pass, and if the repeat is whole
-// too, its deeper mark stands for the far edge.
-spec fn limit_of(
-  mark: Mark,
+// The standing pass that the sighting is a retry of.
+spec fn retried(defect: Defect, seen: Sighting, entry: Manhole, pipe_length: Int) -> Pass? {
+  pass = try defect.pass_from(entry)
+  if pass.is_whole or whole_near(defect, seen, entry, pipe_length) is not none { return none }
+
+  shallower = min(seen.start.pin.depth, (seen.end else seen.start).pin.depth)
+  if (shallower - pass.stretch.near_edge(entry, pipe_length)).abs() <= 1000 { pass } else { none }
+}
+
+spec fn replaces(defect: Defect, seen: Sighting, placement: Placement, pipe_length: Int) -> Bool {
+  pass = retried(defect, seen, placement.entry, pipe_length) else return false
+  length = pass.stretch.to - pass.stretch.from
+  was_seen_whole(seen, placement)
+    or measured_length(seen) > length
+    or (measured_length(seen) == length and seen.end is not none and not pass.is_ended)
+}
+
+// The depth of the edge, already standing, that a repeat's or a retry's shallower mark stands for.
+spec fn near_edge_for(defect: Defect, seen: Sighting, entry: Manhole, pipe_length: Int) -> Int? {
+  stretch = whole_near(defect, seen, entry, pipe_length)
+    else (try retried(defect, seen, entry, pipe_length)).stretch
+  stretch.near_edge(entry, pipe_length)
+}
+
+// The same for the deeper mark, which takes a repeat that's whole.
+spec fn far_edge_for(
+  defect: Defect,
   seen: Sighting,
-  repeated: Stretch?,
+  placement: Placement,
+  pipe_length: Int,
+) -> Int? {
+  whole = try whole_near(defect, seen, placement.entry, pipe_length)
+  if was_seen_whole(seen, placement) { whole.far_edge(placement.entry, pipe_length) } else { none }
+}
+
+spec fn pin_at(mark: Mark, depth: Int?) -> Pin? {
+  Pin { count: mark.pin.count, depth: try Distance.of(try depth) }
+}
+
+// The limit that a mark sets by standing for an edge that was there before its survey.
+spec fn fixed_limit_for(
+  mark: Mark,
+  before: [Defect],
   placement: Placement,
   pipe_length: Int,
 ) -> Pin? {
-  whole = try repeated
-  edge = if is_shallower(mark, seen) {
-    whole.near_edge(placement.entry, pipe_length)
-  } else if was_seen_whole(seen, placement) {
-    whole.far_edge(placement.entry, pipe_length)
+  seen = try sighting_of(placement.marks, mark.defect)
+  defect = try before.get(mark.defect)
+  if is_shallower(mark, seen) {
+    pin_at(mark, near_edge_for(defect, seen, placement.entry, pipe_length))
   } else {
-    return none
+    pin_at(mark, far_edge_for(defect, seen, placement, pipe_length))
   }
-
-  Pin { count: mark.pin.count, depth: try Distance.of(edge) }
 }
 
-spec fn limits_for(defects: [Defect], placement: Placement, pipe_length: Int) -> [Pin] {
-  placement.marks.filter_map(mark => limit_for(mark, defects, placement, pipe_length))
+// Whether the mark is the deeper one of a retry that replaces.
+spec fn is_new_far_edge(
+  mark: Mark,
+  before: [Defect],
+  placement: Placement,
+  pipe_length: Int,
+) -> Bool {
+  sighting_of(placement.marks, mark.defect) is some(seen)
+    and before.get(mark.defect) is some(defect)
+    and replaces(defect, seen, placement, pipe_length)
+    and not is_shallower(mark, seen)
+}
+
+spec fn limit_for(
+  mark: Mark,
+  before: [Defect],
+  after: [Defect],
+  placement: Placement,
+  pipe_length: Int,
+) -> Pin? {
+  if is_new_far_edge(mark, before, placement, pipe_length) {
+    pin_at(mark, shown_depth(after, placement, mark, pipe_length))
+  } else {
+    fixed_limit_for(mark, before, placement, pipe_length)
+  }
+}
+
+spec fn limits_for(
+  before: [Defect],
+  after: [Defect],
+  placement: Placement,
+  pipe_length: Int,
+) -> [Pin] {
+  placement.marks.filter_map(mark => limit_for(mark, before, after, placement, pipe_length))
 }
 
 spec fn Defect.pass_from(self, entry: Manhole) -> Pass? {
   if entry is :a { @from_a } else { @from_b }
 }
 
-// Whether a pass from that manhole would be the one that stands.
-spec fn Defect.has_room_for(self, entry: Manhole, is_ended: Bool) -> Bool {
-  earlier = @pass_from(entry) else return true
-  is_ended and not earlier.is_ended
+// Whether `after` is `before` with the sighting's pass standing, wherever that is.
+spec fn has_taken(after: Defect, before: Defect, seen: Sighting, placement: Placement) -> Bool {
+  pass = after.pass_from(placement.entry) else return false
+  other_entry: Manhole = if placement.entry is :a { :b } else { :a }
+  after.pass_from(other_entry) == before.pass_from(other_entry)
+    and pass.is_ended == (seen.end is not none)
+    and pass.is_whole == was_seen_whole(seen, placement)
+    and after.wholes == if pass.is_whole { before.wholes + [pass.stretch] } else { before.wholes }
 }
 
-// Whether `after` is what `before` becomes by a sighting that isn't a repeat.
-spec fn has_taken(
-  after: Defect,
-  before: Defect,
+spec fn Defect.has_edges(self, entry: Manhole, pipe_length: Int, near: Int, far: Int) -> Bool {
+  @pass_from(entry) is some(pass)
+    and pass.stretch.near_edge(entry, pipe_length) == near
+    and pass.stretch.far_edge(entry, pipe_length) == far
+}
+
+spec fn is_at_held_marks(
+  defect: Defect,
   seen: Sighting,
-  placement: Placement,
+  entry: Manhole,
   limits: [Pin],
   pipe_length: Int,
 ) -> Bool {
-  entry = placement.entry
-  pass = after.pass_from(entry) else return false
-  other_entry: Manhole = if entry is :a { :b } else { :a }
-  if after.pass_from(other_entry) != before.pass_from(other_entry) { return false }
-
   start = order.held_depth(seen.start.pin, limits)
   end = if seen.end is some(mark) {
     order.held_depth(mark.pin, limits)
@@ -87,27 +154,7 @@ spec fn has_taken(
     max(start, seen.start.deepest_after)
   }
 
-  near = pass.stretch.near_edge(entry, pipe_length)
-  far = pass.stretch.far_edge(entry, pipe_length)
-  if before.has_room_for(entry, seen.end is not none) {
-    wholes = if was_seen_whole(seen, placement) {
-      before.wholes + [pass.stretch]
-    } else {
-      before.wholes
-    }
-
-    return near == min(start, end)
-      and far == max(start, end)
-      and pass.is_ended == (seen.end is not none)
-      and after.wholes == wholes
-  }
-
-  earlier = before.pass_from(entry) else return false
-  if earlier.is_ended { return after == before }
-  not pass.is_ended
-    and near == earlier.stretch.near_edge(entry, pipe_length)
-    and far == max(earlier.stretch.far_edge(entry, pipe_length), end)
-    and after.wholes == before.wholes
+  defect.has_edges(entry, pipe_length, min(start, end), max(start, end))
 }
 
 // The depth of the edge that stands for the mark, in the defect's pass from that survey's manhole.
@@ -134,28 +181,33 @@ spec fn are_shown_in_order(
     and if a.pin.count <= b.pin.count { a_depth <= b_depth }
 }
 
-// Whether this survey's pass of the defect will stand, given the defects as they were before it.
-spec fn will_stand(defects: [Defect], placement: Placement, id: Int, pipe_length: Int) -> Bool {
+// Whether this survey's pass of the defect is no repeat, and none from its manhole stood before.
+spec fn is_first_pass(defects: [Defect], placement: Placement, id: Int, pipe_length: Int) -> Bool {
   sighting_of(placement.marks, id) is some(seen)
     and defects.get(id) is some(defect)
     and whole_near(defect, seen, placement.entry, pipe_length) is none
-    and defect.has_room_for(placement.entry, seen.end is not none)
+    and defect.pass_from(placement.entry) is none
 }
 
 spec fn has_marked(placement: Placement, id: Int) -> Bool {
   any mark in placement.marks { mark.defect == id }
 }
 
-spec fn has_ended(placement: Placement, id: Int) -> Bool {
-  sighting_of(placement.marks, id) is some(seen) and seen.end is not none
+spec fn has_seen_whole(placement: Placement, id: Int) -> Bool {
+  sighting_of(placement.marks, id) is some(seen) and was_seen_whole(seen, placement)
 }
 
-// Whether that survey was the first to mark the defect, and either ended it or was also the last.
-spec fn is_settled_by(placements: [Placement], survey: Int, id: Int) -> Bool {
+// Whether that survey was the first to mark the defect, and no retry can take this mark's place:
+// it's the shallower one, or the pass is whole, or the survey was also the last to mark the defect.
+spec fn is_settled_by(placements: [Placement], survey: Int, mark: Mark) -> Bool {
   0 <= survey < placements.size
-    and every earlier in 0..survey { not has_marked(placements[earlier], id) }
-    and (has_ended(placements[survey], id)
-      or every later in survey + 1..placements.size { not has_marked(placements[later], id) })
+    and every earlier in 0..survey { not has_marked(placements[earlier], mark.defect) }
+    and (has_seen_whole(placements[survey], mark.defect)
+      or (sighting_of(placements[survey].marks, mark.defect) is some(seen)
+        and is_shallower(mark, seen))
+      or every later in survey + 1..placements.size {
+        not has_marked(placements[later], mark.defect)
+      })
 }
 
 spec fn Defect.has_passes_that_meet(self) -> Bool {
@@ -170,26 +222,4 @@ pub spec fn Defect.is_inside(self, pipe_length: Int) -> Bool {
   (if @from_a is some(pass) { pass.stretch.to <= pipe_length })
     and (if @from_b is some(pass) { pass.stretch.to <= pipe_length })
     and every whole in @wholes { whole.to <= pipe_length }
-}
-
-proof fn limits_are_inside(defects: [Defect], placement: Placement, pipe_length: Int) {
-  require every defect in defects { defect.is_inside(pipe_length) }
-
-  claim every limit in limits_for(defects, placement, pipe_length) { limit.depth <= pipe_length }
-}
-
-proof fn taking_stays_inside(
-  after: Defect,
-  before: Defect,
-  seen: Sighting,
-  placement: Placement,
-  limits: [Pin],
-  pipe_length: Int,
-) {
-  require has_taken(after, before, seen, placement, limits, pipe_length)
-  require before.is_inside(pipe_length), placement.reach <= pipe_length
-  require every limit in limits { limit.depth <= pipe_length }
-  require placement.marks.has(seen.start), placement.marks.has(seen.end else seen.start)
-
-  claim after.is_inside(pipe_length)
 }

@@ -4,12 +4,13 @@ part defect_rules
 import ./order { Pin }
 import ./pipe { Distance, Manhole, Stretch }
 import ./placing { Mark, Placement, Warning }
+import ./revisits { Revisit }
 import ./run { DefectId }
 import ./sighting { Sighting, sighting_of, sightings_in }
 
 // One that isn't ended runs as far as the camera went, and the defect may really stop short of that
-// or go on.
-pub data Pass { stretch: Stretch, is_ended: Bool }
+// or go on. Only one that's whole is final.
+pub data Pass { stretch: Stretch, is_ended: Bool, is_whole: Bool = false }
 
 // The stretches are distances from A.
 pub type Defect {
@@ -22,20 +23,19 @@ pub type Defect {
 // The defects are listed by their ids. The warnings include each placement's own.
 pub data Findings { defects: List<Defect>, warnings: List<Warning> }
 
-// How far outside a whole pass a repeat's marks may be.
-const repeat_margin: Distance = 1000
+// How far outside a whole pass a repeat's marks may be, and how far from a near edge a retry's.
+const margin: Distance = 1000
 
 pub fn gather(placements: [Placement], defect_count: Size, pipe_length: Distance) -> Findings {
   proved require every placement in placements { placement.reach <= pipe_length }
   claim result.defects.size == defect_count
   claim every defect in result.defects { defect.is_inside(pipe_length) }
 
-  // The defects that a survey settled end up in the order that it saw them, whatever comes later.
+  // The marks that a survey settled end up in the order that it saw them, whatever comes later.
   claim every survey, placement in placements {
     every a in placement.marks {
       every b in placement.marks {
-        if is_settled_by(placements, survey, a.defect)
-            and is_settled_by(placements, survey, b.defect) {
+        if is_settled_by(placements, survey, a) and is_settled_by(placements, survey, b) {
           are_shown_in_order(result.defects, placement, a, b, pipe_length)
         }
       }
@@ -43,8 +43,10 @@ pub fn gather(placements: [Placement], defect_count: Size, pipe_length: Distance
   }
 
   var defects = List.filled(defect_count, Defect {}), warnings = List<Warning>()
+  var furthest_a: Distance = 0, furthest_b: Distance = 0
   for done, placement in placements {
     invariant defects.size == defect_count
+    invariant furthest_a <= pipe_length and furthest_b <= pipe_length
     invariant every defect in defects { defect.is_inside(pipe_length) }
     invariant every id, defect in defects {
       defect == Defect {} or any survey in 0..done { has_marked(placements[survey], id) }
@@ -52,11 +54,11 @@ pub fn gather(placements: [Placement], defect_count: Size, pipe_length: Distance
 
     invariant every survey in 0..done {
       every mark in placements[survey].marks {
-        if has_ended(placements[survey], mark.defect)
-            and is_settled_by(placements, survey, mark.defect) {
+        if has_seen_whole(placements[survey], mark.defect)
+            and is_settled_by(placements, survey, mark) {
           defects.get(mark.defect) is some(defect)
             and defect.pass_from(placements[survey].entry) is some(pass)
-            and pass.is_ended
+            and pass.is_whole
         }
       }
     }
@@ -64,8 +66,7 @@ pub fn gather(placements: [Placement], defect_count: Size, pipe_length: Distance
     invariant every survey in 0..done {
       every a in placements[survey].marks {
         every b in placements[survey].marks {
-          if is_settled_by(placements, survey, a.defect)
-              and is_settled_by(placements, survey, b.defect) {
+          if is_settled_by(placements, survey, a) and is_settled_by(placements, survey, b) {
             are_shown_in_order(defects, placements[survey], a, b, pipe_length)
           }
         }
@@ -73,16 +74,20 @@ pub fn gather(placements: [Placement], defect_count: Size, pipe_length: Distance
     }
 
     warnings.extend(placement.warnings)
-    add_survey(edit defects, placement, pipe_length, edit warnings)
+    edit furthest = if placement.entry is :a { furthest_a } else { furthest_b }
+    furthest = max(furthest, placement.reach)
+    add_survey(edit defects, placement, furthest, pipe_length, edit warnings)
   }
 
   warnings.sort_by(warning => warning.line)
   Findings { defects, warnings }
 }
 
+// `furthest` is the furthest reach so far from this survey's manhole, including its own.
 fn add_survey(
   edit defects: List<Defect>,
   placement: Placement,
+  furthest: Distance,
   pipe_length: Distance,
   edit warnings: List<Warning>,
 ) {
@@ -98,27 +103,40 @@ fn add_survey(
     }
   }
 
-  // Each defect takes this survey's pass, held to the limits, unless that's a repeat.
+  // A defect takes its first pass from a manhole, and a retry that replaces, and nothing else.
   claim every id, defect in old defects {
     if sighting_of(placement.marks, id) is some(seen)
-        and whole_near(defect, seen, placement.entry, pipe_length) is none {
-      limits = limits_for(old defects, placement, pipe_length)
-      has_taken(defects[id], defect, seen, placement, limits, pipe_length)
+        and (is_first_pass(old defects, placement, id, pipe_length)
+          or replaces(defect, seen, placement, pipe_length)) {
+      has_taken(defects[id], defect, seen, placement)
     } else {
       defects[id] == defect
     }
   }
 
+  // A first pass is where its marks are, once they're held to the limits.
+  claim every id, defect in defects {
+    if sighting_of(placement.marks, id) is some(seen)
+        and is_first_pass(old defects, placement, id, pipe_length) {
+      limits = limits_for(old defects, defects, placement, pipe_length)
+      is_at_held_marks(defect, seen, placement.entry, limits, pipe_length)
+    }
+  }
+
   claim if placement.reach <= pipe_length
+      and furthest <= pipe_length
       and every defect in old defects { defect.is_inside(pipe_length) } {
     every defect in defects { defect.is_inside(pipe_length) }
   }
 
-  // No later survey changes a pass that has ended.
+  // No later survey moves a pass's near edge, or changes a pass that's whole.
   claim every id, defect in old defects {
     every manhole: Manhole {
-      if defect.pass_from(manhole) is some(pass) and pass.is_ended {
-        defects[id].pass_from(manhole) == pass
+      if defect.pass_from(manhole) is some(pass) {
+        defects[id].pass_from(manhole) is some(later)
+          and later.stretch.near_edge(manhole, pipe_length)
+            == pass.stretch.near_edge(manhole, pipe_length)
+          and if pass.is_whole { later == pass }
       }
     }
   }
@@ -127,10 +145,10 @@ fn add_survey(
     mark.defect < defects.size and sighting_of(placement.marks, mark.defect) is not none
   }
 
-  // Each edge of a pass that stands is on its side of the repeated defects, and of the others.
+  // Each edge of a first pass is on its side of the repeats and retries, and of the others.
   claim every mark in placement.marks {
-    if will_stand(old defects, placement, mark.defect, pipe_length) {
-      limits = limits_for(old defects, placement, pipe_length)
+    if is_first_pass(old defects, placement, mark.defect, pipe_length) {
+      limits = limits_for(old defects, defects, placement, pipe_length)
       depth = order.held_depth(mark.pin, limits)
       shown_depth(defects, placement, mark, pipe_length) == depth
         and order.respects(Pin { ..mark.pin, depth }, limits)
@@ -139,8 +157,8 @@ fn add_survey(
 
   claim every a in placement.marks {
     every b in placement.marks {
-      if will_stand(old defects, placement, a.defect, pipe_length)
-          and will_stand(old defects, placement, b.defect, pipe_length) {
+      if is_first_pass(old defects, placement, a.defect, pipe_length)
+          and is_first_pass(old defects, placement, b.defect, pipe_length) {
         are_shown_in_order(defects, placement, a, b, pipe_length)
       }
     }
@@ -148,78 +166,36 @@ fn add_survey(
 
   entry = placement.entry
 
-  // Whether a pass is a repeat, or whole, depends only on where its own survey placed it.
+  // Whether a pass is a repeat, a retry or whole depends only on where its own survey placed it.
   sightings = sightings_in(placement.marks)
-  repeated = find_repeats(defects, sightings, entry, pipe_length, edit warnings)
-  limits = find_limits(placement, sightings, repeated, pipe_length)
-  prove every mark in placement.marks {
-    limit_of(mark, sightings[mark.defect], repeated.get(mark.defect), placement, pipe_length)
-      == limit_for(mark, defects, placement, pipe_length)
-  }
-
-  prove limits == limits_for(defects, placement, pipe_length)
-
-  others = hold_others(placement, repeated, limits, edit warnings)
-  for id, held in others {
-    invariant defects.size == (old defects).size
-    invariant every other, defect in old defects {
-      if sightings.get(other) is some(seen) and not repeated.has(other) and not _rest.has(other) {
-        has_taken(defects[other], defect, seen, placement, limits, pipe_length)
-      } else {
-        defects[other] == defect
-      }
+  var revisited = find_revisits(defects, sightings, placement, furthest, pipe_length, edit warnings)
+  revisits.hold_far_edges(edit revisited, placement.marks, edit warnings)
+  limits = revisits.limits_in(revisited, placement.marks)
+  others = hold_others(placement, revisited, limits, edit warnings)
+  for id, seen in sightings {
+    depths = match revisited.get(id) {
+      some(revisit) => revisit.replacement() else continue
+      none if defects[id].standing(entry) is none => others[id].depths()
+      none => continue
     }
 
-    is_whole = sightings[id].is_whole(placement.reach)
-    defects[id].record(entry, pass_of(held, entry, pipe_length), is_whole)
-  }
-
-  prove if placement.reach <= pipe_length
-      and every defect in old defects { defect.is_inside(pipe_length) } {
-    every id in 0..defects.size { defects[id].is_inside(pipe_length) }
-  } by {
-    limits_are_inside(old defects, placement, pipe_length)
-    prove every id in 0..defects.size { defects[id].is_inside(pipe_length) } by {
-      if sightings.get(id) is some(seen) and not repeated.has(id) {
-        taking_stays_inside(defects[id], (old defects)[id], seen, placement, limits, pipe_length)
-      }
-    }
+    defects[id].record(entry, Pass {
+      stretch: entry.convert_ends(pipe_length, depths.from, depths.to),
+      is_ended: seen.end is not none,
+      is_whole: seen.is_whole(placement.reach),
+    })
   }
 }
 
-// Returns a limit for each of the repeats' marks that sets one, in the order they were made.
-fn find_limits(
-  placement: Placement,
-  sightings: Map<DefectId, Sighting>,
-  repeated: Map<DefectId, Stretch>,
-  pipe_length: Distance,
-) -> List<Pin> {
-  claim result == placement.marks.filter_map(mark => {
-    limit_of(
-      mark,
-      try sightings.get(mark.defect),
-      repeated.get(mark.defect),
-      placement,
-      pipe_length,
-    )
-  })
-
-  placement.marks.filter_map(mark => {
-    whole = try repeated.get(mark.defect)
-    edges = placement.entry.convert_ends(pipe_length, whole.from, whole.to)
-    sightings[mark.defect].limit_at(mark, edges, placement.reach)
-  })
-}
-
-// Returns the sightings that aren't repeats, with their marks held to the limits.
+// Returns the sightings that aren't repeats or retries, with their marks held to the limits.
 fn hold_others(
   placement: Placement,
-  repeated: Map<DefectId, Stretch>,
+  revisited: Map<DefectId, Revisit>,
   limits: [Pin],
   edit warnings: List<Warning>,
 ) -> Map<DefectId, Sighting> {
   claim every id: DefectId {
-    if sighting_of(placement.marks, id) is some(seen) and not repeated.has(id) {
+    if sighting_of(placement.marks, id) is some(seen) and not revisited.has(id) {
       result.get(id) is some(held)
         and held.start == placing.held(seen.start, limits)
         and if seen.end is some(end) {
@@ -232,83 +208,86 @@ fn hold_others(
     }
   }
 
-  var others = placement.marks.filter(mark => not repeated.has(mark.defect))
+  var others = placement.marks.filter(mark => not revisited.has(mark.defect))
   placing.hold_to_limits(edit others, limits, edit warnings)
   sightings_in(others)
 }
 
-// Returns the whole pass that each repeat is of, and warns of sightings that are too far from one.
-fn find_repeats(
+// Returns the repeats and retries, and warns of sightings that are too far from a standing pass.
+fn find_revisits(
   defects: [Defect],
   sightings: Map<DefectId, Sighting>,
-  entry: Manhole,
+  placement: Placement,
+  furthest: Distance,
   pipe_length: Distance,
   edit warnings: List<Warning>,
-) -> Map<DefectId, Stretch> {
-  claim every id, seen in sightings {
-    id < defects.size and result.get(id) == whole_near(defects[id], seen, entry, pipe_length)
-  }
-
-  claim every id, _ in result { sightings.has(id) }
-
-  var repeated = Map<DefectId, Stretch>()
+) -> Map<DefectId, Revisit> {
+  var revisited = Map<DefectId, Revisit>()
   for id, seen in sightings {
-    invariant every other, _ in repeated { sightings.has(other) and not _rest.has(other) }
-    invariant every other, done in sightings {
-      _rest.has(other)
-        or (other < defects.size
-          and repeated.get(other) == whole_near(defects[other], done, entry, pipe_length))
+    defect = defects[id]
+    if defect.repeat_by(seen, placement, pipe_length) is some(repeat) {
+      revisited[id] = repeat
+      continue
     }
 
-    if defects[id].repeated_by(seen, entry, pipe_length) is some(whole) {
-      repeated[id] = whole
-    } else if not defects[id].wholes.is_empty() {
+    retry = defect.retry_by(seen, placement, furthest, pipe_length)
+    if retry is some(revisit) { revisited[id] = revisit }
+
+    is_stray = retry is none and defect.standing(placement.entry) is not none
+    if is_stray or not defect.wholes.is_empty() {
       warnings.push(Warning { line: seen.start.line, doubt: :far_from_earlier(id) })
     }
   }
 
-  repeated
+  revisited
 }
 
-// Returns the whole pass that the sighting repeats, if there is one.
-fn Defect.repeated_by(self, seen: Sighting, entry: Manhole, pipe_length: Distance) -> Stretch? {
-  claim result == whole_near(self, seen, entry, pipe_length)
-
+// Returns none unless the sighting repeats a whole pass.
+fn Defect.repeat_by(self, seen: Sighting, placement: Placement, pipe_length: Distance) -> Revisit? {
   last = seen.end else seen.start
-  marked = entry.convert_ends(pipe_length, seen.start.pin.depth, last.pin.depth)
-  @wholes.first_where(whole => {
-    whole.from - repeat_margin <= marked.from and marked.to <= whole.to + repeat_margin
+  marked = placement.entry.convert_ends(pipe_length, seen.start.pin.depth, last.pin.depth)
+  repeated = try @wholes.first_where(whole => {
+    whole.from - margin <= marked.from and marked.to <= whole.to + margin
   })
+
+  edges = placement.entry.convert_ends(pipe_length, repeated.from, repeated.to)
+  var repeat = Revisit { shallower: seen.shallower(), near: edges.from }
+  if seen.is_whole(placement.reach) { repeat.far = edges.to }
+  repeat
 }
 
-fn pass_of(seen: Sighting, entry: Manhole, pipe_length: Distance) -> Pass {
-  end = if seen.end is some(mark) { mark.pin.depth } else { seen.start.deepest_after }
-  stretch = entry.convert_ends(pipe_length, seen.start.pin.depth, end)
-  Pass { stretch, is_ended: seen.end is not none }
-}
+// Returns none unless the sighting, which isn't a repeat, is a retry.
+fn Defect.retry_by(
+  self,
+  seen: Sighting,
+  placement: Placement,
+  furthest: Distance,
+  pipe_length: Distance,
+) -> Revisit? {
+  pass = try @standing(placement.entry)
+  edges = placement.entry.convert_ends(pipe_length, pass.stretch.from, pass.stretch.to)
+  measured = seen.depths()
+  if pass.is_whole or (measured.from - edges.from).abs() > margin { return none }
 
-fn Defect.record(edit self, entry: Manhole, pass: Pass, is_whole: Bool) {
-  // Once a pass from a manhole has ended, no later one from there changes the defect.
-  claim if entry is :a and old @from_a is some(first) and first.is_ended { self == old self }
-  claim if entry is :b and old @from_b is some(first) and first.is_ended { self == old self }
-
-  edit kept = if entry is :a { @from_a } else { @from_b }
-  if kept is some(first) and first.is_ended { return }
-  kept = if kept is some(earlier) { after_unended(entry, earlier, pass) } else { pass }
-  if is_whole { @wholes.push(pass.stretch) }
-}
-
-fn after_unended(entry: Manhole, earlier: Pass, later: Pass) -> Pass {
-  if later.is_ended { return later }
-
-  // Neither saw the end, so the first start stands, with whichever went further.
-  var pass = earlier
-  match entry {
-    :a => pass.stretch.to = max(earlier.stretch.to, later.stretch.to)
-    :b => pass.stretch.from = min(earlier.stretch.from, later.stretch.from)
+  var retry = Revisit { shallower: seen.shallower(), near: edges.from }
+  is_only_ended = seen.end is not none and not pass.is_ended
+  if seen.is_whole(placement.reach)
+      or measured.length() > edges.length()
+      or (measured.length() == edges.length() and is_only_ended) {
+    // A near edge that was held across unseen pipe is itself beyond the furthest reach.
+    retry.new_far = max(edges.from, min(edges.from + measured.length(), furthest))
   }
 
-  pass
+  retry
+}
+
+pub fn Defect.standing(self, entry: Manhole) -> Pass? {
+  if entry is :a { @from_a } else { @from_b }
+}
+
+fn Defect.record(edit self, entry: Manhole, pass: Pass) {
+  if entry is :a { @from_a = pass } else { @from_b = pass }
+  if pass.is_whole { @wholes.push(pass.stretch) }
 }
 
 // Returns where the defect is, in order along the pipe.

@@ -20,9 +20,12 @@ test "a defect is in the same place whichever way it was marked" {
 }
 
 test "backing up and passing again adds nothing, even with wider marks" {
-  again = each("-60", "survey A; +90")
-  expect parts_of("survey A; +100; start a; +30; -80; +100; end a; {again}; start a; +70; end a")
-    == [(100, 150, true)]
+  first = "survey A; +100; start a; +30; -80; +100; end a"
+  again = each("-60", "+1; survey A; +90")
+  expect parts_of("{first}; {again}; start a; +70; end a") == [(100, 150, true)]
+
+  // But if the camera stopped at the end, a later survey is a retry.
+  expect parts_of("{first}; survey A; +90; start a; +70; end a") == [(100, 160, true)]
 }
 
 test "a defect that isn't ended runs as far as the camera went" {
@@ -35,7 +38,21 @@ test "a later survey can go on with a defect that wasn't ended" {
   expect parts_of("survey A; {first}; survey A; +98; start a; +72") == [(100, 170, false)]
   expect parts_of("survey B; {first}; survey B; +98; start a; +72") == [(830, 900, false)]
   expect parts_of("survey A; {first}; survey A; +98; start a; +9") == [(100, 150, false)]
-  expect parts_of("survey A; {first}; survey A; +100; start a; +9; end a") == [(100, 109, true)]
+  expect parts_of("survey A; {first}; survey A; +100; start a; +9; end a") == [(100, 150, false)]
+  expect parts_of("survey A; {first}; survey A; +100; start a; +9; end a; +1") == [(100, 109, true)]
+}
+
+test "a retry that's as long replaces only if it's the only ended one" {
+  (first, second) = each(("", "end a"), ("end a", ""))
+  expect parts_of("survey A; +100; start a; +50; {first}; survey A; +120; start a; +50; {second}")
+    == [(100, 150, true)]
+}
+
+test "any survey so far from the same manhole makes room for a retry" {
+  (first, retry) = ("survey A; +100; start a; +50", "survey A; +50; start a; +90")
+  expect parts_of("{first}; {retry}; survey A; +170") == [(100, 150, false)]
+  expect parts_of("survey B; +900; {first}; {retry}") == [(100, 150, false)]
+  expect parts_of("survey A; +170; {first}; {retry}") == [(100, 170, false)]
 }
 
 test "halves from opposite ends make one defect, ended or not" {

@@ -8,7 +8,12 @@ import ./scripts { long_run }
 // Distances are from A.
 data Kept { defect: Int, entry: Manhole, from: Int, to: Int, is_ended: Bool, is_whole: Bool }
 data Limit { line: Int, count: Int, depth: Int }
-data Model { kept: List<Kept> = [], warnings: List<Warning> = [] }
+
+data Model {
+  kept: List<Kept> = [],
+  reaches: List<(Manhole, Int)> = [],
+  warnings: List<Warning> = [],
+}
 
 fn turned(entry: Manhole, distance: Int) -> Int {
   if entry is :a { distance } else { 20_000 - distance }
@@ -18,56 +23,98 @@ fn is_whole(own: [Mark], reach: Int) -> Bool {
   own.size == 2 and own.all(mark => mark.pin.depth < reach)
 }
 
+// The depths of a pass's edges from a manhole, the nearer first.
+fn edges_of(pass: Kept, entry: Manhole) -> List<Int> {
+  [turned(entry, pass.from), turned(entry, pass.to)].sorted()
+}
+
+// The same for one survey's marks of a defect, if they're put at these depths.
+fn ends_of(own: [Mark], depths: [Int]) -> List<Int> {
+  if own.size == 2 { depths.sorted() } else { [depths[0], max(depths[0], own[0].deepest_after)] }
+}
+
+fn limit_at(mark: Mark, depth: Int) -> Limit {
+  Limit { line: mark.line, count: mark.pin.count, depth }
+}
+
+fn Model.standing(self, defect: Int, entry: Manhole) -> Kept? {
+  @kept.first_where(pass => pass.defect == defect and pass.entry == entry)
+}
+
 fn Model.add(edit self, survey: Placement) {
   @warnings.extend(survey.warnings)
+  @reaches.push((survey.entry, survey.reach))
+  furthest = @reaches.filter(((entry, _)) => entry == survey.entry).map(((_, reach)) => reach).max()
+    else panic("this survey is among them")
+
   var limits = List<Limit>(), others = List<List<Mark>>()
+  var replacing = List<(List<Mark>, Int, Int)>()
   for start in survey.marks.filter(mark => mark.edge is :start) {
-    own = survey.marks.filter(mark => mark.defect == start.defect)
-    standing = @kept.filter(pass => pass.defect == start.defect and pass.is_whole)
-    repeated = standing.first_where(whole => {
+    own = survey.marks.filter(mark => mark.defect == start.defect).sorted_by(mark => mark.pin.count)
+    wholes = @kept.filter(pass => pass.defect == start.defect and pass.is_whole)
+    repeated = wholes.first_where(whole => {
       own.all(mark => whole.from - 1000 <= turned(survey.entry, mark.pin.depth) <= whole.to + 1000)
     })
 
     if repeated is some(whole) {
-      edges = [turned(survey.entry, whole.from), turned(survey.entry, whole.to)].sorted()
-      for at, mark in own.sorted_by(mark => mark.pin.count) {
-        if at == 0 or is_whole(own, survey.reach) {
-          limits.push(Limit { line: mark.line, count: mark.pin.count, depth: edges[at] })
-        }
-      }
-    } else {
-      others.push(own)
-      if not standing.is_empty() {
-        @warnings.push(Warning { line: start.line, doubt: :far_from_earlier(start.defect) })
-      }
+      edges = edges_of(whole, survey.entry)
+      limits.push(limit_at(own[0], edges[0]))
+      if is_whole(own, survey.reach) { limits.push(limit_at(own[1], edges[1])) }
+      continue
     }
+
+    too_far = Warning { line: start.line, doubt: :far_from_earlier(start.defect) }
+    if not wholes.is_empty() { @warnings.push(too_far) }
+    if @standing(start.defect, survey.entry) is some(pass) and not pass.is_whole {
+      near = edges_of(pass, survey.entry)[0]
+      ends = ends_of(own, own.map(mark => Int(mark.pin.depth)))
+      if near - 1000 <= ends[0] <= near + 1000 {
+        limits.push(limit_at(own[0], near))
+        length = ends[1] - ends[0]
+        is_better = (length, own.size == 2) > (pass.to - pass.from, pass.is_ended)
+        if is_better or is_whole(own, survey.reach) {
+          replacing.push((own, near, furthest.clamp(near, near + length)))
+        }
+
+        continue
+      }
+
+      @warnings.push_unique(too_far)
+    }
+
+    others.push(own)
+  }
+
+  // A new far edge gives way to all the edges that can't move, and then to earlier new ones.
+  limits.sort_by(limit => limit.line)
+  for (own, near, unheld) in replacing.sorted_by(((marks, _, _)) => marks[marks.size - 1].line) {
+    var far = unheld
+    if own is [_, deeper] {
+      far = max(near, limited(deeper, unheld, limits))
+      if far != unheld { @warn_of_hold(deeper) }
+      limits.push(limit_at(deeper, far))
+    }
+
+    @keep(survey, own, [near, far])
   }
 
   limits.sort_by(limit => limit.line)
   for own in others {
-    var depths = List<Int>()
-    for mark in own {
-      depth = limited(mark, limits)
-      warning = Warning { line: mark.line, doubt: :held_in_order(mark.defect) }
-      if depth != mark.pin.depth { @warnings.push_unique(warning) }
-      depths.push(depth)
+    depths = own.map(mark => limited(mark, mark.pin.depth, limits))
+    for at, mark in own {
+      if depths[at] != mark.pin.depth { @warn_of_hold(mark) }
     }
 
-    if own.size == 1 { depths.push(max(depths[0], own[0].deepest_after)) }
-    ends = depths.map(depth => turned(survey.entry, depth)).sorted()
-    @keep(Kept {
-      defect: own[0].defect,
-      entry: survey.entry,
-      from: ends[0],
-      to: ends[1],
-      is_ended: own.size == 2,
-      is_whole: is_whole(own, survey.reach),
-    })
+    if @standing(own[0].defect, survey.entry) is none { @keep(survey, own, ends_of(own, depths)) }
   }
 }
 
+fn Model.warn_of_hold(edit self, mark: Mark) {
+  @warnings.push_unique(Warning { line: mark.line, doubt: :held_in_order(mark.defect) })
+}
+
 // Each limit narrows the room that the earlier ones left.
-fn limited(mark: Mark, limits: [Limit]) -> Int {
+fn limited(mark: Mark, depth: Int, limits: [Limit]) -> Int {
   var low = 0, high = 20_000
   for limit in limits {
     edge = limit.depth.clamp(low, high)
@@ -75,23 +122,21 @@ fn limited(mark: Mark, limits: [Limit]) -> Int {
     if mark.pin.count <= limit.count { high = edge }
   }
 
-  Int(mark.pin.depth).clamp(low, high)
+  depth.clamp(low, high)
 }
 
-fn Model.keep(edit self, pass: Kept) {
-  if @kept.find_where(other => other.defect == pass.defect and other.entry == pass.entry)
-      is some(at) {
-    if @kept[at].is_ended { return }
-    if not pass.is_ended {
-      if pass.entry is :a { @kept[at].to = max(@kept[at].to, pass.to) }
-      if pass.entry is :b { @kept[at].from = min(@kept[at].from, pass.from) }
-      return
-    }
-
-    _ = @kept.remove(at)
-  }
-
-  @kept.push(pass)
+fn Model.keep(edit self, survey: Placement, own: [Mark], depths: [Int]) {
+  (defect, entry) = (own[0].defect, survey.entry)
+  ends = depths.map(depth => turned(entry, depth)).sorted()
+  @kept.retain(other => other.defect != defect or other.entry != entry)
+  @kept.push(Kept {
+    defect,
+    entry,
+    from: ends[0],
+    to: ends[1],
+    is_ended: own.size == 2,
+    is_whole: is_whole(own, survey.reach),
+  })
 }
 
 fn Model.parts(self, defect: Int) -> List<(Int, Int, Bool)> {

@@ -222,7 +222,7 @@ spec fn moved(mark: Mark, pin: Pin) -> Mark {
   Mark { ..mark, pin, is_held: true, deepest_after: max(mark.deepest_after, pin.depth) }
 }
 
-fn Mark.move_to(edit self, pin: Pin, edit warnings: List<Warning>) {
+pub fn Mark.move_to(edit self, pin: Pin, edit warnings: List<Warning>) {
   if @pin == pin { return }
   if not @is_held {
     warnings.push(Warning { line: @line, doubt: :held_in_order(@defect) })

@@ -275,8 +275,9 @@ fn script_of(lines: [Line]) -> List<Text> {
   script
 }
 
-// Whether a repeat held one of the defect's marks level with an edge beyond the gap, which was seen
-// from the other manhole. In a pipe this short, every pass of a defect that's whole is a repeat.
+// Whether a repeat or a retry held one of the defect's marks level with an edge beyond the gap. In
+// a pipe this short, every pass of a defect that's whole is a repeat, and any other from the same
+// manhole is a retry.
 fn is_held_across(script: [Text], name: Str, gap_from: Int, gap_to: Int) -> Bool {
   inspected = short_run(script.join("; "))
   placements = inspected.surveys.map(survey => placing.place(survey, 1000, 1000))
@@ -290,13 +291,18 @@ fn is_held_across(script: [Text], name: Str, gap_from: Int, gap_to: Int) -> Bool
         continue
       }
 
-      is_after_repeat = survey.marks.any(repeat => {
-        whole = earlier[repeat.defect].wholes.first() else return false
-        repeat.pin.count <= mark.pin.count
-          and if survey.entry is :a { whole.to >= gap_to } else { whole.from <= gap_from }
+      is_after_edge = survey.marks.any(other => {
+        defect = earlier[other.defect]
+        other.pin.count <= mark.pin.count
+          and if defect.wholes.first() is some(whole) {
+            if survey.entry is :a { whole.to >= gap_to } else { whole.from <= gap_from }
+          } else {
+            retried = defect.standing(survey.entry)?.stretch else return false
+            if survey.entry is :a { retried.from >= gap_to } else { retried.to <= gap_from }
+          }
       })
 
-      if is_after_repeat { return true }
+      if is_after_edge { return true }
     }
   }
 
@@ -416,14 +422,34 @@ test "backing up and repeating every mark changes nothing" (lines: List<Line>, b
 }
 
 test "a mark goes level with a repeated defect even across unseen pipe" {
-  script: List<Text> = [
-    "survey A; start a; survey B; start b; end b; +1; survey A; start a; start b",
-  ]
+  script: List<Text> = ["survey B; start b; end b; +1; survey A; start a; +5; start b; end a"]
   expect outcome_of(script) == Outcome {
     defects: Map.of_pairs([("a", [(0, 1000)]), ("b", [(1000, 1000)])]),
-    unseen: (0, 999),
+    unseen: (5, 999),
     held: Set.of(["a"]),
   }
 
-  expect is_held_across(script, "a", 0, 999)
+  expect is_held_across(script, "a", 5, 999)
+}
+
+test "so does one with a retry of a defect that was held there" {
+  script: List<Text> = [
+    "survey B; start b; end b; +1; survey A; start b; start a",
+    "survey A; start c; +5; start a; end c; +5",
+  ]
+  expect outcome_of(script) == Outcome {
+    defects: Map.of_pairs([("a", [(1000, 1000)]), ("b", [(1000, 1000)]), ("c", [(0, 1000)])]),
+    unseen: (10, 999),
+    held: Set.of(["a", "c"]),
+  }
+
+  expect is_held_across(script, "c", 10, 999)
+}
+
+test "a retry's shallower mark isn't held, even by a repeat at its count" {
+  script: List<Text> = [
+    "survey A; start a; survey B; start b; end b; +1; survey A; start a; start b",
+  ]
+  expect outcome_of(script)
+    == Outcome { defects: Map.of_pairs([("a", [(0, 0)]), ("b", [(1000, 1000)])]), unseen: (0, 999) }
 }

@@ -1,5 +1,4 @@
 // What one survey marked of one defect.
-import ./order { Pin }
 import ./pipe { Distance, Stretch }
 import ./placing { Mark }
 import ./run { DefectId, Edge }
@@ -60,15 +59,13 @@ pub fn Sighting.is_whole(self, reach: Distance) -> Bool {
   @end is some(end) and reach > @start.pin.depth and reach > end.pin.depth
 }
 
-// Returns the edge that one of a repeat's marks stands for, at that mark's count. `edges` has the
-// depths of the whole pass that's repeated.
-pub fn Sighting.limit_at(self, mark: Mark, edges: Stretch, reach: Distance) -> Pin? {
-  shallower: Edge = if @end is some(end) and end.pin.count < @start.pin.count {
-    :end
-  } else {
-    :start
-  }
+// Returns which mark has less cable out. A tie goes to the start.
+pub fn Sighting.shallower(self) -> Edge {
+  if @end is some(end) and end.pin.count < @start.pin.count { :end } else { :start }
+}
 
-  if mark.edge == shallower { return Pin { count: mark.pin.count, depth: edges.from } }
-  if @is_whole(reach) { Pin { count: mark.pin.count, depth: edges.to } } else { none }
+// One that isn't ended runs as far as the camera went.
+pub fn Sighting.depths(self) -> Stretch {
+  end = if @end is some(mark) { mark.pin.depth } else { @start.deepest_after }
+  Stretch { from: min(@start.pin.depth, end), to: max(@start.pin.depth, end) }
 }
