@@ -64,6 +64,44 @@ spec fn far_edge_for(
   if was_seen_whole(seen, placement) { whole.far_edge(placement.entry, pipe_length) } else { none }
 }
 
+// How far a retry that replaces would run, were it not for the order.
+spec fn new_far_for(
+  defect: Defect,
+  seen: Sighting,
+  placement: Placement,
+  furthest: Int,
+  pipe_length: Int,
+) -> Int? {
+  if not replaces(defect, seen, placement, pipe_length) { return none }
+  near = try near_edge_for(defect, seen, placement.entry, pipe_length)
+  near + min(measured_length(seen), max(furthest - near, 0))
+}
+
+spec fn has_edges_for(
+  revisit: Revisit,
+  defect: Defect,
+  seen: Sighting,
+  placement: Placement,
+  pipe_length: Int,
+) -> Bool {
+  (revisit.shallower is :start) == (seen.start.pin.count <= (seen.end else seen.start).pin.count)
+    and near_edge_for(defect, seen, placement.entry, pipe_length) == revisit.near
+    and far_edge_for(defect, seen, placement, pipe_length) == revisit.far
+}
+
+spec fn is_revisit_for(
+  found: Revisit?,
+  defect: Defect,
+  seen: Sighting,
+  placement: Placement,
+  furthest: Int,
+  pipe_length: Int,
+) -> Bool {
+  revisit = found else return near_edge_for(defect, seen, placement.entry, pipe_length) is none
+  has_edges_for(revisit, defect, seen, placement, pipe_length)
+    and new_far_for(defect, seen, placement, furthest, pipe_length) == revisit.new_far
+}
+
 spec fn pin_at(mark: Mark, depth: Int?) -> Pin? {
   Pin { count: mark.pin.count, depth: try Distance.of(try depth) }
 }
@@ -118,6 +156,48 @@ spec fn limits_for(
   pipe_length: Int,
 ) -> [Pin] {
   placement.marks.filter_map(mark => limit_for(mark, before, after, placement, pipe_length))
+}
+
+spec fn fixed_limits_for(before: [Defect], placement: Placement, pipe_length: Int) -> [Pin] {
+  placement.marks.filter_map(mark => fixed_limit_for(mark, before, placement, pipe_length))
+}
+
+spec fn unheld_edge_for(
+  mark: Mark,
+  before: [Defect],
+  placement: Placement,
+  furthest: Int,
+  pipe_length: Int,
+) -> Pin? {
+  seen = try sighting_of(placement.marks, mark.defect)
+  if is_shallower(mark, seen) { return none }
+  pin_at(mark, new_far_for(try before.get(mark.defect), seen, placement, furthest, pipe_length))
+}
+
+spec fn unheld_edges_for(
+  before: [Defect],
+  placement: Placement,
+  furthest: Int,
+  pipe_length: Int,
+) -> [Pin] {
+  placement.marks.filter_map(
+    mark => unheld_edge_for(mark, before, placement, furthest, pipe_length)
+  )
+}
+
+// The depth of the edge that the mark stands for after its survey, if it stands for any.
+spec fn edge_for(
+  mark: Mark,
+  before: [Defect],
+  after: [Defect],
+  placement: Placement,
+  pipe_length: Int,
+) -> Int? {
+  if is_first_pass(before, placement, mark.defect, pipe_length) {
+    shown_depth(after, placement, mark, pipe_length)
+  } else {
+    (try limit_for(mark, before, after, placement, pipe_length)).depth
+  }
 }
 
 spec fn Defect.pass_from(self, entry: Manhole) -> Pass? {
@@ -222,4 +302,57 @@ pub spec fn Defect.is_inside(self, pipe_length: Int) -> Bool {
   (if @from_a is some(pass) { pass.stretch.to <= pipe_length })
     and (if @from_b is some(pass) { pass.stretch.to <= pipe_length })
     and every whole in @wholes { whole.to <= pipe_length }
+}
+
+proof fn edges_are_in_order(
+  before: [Defect],
+  after: [Defect],
+  placement: Placement,
+  pipe_length: Int,
+) {
+  require every mark in placement.marks {
+    if is_first_pass(before, placement, mark.defect, pipe_length) {
+      shown_depth(after, placement, mark, pipe_length)
+        == order.held_depth(mark.pin, limits_for(before, after, placement, pipe_length))
+    }
+  }
+
+  claim if order.is_in_order(limits_for(before, after, placement, pipe_length)) {
+    every a in placement.marks {
+      every b in placement.marks {
+        if a.pin.count <= b.pin.count
+            and edge_for(a, before, after, placement, pipe_length) is some(a_depth)
+            and edge_for(b, before, after, placement, pipe_length) is some(b_depth) {
+          a_depth <= b_depth
+        }
+      }
+    }
+  }
+
+  limits = limits_for(before, after, placement, pipe_length)
+  prove every mark in placement.marks {
+    if limit_for(mark, before, after, placement, pipe_length) is some(limit) { limits.has(limit) }
+  }
+
+  prove if order.is_in_order(limits) {
+    every mark in placement.marks {
+      every limit in limits {
+        order.is_on_its_side(Pin { ..mark.pin, depth: order.held_depth(mark.pin, limits) }, limit)
+      }
+    }
+  }
+}
+
+proof fn revisit_is_inside(
+  revisit: Revisit,
+  defect: Defect,
+  seen: Sighting,
+  placement: Placement,
+  furthest: Int,
+  pipe_length: Int,
+) {
+  require is_revisit_for(revisit, defect, seen, placement, furthest, pipe_length)
+  require defect.is_inside(pipe_length), furthest <= pipe_length
+
+  claim revisit.is_inside(pipe_length)
 }

@@ -123,6 +123,30 @@ fn add_survey(
     }
   }
 
+  // A retry that replaces has the length that it measured, as far as the cameras reached. If it was
+  // ended, its far edge is then held, but only as the order needs.
+  claim every id, defect in old defects {
+    if sighting_of(placement.marks, id) is some(seen)
+        and seen.end is none
+        and new_far_for(defect, seen, placement, furthest, pipe_length) is some(far) {
+      defects[id].pass_from(placement.entry) is some(pass)
+        and pass.stretch.far_edge(placement.entry, pipe_length) == far
+    }
+  }
+
+  claim every mark in placement.marks {
+    if is_new_far_edge(mark, old defects, placement, pipe_length) {
+      limit_for(mark, old defects, defects, placement, pipe_length) is some(far)
+        and defects[mark.defect].pass_from(placement.entry) is some(pass)
+        and revisits.is_held_as_needed(
+          far,
+          pass.stretch.near_edge(placement.entry, pipe_length),
+          unheld_edges_for(old defects, placement, furthest, pipe_length),
+          fixed_limits_for(old defects, placement, pipe_length),
+        )
+    }
+  }
+
   claim if placement.reach <= pipe_length
       and furthest <= pipe_length
       and every defect in old defects { defect.is_inside(pipe_length) } {
@@ -138,6 +162,24 @@ fn add_survey(
             == pass.stretch.near_edge(manhole, pipe_length)
           and if pass.is_whole { later == pass }
       }
+    }
+  }
+
+  // Going in again makes a pass no longer than it was, or than this survey measured it, unless
+  // another defect's edge, which was marked with no more cable out, would then be beyond its end.
+  claim every mark in placement.marks {
+    if (old defects).get(mark.defect) is some(defect)
+        and defect.pass_from(placement.entry) is some(earlier)
+        and defects[mark.defect].pass_from(placement.entry) is some(pass)
+        and sighting_of(placement.marks, mark.defect) is some(seen)
+        and pass.stretch.length() > max(earlier.stretch.length(), measured_length(seen)) {
+      fixed = fixed_limits_for(old defects, placement, pipe_length)
+      others = unheld_edges_for(old defects, placement, furthest, pipe_length)
+      seen.end is not none
+        and if not is_shallower(mark, seen) {
+          pin_at(mark, pass.stretch.far_edge(placement.entry, pipe_length)) is some(far)
+            and (order.is_pushed_by(far, fixed) or order.is_pushed_by(far, others))
+        }
     }
   }
 
@@ -164,15 +206,164 @@ fn add_survey(
     }
   }
 
-  entry = placement.entry
+  // Unless this survey saw edges that already stood in another order, all that it marked is shown
+  // in the order that it saw.
+  claim if order.is_in_order(fixed_limits_for(old defects, placement, pipe_length)) {
+    every a in placement.marks {
+      every b in placement.marks {
+        if a.pin.count <= b.pin.count
+            and edge_for(a, old defects, defects, placement, pipe_length) is some(a_depth)
+            and edge_for(b, old defects, defects, placement, pipe_length) is some(b_depth) {
+          a_depth <= b_depth
+        }
+      }
+    }
+  }
 
   // Whether a pass is a repeat, a retry or whole depends only on where its own survey placed it.
   sightings = sightings_in(placement.marks)
+  prove every _, seen in sightings {
+    seen.start.edge is :start and if seen.end is some(end) { end.edge is :end }
+  }
+
   var revisited = find_revisits(defects, sightings, placement, furthest, pipe_length, edit warnings)
+  prove every mark in placement.marks {
+    sighting_of(placement.marks, mark.defect) is some(seen)
+      and if mark.edge is :start { seen.start == mark } else { seen.end == mark }
+  }
+
+  prove every mark in placement.marks { revisits.has_near_mark(revisited, placement.marks, mark) }
+  prove every mark in placement.marks {
+    revisits.limit_at(revisited, mark) == fixed_limit_for(mark, defects, placement, pipe_length)
+  }
+
+  prove every mark in placement.marks {
+    revisits.new_far_at(revisited, mark)
+        == unheld_edge_for(mark, defects, placement, furthest, pipe_length)
+      and (revisits.new_far_at(revisited, mark) is not none)
+        == is_new_far_edge(mark, defects, placement, pipe_length)
+  }
+
+  prove placement.marks.filter_map(mark => revisits.limit_at(revisited, mark))
+    == fixed_limits_for(defects, placement, pipe_length)
+  prove placement.marks.filter_map(mark => revisits.new_far_at(revisited, mark))
+    == unheld_edges_for(defects, placement, furthest, pipe_length)
+
+  spec unheld = revisited
   revisits.hold_far_edges(edit revisited, placement.marks, edit warnings)
-  limits = revisits.limits_in(revisited, placement.marks)
+  take_passes(edit defects, placement, sightings, revisited, pipe_length, edit warnings)
+  prove every mark in placement.marks {
+    revisits.limit_at(revisited, mark)
+      == limit_for(mark, old defects, defects, placement, pipe_length)
+  }
+
+  prove placement.marks.filter_map(mark => revisits.limit_at(revisited, mark))
+    == limits_for(old defects, defects, placement, pipe_length)
+
+  prove every id, defect in old defects {
+    if sighting_of(placement.marks, id) is some(seen) {
+      is_revisit_for(unheld.get(id), defect, seen, placement, furthest, pipe_length)
+    }
+  }
+
+  prove every id, revisit in unheld {
+    if sightings[id].end is none or revisit.new_far is none { revisited[id] == revisit }
+  }
+
+  prove every id, defect in old defects {
+    if sighting_of(placement.marks, id) is some(seen) {
+      if is_first_pass(old defects, placement, id, pipe_length) {
+        not revisited.has(id) and has_taken(defects[id], defect, seen, placement)
+      } else if replaces(defect, seen, placement, pipe_length) {
+        revisited.get(id) is some(revisit)
+          and revisit.new_far is some(far)
+          and new_far_for(defect, seen, placement, furthest, pipe_length) == far
+          and defect.pass_from(placement.entry) is some(pass)
+          and not pass.is_whole
+          and revisit.near == pass.stretch.near_edge(placement.entry, pipe_length)
+          and has_taken(defects[id], defect, seen, placement)
+          and defects[id].has_edges(
+            placement.entry,
+            pipe_length,
+            revisit.near,
+            revisit.far else far,
+          )
+      } else {
+        defects[id] == defect
+      }
+    } else {
+      defects[id] == defect
+    }
+  }
+
+  prove every id, defect in old defects {
+    every whole in defect.wholes {
+      if sighting_of(placement.marks, id) is some(seen)
+          and is_near(seen.start, placement.entry, pipe_length, whole)
+          and is_near(seen.end else seen.start, placement.entry, pipe_length, whole) {
+        whole_near(defect, seen, placement.entry, pipe_length) is not none
+      }
+    }
+  }
+
+  spec limits = limits_for(old defects, defects, placement, pipe_length)
+  prove every id, defect in defects {
+    if sighting_of(placement.marks, id) is some(seen)
+        and is_first_pass(old defects, placement, id, pipe_length) {
+      is_at_held_marks(defect, seen, placement.entry, limits, pipe_length)
+    }
+  }
+
+  prove every mark in placement.marks {
+    if is_first_pass(old defects, placement, mark.defect, pipe_length) {
+      shown_depth(defects, placement, mark, pipe_length) == order.held_depth(mark.pin, limits)
+    }
+  }
+
+  proof edges_are_in_order(old defects, defects, placement, pipe_length)
+  prove if placement.reach <= pipe_length
+      and furthest <= pipe_length
+      and every defect in old defects { defect.is_inside(pipe_length) } {
+    every id in 0..defects.size { defects[id].is_inside(pipe_length) }
+  } by {
+    prove every id, revisit in unheld { revisit.is_inside(pipe_length) } by {
+      revisit_is_inside(revisit, (old defects)[id], sightings[id], placement, furthest, pipe_length)
+    }
+
+    prove every _, revisit in revisited { revisit.is_inside(pipe_length) }
+    prove every limit in limits { limit.depth <= pipe_length }
+    prove every mark in placement.marks { order.held_depth(mark.pin, limits) <= pipe_length }
+  }
+}
+
+// Records each first pass, held to the limits, and each retry that replaces.
+fn take_passes(
+  edit defects: List<Defect>,
+  placement: Placement,
+  sightings: Map<DefectId, Sighting>,
+  revisited: Map<DefectId, Revisit>,
+  pipe_length: Distance,
+  edit warnings: List<Warning>,
+) {
+  proved require every id: DefectId { sightings.get(id) == sighting_of(placement.marks, id) }
+  claim defects.size == (old defects).size
+  claim every id, defect in old defects {
+    has_applied(defects[id], defect, id, placement, revisited, pipe_length)
+  }
+
+  entry = placement.entry
+  limits = placement.marks.filter_map(mark => revisits.limit_at(revisited, mark))
   others = hold_others(placement, revisited, limits, edit warnings)
   for id, seen in sightings {
+    invariant defects.size == (old defects).size
+    invariant every other, defect in old defects {
+      if _rest.has(other) {
+        defects[other] == defect
+      } else {
+        has_applied(defects[other], defect, other, placement, revisited, pipe_length)
+      }
+    }
+
     depths = match revisited.get(id) {
       some(revisit) => revisit.replacement() else continue
       none if defects[id].standing(entry) is none => others[id].depths()
@@ -185,6 +376,28 @@ fn add_survey(
       is_whole: seen.is_whole(placement.reach),
     })
   }
+}
+
+// Whether `after` is what `take_passes` should make of `before`.
+spec fn has_applied(
+  after: Defect,
+  before: Defect,
+  id: DefectId,
+  placement: Placement,
+  revisited: Map<DefectId, Revisit>,
+  pipe_length: Int,
+) -> Bool {
+  seen = sighting_of(placement.marks, id) else return after == before
+  if revisited.get(id) is some(revisit) {
+    unheld = revisit.new_far else return after == before
+    return has_taken(after, before, seen, placement)
+      and after.has_edges(placement.entry, pipe_length, revisit.near, revisit.far else unheld)
+  }
+
+  if before.pass_from(placement.entry) is not none { return after == before }
+  limits = placement.marks.filter_map(mark => revisits.limit_at(revisited, mark))
+  has_taken(after, before, seen, placement)
+    and is_at_held_marks(after, seen, placement.entry, limits, pipe_length)
 }
 
 // Returns the sightings that aren't repeats or retries, with their marks held to the limits.
@@ -222,8 +435,29 @@ fn find_revisits(
   pipe_length: Distance,
   edit warnings: List<Warning>,
 ) -> Map<DefectId, Revisit> {
+  proved require every _, seen in sightings { seen.start.pin.depth <= seen.start.deepest_after }
+  claim every id, _ in result { sightings.has(id) }
+  claim every id, seen in sightings {
+    id < defects.size
+      and is_revisit_for(result.get(id), defects[id], seen, placement, furthest, pipe_length)
+  }
+
   var revisited = Map<DefectId, Revisit>()
   for id, seen in sightings {
+    invariant every other, _ in revisited { sightings.has(other) and not _rest.has(other) }
+    invariant every other, done in sightings {
+      _rest.has(other)
+        or (other < defects.size
+          and is_revisit_for(
+            revisited.get(other),
+            defects[other],
+            done,
+            placement,
+            furthest,
+            pipe_length,
+          ))
+    }
+
     defect = defects[id]
     if defect.repeat_by(seen, placement, pipe_length) is some(repeat) {
       revisited[id] = repeat
@@ -244,6 +478,11 @@ fn find_revisits(
 
 // Returns none unless the sighting repeats a whole pass.
 fn Defect.repeat_by(self, seen: Sighting, placement: Placement, pipe_length: Distance) -> Revisit? {
+  claim (result is none) == (whole_near(self, seen, placement.entry, pipe_length) is none)
+  claim if result is some(repeat) {
+    has_edges_for(repeat, self, seen, placement, pipe_length) and repeat.new_far is none
+  }
+
   last = seen.end else seen.start
   marked = placement.entry.convert_ends(pipe_length, seen.start.pin.depth, last.pin.depth)
   repeated = try @wholes.first_where(whole => {
@@ -264,6 +503,10 @@ fn Defect.retry_by(
   furthest: Distance,
   pipe_length: Distance,
 ) -> Revisit? {
+  proved require whole_near(self, seen, placement.entry, pipe_length) is none
+  proved require seen.start.pin.depth <= seen.start.deepest_after
+  claim is_revisit_for(result, self, seen, placement, furthest, pipe_length)
+
   pass = try @standing(placement.entry)
   edges = placement.entry.convert_ends(pipe_length, pass.stretch.from, pass.stretch.to)
   measured = seen.depths()

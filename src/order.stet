@@ -42,7 +42,7 @@ pub fn keep_order(proposed: [Pin]) -> List<Pin> {
   kept
 }
 
-spec fn is_on_its_side(pin: Pin, limit: Pin) -> Bool {
+pub spec fn is_on_its_side(pin: Pin, limit: Pin) -> Bool {
   (if pin.count <= limit.count { pin.depth <= limit.depth })
     and (if pin.count >= limit.count { pin.depth >= limit.depth })
 }

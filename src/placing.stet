@@ -205,7 +205,7 @@ pub spec fn held(mark: Mark, limits: [Pin]) -> Mark {
   moved(mark, Pin { ..mark.pin, depth: order.held_depth(mark.pin, limits) })
 }
 
-fn move_marks(edit marks: List<Mark>, pins: [Pin], edit warnings: List<Warning>) {
+pub fn move_marks(edit marks: List<Mark>, pins: [Pin], edit warnings: List<Warning>) {
   require pins.size == marks.size
   claim marks.size == (old marks).size
   claim every at, mark in old marks { marks[at] == moved(mark, pins[at]) }
@@ -222,7 +222,7 @@ spec fn moved(mark: Mark, pin: Pin) -> Mark {
   Mark { ..mark, pin, is_held: true, deepest_after: max(mark.deepest_after, pin.depth) }
 }
 
-pub fn Mark.move_to(edit self, pin: Pin, edit warnings: List<Warning>) {
+fn Mark.move_to(edit self, pin: Pin, edit warnings: List<Warning>) {
   if @pin == pin { return }
   if not @is_held {
     warnings.push(Warning { line: @line, doubt: :held_in_order(@defect) })
