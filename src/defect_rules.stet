@@ -102,6 +102,23 @@ spec fn is_revisit_for(
     and new_far_for(defect, seen, placement, furthest, pipe_length) == revisit.new_far
 }
 
+spec fn are_revisits_for(
+  found: Map<DefectId, Revisit>,
+  defects: [Defect],
+  placement: Placement,
+  furthest: Int,
+  pipe_length: Int,
+) -> Bool {
+  every id: DefectId {
+    if sighting_of(placement.marks, id) is some(seen) {
+      id < defects.size
+        and is_revisit_for(found.get(id), defects[id], seen, placement, furthest, pipe_length)
+    } else {
+      not found.has(id)
+    }
+  }
+}
+
 spec fn pin_at(mark: Mark, depth: Int?) -> Pin? {
   Pin { count: mark.pin.count, depth: try Distance.of(try depth) }
 }
@@ -302,57 +319,4 @@ pub spec fn Defect.is_inside(self, pipe_length: Int) -> Bool {
   (if @from_a is some(pass) { pass.stretch.to <= pipe_length })
     and (if @from_b is some(pass) { pass.stretch.to <= pipe_length })
     and every whole in @wholes { whole.to <= pipe_length }
-}
-
-proof fn edges_are_in_order(
-  before: [Defect],
-  after: [Defect],
-  placement: Placement,
-  pipe_length: Int,
-) {
-  require every mark in placement.marks {
-    if is_first_pass(before, placement, mark.defect, pipe_length) {
-      shown_depth(after, placement, mark, pipe_length)
-        == order.held_depth(mark.pin, limits_for(before, after, placement, pipe_length))
-    }
-  }
-
-  claim if order.is_in_order(limits_for(before, after, placement, pipe_length)) {
-    every a in placement.marks {
-      every b in placement.marks {
-        if a.pin.count <= b.pin.count
-            and edge_for(a, before, after, placement, pipe_length) is some(a_depth)
-            and edge_for(b, before, after, placement, pipe_length) is some(b_depth) {
-          a_depth <= b_depth
-        }
-      }
-    }
-  }
-
-  limits = limits_for(before, after, placement, pipe_length)
-  prove every mark in placement.marks {
-    if limit_for(mark, before, after, placement, pipe_length) is some(limit) { limits.has(limit) }
-  }
-
-  prove if order.is_in_order(limits) {
-    every mark in placement.marks {
-      every limit in limits {
-        order.is_on_its_side(Pin { ..mark.pin, depth: order.held_depth(mark.pin, limits) }, limit)
-      }
-    }
-  }
-}
-
-proof fn revisit_is_inside(
-  revisit: Revisit,
-  defect: Defect,
-  seen: Sighting,
-  placement: Placement,
-  furthest: Int,
-  pipe_length: Int,
-) {
-  require is_revisit_for(revisit, defect, seen, placement, furthest, pipe_length)
-  require defect.is_inside(pipe_length), furthest <= pipe_length
-
-  claim revisit.is_inside(pipe_length)
 }

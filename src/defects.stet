@@ -1,5 +1,5 @@
 // Makes one defect out of all the passes that the surveys made along it.
-part defect_rules
+part defect_proofs, defect_rules
 
 import ./order { Pin }
 import ./pipe { Distance, Manhole, Stretch }
@@ -222,104 +222,21 @@ fn add_survey(
 
   // Whether a pass is a repeat, a retry or whole depends only on where its own survey placed it.
   sightings = sightings_in(placement.marks)
-  prove every _, seen in sightings {
-    seen.start.edge is :start and if seen.end is some(end) { end.edge is :end }
-  }
-
   var revisited = find_revisits(defects, sightings, placement, furthest, pipe_length, edit warnings)
-  prove every mark in placement.marks {
-    sighting_of(placement.marks, mark.defect) is some(seen)
-      and if mark.edge is :start { seen.start == mark } else { seen.end == mark }
-  }
-
-  prove every mark in placement.marks { revisits.has_near_mark(revisited, placement.marks, mark) }
-  prove every mark in placement.marks {
-    revisits.limit_at(revisited, mark) == fixed_limit_for(mark, defects, placement, pipe_length)
-  }
-
-  prove every mark in placement.marks {
-    revisits.new_far_at(revisited, mark)
-        == unheld_edge_for(mark, defects, placement, furthest, pipe_length)
-      and (revisits.new_far_at(revisited, mark) is not none)
-        == is_new_far_edge(mark, defects, placement, pipe_length)
-  }
-
-  prove placement.marks.filter_map(mark => revisits.limit_at(revisited, mark))
-    == fixed_limits_for(defects, placement, pipe_length)
-  prove placement.marks.filter_map(mark => revisits.new_far_at(revisited, mark))
-    == unheld_edges_for(defects, placement, furthest, pipe_length)
-
   spec unheld = revisited
   revisits.hold_far_edges(edit revisited, placement.marks, edit warnings)
   take_passes(edit defects, placement, sightings, revisited, pipe_length, edit warnings)
-  prove every mark in placement.marks {
-    revisits.limit_at(revisited, mark)
-      == limit_for(mark, old defects, defects, placement, pipe_length)
-  }
 
-  prove placement.marks.filter_map(mark => revisits.limit_at(revisited, mark))
-    == limits_for(old defects, defects, placement, pipe_length)
-
-  prove every id, defect in old defects {
-    if sighting_of(placement.marks, id) is some(seen) {
-      is_revisit_for(unheld.get(id), defect, seen, placement, furthest, pipe_length)
-    }
-  }
-
-  prove every id, revisit in unheld {
-    if sightings[id].end is none or revisit.new_far is none { revisited[id] == revisit }
-  }
-
-  prove every id, defect in old defects {
-    if sighting_of(placement.marks, id) is some(seen) {
-      if is_first_pass(old defects, placement, id, pipe_length) {
-        not revisited.has(id) and has_taken(defects[id], defect, seen, placement)
-      } else if replaces(defect, seen, placement, pipe_length) {
-        revisited.get(id) is some(revisit)
-          and revisit.new_far is some(far)
-          and new_far_for(defect, seen, placement, furthest, pipe_length) == far
-          and defect.pass_from(placement.entry) is some(pass)
-          and not pass.is_whole
-          and revisit.near == pass.stretch.near_edge(placement.entry, pipe_length)
-          and has_taken(defects[id], defect, seen, placement)
-          and defects[id].has_edges(
-            placement.entry,
-            pipe_length,
-            revisit.near,
-            revisit.far else far,
-          )
-      } else {
-        defects[id] == defect
-      }
-    } else {
-      defects[id] == defect
-    }
-  }
-
-  prove every id, defect in old defects {
-    every whole in defect.wholes {
-      if sighting_of(placement.marks, id) is some(seen)
-          and is_near(seen.start, placement.entry, pipe_length, whole)
-          and is_near(seen.end else seen.start, placement.entry, pipe_length, whole) {
-        whole_near(defect, seen, placement.entry, pipe_length) is not none
-      }
-    }
-  }
-
-  spec limits = limits_for(old defects, defects, placement, pipe_length)
-  prove every id, defect in defects {
-    if sighting_of(placement.marks, id) is some(seen)
-        and is_first_pass(old defects, placement, id, pipe_length) {
-      is_at_held_marks(defect, seen, placement.entry, limits, pipe_length)
-    }
-  }
-
-  prove every mark in placement.marks {
-    if is_first_pass(old defects, placement, mark.defect, pipe_length) {
-      shown_depth(defects, placement, mark, pipe_length) == order.held_depth(mark.pin, limits)
-    }
-  }
-
+  proof limits_are_as_ruled(unheld, old defects, placement, furthest, pipe_length)
+  proof passes_are_as_ruled(
+    unheld,
+    revisited,
+    old defects,
+    defects,
+    placement,
+    furthest,
+    pipe_length,
+  )
   proof edges_are_in_order(old defects, defects, placement, pipe_length)
   prove if placement.reach <= pipe_length
       and furthest <= pipe_length
@@ -331,6 +248,7 @@ fn add_survey(
     }
 
     prove every _, revisit in revisited { revisit.is_inside(pipe_length) }
+    limits = limits_for(old defects, defects, placement, pipe_length)
     prove every limit in limits { limit.depth <= pipe_length }
     prove every mark in placement.marks { order.held_depth(mark.pin, limits) <= pipe_length }
   }

@@ -153,8 +153,6 @@ fn hold_each(proposed: [Pin], limits: [Pin]) -> List<Pin> {
   prove every at, pin in proposed {
     held_depth(pin, limits) == max(least[at].depth, min(pin.depth, most[at].depth))
   } by {
-    prove is_in_order(line.map(other => other.shifted(-margin)))
-    prove is_in_order(line.map(other => other.shifted(margin)))
     holding_is_clamping(line[at].shifted(-margin), pin, line[at].shifted(margin), limits)
   }
 

@@ -40,14 +40,7 @@ pub fn hold_far_edges(
   edit warnings: List<Warning>,
 ) {
   proved require placing.are_distinct(marks)
-  claim every id: DefectId { revisited.has(id) == (old revisited).has(id) }
-  claim every id, revisit in old revisited {
-    revisited[id] == Revisit { ..revisit, far: revisited[id].far }
-      and (revisited[id] == revisit or any mark in marks {
-        mark.defect == id and new_far_at(old revisited, mark) is not none
-      })
-  }
-
+  claim has_only_new_far_edges(revisited, old revisited, marks)
   claim every mark in marks {
     if new_far_at(old revisited, mark) is not none {
       fixed = marks.filter_map(other => limit_at(old revisited, other))
@@ -182,6 +175,20 @@ fn held_far_marks(
 
   placing.move_marks(edit deeper, far_edges, edit warnings)
   deeper
+}
+
+// Whether the two differ only in the `far` of ended retries that replace.
+pub spec fn has_only_new_far_edges(
+  after: Map<DefectId, Revisit>,
+  before: Map<DefectId, Revisit>,
+  marks: [Mark],
+) -> Bool {
+  (every id: DefectId { after.has(id) == before.has(id) }) and every id, revisit in before {
+    after.get(id) is some(held)
+      and held == Revisit { ..revisit, far: held.far }
+      and (held == revisit
+        or any mark in marks { mark.defect == id and new_far_at(before, mark) is not none })
+  }
 }
 
 // Whether a new far edge keeps its side of the fixed limits, unless its near edge is in the way,
