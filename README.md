@@ -107,8 +107,9 @@ that the C decoder gives, and stop at the numbers in the table's rows and in the
   would have passed.
 - **Reach.** The reach is at least as far as the joints that were used and the points between them
   where the most cable was out. No step is missed in finding those, and a mark changes none of them.
-  With no slip in reversals, the reach is just where the most cable was ever out. The survey puts none
-  of its marks beyond it.
+  With or without slip, it's never further than some point that the camera was at, as the joints
+  correct that point. With no slip in reversals, it's just where the most cable was ever out. The
+  survey puts none of its marks beyond it.
 
 **Across surveys**
 
@@ -135,12 +136,11 @@ that the C decoder gives, and stop at the numbers in the table's rows and in the
   logger's entries into distances from A. Each step from the decoder is checked at run time to be
   -1, 0 or 1.
 - Passing results from one proved step to the next, and turning the rows into text.
-- Where a mark lands between two joints, and counting the steps retraced, which limit the slip that a
-  joint may show.
+- Where a mark lands between two joints.
 - Where the way out to a joint begins, and how slip is shared among its steps. So it's only tested
   that slip on the way out adds no length to a defect that was marked before it.
-- That the reach also takes in the furthest point before each slip began, and nothing further,
-  whatever was marked.
+- That the reach also takes in the furthest point before each slip began, and leaves out the other
+  points that only a share of slip would put further, whatever was marked.
 - How far a defect that isn't ended runs, apart from its being between its start and the reach.
 - Which warning a line gets, and the warnings about repeats.
 - That a defect spans unseen pipe only if a repeat held it there.

@@ -5,6 +5,7 @@
 // so that a slack cable on the way out of the pipe doesn't move what was logged on the way in.
 //
 // It's told only of the joints, so marking one defect can't change how another is corrected.
+import ./decoder { Step }
 import ./pipe { Distance, Wheel }
 import ./reading { Reading, Retraced }
 import ./scale { Anchor, Scale, TrueCount }
@@ -152,6 +153,7 @@ fn Correction.true_count(self, reading: Reading) -> TrueCount {
 
 // Rounds down. The result is outside the pipe if the count is.
 pub fn Correction.depth_of(self, reading: Reading) -> Int {
+  claim never panics
   claim every depth: Distance {
     if @is_fixed(reading, depth) { result == depth }
   }
@@ -159,4 +161,10 @@ pub fn Correction.depth_of(self, reading: Reading) -> Int {
   claim if @has_no_slip() { result == @scale.depth_at(reading.count) }
 
   @scale.depth_at(@true_count(reading))
+}
+
+// Whether the camera was at least that deep, once corrected, at some moment while it took the
+// steps.
+pub spec fn Correction.has_reached(self, steps: [Step], depth: Int) -> Bool {
+  any reading: Reading { reading.is_during(steps) and depth <= @depth_of(reading) }
 }

@@ -285,6 +285,22 @@ test "nor does a mark that the slip would put beyond it" with scenarios {
   expect_report([slipping_return("start hole; end hole")], expected)
 }
 
+test "slack cable adds nothing to the reach" with scenarios {
+  surveys = ["joint J1 5; survey A; +500; at J1; +900; start crack; +100; -900; +901; -100; at J1"]
+  expected = """
+    Distances are in metres from manhole A.
+    Defects that differ: 1 of 1
+
+    defect  logger     from      to  length
+    crack   old (A)  14.000  34.010  20.010  not ended
+    crack   new      14.000  15.000   1.000  not ended
+
+    Unseen: 15.000 to 20.000 (5.000 m)
+
+    """
+  expect_report(surveys, expected)
+}
+
 test "names that differ only after a # are two defects" with scenarios {
   surveys = [
     "survey A; +500; start crack#1 # by the lateral; +100; end crack#1; reset",

@@ -56,6 +56,14 @@ pub spec fn are_distinct(marks: [Mark]) -> Bool {
 pub fn place(survey: Survey, pipe_length: Distance, wheel: Wheel) -> Placement {
   claim result.entry == survey.entry and result.reach <= pipe_length
 
+  // With or without slip, the reach is never further than some corrected point that the camera was
+  // at. The pulses may be decoded twice, and that point is among the steps of one time or the
+  // other.
+  claim last track.follow returned followed
+    and last peaks.find returned found
+    and (followed.route.correction.has_reached(followed.route.taken, result.reach)
+      or followed.route.correction.has_reached(found.taken, result.reach))
+
   // Every start and end is placed, from the first line that marks it, and nothing else is.
   claim every event in survey.events {
     if event.action is :mark(defect, edge) {

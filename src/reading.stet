@@ -22,3 +22,38 @@ pub fn Reading.take_step(edit self, step: Step, edit highest_count: Count) {
 pub fn deeper(earlier: Reading, later: Reading) -> Reading {
   if later.count > earlier.count { later } else { earlier }
 }
+
+// What the wheel has counted after some steps, for the claims about where the camera was.
+pub spec data Tally { count: Int, highest_count: Int, retraced: Int }
+
+pub spec fn tally_of(steps: [Step]) -> Tally {
+  step = steps.last() else return Tally { count: 0, highest_count: 0, retraced: 0 }
+  before = tally_of(steps[..steps.size - 1])
+  count = before.count + step
+  is_retraced = step != 0 and count <= before.highest_count
+  Tally {
+    count,
+    highest_count: max(before.highest_count, count),
+    retraced: before.retraced + if is_retraced { 1 } else { 0 },
+  }
+}
+
+pub spec fn Reading.is_after(self, steps: [Step]) -> Bool {
+  @count == tally_of(steps).count and @retraced == tally_of(steps).retraced
+}
+
+// Whether the wheel showed this reading at some moment while it took the steps.
+pub spec fn Reading.is_during(self, steps: [Step]) -> Bool {
+  @is_after(steps) or (steps.size > 0 and @is_during(steps[..steps.size - 1]))
+}
+
+pub proof fn more_steps_lose_no_reading(steps: [Step], more: [Step]) {
+  claim every reading: Reading {
+    if reading.is_during(steps) { reading.is_during(steps + more) }
+  }
+
+  if more.size > 0 {
+    more_steps_lose_no_reading(steps, more[..more.size - 1])
+    prove (steps + more)[..steps.size + more.size - 1] == steps + more[..more.size - 1]
+  }
+}

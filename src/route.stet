@@ -15,6 +15,7 @@ pub type Route {
   pub readonly legs: List<Leg> = [Leg { start: Reading {}, start_depth: 0, deepest: Reading {} }],
   pub readonly highest_count: Count = 0,
   pub readonly correction: Correction,
+  pub readonly taken: ProofOnly<List<Step>> = proof_only([]),  // Every step so far.
   turn: Retraced = 0,  // The steps retraced when the count was last at its highest in this leg.
 }
   claim @legs.size >= 1 and @correction.settled <= @turn <= @now.retraced
@@ -22,6 +23,10 @@ pub type Route {
   claim @now.count <= @legs[@legs.size - 1].deepest.count
   claim every leg in @legs { leg.start.count <= leg.deepest.count <= @highest_count }
   claim any leg in @legs { leg.deepest.count == @highest_count }
+  claim @now.is_after(@taken) and @highest_count == reading.tally_of(@taken).highest_count
+  claim every leg in @legs {
+    leg.start.is_during(@taken) and leg.deepest.is_during(@taken)
+  }
 
 pub fn Route.new(wheel: Wheel) -> Route { Route { correction: Correction.new(wheel) } }
 
@@ -32,6 +37,7 @@ pub fn Route.advance(edit self, steps: [Step]) -> Reading {
   // Steps back cancel steps forward, and change nothing that the joints have shown.
   claim @now.count == old @now.count + steps.sum()
   claim identical(@correction, old @correction)
+  claim @taken == old @taken + steps
 
   // No moment is missed, however briefly the camera was there, and none is made up.
   claim every done in 0..=steps.size { old @now.count + steps[..done].sum() <= result.count }
@@ -46,7 +52,10 @@ pub fn Route.advance(edit self, steps: [Step]) -> Reading {
 
   edit leg = @legs[@legs.size - 1]
   var now = @now, deepest = @now, highest_count: Count = @highest_count, turn = @turn
-  for step in steps {
+  for at, step in steps {
+    invariant now.is_after(old @taken + steps[..at]) and deepest.is_during(old @taken + steps[..at])
+    invariant highest_count == reading.tally_of(old @taken + steps[..at]).highest_count
+
     now.take_step(step, edit highest_count)
     deepest = deeper(deepest, now)
     if now.count >= max(deepest.count, leg.deepest.count) { turn = now.retraced }
@@ -56,6 +65,8 @@ pub fn Route.advance(edit self, steps: [Step]) -> Reading {
   @now = now
   @highest_count = highest_count
   @turn = turn
+  proof reading.more_steps_lose_no_reading(@taken, steps)
+  @taken = proof_only(@taken + steps)
   deepest
 }
 
@@ -96,6 +107,7 @@ pub fn Route.depth_of(self, reading: Reading) -> Int {
 pub fn Route.reaches(self, pipe_length: Distance) -> List<Distance> {
   claim result.size == @legs.size + 1
   claim every from, reach in result { @is_reach(from, pipe_length, reach) }
+  claim @correction.has_reached(@taken, result[0])
 
   var reaches = List<Distance>.filled(@legs.size + 1, 0)
   for at, leg in reverse @legs {

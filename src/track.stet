@@ -86,6 +86,7 @@ fn Track.add(
   claim if event.action is :reset { identical(self, old self) }
   claim if event.action is :mark(_, _) { identical(@route, old @route) }
   claim if event.action is not :pulses(_) { Decoder.decode never called }
+  claim before Route.advance(_, steps) { last Decoder.decode returned decoded and decoded == steps }
 
   // Only a first mark adds a note, and nothing changes where an earlier one was made.
   claim if event.action is :mark(defect, edge) and not (old @marked).has((defect, edge)) {
