@@ -71,3 +71,33 @@ test "halves that don't meet leave the gap out" {
   expect parts_of("survey B; +500; start a; +20; survey A; +400; start a; +50")
     == [(400, 450, false), (480, 500, false)]
 }
+
+// Returns where each defect is, and the lines that have a warning.
+fn places_of(script: Str) -> (List<(Int, Int)>, List<Int>) {
+  inspected = short_run(script)
+  placements = inspected.surveys.map(survey => placing.place(survey, 1000, 1000))
+  found = gather(placements, inspected.defect_names.size, 1000)
+  parts = found.defects.flat_map(defect => defect.parts())
+  places = parts.map(part => (Int(part.stretch.from), Int(part.stretch.to)))
+  (places, found.warnings.map(warning => warning.line))
+}
+
+test "a retry's deeper mark is held by another's near edge, even from a later line" {
+  first = "survey A; +100; start a; +20; start b"
+  expect places_of("{first}; survey A; +100; start a; +30; end a; +10; start b")
+    == ([(100, 120), (120, 120)], [15])
+  expect places_of("{first}; survey A; +100; start a; +5; start b; +5; end a; +1")
+    == ([(100, 120), (120, 120)], [17])
+}
+
+test "of two new far edges that would cross, the one that was marked later gives way" {
+  first = "survey A; +100; start a; +40; start b; survey A; +100; start a; +10; start b"
+  expect places_of("{first}; +50; end b; +10; end a; +99") == ([(100, 190), (140, 190)], [19])
+  expect places_of("{first}; +60; end a; -10; end b; +99") == ([(100, 170), (140, 170)], [19])
+}
+
+test "a retry that sees two near edges in the other order moves neither" {
+  expect places_of(
+    "survey A; +100; start a; +40; start b; survey A; +150; start a; -50; start b; +9; end b"
+  ) == ([(100, 140), (140, 140)], [17])
+}

@@ -185,7 +185,7 @@ fn script_of(visits: [Visit]) -> Text {
   lines.join("; ")
 }
 
-test "defects and warnings match the model's" (visits: List<Visit>) {
+fn expect_as_modelled(visits: [Visit]) {
   inspected = long_run(script_of(visits))
   placements = inspected.surveys.map(survey => placing.place(survey, 20_000, inspected.wheel))
   var model = Model {}
@@ -197,4 +197,19 @@ test "defects and warnings match the model's" (visits: List<Visit>) {
     expect defect.parts().map(part => (Int(part.stretch.from), Int(part.stretch.to), part.is_ended))
       == model.parts(id)
   }
+}
+
+test "defects and warnings match the model's" (visits: List<Visit>) { expect_as_modelled(visits) }
+
+// In most drawn runs of the kind above, each defect is soon whole, so few retries meet each other.
+test "they match when every defect was left open" (
+  entry: Manhole,
+  starts: [Place; 4],
+  stops: List<(Place, Name?)>,
+  beyond: Beyond,
+  last: Visit,
+) {
+  var stuck = Visit { entry, stops: [], beyond: 0 }
+  for at, name in Name.all { stuck.stops.push((starts[at], name)) }
+  expect_as_modelled([stuck, Visit { entry, stops, beyond }, last])
 }

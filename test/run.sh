@@ -54,6 +54,25 @@ test "$(grep -c '^r[0-9]* *new *[0-9]*\.900 *[0-9]*\.900 *0\.000$' out)" = 20000
 test "$(grep -c 'Warning: .* r[0-9]* was only partly corrected' out)" = 40000
 test "$(grep -c Warning out)" = 40000
 
+# A starts 100,000 defects and ends none. It goes in again, and ends each at the start of the next.
+# Each then measures 100 mm too much or too little, so its end has to be held.
+awk 'BEGIN {
+  print "pipe 100002"; print "wheel 25"
+  print "survey A"; print "pulses 0"
+  for (i = 1; i <= 100000; i++) { print "pulses 1320*10"; print "start d" i }
+  print "survey A"; print "pulses 0"
+  for (i = 1; i <= 100000; i++) {
+    print "pulses 1320*" (i % 2 ? 9 : 11)
+    if (i > 1) print "end d" (i - 1)
+    print "start d" i
+  }
+  print "pulses 1320*10"
+}' > retries.run
+timeout 30 "$PROGRAM" retries.run > out
+test "$(grep -c '^d[0-9]* *new *[0-9]*\.000 *[0-9]*\.000 *1\.000$' out)" = 99999
+test "$(grep -c 'Warning: .* was only partly corrected' out)" = 99999
+test "$(grep -c Warning out)" = 99999
+
 # After 200,000 defects, each of 20,000 surveys finds one more. That takes a few seconds, unless each
 # survey pays for all the defects before it.
 awk 'BEGIN {
