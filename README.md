@@ -114,15 +114,24 @@ that the C decoder gives, and stop at the numbers in the table's rows and in the
 **Across surveys**
 
 - **Unseen pipe.** The stretch that's reported is exactly the millimetres beyond every survey's reach.
-- **Repeats.** Which passes are whole, which are repeats, and the limits that those set are just as
-  the section above says. A repeat changes nothing about its defect. Any other pass is recorded from
-  its marks, and once a pass has ended, no later survey changes it.
-- **Order around repeats.** Each marked edge of a pass that stands keeps its side of every limit that
-  doesn't conflict with an earlier one, and is moved no further than some limit needs.
-- **Order in the report.** The passes that stand from one survey have their marked edges in the order
-  of its counts. They still do after the last survey, for defects that it was the first to mark, and
-  either ended or was the last to mark. A pass is listed as it stands unless it's joined to one from
-  the other manhole, and no order is claimed for a joined one.
+- **Repeats and retries.** Which passes are whole, which are repeats or retries, which retries replace,
+  and the limits that they set are just as the section above says. Only a first pass from a manhole,
+  or a retry that replaces, changes a defect. No later survey changes a whole pass, or moves the near
+  edge of any pass.
+- **A retry's length.** Given the furthest reach so far, one that replaces has the length that it
+  measured, cut short there, unless its deeper mark is held. That mark is moved no further than an
+  edge that it would have passed, taking other retries' far edges as they were before being held. So
+  only the order can make a pass longer than both what it was and what the retry measured.
+- **Order around repeats and retries.** Each marked edge of a first pass keeps its side of every limit
+  that doesn't conflict with an earlier one, and is moved no further than some limit needs. A new far
+  edge keeps its side of the edges that already stood in the same way, or is at its own near edge.
+  Unless a survey saw those edges in another order, it leaves all the edges that its marks stand for
+  in the order of its counts.
+- **Order in the report.** The first passes from one survey have their marked edges in the order of
+  its counts. For defects that it was the first to mark, their near edges still do after the last
+  survey, and so do their far edges if it saw them whole or was the last to mark them. A pass is
+  listed as it stands unless it's joined to one from the other manhole, and no order is claimed for a
+  joined one.
 - **Joining.** Joining a pass from each end counts no millimetre twice, adds none that neither pass
   had, and drops none from a pass that was ended. It keeps the start of one that wasn't.
 - **Inside the pipe.** No new position is outside it.
@@ -142,13 +151,14 @@ that the C decoder gives, and stop at the numbers in the table's rows and in the
 - That the reach also takes in the furthest point before each slip began, and leaves out the other
   points that only a share of slip would put further, whatever was marked.
 - How far a defect that isn't ended runs, apart from its being between its start and the reach.
-- Which warning a line gets, and the warnings about repeats.
-- That a defect spans unseen pipe only if a repeat held it there.
+- Keeping each manhole's furthest reach so far, and which of two retries' far edges gives way.
+- Which warning a line gets, and the warnings about repeats and retries.
+- That a defect spans unseen pipe only if a repeat or a retry held it there.
 
 src/rules.tests checks whole runs against a model of a real pipe, with slip that differs by section,
 direction and reversal, and reads the printed report back. src/slip.tests compares one survey with a
 slow model that keeps every step. src/repeats.tests tries surveys that disagree, and src/model.tests
-compares repeats and their warnings with a slow model.
+compares repeats, retries and their warnings with a slow model.
 
 ## Limits
 
