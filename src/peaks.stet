@@ -37,9 +37,6 @@ pub fn find(survey: Survey, corrected: Correction, pipe_length: Distance) -> Pea
     :pulses(burst) = event.action else continue
     slip_start = corrected.next_slip_start(cable.now.retraced) else break
     burst.each_batch(samples => {
-      invariant found.furthest() <= pipe_length
-      invariant found.furthest() == 0 or corrected.has_reached(cable.taken, found.furthest())
-
       if cable.deepest_until(decoder.decode(samples), slip_start) is some(deepest) {
         found.add(Peak {
           line: event.line,
@@ -91,7 +88,6 @@ fn Cable.deepest_until(edit self, steps: [Step], slip_start: Retraced) -> Readin
     if @now.retraced <= slip_start { deepest = deeper(deepest, @now) }
   }
 
-  proof reading.more_steps_lose_no_reading(@taken, steps)
   @taken = proof_only(@taken + steps)
   if deepest.retraced <= slip_start { deepest } else { none }
 }

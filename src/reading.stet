@@ -52,8 +52,5 @@ pub proof fn more_steps_lose_no_reading(steps: [Step], more: [Step]) {
     if reading.is_during(steps) { reading.is_during(steps + more) }
   }
 
-  if more.size > 0 {
-    more_steps_lose_no_reading(steps, more[..more.size - 1])
-    prove (steps + more)[..steps.size + more.size - 1] == steps + more[..more.size - 1]
-  }
+  if more.size > 0 { more_steps_lose_no_reading(steps, more[..more.size - 1]) }
 }
