@@ -20,7 +20,7 @@ The owner has settled these:
 ## Rules that must always hold
 
 1. Backing up and passing a defect again never adds to its length. A joint that's met after backing
-   up may still correct it.
+   up may still correct it, and so may a retry of a pass that isn't whole.
 2. Corrections never change the order of observations along the pipe, also between a repeated defect
    and the others that the repeating survey marked.
 3. Any stretch that the camera didn't reach is reported as unseen, with exact start and end
