@@ -2,13 +2,7 @@
 
 ## Open questions about the spec
 
-- **What if a survey sees two standing edges in the other order?** Each stays where it is, with no
-  warning, as it does for two repeats. If one survey starts a crack at 10 and a hole at 10.1, and a
-  retry starts the hole first, the crack still starts first. No answer keeps both surveys' orders.
-- **Does an end that a retry replaces still have a place in its survey's order?** It's taken not to.
-  If A closes roots from 9 to 9.5 at a blockage, with a hole at 9.4, and a whole retry measures 0.3 m
-  without marking the hole, the roots end at 9.300, before the hole. Keeping the old end's place would
-  also stop roots from ever growing past a hole that was marked at the blockage.
+None.
 
 The owner has settled these:
 
@@ -16,6 +10,8 @@ The owner has settled these:
 - Only a whole pass is final, even if a later one is longer. A crack that was seen whole, and turns out
   to go on, needs a new name.
 - The file format is the one in README.md.
+- Standing edges that a survey sees in the other order stay, and an end that a retry replaces loses its
+  place. README.md gives both under Limits, and rules 2 and 10 don't cover them.
 
 ## Rules that must always hold
 

@@ -177,3 +177,9 @@ compares repeats, retries and their warnings with a slow model.
 - Passes from opposite manholes that aren't repeats are joined if they meet, so their disagreement can
   show in the length. If A closes a crack at a blockage, from 9 to 10 m, and B has it from 9.4 to
   10.4, it's 1.400 m long.
+- If a survey sees two standing edges in the other order, each stays where it is, with no warning. If
+  one survey starts a crack at 10 m and a hole at 10.1, and a retry starts the hole first, the crack
+  still starts first.
+- An end that a retry replaces loses its place in its survey's order. If A closes roots from 9 to 9.5 m
+  at a blockage, with a hole at 9.4, and a whole retry measures 0.3 m without marking the hole, the
+  roots end at 9.300, before the hole.
