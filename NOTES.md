@@ -31,12 +31,17 @@ The owner has settled these:
 9. Going in again from the same manhole never moves the near edge of its pass, and never makes it
    longer than the longest that one survey measured, except to keep the order.
 10. A retry never changes the order of the marks that one survey made.
+11. The log counts every millimetre of pipe exactly once, as damaged, clear or unseen, and never calls
+    pipe clear that no camera reached.
+12. The log lists every part of every defect once, in pipe order, at exactly the distances that the
+    comparison uses.
+13. No offset is measured from a joint that no survey used.
 
 ## Other rules that a user would notice
 
 - Distances are rounded down to a millimetre from the survey's own manhole. A difference of one
   millimetre counts, and whether a defect was ended doesn't.
-- Defects are listed in the order that the run first names them.
+- The comparison lists defects in the order that the run first names them.
 - A sample in which both channels changed counts as no step.
 - When a joint is met again at another count, the gap is slip. It's spread over the way out: the
   steps since the camera last left its deepest point after the last joint. If those are too few, it takes
@@ -66,3 +71,7 @@ The owner has settled these:
 - Ending a defect that the same survey hasn't started is a mistake in the run.
 - The old logger gives a defect the counter at its first start, and extends it away from the manhole
   by all the travel while it was open. One that's never ended goes on growing to the survey's end.
+- In the log, a joint is used by name. Of two at one distance, only one that an `at` line named, and
+  that wasn't left out there, is a landmark.
+- A section's `cable` is rounded down before it's compared with its `length`.
+- Each of two joined passes is judged by its own near edge, even if that's inside the joined row.
