@@ -18,7 +18,7 @@ pub fn compare(run: Run) -> Comparison {
     every part in difference.new_parts { part.stretch.to <= run.pipe_length }
   }
 
-  placements = run.surveys.map(survey => placing.place(survey, run.pipe_length, run.wheel))
+  placements = placing.place_all(run)
   compare_placed(placements, old_spans_by_defect(run), run.pipe_length)
 }
 

@@ -1,10 +1,12 @@
-// downpipe [RUN]
+// downpipe [--log] [RUN]
 //
 // Replays a sewer inspection through the old logger and the new positioning, and prints the defects
-// that they disagree about and the pipe that nobody saw.
+// that they disagree about and the pipe that nobody saw. With --log, it prints the corrected log
+// instead.
 import cli
 import io
 import ./comparison
+import ./crew_log
 import ./report
 import ./run
 
@@ -12,6 +14,7 @@ import ./run
 // differ.
 data Options {
   file: cli.File?,  // the run, or standard input if there's none
+  log: Bool,        // print the corrected log for a repair crew, in place of the comparison
 }
 
 Options is cli.Cli { file as "RUN" }
@@ -26,7 +29,12 @@ fn main() -> u8 {
     return io.report(1, "downpipe: line {e.line}: {e.problem.message}")
   }
 
-  output = report.format(comparison.compare(inspected), inspected.defect_names)
+  output = if options.log {
+    report.format_log(crew_log.compile(inspected), inspected.defect_names)
+  } else {
+    report.format(comparison.compare(inspected), inspected.defect_names)
+  }
+
   io.with_stdout(add => add(output)) catch e {
     return io.report(3, "downpipe: the output is incomplete: {e}")
   }

@@ -445,3 +445,25 @@ test "a pass that begins over a metre away isn't a retry" with scenarios {
     """
   expect_report(surveys, expected)
 }
+
+// The corrected log.
+
+test "the log lists a defect that the loggers agree on" with scenarios {
+  input = run_file("{short_pipe}; survey A; +9; start stain; +5; end stain")
+  with_tool(() => {
+    expect not run_command("", input: input).stdout.contains("stain")
+    expect run_command("--log", input: input).stdout.contains("\nstain   0.009  0.014   0.005")
+  })
+}
+
+test "a bad run gets no log" with scenarios {
+  with_tool(() => {
+    expect run_command("--log", input: "pipe 20\nwheel 10\nsurvey A\npulses 0 1320*25\nend crack\n")
+      == CommandResult {
+        exit_code: 1,
+        stderr: "downpipe: line 5: that defect wasn't started in this survey\n",
+      }
+
+    expect run_command("--log x") == run_command("x")
+  })
+}

@@ -2,7 +2,7 @@
 import ./order { Pin }
 import ./peaks { Peaks }
 import ./pipe { Distance, Manhole, Wheel }
-import ./run { DefectId, Edge, Survey }
+import ./run { DefectId, Edge, Run, Survey }
 import ./route
 import ./scale
 import ./track { Note, Track }
@@ -51,6 +51,12 @@ pub spec fn are_distinct(marks: [Mark]) -> Bool {
       marks[earlier].defect != marks[later].defect or marks[earlier].edge != marks[later].edge
     }
   }
+}
+
+pub fn place_all(run: Run) -> List<Placement> {
+  claim every placement in result { placement.reach <= run.pipe_length }
+
+  run.surveys.map(survey => place(survey, run.pipe_length, run.wheel))
 }
 
 pub fn place(survey: Survey, pipe_length: Distance, wheel: Wheel) -> Placement {

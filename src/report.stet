@@ -1,7 +1,8 @@
-// Words a comparison for the crew.
+// Words a comparison, or the corrected log, for the crew.
 import printf
 import unicode
 import ./comparison { Comparison, Difference, OldSpan }
+import ./crew_log { CrewLog, DefectRow }
 import ./pipe { Manhole, Stretch }
 import ./placing { Warning }
 import ./run { DefectId }
@@ -13,13 +14,32 @@ pub fn format(compared: Comparison, defect_names: [Text]) -> Text {
     report.add("\n{difference_table(compared.differences, defect_names)}\n")
   }
 
-  report.add("Unseen: {describe_unseen(compared.unseen)}\n")
-  for warning in compared.warnings {
+  add_unseen_and_warnings(edit report, compared.unseen, compared.warnings, defect_names)
+  report
+}
+
+pub fn format_log(log: CrewLog, defect_names: [Text]) -> Text {
+  var report = "Distances are in metres from manhole A.\n"
+  report.add("Defects: {defect_names.size}\n")
+  if not log.defect_rows.is_empty() {
+    report.add("\n{defect_table(log.defect_rows, defect_names)}\n")
+  }
+
+  add_unseen_and_warnings(edit report, log.unseen, log.warnings, defect_names)
+  report
+}
+
+fn add_unseen_and_warnings(
+  edit report: Text,
+  unseen: Stretch?,
+  warnings: [Warning],
+  defect_names: [Text],
+) {
+  report.add("Unseen: {describe_unseen(unseen)}\n")
+  for warning in warnings {
     doubt = printf.replace_control_chars(describe_doubt(warning, defect_names))
     report.add("Warning: line {warning.line}: {doubt}\n")
   }
-
-  report
 }
 
 // One line of the table, before it's put into words. A new part has no `old_entry`.
@@ -90,6 +110,24 @@ fn Row.cells(self, defect_names: [Text]) -> List<Text> {
     metres(@to - @from),
   ]
   if not @is_ended { cells.push("not ended") }
+  cells
+}
+
+fn defect_table(rows: [DefectRow], defect_names: [Text]) -> Text {
+  var lines: List<List<Text>> = [["defect", "from", "to", "length"]]
+  for row in rows { lines.push(defect_cells(row, defect_names)) }
+  unicode.format_table(lines, [:left, :right, :right, :right])
+}
+
+fn defect_cells(row: DefectRow, defect_names: [Text]) -> List<Text> {
+  stretch = row.part.stretch
+  var cells: List<Text> = [
+    defect_names[row.defect],
+    metres(stretch.from),
+    metres(stretch.to),
+    metres(stretch.length()),
+  ]
+  if not row.part.is_ended { cells.push("not ended") }
   cells
 }
 

@@ -1,0 +1,32 @@
+// The corrected log that a repair crew works from. It has every defect, as the new positioning
+// places it.
+import ./coverage
+import ./defects { Defect, Pass }
+import ./pipe { Stretch }
+import ./placing { Placement, Warning }
+import ./run { DefectId, Run }
+
+pub data DefectRow { defect: DefectId, part: Pass }
+
+pub data CrewLog { defect_rows: List<DefectRow>, unseen: Stretch?, warnings: List<Warning> }
+
+pub fn compile(run: Run) -> CrewLog { compile_placed(run, placing.place_all(run)) }
+
+fn compile_placed(run: Run, placements: [Placement]) -> CrewLog {
+  proved require every placement in placements { placement.reach <= run.pipe_length }
+
+  found = defects.gather(placements, run.defect_names.size, run.pipe_length)
+  unseen = coverage.unseen(placements, run.pipe_length)
+  defect_rows = list_defects(found.defects)
+  CrewLog { defect_rows, unseen, warnings: found.warnings }
+}
+
+fn list_defects(found: [Defect]) -> List<DefectRow> {
+  var rows = List<DefectRow>()
+  for id, defect in found {
+    for part in defect.parts() { rows.push(DefectRow { defect: id, part }) }
+  }
+
+  rows.sort_by(row => (row.part.stretch.from, row.part.stretch.to, row.defect))
+  rows
+}
