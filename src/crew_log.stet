@@ -5,10 +5,16 @@ import ./defects { Defect, Pass }
 import ./pipe { Stretch }
 import ./placing { Placement, Warning }
 import ./run { DefectId, Run }
+import ./totals { Totals }
 
 pub data DefectRow { defect: DefectId, part: Pass }
 
-pub data CrewLog { defect_rows: List<DefectRow>, unseen: Stretch?, warnings: List<Warning> }
+pub data CrewLog {
+  defect_rows: List<DefectRow>,
+  totals: Totals,
+  unseen: Stretch?,
+  warnings: List<Warning>,
+}
 
 pub fn compile(run: Run) -> CrewLog { compile_placed(run, placing.place_all(run)) }
 
@@ -18,7 +24,13 @@ fn compile_placed(run: Run, placements: [Placement]) -> CrewLog {
   found = defects.gather(placements, run.defect_names.size, run.pipe_length)
   unseen = coverage.unseen(placements, run.pipe_length)
   defect_rows = list_defects(found.defects)
-  CrewLog { defect_rows, unseen, warnings: found.warnings }
+  damage = defect_rows.map(row => row.part.stretch)
+  CrewLog {
+    defect_rows,
+    totals: totals.add_up(damage, unseen, run.pipe_length),
+    unseen,
+    warnings: found.warnings,
+  }
 }
 
 fn list_defects(found: [Defect]) -> List<DefectRow> {

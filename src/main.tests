@@ -467,3 +467,22 @@ test "a bad run gets no log" with scenarios {
     expect run_command("--log x") == run_command("x")
   })
 }
+
+fn expect_log(lines: [Str], expected: Str) {
+  input = run_file("pipe 20; wheel 10; " + lines.join("; "))
+  with_tool(() => {
+    expect run_command("--log", input: input) == CommandResult { stdout: expected }
+  })
+}
+
+test "with no survey, nothing is clear and there are no tables" with scenarios {
+  expected = """
+    Distances are in metres from manhole A.
+    Defects: 0
+    Damaged: 0.000 m
+    Clear: 0.000 m
+    Unseen: 0.000 to 20.000 (20.000 m)
+
+    """
+  expect_log(["joint J1 4"], expected)
+}

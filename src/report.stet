@@ -25,6 +25,8 @@ pub fn format_log(log: CrewLog, defect_names: [Text]) -> Text {
     report.add("\n{defect_table(log.defect_rows, defect_names)}\n")
   }
 
+  report.add("Damaged: {metres(log.totals.damaged)} m\n")
+  report.add("Clear: {metres(log.totals.clear)} m\n")
   add_unseen_and_warnings(edit report, log.unseen, log.warnings, defect_names)
   report
 }
