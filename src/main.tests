@@ -486,3 +486,15 @@ test "with no survey, nothing is clear and there are no tables" with scenarios {
     """
   expect_log(["joint J1 4"], expected)
 }
+
+test "an offset is always signed, and a joint's name can't reach the terminal" with scenarios {
+  input =
+    run_file("{short_pipe}; joint \u{1b}x 0.1; survey A; +99; start a; +1; at \u{1b}x; start b")
+  with_tool(() => {
+    expect run_command("--log", input: input).stdout.lines()[3..6] == [
+      "defect   from     to  length  nearest  offset",
+      "a       0.099  0.100   0.001  \u{fffd}x       -0.001  not ended",
+      "b       0.100  0.100   0.000  \u{fffd}x       +0.000  not ended",
+    ]
+  })
+}

@@ -31,6 +31,7 @@ pub type Placement {
   pub readonly entry: Manhole,
   pub readonly reach: Distance,
   pub readonly marks: List<Mark>,
+  pub readonly used_joints: List<Text>,  // A name for each meeting that was used.
   pub readonly warnings: List<Warning>,
 }
   claim are_in_order(@marks) and are_distinct(@marks)
@@ -138,7 +139,13 @@ fn place_notes(
 
   hold_in_order(edit marks, edit warnings)
   warnings.sort_by(warning => warning.line)
-  Placement { entry, reach: max(reaches[0], before_slips.furthest()), marks, warnings }
+  Placement {
+    entry,
+    reach: max(reaches[0], before_slips.furthest()),
+    marks,
+    used_joints: followed.used_joints,
+    warnings,
+  }
 }
 
 spec fn is_made_from(mark: Mark, note: Note) -> Bool {

@@ -116,9 +116,9 @@ fn Row.cells(self, defect_names: [Text]) -> List<Text> {
 }
 
 fn defect_table(rows: [DefectRow], defect_names: [Text]) -> Text {
-  var lines: List<List<Text>> = [["defect", "from", "to", "length"]]
+  var lines: List<List<Text>> = [["defect", "from", "to", "length", "nearest", "offset"]]
   for row in rows { lines.push(defect_cells(row, defect_names)) }
-  unicode.format_table(lines, [:left, :right, :right, :right])
+  unicode.format_table(lines, [:left, :right, :right, :right, :left, :right])
 }
 
 fn defect_cells(row: DefectRow, defect_names: [Text]) -> List<Text> {
@@ -128,6 +128,8 @@ fn defect_cells(row: DefectRow, defect_names: [Text]) -> List<Text> {
     metres(stretch.from),
     metres(stretch.to),
     metres(stretch.length()),
+    row.nearest.name,
+    signed_metres(row.offset()),
   ]
   if not row.part.is_ended { cells.push("not ended") }
   cells
@@ -159,3 +161,7 @@ fn describe_doubt(warning: Warning, defect_names: [Text]) -> Text {
 type Metres = Decimal(3)
 
 fn metres(millimetres: Int) -> Text { Metres.units(millimetres).text() }
+
+fn signed_metres(millimetres: Int) -> Text {
+  if millimetres < 0 { metres(millimetres) } else { "+{metres(millimetres)}" }
+}

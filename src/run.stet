@@ -28,6 +28,7 @@ pub data Survey { entry: Manhole, events: List<Event> }
 pub data Run {
   pipe_length: Distance,
   wheel: Wheel,
+  joints: Map<Text, Distance>,  // In the order they were declared.
   defect_names: List<Text>,
   surveys: List<Survey>,
 }
@@ -62,6 +63,7 @@ pub fn parse(input: [u8]) -> Run {
   Run {
     pipe_length: parser.pipe_length else fail BadLine { line: parser.line, problem: :no_pipe },
     wheel: parser.wheel else fail BadLine { line: parser.line, problem: :no_wheel },
+    joints: take parser.joints,
     defect_names: parser.defect_ids.keys(),
     surveys: take parser.surveys,
   }

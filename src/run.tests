@@ -17,6 +17,7 @@ test "every kind of line is read" {
   expect parse(each("", "\u{feff}") + every_kind_of_line) == Run {
     pipe_length: 30_000,
     wheel: 2500,
+    joints: Map.of_pairs([("J1", 10_250)]),
     defect_names: ["crack", "roots"],
     surveys: [Survey { entry: :b, events }],
   }

@@ -22,6 +22,7 @@ pub data UnusedJoint { line: Int, name: Text }
 pub type Track {
   pub readonly route: Route,
   pub readonly notes: List<Note> = [],
+  pub readonly used_joints: List<Text> = [],
   pub readonly unused_joints: List<UnusedJoint> = [],
   marked: Set<(DefectId, Edge)> = Set(),
 }
@@ -128,7 +129,11 @@ fn Track.advance(edit self, steps: [Step]) {
 }
 
 fn Track.meet_joint(edit self, line: Int, name: Str, depth: Distance) {
-  if not @route.meet_joint(depth) { @unused_joints.push(UnusedJoint { line, name }) }
+  if @route.meet_joint(depth) {
+    @used_joints.push(name)
+  } else {
+    @unused_joints.push(UnusedJoint { line, name })
+  }
 }
 
 fn Track.mark(edit self, line: Int, defect: DefectId, edge: Edge) {
