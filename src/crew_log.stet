@@ -3,17 +3,22 @@
 import ./coverage
 import ./defects { Defect, Pass }
 import ./landmarks { Landmark }
-import ./pipe { Stretch }
+import ./pipe { Distance, Manhole, Stretch }
 import ./placing { Placement, Warning }
 import ./run { DefectId, Run }
+import ./sections { Section }
 import ./totals { Totals }
 
 pub data DefectRow { defect: DefectId, part: Pass, nearest: Landmark }
 
 pub fn DefectRow.offset(self) -> Int { @part.stretch.from - @nearest.distance }
 
+// Surveys are numbered from 1. `stretch` is where the section is, as distances from A.
+pub data SectionRow { survey: Int, entry: Manhole, stretch: Stretch, section: Section }
+
 pub data CrewLog {
   defect_rows: List<DefectRow>,
+  section_rows: List<SectionRow>,
   totals: Totals,
   unseen: Stretch?,
   warnings: List<Warning>,
@@ -30,6 +35,7 @@ fn compile_placed(run: Run, placements: [Placement]) -> CrewLog {
   damage = defect_rows.map(row => row.part.stretch)
   CrewLog {
     defect_rows,
+    section_rows: list_sections(placements, run.pipe_length),
     totals: totals.add_up(damage, unseen, run.pipe_length),
     unseen,
     warnings: found.warnings,
@@ -46,5 +52,18 @@ fn list_defects(found: [Defect], known: [Landmark], unseen: Stretch?) -> List<De
   }
 
   rows.sort_by(row => (row.part.stretch.from, row.part.stretch.to, row.defect))
+  rows
+}
+
+fn list_sections(placements: [Placement], pipe_length: Distance) -> List<SectionRow> {
+  var rows = List<SectionRow>()
+  for at, placement in placements {
+    entry = placement.entry
+    for section in placement.sections {
+      stretch = entry.convert_ends(pipe_length, section.depths.from, section.depths.to)
+      rows.push(SectionRow { survey: at + 1, entry, stretch, section })
+    }
+  }
+
   rows
 }

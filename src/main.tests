@@ -498,3 +498,57 @@ test "an offset is always signed, and a joint's name can't reach the terminal" w
     ]
   })
 }
+
+const four_joints = "joint J1 4; joint J2 8; joint J3 12; joint J4 16"
+
+test "from B, defects are in pipe order and sections run inward" with scenarios {
+  lines = [
+    four_joints,
+    "joint END 0",
+    "survey B; pulses 0; pulses 1320*25; start hole; end hole; pulses 1320*75; at J4",
+    "pulses 1320*112 13; start stain; pulses 2013*12 20; end stain; pulses 1320*75; at J2",
+    "pulses 1320*12 13; start crack; pulses 2013*12 20; start roots; start leak; pulses 1320*25",
+    "end roots; end leak; end crack; pulses 1320*50; at J1; pulses 1320*87 13; start lip",
+    "pulses 2013*12 20; end lip; at END",
+  ]
+  expected = """
+    Distances are in metres from manhole A.
+    Defects: 6
+
+    defect    from      to  length  nearest    offset
+    lip      0.000   0.500   0.500  manhole A  +0.000
+    roots    6.000   7.000   1.000  J1         +2.000
+    leak     6.000   7.000   1.000  J1         +2.000
+    crack    6.000   7.500   1.500  J1         +2.000
+    stain   11.000  11.500   0.500  J2         +3.000
+    hole    19.000  19.000   0.000  manhole B  -1.000
+
+    survey    from      to  length  cable
+    1 (B)   16.000  20.000   4.000  4.000
+    1 (B)    8.000  16.000   8.000  8.000
+    1 (B)    4.000   8.000   4.000  4.000
+    1 (B)    0.000   4.000   4.000  4.000
+
+    Damaged: 2.500 m
+    Clear: 17.500 m
+    Unseen: nothing
+
+    """
+  expect_log(lines, expected)
+}
+
+test "a survey without sections keeps its number, and sections need no defects" with scenarios {
+  expected = """
+    Distances are in metres from manhole A.
+    Defects: 0
+
+    survey    from      to  length  cable
+    2 (B)   16.000  20.000   4.000  3.000  suspect
+
+    Damaged: 0.000 m
+    Clear: 5.000 m
+    Unseen: 1.000 to 16.000 (15.000 m)
+
+    """
+  expect_log([four_joints, "survey A; +100", "survey B; +300; at J4"], expected)
+}

@@ -5,6 +5,7 @@ import ./pipe { Distance, Manhole, Wheel }
 import ./run { DefectId, Edge, Run, Survey }
 import ./route
 import ./scale
+import ./sections { Section }
 import ./track { Note, Track }
 
 pub data Mark {
@@ -32,6 +33,7 @@ pub type Placement {
   pub readonly reach: Distance,
   pub readonly marks: List<Mark>,
   pub readonly used_joints: List<Text>,  // A name for each meeting that was used.
+  pub readonly sections: List<Section>,
   pub readonly warnings: List<Warning>,
 }
   claim are_in_order(@marks) and are_distinct(@marks)
@@ -144,6 +146,7 @@ fn place_notes(
     reach: max(reaches[0], before_slips.furthest()),
     marks,
     used_joints: followed.used_joints,
+    sections: sections.measure(followed.route.correction.scale),
     warnings,
   }
 }

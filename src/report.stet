@@ -2,7 +2,7 @@
 import printf
 import unicode
 import ./comparison { Comparison, Difference, OldSpan }
-import ./crew_log { CrewLog, DefectRow }
+import ./crew_log { CrewLog, DefectRow, SectionRow }
 import ./pipe { Manhole, Stretch }
 import ./placing { Warning }
 import ./run { DefectId }
@@ -21,9 +21,13 @@ pub fn format(compared: Comparison, defect_names: [Text]) -> Text {
 pub fn format_log(log: CrewLog, defect_names: [Text]) -> Text {
   var report = "Distances are in metres from manhole A.\n"
   report.add("Defects: {defect_names.size}\n")
-  if not log.defect_rows.is_empty() {
-    report.add("\n{defect_table(log.defect_rows, defect_names)}\n")
+  (has_defects, has_sections) = (not log.defect_rows.is_empty(), not log.section_rows.is_empty())
+  if has_defects {
+    report.add("\n{defect_table(log.defect_rows, defect_names)}")
   }
+
+  if has_sections { report.add("\n{section_table(log.section_rows)}") }
+  if has_defects or has_sections { report.add("\n") }
 
   report.add("Damaged: {metres(log.totals.damaged)} m\n")
   report.add("Clear: {metres(log.totals.clear)} m\n")
@@ -132,6 +136,24 @@ fn defect_cells(row: DefectRow, defect_names: [Text]) -> List<Text> {
     signed_metres(row.offset()),
   ]
   if not row.part.is_ended { cells.push("not ended") }
+  cells
+}
+
+fn section_table(rows: [SectionRow]) -> Text {
+  var lines: List<List<Text>> = [["survey", "from", "to", "length", "cable"]]
+  for row in rows { lines.push(section_cells(row)) }
+  unicode.format_table(lines, [:left, :right, :right, :right, :right])
+}
+
+fn section_cells(row: SectionRow) -> List<Text> {
+  var cells: List<Text> = [
+    "{row.survey} ({row.entry.label})",
+    metres(row.stretch.from),
+    metres(row.stretch.to),
+    metres(row.stretch.length()),
+    metres(row.section.cable),
+  ]
+  if row.section.is_suspect() { cells.push("suspect") }
   cells
 }
 

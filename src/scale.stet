@@ -7,7 +7,7 @@ pub type TrueCount = Int where -2_000_000_000_000 <= it <= 2_000_000_000_000
 
 pub data Anchor { count: TrueCount, depth: Distance }
 
-pub type Scale { wheel: Wheel, pub readonly anchors: List<Anchor> }
+pub type Scale { pub readonly wheel: Wheel, pub readonly anchors: List<Anchor> }
   claim @anchors.size >= 1
   claim every later in 0..@anchors.size {
     every earlier in 0..later { is_before(@anchors[earlier], @anchors[later]) }
