@@ -1,5 +1,5 @@
 // The corrected log that a repair crew works from. It has every defect, as the new positioning
-// places it, and what to measure it from.
+// places it, what to measure it from, and whether to trust it.
 import ./coverage
 import ./defects { Defect, Pass }
 import ./landmarks { Landmark }

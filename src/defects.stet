@@ -6,11 +6,13 @@ import ./pipe { Distance, Manhole, Stretch }
 import ./placing { Mark, Placement, Warning }
 import ./revisits { Revisit }
 import ./run { DefectId }
+import ./sections
 import ./sighting { Sighting, sighting_of, sightings_in }
 
 // One that isn't ended runs as far as the camera went, and the defect may really stop short of that
-// or go on. Only one that's whole is final.
-pub data Pass { stretch: Stretch, is_ended: Bool, is_whole: Bool = false }
+// or go on. Only one that's whole is final. It's checked if the survey that first placed its near
+// edge was checked that deep.
+pub data Pass { stretch: Stretch, is_ended: Bool, is_whole: Bool = false, is_checked: Bool }
 
 // The stretches are distances from A.
 pub type Defect {
@@ -270,6 +272,7 @@ fn take_passes(
   }
 
   entry = placement.entry
+  checked_depth = sections.checked_depth(placement.sections)
   limits = placement.marks.filter_map(mark => revisits.limit_at(revisited, mark))
   others = hold_others(placement, revisited, limits, edit warnings)
   for id, seen in sightings {
@@ -292,6 +295,7 @@ fn take_passes(
       stretch: entry.convert_ends(pipe_length, depths.from, depths.to),
       is_ended: seen.end is not none,
       is_whole: seen.is_whole(placement.reach),
+      is_checked: defects[id].standing(entry)?.is_checked else (depths.from <= checked_depth),
     })
   }
 }
@@ -506,7 +510,8 @@ fn join(from_a: Pass, from_b: Pass) -> List<Pass> {
   // Where one camera saw the defect start is where it ends for the other.
   from = if from_b.is_ended { min(a.from, b.from) } else { a.from }
   to = if from_a.is_ended { max(a.to, b.to) } else { b.to }
-  [Pass { stretch: Stretch { from, to }, is_ended: true }]
+  is_checked = from_a.is_checked and from_b.is_checked
+  [Pass { stretch: Stretch { from, to }, is_ended: true, is_checked }]
 }
 
 spec fn is_in_parts(parts: [Pass], distance: Int) -> Bool {

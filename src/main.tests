@@ -4,6 +4,7 @@ import ./scripts { run_file, short_pipe }
 
 const example: [u8] = embed "../examples/mill-lane.run"
 const example_report: [u8] = embed "../examples/mill-lane.txt"
+const example_log: [u8] = embed "../examples/mill-lane-log.txt"
 
 fn with_tool(scene: fn()) {
   scenarios.run(main, autostart: false, files: [("in", example)], scene)
@@ -551,4 +552,127 @@ test "a survey without sections keeps its number, and sections need no defects" 
 
     """
   expect_log([four_joints, "survey A; +100", "survey B; +300; at J4"], expected)
+}
+
+test "the example's log is printed from a file or from standard input" with scenarios {
+  with_tool(() => {
+    expected = CommandResult { stdout: example_log.utf8_lossy() }
+    expect run_command("--log in") == expected
+    expect run_command("--log", input: example) == expected
+  })
+}
+
+test "nothing beyond the start of a suspect section is checked" with scenarios {
+  lines = [
+    four_joints,
+    "survey A; pulses 0; pulses 1320*100; at J1; start leak; end leak; pulses 1320*25",
+    "start crack; pulses 1320*25; end crack; pulses 1320*150; at J2; pulses 1320*25; start roots",
+    "pulses 1320*12 13; end roots; pulses 2013*62 20; at J3; pulses 1320*25",
+  ]
+  expected = """
+    Distances are in metres from manhole A.
+    Defects: 3
+
+    defect   from     to  length  nearest  offset
+    leak    4.000  4.000   0.000  J1       +0.000
+    crack   4.500  5.000   0.500  J1       +0.500  unchecked
+    roots   9.000  9.500   0.500  J2       +1.000  unchecked
+
+    survey   from      to  length  cable
+    1 (A)   0.000   4.000   4.000  4.000
+    1 (A)   4.000   8.000   4.000  8.000  suspect
+    1 (A)   8.000  12.000   4.000  4.000
+
+    Damaged: 1.000 m
+    Clear: 12.000 m
+    Unseen: 13.000 to 20.000 (7.000 m)
+
+    """
+  expect_log(lines, expected)
+}
+
+test "neither a repeat nor a retry makes a pass checked" with scenarios {
+  lines = [
+    four_joints,
+    "survey A; pulses 0; pulses 1320*100; at J1; pulses 1320*25; start crack; pulses 1320*12 13",
+    "end crack; pulses 2013*37 20; start roots; pulses 1320*7 13; end roots",
+    "survey A; pulses 0; pulses 1320*100; at J1; pulses 1320*20; pulses 2310*15; at J1; reset",
+    "pulses 1320*27 13; start crack; pulses 2013*12 20; end crack; pulses 1320*10; start hole",
+    "end hole; pulses 1320*30; start roots; pulses 1320*15; end roots; pulses 1320*5; at J2",
+    "pulses 1320*25",
+  ]
+  expected = """
+    Distances are in metres from manhole A.
+    Defects: 3
+
+    defect   from     to  length  nearest  offset
+    crack   5.000  5.500   0.500  J1       +1.000  unchecked
+    hole    6.000  6.000   0.000  J1       +2.000
+    roots   7.000  7.600   0.600  J2       -1.000  unchecked
+
+    survey   from     to  length  cable
+    1 (A)   0.000  4.000   4.000  4.000
+    2 (A)   0.000  4.000   4.000  4.000
+    2 (A)   4.000  8.000   4.000  4.000
+
+    Damaged: 1.100 m
+    Clear: 7.900 m
+    Unseen: 9.000 to 20.000 (11.000 m)
+
+    """
+  expect_log(lines, expected)
+}
+
+test "a joined row is unchecked if either pass is" with scenarios {
+  lines = [
+    four_joints,
+    "survey A; pulses 0; pulses 1320*100; at J1; pulses 1320*75; start crack; pulses 1320*25",
+    "at J2; pulses 1320*25; start sag; pulses 1320*25",
+    "survey B; pulses 0; pulses 1320*100; at J4; pulses 1320*75; start crack; pulses 1320*12 13",
+    "start sag; pulses 2013*12 20; at J3; pulses 1320*50",
+  ]
+  expected = """
+    Distances are in metres from manhole A.
+    Defects: 2
+
+    defect   from      to  length  nearest  offset
+    crack   7.000  13.000   6.000  J2       -1.000
+    sag     9.000  12.500   3.500  J2       +1.000  unchecked
+
+    survey    from      to  length  cable
+    1 (A)    0.000   4.000   4.000  4.000
+    1 (A)    4.000   8.000   4.000  4.000
+    2 (B)   16.000  20.000   4.000  4.000
+    2 (B)   12.000  16.000   4.000  4.000
+
+    Damaged: 6.000 m
+    Clear: 14.000 m
+    Unseen: nothing
+
+    """
+  expect_log(lines, expected)
+}
+
+test "unseen pipe stays unseen under a defect that's held across it" with scenarios {
+  lines = [
+    "survey A; pulses 0; pulses 1320*225; start crack; pulses 1320*12 13; end crack",
+    "pulses 2013*2 20",
+    "survey B; pulses 0; pulses 1320*225; start roots; pulses 1320*17 13; start crack",
+    "pulses 2013*5; end roots; pulses 2013*2 20",
+  ]
+  expected = """
+    Distances are in metres from manhole A.
+    Defects: 2
+
+    defect   from      to  length  nearest    offset
+    crack   9.000   9.500   0.500  manhole A  +9.000  unchecked
+    roots   9.500  11.000   1.500  manhole A  +9.500  unchecked
+
+    Damaged: 1.600 m
+    Clear: 18.000 m
+    Unseen: 9.600 to 10.000 (0.400 m)
+    Warning: line 17: roots was only partly corrected, or it would have passed an earlier mark
+
+    """
+  expect_log(lines, expected)
 }

@@ -135,7 +135,11 @@ fn defect_cells(row: DefectRow, defect_names: [Text]) -> List<Text> {
     row.nearest.name,
     signed_metres(row.offset()),
   ]
-  if not row.part.is_ended { cells.push("not ended") }
+
+  var notes = List<Str>()
+  if not row.part.is_ended { notes.push("not ended") }
+  if not row.part.is_checked { notes.push("unchecked") }
+  if not notes.is_empty() { cells.push(notes.join(", ")) }
   cells
 }
 

@@ -1,5 +1,5 @@
 // Compares the cable that one survey counted with the pipe between the joints that it used.
-import ./pipe { Stretch }
+import ./pipe { Distance, Stretch }
 import ./scale { Scale }
 
 // `depths` are from the survey's own manhole, and `cable` is in millimetres.
@@ -19,4 +19,13 @@ pub fn measure(scale: Scale) -> List<Section> {
 
 pub fn Section.is_suspect(self) -> Bool {
   10 * (@cable - @depths.length()).abs() > @depths.length()
+}
+
+// How far in the joints bear out the survey's cable.
+pub fn checked_depth(measured: [Section]) -> Distance {
+  if measured.first_where(section => section.is_suspect()) is some(suspect) {
+    return suspect.depths.from
+  }
+
+  measured.last()?.depths.to else 0
 }

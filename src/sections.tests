@@ -42,3 +42,10 @@ test "a section is suspect only beyond a tenth of its length, either way" {
   expect [17, 18, 20, 21].map(cable => section(0, 19, cable).is_suspect())
     == [true, false, false, true]
 }
+
+test "a survey is checked to its first suspect section, or else to its deepest joint" {
+  expect checked_depth(sections_in("survey A; +900")) == 0
+  expect checked_depth(sections_in("survey A; +200; at J1; +200; at J2; +99; -299; at J1")) == 400
+  expect checked_depth(sections_in("survey A; +100; at J1; +200; at J2")) == 0
+  expect checked_depth(sections_in("survey B; +400; at J3; +100; at J2; +100; at J1")) == 400
+}
