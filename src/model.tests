@@ -5,13 +5,23 @@ import ./pipe { Manhole }
 import ./placing { Mark, Placement, Warning }
 import ./scripts { long_run }
 
-// Distances are from A.
-data Kept { defect: Int, entry: Manhole, from: Int, to: Int, is_ended: Bool, is_whole: Bool }
+// Distances are from A. `survey` is the one that first placed the near edge.
+data Kept {
+  defect: Int,
+  survey: Int,
+  entry: Manhole,
+  from: Int,
+  to: Int,
+  is_ended: Bool,
+  is_whole: Bool,
+}
+
 data Limit { line: Int, count: Int, depth: Int }
 
 data Model {
   kept: List<Kept> = [],
   reaches: List<(Manhole, Int)> = [],
+  checked_depths: List<Int> = [],
   warnings: List<Warning> = [],
 }
 
@@ -37,12 +47,28 @@ fn limit_at(mark: Mark, depth: Int) -> Limit {
   Limit { line: mark.line, count: mark.pin.count, depth }
 }
 
+fn checked_depth_of(survey: Placement) -> Int {
+  var depth = 0
+  for section in survey.sections {
+    length = section.depths.to - section.depths.from
+    if not (9 * length <= 10 * section.cable <= 11 * length) { break }
+    depth += length
+  }
+
+  depth
+}
+
+fn Model.is_checked(self, pass: Kept) -> Bool {
+  edges_of(pass, pass.entry)[0] <= @checked_depths[pass.survey]
+}
+
 fn Model.standing(self, defect: Int, entry: Manhole) -> Kept? {
   @kept.first_where(pass => pass.defect == defect and pass.entry == entry)
 }
 
 fn Model.add(edit self, survey: Placement) {
   @warnings.extend(survey.warnings)
+  @checked_depths.push(checked_depth_of(survey))
   @reaches.push((survey.entry, survey.reach))
   furthest = @reaches.filter(((entry, _)) => entry == survey.entry).map(((_, reach)) => reach).max()
     else panic("this survey is among them")
@@ -128,9 +154,11 @@ fn limited(mark: Mark, depth: Int, limits: [Limit]) -> Int {
 fn Model.keep(edit self, survey: Placement, own: [Mark], depths: [Int]) {
   (defect, entry) = (own[0].defect, survey.entry)
   ends = depths.map(depth => turned(entry, depth)).sorted()
+  first_survey = @standing(defect, entry)?.survey else (@reaches.size - 1)
   @kept.retain(other => other.defect != defect or other.entry != entry)
   @kept.push(Kept {
     defect,
+    survey: first_survey,
     entry,
     from: ends[0],
     to: ends[1],
@@ -139,15 +167,16 @@ fn Model.keep(edit self, survey: Placement, own: [Mark], depths: [Int]) {
   })
 }
 
-fn Model.parts(self, defect: Int) -> List<(Int, Int, Bool)> {
+// Returns each one's ends, whether it's ended, and whether it's checked.
+fn Model.parts(self, defect: Int) -> List<(Int, Int, Bool, Bool)> {
   passes = @kept.filter(pass => pass.defect == defect).sorted_by(pass => Int(pass.entry))
   if passes is [a, b] and a.from <= b.to and b.from <= a.to {
     from = if b.is_ended { min(a.from, b.from) } else { a.from }
     to = if a.is_ended { max(a.to, b.to) } else { b.to }
-    return [(from, to, true)]
+    return [(from, to, true, @is_checked(a) and @is_checked(b))]
   }
 
-  passes.map(pass => (pass.from, pass.to, pass.is_ended)).sorted()
+  passes.map(pass => (pass.from, pass.to, pass.is_ended, @is_checked(pass))).sorted()
 }
 
 // Everything happens within 3 m of the middle, so that repeats, ties and conflicts are common.
@@ -194,8 +223,11 @@ fn expect_as_modelled(visits: [Visit]) {
   found = defects.gather(placements, inspected.defect_names.size, 20_000)
   expect found.warnings == model.warnings.sorted_by(warning => warning.line)
   for id, defect in found.defects {
-    expect defect.parts().map(part => (Int(part.stretch.from), Int(part.stretch.to), part.is_ended))
-      == model.parts(id)
+    parts = defect.parts().map(part => {
+      (Int(part.stretch.from), Int(part.stretch.to), part.is_ended, part.is_checked)
+    })
+
+    expect parts == model.parts(id)
   }
 }
 

@@ -1,10 +1,11 @@
 // Checks how one survey is placed against a slow model of the rules in README.md and NOTES.md. The
 // model keeps every step of the wheel, and shares no code with the program.
 import ./order { Pin }
-import ./pipe { Manhole }
+import ./pipe { Manhole, Stretch }
 import ./placing { Doubt, Mark, Warning }
 import ./run { Edge }
 import ./scripts { long_run }
+import ./sections { Section }
 
 // The wheel's count, that count without the slip, and the steps retraced.
 data Tick { count: Int, corrected: Int, retraced: Int, is_slipping: Bool = false }
@@ -15,6 +16,7 @@ data Model {
   highest: Int = 0,
   departure: Int = 0,                   // The last tick with the highest count.
   joints: List<(Int, Int)> = [(0, 0)],  // The tick and the depth of each one that was used.
+  used_names: List<Text> = [],
   made: List<Made> = [],
   warnings: List<Warning> = [],
 }
@@ -99,6 +101,20 @@ fn Model.furthest(self, from: Int) -> Int {
   min(furthest, 20_000)
 }
 
+fn Model.sections(self) -> List<Section> {
+  var found = List<Section>(), last_count = 0, from = 0
+  for (count, to) in @anchors() {
+    if to > from {
+      found.push(Section { depths: Stretch { from, to }, cable: (count - last_count) * 100 })
+    }
+
+    last_count = count
+    from = to
+  }
+
+  found
+}
+
 fn Model.marks(edit self) -> List<Mark> {
   reach = @furthest(0)
   var marks = List<Mark>()
@@ -157,7 +173,9 @@ fn expect_as_modelled(entry: Manhole, moves: [Move]) {
       :meet(joint, _) | :name(joint) => {
         name = "J{if entry is :a { Int(joint) } else { 4 - joint }}"
         lines.push("at {name}")
-        if not model.meet(joint * 5000) {
+        if model.meet(joint * 5000) {
+          model.used_names.push(name)
+        } else {
           model.warnings.push(Warning { line, doubt: :joint_not_used(name) })
         }
       }
@@ -176,6 +194,8 @@ fn expect_as_modelled(entry: Manhole, moves: [Move]) {
   placement = placing.place(inspected.surveys[0], 20_000, inspected.wheel)
   expect placement.reach == model.furthest(0)
   expect placement.marks == model.marks()
+  expect placement.used_joints == model.used_names
+  expect placement.sections == model.sections()
   expect placement.warnings == model.warnings.sorted_by(warning => warning.line)
 }
 
