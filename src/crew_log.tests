@@ -1,4 +1,5 @@
-import ./scripts { long_run, short_run }
+import ./comparison
+import ./scripts { long_run, run_file, short_run }
 
 fn places_in(script: Str) -> List<Text> {
   inspected = short_run(script)
@@ -43,4 +44,92 @@ test "a survey that only repeated a defect has no say in a later pass from its m
   script = "joint J 2; survey A; +50; start a; end a; +1"
     + "; survey B; +150; start a; end a; +30; at J; survey B; +50; start a; end a; +1"
   expect compile(long_run(script)).defect_rows.map(row => row.part.is_checked) == [false, false]
+}
+
+// Drawn runs, in a pipe of 3 m with a step of 250 mm, so that ties and shared spots are common.
+
+type Place = Int where 0 <= it <= 12
+type Joint = Int where 0 <= it <= 4
+type Slip = Int where -1 <= it <= 1
+type Name = a | b | c
+
+// The first mark of a name is its start.
+type Stop = mark(Place, Name) | meet(Joint, Slip)
+data Visit { entry: Manhole, stops: List<Stop>, blockage: Place }
+
+fn drawn_run(joints: [Place; 5], visits: [Visit]) -> Run {
+  var lines: List<Text> = ["pipe 3", "wheel 250"]
+  for at, place in joints { lines.push("joint J{at} {place / 4}.{place % 4 * 25}") }
+  for visit in visits {
+    lines.push("survey {visit.entry.label}")
+    var count = 0, started = Set<Name>()
+    for stop in visit.stops {
+      (wanted, line) = match stop {
+        :mark(place, name) => {
+          edge = if started.has(name) { "end" } else { "start" }
+          started.add(name)
+          (Int(place), "{edge} {name.name}")
+        }
+        :meet(joint, slip) => (visit.entry.convert(12, joints[joint]) + slip, "at J{joint}")
+      }
+
+      next = min(wanted, visit.blockage)
+      lines.extend(["{next - count}", line])
+      count = next
+    }
+  }
+
+  run.parse(run_file(lines.join("; ")))
+}
+
+test "the log has what the comparison has" (joints: [Place; 5], visits: List<Visit>) {
+  inspected = drawn_run(joints, visits)
+  (log, compared) = (compile(inspected), comparison.compare(inspected))
+  expect log.unseen == compared.unseen and log.warnings == compared.warnings
+  for id in 0..inspected.defect_names.size { expect log.defect_rows.any(row => row.defect == id) }
+  for difference in compared.differences {
+    rows = log.defect_rows.filter(row => row.defect == difference.defect)
+    expect rows.map(row => row.part) == difference.new_parts
+  }
+}
+
+test "the totals match a count of each millimetre" (joints: [Place; 5], visits: List<Visit>) {
+  log = compile(drawn_run(joints, visits))
+  var damaged = 0, clear = 0
+  for spot in 0..3000 {
+    if log.unseen is some(gap) and gap.from <= spot < gap.to { continue }
+    is_damaged = log.defect_rows.any(row => row.part.stretch.from <= spot < row.part.stretch.to)
+    if is_damaged { damaged += 1 } else { clear += 1 }
+  }
+
+  expect log.totals == Totals { damaged, clear }
+}
+
+// Goes by what a reader of the log can see: some line named the joint, and got no warning.
+fn was_used(joint: Str, inspected: Run, log: CrewLog) -> Bool {
+  inspected.surveys.flat_map(survey => survey.events).any(event => {
+    event.action is :at_joint(name, _)
+      and name == joint
+      and log.warnings.all(warning => warning.line != event.line)
+  })
+}
+
+test "each row's landmark is the best of them all" (joints: [Place; 5], visits: List<Visit>) {
+  inspected = drawn_run(joints, visits)
+  log = compile(inspected)
+  var candidates: List<(Text, Int)> = [("manhole A", 0), ("manhole B", 3000)]
+  for at, place in joints {
+    if was_used("J{at}", inspected, log) { candidates.push(("J{at}", place * 250)) }
+  }
+
+  for row in log.defect_rows {
+    from = row.part.stretch.from
+    on_its_side = candidates.filter(((_, distance)) => {
+      gap = log.unseen else return true
+      if from >= gap.to { distance >= gap.to } else { distance <= gap.from }
+    })
+
+    best = on_its_side.sorted_by(((_, distance)) => ((from - distance).abs(), distance))[0]
+    expect row.nearest.name == best.0 and row.offset() == from - best.1
+  }
 }

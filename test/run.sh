@@ -5,6 +5,8 @@ set -eu
 examples=$(dirname "$0")/../examples
 "$PROGRAM" "$examples/mill-lane.run" > out
 diff "$examples/mill-lane.txt" out
+"$PROGRAM" --log "$examples/mill-lane.run" > out
+diff "$examples/mill-lane-log.txt" out
 
 code=0
 echo 'pipe long' | "$PROGRAM" > out 2> err || code=$?
@@ -30,6 +32,13 @@ grep -qx 'Defects that differ: 20000 of 20000' out
 grep -qx 'Unseen: 20000.000 to 20001.000 (1.000 m)' out
 test "$(grep -c '^d[0-9]* *new *[0-9]*\.250 *[0-9]*\.500 *0\.250$' out)" = 20000
 test "$(grep -c Warning out)" = 0
+
+# In its log, every section is suspect, and each defect but the first is 250 mm past a joint.
+timeout 30 "$PROGRAM" --log long.run > out
+test "$(grep -c '^d[0-9]* .* J[0-9]* *+0\.250  unchecked$' out)" = 19999
+test "$(grep -c '^1 (A) .* 1\.000  0\.800  suspect$' out)" = 20000
+grep -qx 'Damaged: 5000.000 m' out
+grep -qx 'Clear: 15000.000 m' out
 
 # The same length of pipe, seen whole from A. A survey from B then puts each of those 20,000 defects
 # 200 mm further from A, and finds a new one 100 mm after each, which has to be held level with it.
@@ -83,3 +92,5 @@ awk 'BEGIN {
 }' > many.run
 timeout 30 "$PROGRAM" many.run > out
 grep -qx 'Defects that differ: 0 of 220000' out
+timeout 30 "$PROGRAM" --log many.run > out
+test "$(grep -c 'manhole A  +0\.000  not ended$' out)" = 220000
