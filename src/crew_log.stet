@@ -43,6 +43,8 @@ fn compile_placed(run: Run, placements: [Placement]) -> CrewLog {
 }
 
 fn list_defects(found: [Defect], known: [Landmark], unseen: Stretch?) -> List<DefectRow> {
+  proved require landmarks.are_in_order(known)
+
   var rows = List<DefectRow>()
   for id, defect in found {
     for part in defect.parts() {

@@ -38,6 +38,7 @@ pub type Placement {
 }
   claim are_in_order(@marks) and are_distinct(@marks)
   claim every mark in @marks { mark.pin.depth <= mark.deepest_after <= @reach }
+  claim sections.run_inward(@sections)
 
 pub spec fn are_in_order(marks: [Mark]) -> Bool {
   every a in marks {
