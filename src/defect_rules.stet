@@ -231,6 +231,17 @@ spec fn has_taken(after: Defect, before: Defect, seen: Sighting, placement: Plac
     and after.wholes == if pass.is_whole { before.wholes + [pass.stretch] } else { before.wholes }
 }
 
+// Whether a pass that stood is as checked as it was, and a new one goes by its near edge.
+spec fn has_trust(after: Defect, before: Defect, placement: Placement, pipe_length: Int) -> Bool {
+  pass = after.pass_from(placement.entry) else return true
+  if before.pass_from(placement.entry) is some(earlier) {
+    return pass.is_checked == earlier.is_checked
+  }
+
+  near = pass.stretch.near_edge(placement.entry, pipe_length)
+  pass.is_checked == sections.bear_out(placement.sections, near)
+}
+
 spec fn Defect.has_edges(self, entry: Manhole, pipe_length: Int, near: Int, far: Int) -> Bool {
   @pass_from(entry) is some(pass)
     and pass.stretch.near_edge(entry, pipe_length) == near

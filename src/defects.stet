@@ -167,6 +167,10 @@ fn add_survey(
     }
   }
 
+  // The survey that first places a pass decides whether it's checked, and no later one changes
+  // that.
+  claim every id, defect in old defects { has_trust(defects[id], defect, placement, pipe_length) }
+
   // Going in again makes a pass no longer than it was, or than this survey measured it, unless
   // another defect's edge, which was marked with no more cable out, would then be beyond its end.
   claim every mark in placement.marks {
@@ -271,6 +275,8 @@ fn take_passes(
     has_applied(defects[id], defect, id, placement, revisited, pipe_length)
   }
 
+  claim every id, defect in old defects { has_trust(defects[id], defect, placement, pipe_length) }
+
   entry = placement.entry
   checked_depth = sections.checked_depth(placement.sections)
   limits = placement.marks.filter_map(mark => revisits.limit_at(revisited, mark))
@@ -283,6 +289,10 @@ fn take_passes(
       } else {
         has_applied(defects[other], defect, other, placement, revisited, pipe_length)
       }
+    }
+
+    invariant every other, defect in old defects {
+      has_trust(defects[other], defect, placement, pipe_length)
     }
 
     depths = match revisited.get(id) {
@@ -472,6 +482,11 @@ pub fn Defect.parts(self) -> List<Pass> {
     result.size == 1
   } else {
     result.size == [@from_a, @from_b].count(pass => pass is not none)
+  }
+
+  // A joined part is checked only if both of its passes are.
+  claim if @has_passes_that_meet() and @from_a is some(a) and @from_b is some(b) {
+    every part in result { part.is_checked == (a.is_checked and b.is_checked) }
   }
 
   match (@from_a, @from_b) {

@@ -37,23 +37,19 @@ pub fn Section.is_suspect(self) -> Bool {
 // How far in the joints bear out the survey's cable.
 pub fn checked_depth(measured: [Section]) -> Distance {
   proved require run_inward(measured)
-
-  // It takes in a section exactly when that and all before it are sound, and otherwise none of it.
-  claim every at, section in measured {
-    if every earlier in 0..=at { measured[earlier].is_sound() } {
-      result >= section.depths.to
-    } else {
-      result <= section.depths.from
-    }
-  }
-
-  claim result <= (measured.last()?.depths.to else 0)
+  claim every depth: Distance { (depth <= result) == bear_out(measured, depth) }
 
   if measured.first_where(section => section.is_suspect()) is some(suspect) {
     return suspect.depths.from
   }
 
   measured.last()?.depths.to else 0
+}
+
+// Whether the sections go as far as that depth, with no suspect pipe on the way.
+pub spec fn bear_out(measured: [Section], depth: Int) -> Bool {
+  (depth == 0 or any section in measured { depth <= section.depths.to })
+    and every section in measured { section.is_sound() or depth <= section.depths.from }
 }
 
 spec fn Section.is_sound(self) -> Bool {
