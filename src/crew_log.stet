@@ -29,6 +29,29 @@ pub fn compile(run: Run) -> CrewLog { compile_placed(run, placing.place_all(run)
 fn compile_placed(run: Run, placements: [Placement]) -> CrewLog {
   proved require every placement in placements { placement.reach <= run.pipe_length }
 
+  // It has the same unseen pipe, warnings and parts as the comparison, with each part listed once.
+  claim result.unseen == coverage.unseen(placements, run.pipe_length)
+  claim if defects.gather(placements, run.defect_names.size, run.pipe_length) returns found {
+    result.warnings == found.warnings and has_each_part_once(result.defect_rows, found.defects)
+  }
+
+  claim are_in_pipe_order(result.defect_rows)
+
+  // Each offset is from the best of the manholes and the joints that some survey used.
+  claim every row in result.defect_rows {
+    landmarks.is_landmark(row.nearest, run, placements)
+      and is_measured_well(row, landmarks.find(run, placements), result.unseen)
+  }
+
+  // Every millimetre is damaged, clear or unseen, and only one of those.
+  claim result.totals.damaged + result.totals.clear + (result.unseen?.length() else 0)
+    == run.pipe_length
+  claim result.totals.are_counts_of(
+    result.defect_rows.map(row => row.part.stretch),
+    result.unseen,
+    run.pipe_length,
+  )
+
   found = defects.gather(placements, run.defect_names.size, run.pipe_length)
   unseen = coverage.unseen(placements, run.pipe_length)
   defect_rows = list_defects(found.defects, landmarks.find(run, placements), unseen)
@@ -44,10 +67,30 @@ fn compile_placed(run: Run, placements: [Placement]) -> CrewLog {
 
 fn list_defects(found: [Defect], known: [Landmark], unseen: Stretch?) -> List<DefectRow> {
   proved require landmarks.are_in_order(known)
+  claim has_each_part_once(result, found)
+  claim are_in_pipe_order(result)
+  claim every row in result {
+    known.has(row.nearest) and is_measured_well(row, known, unseen)
+  }
 
   var rows = List<DefectRow>()
   for id, defect in found {
-    for part in defect.parts() {
+    invariant every row in rows { row.defect < id }
+    invariant every done in 0..id {
+      every part in found[done].parts() { times_listed(rows, done, part) == 1 }
+    }
+
+    parts = defect.parts()
+    for at, part in parts {
+      invariant every row in rows { row.defect <= id }
+      invariant every done in 0..id {
+        every other in found[done].parts() { times_listed(rows, done, other) == 1 }
+      }
+
+      invariant every place, other in parts {
+        times_listed(rows, id, other) == if place < at { 1 } else { 0 }
+      }
+
       nearest = landmarks.choose(known, part.stretch.from, unseen)
       rows.push(DefectRow { defect: id, part, nearest })
     }
@@ -55,6 +98,39 @@ fn list_defects(found: [Defect], known: [Landmark], unseen: Stretch?) -> List<De
 
   rows.sort_by(row => (row.part.stretch.from, row.part.stretch.to, row.defect))
   rows
+}
+
+spec fn has_each_part_once(rows: [DefectRow], found: [Defect]) -> Bool {
+  (every row in rows {
+    row.defect < found.size and found[row.defect].parts().has(row.part)
+  })
+    and every id, defect in found {
+      every part in defect.parts() { times_listed(rows, id, part) == 1 }
+    }
+}
+
+spec fn times_listed(rows: [DefectRow], defect: Int, part: Pass) -> Int {
+  rows.count(row => row.defect == defect and row.part == part)
+}
+
+spec fn are_in_pipe_order(rows: [DefectRow]) -> Bool {
+  every later in 0..rows.size {
+    every earlier in 0..later {
+      (a, b) = (rows[earlier].part.stretch, rows[later].part.stretch)
+      a.from < b.from
+        or (a.from == b.from and a.to < b.to)
+        or (a == b and rows[earlier].defect <= rows[later].defect)
+    }
+  }
+}
+
+spec fn is_measured_well(row: DefectRow, known: [Landmark], unseen: Stretch?) -> Bool {
+  from = row.part.stretch.from
+  landmarks.is_on_side(row.nearest, from, unseen) and every other in known {
+    if landmarks.is_on_side(other, from, unseen) {
+      not landmarks.is_better(other, row.nearest, from)
+    }
+  }
 }
 
 fn list_sections(placements: [Placement], pipe_length: Distance) -> List<SectionRow> {

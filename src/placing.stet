@@ -74,6 +74,11 @@ pub fn place(survey: Survey, pipe_length: Distance, wheel: Wheel) -> Placement {
     and (followed.route.correction.has_reached(followed.route.taken, result.reach)
       or followed.route.correction.has_reached(found.taken, result.reach))
 
+  // The used joints and the sections are those of the route that placed the marks.
+  claim last track.follow returned followed
+    and result.used_joints == followed.used_joints
+    and result.sections == sections.measure(followed.route.correction.scale)
+
   // Every start and end is placed, from the first line that marks it, and nothing else is.
   claim every event in survey.events {
     if event.action is :mark(defect, edge) {

@@ -7,12 +7,7 @@ pub data Totals { damaged: Distance, clear: Distance }
 pub fn add_up(damage: [Stretch], unseen: Stretch?, pipe_length: Distance) -> Totals {
   proved require are_in_order(damage)
   proved require if unseen is some(gap) { gap.to <= pipe_length }
-
-  // Each millimetre that was seen is counted once, as damaged or as clear, and no other is.
-  claim result.damaged
-    == range_list(0, pipe_length).count(at => is_seen(unseen, at) and is_covered(damage, at))
-  claim result.clear
-    == range_list(0, pipe_length).count(at => is_seen(unseen, at) and not is_covered(damage, at))
+  claim result.are_counts_of(damage, unseen, pipe_length)
   claim result.damaged + result.clear + (unseen?.length() else 0) == pipe_length
 
   gap = unseen else Stretch { from: pipe_length, to: pipe_length }
@@ -52,11 +47,23 @@ spec fn are_in_order(damage: [Stretch]) -> Bool {
   }
 }
 
-pub spec fn is_seen(unseen: Stretch?, distance: Int) -> Bool {
+// Whether each millimetre that was seen is counted once, as damaged or as clear, and no other is.
+pub spec fn Totals.are_counts_of(
+  self,
+  damage: [Stretch],
+  unseen: Stretch?,
+  pipe_length: Int,
+) -> Bool {
+  millimetres = range_list(0, pipe_length)
+  @damaged == millimetres.count(at => is_seen(unseen, at) and is_covered(damage, at))
+    and @clear == millimetres.count(at => is_seen(unseen, at) and not is_covered(damage, at))
+}
+
+spec fn is_seen(unseen: Stretch?, distance: Int) -> Bool {
   not (unseen is some(gap) and gap.covers(distance))
 }
 
-pub spec fn is_covered(damage: [Stretch], distance: Int) -> Bool {
+spec fn is_covered(damage: [Stretch], distance: Int) -> Bool {
   any stretch in damage { stretch.covers(distance) }
 }
 

@@ -49,6 +49,16 @@ pub spec fn is_first_mark(events: [Event], line: Int, defect: DefectId, edge: Ed
   }
 }
 
+spec fn is_anchored(joint: Str, survey: Survey, route: Route, pipe_length: Int) -> Bool {
+  any event in survey.events {
+    event.action is :at_joint(name, distance)
+      and name == joint
+      and any anchor in route.correction.scale.anchors {
+        anchor.depth == if survey.entry is :a { distance } else { pipe_length - distance }
+      }
+  }
+}
+
 pub fn follow(survey: Survey, pipe_length: Distance, wheel: Wheel) -> Track {
   // Each event is added once, in order.
   claim Track.add.calls.size == survey.events.size
@@ -64,10 +74,17 @@ pub fn follow(survey: Survey, pipe_length: Distance, wheel: Wheel) -> Track {
     is_first_mark(survey.events, note.line, note.defect, note.edge)
   }
 
+  // A joint that's listed as used was named in this survey, and anchors its scale.
+  claim every name in result.used_joints { is_anchored(name, survey, result.route, pipe_length) }
+
   var decoder = Decoder.open(), track = Track { route: Route.new(wheel) }
   for at, event in survey.events {
     invariant every earlier in 0..at {
       if survey.events[earlier].action is :mark(defect, edge) { track.marked.has((defect, edge)) }
+    }
+
+    invariant every name in track.used_joints {
+      is_anchored(name, survey, track.route, pipe_length)
     }
 
     track.add(event, edit decoder, survey.entry, pipe_length)
@@ -110,6 +127,18 @@ fn Track.add(
     } else {
       identical(@route, old @route) and @unused_joints.has(UnusedJoint { line: event.line, name })
     }
+  }
+
+  // Only a joint that fits is listed as used, and no anchor is ever dropped.
+  claim every anchor in old @route.correction.scale.anchors {
+    @route.correction.scale.anchors.has(anchor)
+  }
+
+  claim if event.action is :at_joint(name, distance)
+      and (old @route).correction.fits(old @route.now, entry.convert(pipe_length, distance)) {
+    @used_joints == old @used_joints + [name]
+  } else {
+    @used_joints == old @used_joints
   }
 
   match event.action {
