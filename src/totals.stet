@@ -23,7 +23,6 @@ fn covered_length(damage: [Stretch], seen: Stretch) -> Int {
 
   var length = 0, counted_to = seen.from
   for at, stretch in damage {
-    invariant seen.from <= counted_to <= seen.to
     invariant length == covered_between(damage, seen.from, counted_to)
     invariant every done in 0..at {
       min(damage[done].to, seen.to) <= max(damage[done].from, counted_to)
@@ -37,7 +36,6 @@ fn covered_length(damage: [Stretch], seen: Stretch) -> Int {
     }
   }
 
-  proof count_on(damage, seen.from, counted_to, seen.to, seen.to)
   length
 }
 

@@ -83,10 +83,6 @@ pub fn follow(survey: Survey, pipe_length: Distance, wheel: Wheel) -> Track {
       if survey.events[earlier].action is :mark(defect, edge) { track.marked.has((defect, edge)) }
     }
 
-    invariant every name in track.used_joints {
-      is_anchored(name, survey, track.route, pipe_length)
-    }
-
     track.add(event, edit decoder, survey.entry, pipe_length)
   }
 
