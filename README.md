@@ -2,7 +2,8 @@
 
 A sewer camera crew locates defects by counting the cable that leaves the reel. This command replays
 an inspection through an older C logger and through new positioning, and prints the defects whose
-positions or lengths differ, and any pipe that the camera didn't reach.
+positions or lengths differ, and any pipe that the camera didn't reach. With `--log`, it prints the
+corrected log that a repair crew works from.
 
 | | The old logger (legacy/) | The new positioning (src/) |
 |-|-|-|
@@ -38,6 +39,53 @@ Build it with `stet build`, which needs a C compiler. Keep the folder main.forei
 file, the run is read from standard input. The exit code is 0 after a report, 1 for a mistake in the
 run, 2 for a wrong option or an unreadable file, and 3 if the output was lost. If its reader has gone,
 as after `| head`, the command ends quietly with 141.
+
+## The corrected log
+
+`--log` prints this in place of the comparison. Bad runs and exit codes are the same.
+
+    $ tmp/main --log examples/mill-lane.run
+    Distances are in metres from manhole A.
+    Defects: 4
+
+    defect      from      to  length  nearest     offset
+    stain      2.000   3.000   1.000  manhole A   +2.000
+    crack      5.000   7.000   2.000  J1          -3.000
+    roots     12.000  12.800   0.800  J1          +4.000
+    collapse  18.000  19.000   1.000  J2          +2.000  not ended, unchecked
+    collapse  21.000  23.000   2.000  J3         -11.000  not ended, unchecked
+
+    survey    from      to  length  cable
+    1 (A)    0.000   8.000   8.000  8.000
+    1 (A)    8.000  16.000   8.000  7.200
+    2 (B)   32.000  40.000   8.000  8.000
+
+    Damaged: 6.800 m
+    Clear: 31.200 m
+    Unseen: 19.000 to 21.000 (2.000 m)
+
+**Defects.** The count is of names, and there's a row for each part of each. Rows are sorted by `from`,
+then `to`, then the order in which the run first names them.
+
+- `nearest` is the landmark nearest to `from`: a manhole, or a joint that some survey used. `offset` is
+  `from` less the landmark's distance, so `+` is toward B.
+- Nobody can measure across unseen pipe. A row whose `from` is at or beyond its end takes only
+  landmarks on B's side, and any other row only those on A's.
+- Of two equally near, the one nearer A wins. At one spot a manhole wins, and then the joint that was
+  declared first.
+
+**Sections.** These run between a survey's own manhole and the joints that it used, from the manhole
+inward. Surveys are numbered in the run's order. `cable` is what the wheel counted there, rounded down
+to a millimetre, without the slip that was found by meeting a joint again. A section is `suspect` if
+that differs from its `length` by more than a tenth of `length`. It's still used for positioning.
+
+**Trust.** A survey is checked from its manhole to where its first suspect section begins, or else to
+its deepest used joint. If it used none, it's checked only at its manhole. A pass is `unchecked` if its
+near edge, as it stands, is deeper than that, for the survey that first placed the edge. So a repeat
+or a retry changes nothing here. A row of two joined passes is unchecked if either is.
+
+**Totals.** `Damaged` is the seen pipe that at least one row covers, and `Clear` is the rest of the seen
+pipe. The `Unseen` line and the warnings are the comparison's. A table without rows is left out.
 
 ## A run file
 
@@ -89,7 +137,8 @@ Otherwise, only the joints relate two surveys.
 ## What's proved
 
 These hold whenever the command gives an answer. They start from the run as it was read and the steps
-that the C decoder gives, and stop at the numbers in the table's rows and in the unseen stretch.
+that the C decoder gives, and stop at the numbers in the tables' rows, the totals and the unseen
+stretch.
 
 **Within one survey**
 
@@ -139,6 +188,20 @@ that the C decoder gives, and stop at the numbers in the table's rows and in the
   position and length that the other doesn't. It's listed once, and its rows have just those loggers'
   distances.
 
+**The log**
+
+- **Rows.** Every part of every defect is listed once, in pipe order, and nothing else is. Given the
+  placed surveys, the parts, the unseen stretch and the warnings are the ones that the comparison uses.
+- **Totals.** A millimetre that was seen is counted once, as damaged if a row covers it, and otherwise
+  as clear. One that no camera reached is neither, and the three lengths add up to the pipe's.
+- **Landmarks.** A row is measured from a manhole, or from a joint that fitted when some survey met it.
+  That's on the row's side of any unseen pipe, and none there is nearer, or as near and nearer A.
+- **Sections.** Given the corrected counts at the joints that a survey used, its sections' depths, their
+  cable and which are suspect are as above.
+- **Trust.** A first pass is checked exactly when its survey's sections reach its near edge with no
+  suspect pipe on the way. No later survey changes that. A joined row is checked exactly when both of
+  its passes are.
+
 ## What's only tested
 
 - All of the C code, reading the file, passing pulses through the decoder, and turning the old
@@ -154,11 +217,14 @@ that the C decoder gives, and stop at the numbers in the table's rows and in the
 - Keeping each manhole's furthest reach so far, and which of two retries' far edges gives way.
 - Which warning a line gets, and the warnings about repeats and retries.
 - That a defect spans unseen pipe only if a repeat or a retry held it there.
+- In the log: which of two landmarks at one spot wins, the subtraction that gives an offset, that every
+  name has a row, and numbering the sections and turning their depths into distances from A.
 
 src/rules.tests checks whole runs against a model of a real pipe, with slip that differs by section,
 direction and reversal, and reads the printed report back. src/slip.tests compares one survey with a
 slow model that keeps every step. src/repeats.tests tries surveys that disagree, and src/model.tests
-compares repeats, retries and their warnings with a slow model.
+compares repeats, retries, their warnings and trust with a slow model. src/crew_log.tests checks the
+log's rows, totals and landmarks on drawn runs.
 
 ## Limits
 
@@ -183,3 +249,5 @@ compares repeats, retries and their warnings with a slow model.
 - An end that a retry replaces loses its place in its survey's order. If A closes roots from 9 to 9.5 m
   at a blockage, with a hole at 9.4, and a whole retry measures 0.3 m without marking the hole, the
   roots end at 9.300, before the hole.
+- A row without `unchecked` can still be misplaced. Only a pass's near edge is judged, and a wrongly
+  named joint doesn't always make a section suspect. NOTES.md has four such cases.

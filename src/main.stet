@@ -11,7 +11,8 @@ import ./report
 import ./run
 
 // Replays a run through the old and new loggers, and prints the defects whose positions or lengths
-// differ.
+// differ. With --log, it prints every defect, what to measure it from and whether the joints bear
+// it out, and then the slip in each section and the damaged, clear and unseen pipe.
 data Options {
   file: cli.File?,  // the run, or standard input if there's none
   log: Bool,        // print the corrected log for a repair crew, in place of the comparison

@@ -457,6 +457,12 @@ test "the log lists a defect that the loggers agree on" with scenarios {
   })
 }
 
+test "the help explains the log" with scenarios {
+  with_tool(() => {
+    expect run_command("--help").stdout.contains("--log  print the corrected log")
+  })
+}
+
 test "a bad run gets no log" with scenarios {
   with_tool(() => {
     expect run_command("--log", input: "pipe 20\nwheel 10\nsurvey A\npulses 0 1320*25\nend crack\n")
