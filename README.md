@@ -218,7 +218,7 @@ stretch.
 - Which warning a line gets, and the warnings about repeats and retries.
 - That a defect spans unseen pipe only if a repeat or a retry held it there.
 - In the log: which of two landmarks at one spot wins, the subtraction that gives an offset, that every
-  name has a row, and numbering the sections and turning their depths into distances from A.
+  name has a row, and putting each survey's sections in their table, numbered and measured from A.
 
 src/rules.tests checks whole runs against a model of a real pipe, with slip that differs by section,
 direction and reversal, and reads the printed report back. src/slip.tests compares one survey with a
