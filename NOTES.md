@@ -2,6 +2,11 @@
 
 ## Open questions about the spec
 
+- **Should `--tenths` round the ends of unseen pipe?** It doesn't. The ticket rounds distances, but
+  SPEC.md and rule 3 want these two exact, and the ticket doesn't name that rule. So an end that isn't a
+  whole tenth keeps its three decimals, as in `Unseen: 19.050 to 21.0 (2.0 m)`. Printing `19.1` would
+  pass off 5 cm as seen, and a gap from 10.010 to 10.040 would read `10.0 to 10.0`.
+
 In each of these, the log follows the rule for trust, and a row that may be wrong isn't `unchecked`.
 
 - **Should slip that's found by meeting a joint again count against a survey?** It doesn't. With joints
@@ -33,7 +38,7 @@ The owner has settled these:
    and the others that the repeating survey marked.
 3. Any stretch that the camera didn't reach is reported as unseen, with exact start and end
    distances, with or without slip, and no other stretch is. Pipe that only a share of slip would
-   reach wasn't reached. What was marked has no bearing on it.
+   reach wasn't reached. What was marked has no bearing on it. Its ends are exact with `--tenths` too.
 4. A joint that's used for correction lands on its known distance, and nothing lands outside the pipe.
 5. Resetting the counter never moves a defect.
 6. A defect that's seen from both ends is one defect, and no part of it is counted twice.
@@ -48,6 +53,9 @@ The owner has settled these:
 12. The log lists every part of every defect once, in pipe order, at exactly the distances that the
     comparison uses.
 13. No offset is measured from a joint that no survey used.
+14. `--tenths` never changes which rows are printed, their order or their notes.
+15. No printed distance is more than 5 cm from the exact one.
+16. Without `--tenths`, every distance is printed exactly, with three decimals.
 
 ## Other rules that a user would notice
 
@@ -87,3 +95,6 @@ The owner has settled these:
   that wasn't left out there, is a landmark.
 - A section's `cable` is rounded down before it's compared with its `length`.
 - Each of two joined passes is judged by its own near edge, even if that's inside the joined row.
+- The exact value that `--tenths` rounds is the whole millimetres that are printed without it.
+- `--tenths` rounds `cable`, the totals and the unseen length too. Rule 11 is about the millimetres that
+  are counted, so the three printed lengths needn't add up to the pipe's.
