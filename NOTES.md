@@ -7,20 +7,6 @@
   whole tenth keeps its three decimals, as in `Unseen: 19.050 to 21.0 (2.0 m)`. Printing `19.1` would
   pass off 5 cm as seen, and a gap from 10.010 to 10.040 would read `10.0 to 10.0`.
 
-In each of these, the log follows the rule for trust, and a row that may be wrong isn't `unchecked`.
-
-- **Should slip that's found by meeting a joint again count against a survey?** It doesn't. With joints
-  at 4, 7 and 10 m, go to the last, back up to 7, name the one at 4 by mistake and mark a collapse. It's
-  listed at 4.000, with no note, no suspect section and no warning.
-- **Should a long section be suspect for less than a tenth?** It isn't. If the first joint named is the
-  one at 33 m, with the camera at 30, a collapse there is listed at 33.000, again without a word.
-- **Should a far edge be judged too?** It isn't. If B starts a collapse at a sound joint at 16 m, and ends
-  it 3 m on at a joint that it takes for the one at 10, the row is 10.000 to 16.000. The section is
-  suspect, but the row has no note, though its offset is measured to that far edge.
-- **Should a mark that's held level with an unchecked edge be unchecked?** It goes by its own survey. If
-  that repeats an unchecked crack, and its hole at 5.2 m is held level with the crack at 6, the hole has
-  its warning but no note.
-
 The owner has settled these:
 
 - Order outranks a joint. It's the order of the cable counts at which one survey marked its defects.
@@ -29,6 +15,8 @@ The owner has settled these:
 - The file format is the one in README.md.
 - Standing edges that a survey sees in the other order stay, and an end that a retry replaces loses its
   place. README.md gives both under Limits, and rules 2 and 10 don't cover them.
+- The rule for trust stays, since a run can't show for certain that a joint was wrongly named. README.md
+  gives, under Limits, four cases in which a row that may be wrong isn't `unchecked`.
 
 ## Rules that must always hold
 

@@ -249,5 +249,16 @@ log's rows, totals and landmarks on drawn runs.
 - An end that a retry replaces loses its place in its survey's order. If A closes roots from 9 to 9.5 m
   at a blockage, with a hole at 9.4, and a whole retry measures 0.3 m without marking the hole, the
   roots end at 9.300, before the hole.
-- A row without `unchecked` can still be misplaced. Only a pass's near edge is judged, and a wrongly
-  named joint doesn't always make a section suspect. NOTES.md has four such cases.
+- A row without `unchecked` can still be misplaced, since a run can't show for certain that a joint was
+  wrongly named:
+  - Slip that's found by meeting a joint again doesn't count against a survey. With joints at 4, 7 and
+    10 m, go to the last, back up to 7, name the one at 4 by mistake and mark a collapse. It's listed at
+    4.000, with no note, no suspect section and no warning.
+  - A section isn't suspect for a tenth of its length or less, however long it is. If the first joint
+    named is the one at 33 m, with the camera at 30, a collapse there is listed at 33.000, again without
+    a word.
+  - A far edge isn't judged. If B starts a collapse at a sound joint at 16 m, and ends it 3 m on at a
+    joint that it takes for the one at 10, the row is 10.000 to 16.000. The section is suspect, but the
+    row has no note, though its offset is measured to that far edge.
+  - A mark that's held level with an unchecked edge goes by its own survey. If that repeats an unchecked
+    crack, and its hole at 5.2 m is held level with the crack at 6, the hole has its warning but no note.
