@@ -459,7 +459,7 @@ test "the log lists a defect that the loggers agree on" with scenarios {
 
 test "the help explains the log" with scenarios {
   with_tool(() => {
-    expect run_command("--help").stdout.contains("--log  print the corrected log")
+    expect run_command("--help").stdout.contains("--log     print the corrected log")
   })
 }
 
@@ -681,4 +681,84 @@ test "unseen pipe stays unseen under a defect that's held across it" with scenar
 
     """
   expect_log(lines, expected)
+}
+
+// Printing to a tenth of a metre.
+
+test "the help explains tenths" with scenarios {
+  with_tool(() => {
+    expect run_command("--help").stdout.contains("--tenths  print distances and lengths")
+  })
+}
+
+fn expect_output(options: Str, input: [u8], expected: Str) {
+  with_tool(() => {
+    expect run_command(options, input: input) == CommandResult { stdout: expected }
+  })
+}
+
+test "the example's comparison in tenths" with scenarios {
+  expected = """
+    Distances are in metres from manhole A.
+    Defects that differ: 3 of 4
+
+    defect    logger   from    to  length
+    crack     old (A)   5.0  11.0     6.0
+    crack     new       5.0   7.0     2.0
+    roots     old (A)  11.6  12.3     0.7
+    roots     new      12.0  12.8     0.8
+    collapse  old (A)   2.0   3.0     1.0  not ended
+    collapse  old (B)  21.0  23.0     2.0  not ended
+    collapse  new      18.0  19.0     1.0  not ended
+    collapse  new      21.0  23.0     2.0  not ended
+
+    Unseen: 19.0 to 21.0 (2.0 m)
+
+    """
+  expect_output("--tenths in", "", expected)
+}
+
+test "the example's log in tenths, with the options in either order" with scenarios {
+  expected = """
+    Distances are in metres from manhole A.
+    Defects: 4
+
+    defect    from    to  length  nearest    offset
+    stain      2.0   3.0     1.0  manhole A    +2.0
+    crack      5.0   7.0     2.0  J1           -3.0
+    roots     12.0  12.8     0.8  J1           +4.0
+    collapse  18.0  19.0     1.0  J2           +2.0  not ended, unchecked
+    collapse  21.0  23.0     2.0  J3          -11.0  not ended, unchecked
+
+    survey  from    to  length  cable
+    1 (A)    0.0   8.0     8.0    8.0
+    1 (A)    8.0  16.0     8.0    7.2
+    2 (B)   32.0  40.0     8.0    8.0
+
+    Damaged: 6.8 m
+    Clear: 31.2 m
+    Unseen: 19.0 to 21.0 (2.0 m)
+
+    """
+  expect_output(each("--log --tenths in", "--tenths --log in"), "", expected)
+}
+
+test "in tenths, the ends of unseen pipe stay exact" with scenarios {
+  (from_a, from_b, expected) = each(
+    (250, 300, "Unseen: 0.250 to 0.7 (0.5 m)"),
+    (200, 251, "Unseen: 0.2 to 0.749 (0.5 m)"),
+    (510, 460, "Unseen: 0.510 to 0.540 (0.0 m)"),
+  )
+  input = run_file("{short_pipe}; survey A; +{from_a}; survey B; +{from_b}")
+  options = each("--tenths", "--tenths --log")
+  with_tool(() => {
+    expect run_command(options, input: input).stdout.ends_with("\n{expected}\n")
+  })
+}
+
+test "tenths change nothing about a bad run or a missing file" with scenarios {
+  with_tool(() => {
+    expect run_command("--tenths", input: "pipe 0\n") == run_command("", input: "pipe 0\n")
+    expect run_command("--tenths x") == run_command("x")
+  })
 }

@@ -5,33 +5,34 @@ import ./comparison { Comparison, Difference, OldSpan }
 import ./crew_log { CrewLog, DefectRow, SectionRow }
 import ./pipe { Manhole, Stretch }
 import ./placing { Warning }
+import ./precision { Precision }
 import ./run { DefectId }
 
-pub fn format(compared: Comparison, defect_names: [Text]) -> Text {
+pub fn format(compared: Comparison, defect_names: [Text], precision: Precision) -> Text {
   var report = "Distances are in metres from manhole A.\n"
   report.add("Defects that differ: {compared.differences.size} of {defect_names.size}\n")
   if not compared.differences.is_empty() {
-    report.add("\n{difference_table(compared.differences, defect_names)}\n")
+    report.add("\n{difference_table(compared.differences, defect_names, precision)}\n")
   }
 
-  add_unseen_and_warnings(edit report, compared.unseen, compared.warnings, defect_names)
+  add_unseen_and_warnings(edit report, compared.unseen, compared.warnings, defect_names, precision)
   report
 }
 
-pub fn format_log(log: CrewLog, defect_names: [Text]) -> Text {
+pub fn format_log(log: CrewLog, defect_names: [Text], precision: Precision) -> Text {
   var report = "Distances are in metres from manhole A.\n"
   report.add("Defects: {defect_names.size}\n")
   (has_defects, has_sections) = (not log.defect_rows.is_empty(), not log.section_rows.is_empty())
   if has_defects {
-    report.add("\n{defect_table(log.defect_rows, defect_names)}")
+    report.add("\n{defect_table(log.defect_rows, defect_names, precision)}")
   }
 
-  if has_sections { report.add("\n{section_table(log.section_rows)}") }
+  if has_sections { report.add("\n{section_table(log.section_rows, precision)}") }
   if has_defects or has_sections { report.add("\n") }
 
-  report.add("Damaged: {metres(log.totals.damaged)} m\n")
-  report.add("Clear: {metres(log.totals.clear)} m\n")
-  add_unseen_and_warnings(edit report, log.unseen, log.warnings, defect_names)
+  report.add("Damaged: {precision.metres(log.totals.damaged)} m\n")
+  report.add("Clear: {precision.metres(log.totals.clear)} m\n")
+  add_unseen_and_warnings(edit report, log.unseen, log.warnings, defect_names, precision)
   report
 }
 
@@ -40,8 +41,9 @@ fn add_unseen_and_warnings(
   unseen: Stretch?,
   warnings: [Warning],
   defect_names: [Text],
+  precision: Precision,
 ) {
-  report.add("Unseen: {describe_unseen(unseen)}\n")
+  report.add("Unseen: {describe_unseen(unseen, precision)}\n")
   for warning in warnings {
     doubt = printf.replace_control_chars(describe_doubt(warning, defect_names))
     report.add("Warning: line {warning.line}: {doubt}\n")
@@ -100,40 +102,40 @@ spec fn is_row_of(row: Row, difference: Difference) -> Bool {
   }
 }
 
-fn difference_table(differences: [Difference], defect_names: [Text]) -> Text {
+fn difference_table(differences: [Difference], defect_names: [Text], precision: Precision) -> Text {
   var lines: List<List<Text>> = [["defect", "logger", "from", "to", "length"]]
-  for row in rows_of(differences) { lines.push(row.cells(defect_names)) }
+  for row in rows_of(differences) { lines.push(row.cells(defect_names, precision)) }
   unicode.format_table(lines, [:left, :left, :right, :right, :right])
 }
 
-fn Row.cells(self, defect_names: [Text]) -> List<Text> {
+fn Row.cells(self, defect_names: [Text], precision: Precision) -> List<Text> {
   logger: Text = if @old_entry is some(entry) { "old ({entry.label})" } else { "new" }
   var cells: List<Text> = [
     defect_names[@defect],
     logger,
-    metres(@from),
-    metres(@to),
-    metres(@to - @from),
+    precision.metres(@from),
+    precision.metres(@to),
+    precision.metres(@to - @from),
   ]
   if not @is_ended { cells.push("not ended") }
   cells
 }
 
-fn defect_table(rows: [DefectRow], defect_names: [Text]) -> Text {
+fn defect_table(rows: [DefectRow], defect_names: [Text], precision: Precision) -> Text {
   var lines: List<List<Text>> = [["defect", "from", "to", "length", "nearest", "offset"]]
-  for row in rows { lines.push(defect_cells(row, defect_names)) }
+  for row in rows { lines.push(defect_cells(row, defect_names, precision)) }
   unicode.format_table(lines, [:left, :right, :right, :right, :left, :right])
 }
 
-fn defect_cells(row: DefectRow, defect_names: [Text]) -> List<Text> {
+fn defect_cells(row: DefectRow, defect_names: [Text], precision: Precision) -> List<Text> {
   stretch = row.part.stretch
   var cells: List<Text> = [
     defect_names[row.defect],
-    metres(stretch.from),
-    metres(stretch.to),
-    metres(stretch.length()),
+    precision.metres(stretch.from),
+    precision.metres(stretch.to),
+    precision.metres(stretch.length()),
     row.nearest.name,
-    signed_metres(row.offset()),
+    precision.signed_metres(row.offset()),
   ]
 
   var notes = List<Str>()
@@ -143,27 +145,29 @@ fn defect_cells(row: DefectRow, defect_names: [Text]) -> List<Text> {
   cells
 }
 
-fn section_table(rows: [SectionRow]) -> Text {
+fn section_table(rows: [SectionRow], precision: Precision) -> Text {
   var lines: List<List<Text>> = [["survey", "from", "to", "length", "cable"]]
-  for row in rows { lines.push(section_cells(row)) }
+  for row in rows { lines.push(section_cells(row, precision)) }
   unicode.format_table(lines, [:left, :right, :right, :right, :right])
 }
 
-fn section_cells(row: SectionRow) -> List<Text> {
+fn section_cells(row: SectionRow, precision: Precision) -> List<Text> {
   var cells: List<Text> = [
     "{row.survey} ({row.entry.label})",
-    metres(row.stretch.from),
-    metres(row.stretch.to),
-    metres(row.stretch.length()),
-    metres(row.section.cable),
+    precision.metres(row.stretch.from),
+    precision.metres(row.stretch.to),
+    precision.metres(row.stretch.length()),
+    precision.metres(row.section.cable),
   ]
   if row.section.is_suspect() { cells.push("suspect") }
   cells
 }
 
-fn describe_unseen(unseen: Stretch?) -> Text {
+// The spec wants the ends exact. Rounding one could pass off pipe that no camera reached as seen.
+fn describe_unseen(unseen: Stretch?, precision: Precision) -> Text {
   gap = unseen else return "nothing"
-  "{metres(gap.from)} to {metres(gap.to)} ({metres(gap.length())} m)"
+  (from, to) = (precision.exact_metres(gap.from), precision.exact_metres(gap.to))
+  "{from} to {to} ({precision.metres(gap.length())} m)"
 }
 
 fn describe_doubt(warning: Warning, defect_names: [Text]) -> Text {
@@ -182,12 +186,4 @@ fn describe_doubt(warning: Warning, defect_names: [Text]) -> Text {
       "{defect_names[defect]} is more than 1 m from where an earlier survey put it"
     }
   }
-}
-
-type Metres = Decimal(3)
-
-fn metres(millimetres: Int) -> Text { Metres.units(millimetres).text() }
-
-fn signed_metres(millimetres: Int) -> Text {
-  if millimetres < 0 { metres(millimetres) } else { "+{metres(millimetres)}" }
 }

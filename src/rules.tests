@@ -384,7 +384,7 @@ test "the printed report has just the defects that differ, and the unseen pipe" 
   }
 
   inspected = short_run(script.join("; "))
-  text = report.format(comparison.compare(inspected), inspected.defect_names)
+  text = report.format(comparison.compare(inspected), inspected.defect_names, :millimetres)
   printed = text.lines().map(line => line.trim_suffix("not ended").words().list().join(" "))
   expect printed[1] == "Defects that differ: {differing} of {outcome.defects.size}"
   expect printed.filter(line => line.starts_with("d") and not line.starts_with("defect")) == rows
