@@ -762,3 +762,128 @@ test "tenths change nothing about a bad run or a missing file" with scenarios {
     expect run_command("--tenths x") == run_command("x")
   })
 }
+
+test "each number is rounded from its own exact value" with scenarios {
+  lines = [
+    "pipe 10; wheel 10; joint J1 3; joint J2 6.42",
+    "survey A; pulses 0; pulses 1320*26; start chip; pulses 1320*3; end chip; pulses 1320*27 1",
+    "start crack; pulses 3201*6 3; end crack; pulses 2013*11 201; start gasket; pulses 320",
+    "end gasket; at J1; pulses 1320*85 13; at J2; pulses 2013*32 201; start roots",
+    "pulses 3201*32 32; end roots; pulses 0132*24 0",
+  ]
+  expected = """
+    Distances are in metres from manhole A.
+    Defects: 4
+
+    defect  from   to  length  nearest    offset
+    chip     1.0  1.2     0.1  manhole A    +1.0
+    crack    2.3  2.5     0.3  J1           -0.8
+    gasket   3.0  3.0     0.0  J1           +0.0
+    roots    7.7  9.0     1.3  J2           +1.3  unchecked
+
+    survey  from   to  length  cable
+    1 (A)    0.0  3.0     3.0    3.0
+    1 (A)    3.0  6.4     3.4    3.4
+
+    Damaged: 1.7 m
+    Clear: 8.3 m
+    Unseen: nothing
+
+    """
+  expect_output("--tenths --log", run_file(lines.join("; ")), expected)
+}
+
+test "a defect that differs by millimetres is listed, though its rows read alike" with scenarios {
+  lines = [
+    "pipe 10; wheel 10; joint J1 5",
+    "survey A; pulses 0; pulses 1320*50; start crack; pulses 1320*25; end crack",
+    "pulses 1320*49 13; at J1; reset; pulses 102; start hole; end hole; pulses 3102*18",
+    "start roots; pulses 0132*6 0; end roots; pulses 1320*137 13",
+  ]
+  expected = """
+    Distances are in metres from manhole A.
+    Defects that differ: 3 of 3
+
+    defect  logger   from    to  length
+    crack   old (A)   2.0   3.0     1.0
+    crack   new       2.0   3.0     1.0
+    hole    old (A)   0.0   0.0     0.0
+    hole    new       5.0   5.0     0.0
+    roots   old (A)  -0.8  -0.5     0.3
+    roots   new       4.2   4.5     0.3
+
+    Unseen: nothing
+
+    """
+  expect_output("--tenths", run_file(lines.join("; ")), expected)
+}
+
+test "order, landmarks, suspect and unchecked go by the exact distances" with scenarios {
+  lines = [
+    "pipe 12; wheel 10; joint J1 4; joint J2 7",
+    "survey A; pulses 0; pulses 1320*51; start hole; pulses 1320*2 13; end hole; pulses 1023*4 10",
+    "start crack; pulses 1320*12 13; end crack; pulses 2013*38 20; at J1; pulses 13; start gasket",
+    "end gasket; pulses 2013*66 201; at J2; pulses 3201*125",
+  ]
+  expected = """
+    Distances are in metres from manhole A.
+    Defects: 3
+
+    defect  from   to  length  nearest    offset
+    crack    2.0  2.5     0.5  manhole A    +2.0
+    hole     2.0  2.1     0.1  J1           -2.0
+    gasket   4.0  4.0     0.0  J1           +0.0  unchecked
+
+    survey  from   to  length  cable
+    1 (A)    0.0  4.0     4.0    4.0
+    1 (A)    4.0  7.0     3.0    2.7  suspect
+
+    Damaged: 0.5 m
+    Clear: 11.5 m
+    Unseen: nothing
+
+    """
+  expect_output("--log --tenths", run_file(lines.join("; ")), expected)
+}
+
+test "rounding can widen a number, and leaves the warnings alone" with scenarios {
+  lines = [
+    "pipe 20; wheel 10; joint J1 9.96",
+    "survey A; pulses 0; pulses 1320*75; start crack; pulses 1320*12 13; end crack",
+    "pulses 2013*161 20; at J1; start roots; pulses 1320*12 13; end roots; pulses 2013*13 20",
+    "survey B; pulses 0; pulses 1320*125; start crack; pulses 1320*7 13; end crack",
+    "pulses 2013*118 20; at J1",
+  ]
+  expected = """
+    Distances are in metres from manhole A.
+    Defects: 2
+
+    defect  from    to  length  nearest    offset
+    crack    3.0   3.5     0.5  manhole A    +3.0
+    roots   10.0  10.5     0.5  J1           +0.0
+    crack   14.7  15.0     0.3  J1           +4.7
+
+    survey  from    to  length  cable
+    1 (A)    0.0  10.0    10.0   10.0
+    2 (B)   10.0  20.0    10.0   10.0
+
+    Damaged: 1.3 m
+    Clear: 18.7 m
+    Unseen: nothing
+    Warning: line 19: crack is more than 1 m from where an earlier survey put it
+
+    """
+  expect_output("--log --tenths", run_file(lines.join("; ")), expected)
+}
+
+test "with no survey, the totals are in tenths too" with scenarios {
+  expected = """
+    Distances are in metres from manhole A.
+    Defects: 0
+    Damaged: 0.0 m
+    Clear: 0.0 m
+    Unseen: 0.0 to 20.0 (20.0 m)
+
+    """
+  expect_output("--tenths --log", run_file("pipe 20; wheel 10"), expected)
+}
