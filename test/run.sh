@@ -40,6 +40,14 @@ test "$(grep -c '^1 (A) .* 1\.000  0\.800  suspect$' out)" = 20000
 grep -qx 'Damaged: 5000.000 m' out
 grep -qx 'Clear: 15000.000 m' out
 
+# In tenths, each of those quarters of a metre goes up, but their total doesn't.
+timeout 30 "$PROGRAM" --log --tenths long.run > out
+test "$(grep -c '^d[0-9]* .* 0\.3  J[0-9]* *+0\.3  unchecked$' out)" = 19999
+test "$(grep -c '^1 (A) .* 1\.0    0\.8  suspect$' out)" = 20000
+grep -qx 'Damaged: 5000.0 m' out
+timeout 30 "$PROGRAM" --tenths long.run > out
+test "$(grep -c '^d[0-9]* *new *[0-9]*\.3 *[0-9]*\.5 *0\.3$' out)" = 20000
+
 # The same length of pipe, seen whole from A. A survey from B then puts each of those 20,000 defects
 # 200 mm further from A, and finds a new one 100 mm after each, which has to be held level with it.
 awk 'BEGIN {
