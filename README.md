@@ -3,7 +3,7 @@
 A sewer camera crew locates defects by counting the cable that leaves the reel. This command replays
 an inspection through an older C logger and through new positioning, and prints the defects whose
 positions or lengths differ, and any pipe that the camera didn't reach. With `--log`, it prints the
-corrected log that a repair crew works from.
+corrected log that a repair crew works from. `--tenths` prints either to a tenth of a metre.
 
 | | The old logger (legacy/) | The new positioning (src/) |
 |-|-|-|
@@ -87,6 +87,21 @@ or a retry changes nothing here. A row of two joined passes is unchecked if eith
 **Totals.** `Damaged` is the seen pipe that at least one row covers, and `Clear` is the rest of the seen
 pipe. The `Unseen` line and the warnings are the comparison's. A table without rows is left out.
 
+## Tenths of a metre
+
+`--tenths` prints distances and lengths to the nearest tenth of a metre, as on a job sheet: `7.729` is
+`7.7`, and `+1.309` is `+1.3`. It works for the comparison and for `--log`, with the options in either
+order.
+
+- A half goes away from zero, so 2.250 is `2.3` and -0.750 is `-0.8`. A number that rounds to zero is
+  `0.0`, or `+0.0` for an offset.
+- Each number is rounded from its own exact value. A defect from 1.040 to 1.160 reads `1.0`, `1.2` and
+  `0.1`, and the totals needn't add up to the pipe's length.
+- The ends of unseen pipe are always exact. One that isn't a whole tenth keeps its three decimals, as in
+  `Unseen: 19.050 to 21.0 (2.0 m)`.
+- Only the printing changes. The rows, their order, the nearest landmark, the notes and the warnings
+  still go by millimetres, so a defect whose rows read alike may be listed as differing.
+
 ## A run file
 
 Each line is one of these. A `#` that begins a word starts a comment. Names are single words, such as
@@ -138,7 +153,7 @@ Otherwise, only the joints relate two surveys.
 
 These hold whenever the command gives an answer. They start from the run as it was read and the steps
 that the C decoder gives, and stop at the numbers in the tables' rows, the totals and the unseen
-stretch.
+stretch. How one number is written is proved separately.
 
 **Within one survey**
 
@@ -202,6 +217,13 @@ stretch.
   suspect pipe on the way. No later survey changes that. A joined row is checked exactly when both of
   its passes are.
 
+**Writing one number**
+
+- **Rounding.** Written in tenths, it reads back as the nearest tenth, with a half going away from zero,
+  and is never more than 5 cm out. Otherwise it reads back exactly.
+- **Offsets.** An offset is the same text, with a `+` unless it's still below zero after any rounding.
+- **Unseen ends.** The form that's used for these reads back exactly, with or without tenths.
+
 ## What's only tested
 
 - All of the C code, reading the file, passing pulses through the decoder, and turning the old
@@ -219,12 +241,15 @@ stretch.
 - That a defect spans unseen pipe only if a repeat or a retry held it there.
 - In the log: which of two landmarks at one spot wins, the subtraction that gives an offset, that every
   name has a row, and putting each survey's sections in their table, numbered and measured from A.
+- That `--tenths` changes no row, order or note, and that each number in a report is written in the
+  form that's meant for it, with the right count of decimals.
 
 src/rules.tests checks whole runs against a model of a real pipe, with slip that differs by section,
-direction and reversal, and reads the printed report back. src/slip.tests compares one survey with a
-slow model that keeps every step. src/repeats.tests tries surveys that disagree, and src/model.tests
-compares repeats, retries, their warnings and trust with a slow model. src/crew_log.tests checks the
-log's rows, totals and landmarks on drawn runs.
+direction and reversal, and reads the printed report back. It also compares both reports in tenths with
+the exact ones, rounded digit by digit. src/slip.tests compares one survey with a slow model that keeps
+every step. src/repeats.tests tries surveys that disagree, and src/model.tests compares repeats,
+retries, their warnings and trust with a slow model. src/crew_log.tests checks the log's rows, totals
+and landmarks on drawn runs.
 
 ## Limits
 
