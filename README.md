@@ -151,51 +151,55 @@ Otherwise, only the joints relate two surveys.
 
 ## What's proved
 
-These hold whenever the command gives an answer. They start from the run as it was read and the steps
-that the C decoder gives, and stop at the numbers in the tables' rows, the totals and the unseen
-stretch. How one number is written is proved separately.
+These hold whenever the command gives an answer. Each is proved of one stage, between the run as it was
+read and the numbers in the report. Handing results from one stage to the next is only tested.
+
+A **mark** is a defect's start or end. Its **depth** is its distance from the survey's own manhole, and
+a survey's **reach** is the greatest depth that it's taken to have seen. Both go by the cable and the
+joints that the crew named, so slack or a wrongly named joint can make them wrong.
+
+**It isn't proved that slip is shared out fairly.** So a corrected defect can have the wrong length, or
+none, while all of these hold. REVIEWS.md has such a run.
 
 **Within one survey**
 
 - **Marks.** Every start and end is placed, from the first line that marks it, and nothing else is.
-  Marking it again changes nothing. It's where the joints put it, or its line has a warning.
-- **Resets.** A reset changes nothing in the new positioning.
-- **Backing up.** The count is the steps out less the steps in. Unless a joint is met again at another
-  count, a mark's depth goes by its count alone, so backing up between a start and an end adds no
-  length.
-- **Joints.** A joint is used exactly when it fits the earlier ones. One that's used lands on its known
-  distance, with the slip of reversals taken out, whatever later joints show. A mark that's made
-  there can still be moved to keep the order. Beyond the deepest joint, a step is the wheel's length.
-- **Order.** A mark that was made with more cable out is never nearer the entry than one made with
-  less, whatever the joints say. To ensure that, a mark only goes level with an earlier one that it
-  would have passed.
-- **Reach.** The reach is at least as far as the joints that were used and the points between them
-  where the most cable was out. No step is missed in finding those, and a mark changes none of them.
-  With or without slip, it's never further than some point that the camera was at, as the joints
-  correct that point. With no slip in reversals, it's just where the most cable was ever out. The
-  survey puts none of its marks beyond it.
+  Marking it again changes nothing. It's at its corrected depth, or its line has a warning.
+- **Resets.** A reset never moves a defect. It's proved that it leaves the count, the marks and the
+  joints so far as they were. That it changes nothing afterward is only tested.
+- **Backing up.** The count is the steps out less the steps in. Unless the survey meets some joint again
+  at another count, a mark's depth goes by its count alone, so backing up between a start and an end
+  adds no length.
+- **Joints.** A joint is used exactly when it fits the earlier ones. A new one fits if its count and its
+  distance put it in the same order among them. One that's met again fits if it shows no more slip than
+  the steps retraced since the last joint. A joint that's used lands on its known distance, whatever
+  later joints show, though a mark that's made there can be moved to keep the order. Beyond the deepest
+  joint, a step is the wheel's length, unless it takes a share of slip.
+- **Order.** A mark that was made with more cable out is never shallower than one made with less,
+  whatever the joints say. One that would pass an earlier mark stops level with it.
+- **Reach.** If no joint is met again at another count, the reach is just where the most cable was out.
+  Otherwise it's at least as deep as each joint that was used, and as the point with the most cable out
+  between one and the next. A mark changes none of those. It's never deeper than the deepest corrected
+  count, and the survey puts none of its marks beyond it.
 
 **Across surveys**
 
 - **Unseen pipe.** The stretch that's reported is exactly the millimetres beyond every survey's reach.
 - **Repeats and retries.** Which passes are whole, which are repeats or retries, which retries replace,
-  and the limits that they set are just as the section above says. Only a first pass from a manhole,
-  or a retry that replaces, changes a defect. No later survey changes a whole pass, or moves the near
-  edge of any pass.
-- **A retry's length.** Given the furthest reach so far, one that replaces has the length that it
-  measured, cut short there, unless its deeper mark is held. That mark is moved no further than an
-  edge that it would have passed, taking other retries' far edges as they were before being held. So
-  only the order can make a pass longer than both what it was and what the retry measured.
-- **Order around repeats and retries.** Each marked edge of a first pass keeps its side of every limit
-  that doesn't conflict with an earlier one, and is moved no further than some limit needs. A new far
-  edge keeps its side of the edges that already stood in the same way, or is at its own near edge.
-  Unless a survey saw those edges in another order, it leaves all the edges that its marks stand for
-  in the order of its counts.
-- **Order in the report.** The first passes from one survey have their marked edges in the order of
-  its counts. For defects that it was the first to mark, their near edges still do after the last
-  survey, and so do their far edges if it saw them whole or was the last to mark them. A pass is
-  listed as it stands unless it's joined to one from the other manhole, and no order is claimed for a
-  joined one.
+  and the limits that they set are as in "A defect that two surveys saw". Only a first pass from a
+  manhole, or a retry that replaces, changes a defect. No later survey changes a whole pass, or moves
+  the near edge of any pass. Its row can still change, if it's joined to a pass from the other manhole.
+- **A retry's length.** A retry that replaces has the length that it measured, cut short at the furthest
+  reach so far. Only keeping the order can change that, and by no more than the other edges need. (Other
+  retries' far edges count here as they were before being held.)
+- **Order around repeats and retries.** A first pass's marks keep their side of each repeated or retried
+  edge, and move no further than that needs. If two such limits conflict, the earlier wins. A retry's new
+  far edge does the same for the edges that already stood, but never passes its own near edge. So a
+  survey's edges end up in the order that it saw them, unless it saw standing edges in another order.
+- **Order in the report.** The defects that a survey was the first to mark stay in the order that it
+  saw them, whatever later surveys show. That covers their near edges. It covers a marked far edge too,
+  if the pass was whole or no later survey marked the defect. No order is proved for a row that joins
+  passes from both manholes. Any other pass is listed as it stands.
 - **Joining.** Joining a pass from each end counts no millimetre twice, adds none that neither pass
   had, and drops none from a pass that was ended. It keeps the start of one that wasn't.
 - **Inside the pipe.** No new position is outside it.
@@ -207,10 +211,10 @@ stretch. How one number is written is proved separately.
 
 - **Rows.** Every part of every defect is listed once, in pipe order, and nothing else is. Given the
   placed surveys, the parts, the unseen stretch and the warnings are the ones that the comparison uses.
-- **Totals.** A millimetre that was seen is counted once, as damaged if a row covers it, and otherwise
-  as clear. One that no camera reached is neither, and the three lengths add up to the pipe's.
+- **Totals.** A millimetre within some survey's reach is counted once, as damaged if a row covers it,
+  and otherwise as clear. An unseen one is neither, and the three lengths add up to the pipe's.
 - **Landmarks.** A row is measured from a manhole, or from a joint that fitted when some survey met it.
-  That's on the row's side of any unseen pipe, and none there is nearer, or as near and nearer A.
+  Of those on the row's side of any unseen pipe, it's the nearest to `from`, with a tie going toward A.
 - **Sections.** Given the corrected counts at the joints that a survey used, its sections' depths, their
   cable and which are suspect are as above.
 - **Trust.** A first pass is checked exactly when its survey's sections reach its near edge with no
@@ -229,10 +233,10 @@ stretch. How one number is written is proved separately.
 - All of the C code, reading the file, passing pulses through the decoder, and turning the old
   logger's entries into distances from A. Each step from the decoder is checked at run time to be
   -1, 0 or 1.
-- Passing results from one proved step to the next, and turning the rows into text.
+- Passing results from one proved stage to the next, and turning the rows into text.
 - Where a mark lands between two joints.
-- Where the way out to a joint begins, and how slip is shared among its steps. So it's only tested
-  that slip on the way out adds no length to a defect that was marked before it.
+- Which steps take the slip that's found by meeting a joint again, and how much each takes. So it's only
+  tested that slip on the way out adds no length to a defect that was marked before it.
 - That the reach also takes in the furthest point before each slip began, and leaves out the other
   points that only a share of slip would put further, whatever was marked.
 - How far a defect that isn't ended runs, apart from its being between its start and the reach.
