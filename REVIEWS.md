@@ -71,3 +71,101 @@ None gets a warning, except as noted.
 The limits that you've already settled behave as README.md says. Those that could cost most are a
 wrongly named joint, which moves a collapse 3 m without a word, and keeping the order after slip, which
 can shrink a defect to a spot, with a warning.
+
+## 2027-01-08, a second look, at 63cf730
+
+Three bugs were found. The one above is still there.
+
+**Tried.** A wheel that rocks at a joint, second ways in, marks made on the way out, partial repeats, and
+swapping two surveys. On 3,000 simulated inspections there was no panic, and the defects and the unseen
+pipe were unchanged by mirroring A and B, regrouping the pulses, or giving each mark, joint or survey
+twice. Without slip, the unseen pipe was always exact. Control characters in names, closed streams, a
+link to the program and a missing main.foreign were handled. One word of 320 million samples took 6 s, a
+million defects 12 s, and 100,000 surveys or 200,000 slips under 5 s.
+
+### Bug 1: a wheel that rocks at a joint passes off unseen pipe as clear
+
+    pipe 20
+    wheel 25
+    joint J1 10
+    survey A
+    pulses 0 1320*100
+    at J1               # The pipe is blocked here.
+    pulses 2310*45      # Back 5 m for a run at it. The cable slips, and 4.5 m is counted.
+    pulses 1320*50      # Forward 5 m, and stuck at J1 again.
+    pulses 20*10        # The wheel rocks one step back and one forward, ten times.
+    at J1
+    survey B
+    pulses 0 1320*95    # Stuck at 10.5 m from A.
+
+**The right answer** is `Unseen: 10.000 to 10.500 (0.500 m)`, which is what it prints without the rocking
+line. Survey A never had more cable out than when it stood at J1, so nothing shows it passing J1. SPEC.md
+and rule 3 in NOTES.md want every stretch that wasn't reached.
+
+**The program** prints `Unseen: nothing`, and `--log` says `Clear: 20.000 m`, with no warning. The
+blockage is gone from the report. A single rock (`pulses 20`) hides 5 cm. A defect that's marked at J1,
+just before the rocking, moves from 10.000 to 10.500. README.md's limit on "any point that takes no share
+of the slip" can be read to allow this, but SPEC.md can't.
+
+### Bug 2: a defect on a second way in can have its measured length doubled
+
+    pipe 40
+    wheel 25
+    joint J1 10
+    joint J2 20
+    survey A
+    pulses 0 1320*100
+    at J1
+    pulses 1320*100
+    at J2
+    pulses 2310*90      # From here on, the wheel counts 9 m in every 10.
+    at J1
+    pulses 1320*81
+    start crack
+    pulses 1320*9
+    end crack
+    at J2
+
+**The right answer** is 19.000 to 20.000, 1.000 long. The wheel counted 9 m between joints that are 10 m
+apart, and README.md says that slip between two joints is spread evenly. The program gives just that if
+the trip back counts 10 cm more (`2310*91`), though that trip was over, and J1 met, before this one began.
+
+**The program** prints `crack  new  18.200  20.000  1.800`, where the old logger has 0.900. `--log` says
+`Damaged: 1.800 m`, with no warning, `unchecked` or `suspect`. This is like the first review's bug, but
+adds length, so try a fix on both. The same line of NOTES.md can be read to allow it.
+
+### Bug 3: samples with spaces between them take minutes
+
+Record an hour at 10 kHz, which is 36 million samples, as `pulses 1 1 1 … 3 3 3 …`. This writes 72 MB:
+
+    print("pipe 100\nwheel 2.5\nsurvey A\npulses 0")
+    for _ in range(9000): print("pulses", " ".join("".join(c * 1000 for c in "1320")))
+
+**It should** take seconds. README.md allows several words on a line of pulses, and gives "a few minutes"
+for ten billion samples. The same samples without the spaces take 0.5 s and 78 MB.
+
+**The program** gives the right answer after 143 s, using 2.3 GB.
+
+### For the owner to decide
+
+These follow README.md or NOTES.md, and aren't in the list above. All were run in a 40 m pipe, with
+joints each 10 m. None gets a warning, except as noted.
+
+1. **A repeat that's started on the way out moves other defects by metres.** A sees a crack whole, from 5
+   to 25 m. A second survey from A, with no slip, marks roots from 12 to 14, and on its way out starts the
+   crack at 25 and doesn't end it. The roots are 5.000 to 5.000. They have the "only partly corrected"
+   warning, but aren't `unchecked`.
+2. **Closing a defect after pulling back makes it final.** Start a crack at 9 m, get stuck at 10, pull
+   back 0.2 and end it. A retry that sees it whole, from 9 to 10.7, leaves it 0.800 long. If it's ended
+   only once the camera is out, it's 0.000 to 9.000, the real crack is clear, and a retry can't mend it.
+3. **A second look lets a wrongly named joint through.** Meet the joint at 10 m, go on to 20, name the one
+   at 10 by mistake, and mark a crack at 25. The joint is refused, with a warning. But if the camera went
+   back 5 m and forward again first, it's believed, and the crack is at 15.000, `unchecked`.
+4. **A mark on the way out is trusted for the joints met on the way in.** Go in to 30 m without slip, and
+   pull back to 5, with 10% of slip and no joint named. A crack from 4 to 5 m is 6.600 to 7.500, and isn't
+   `unchecked`. That's not among the four gaps in trust that you settled, and no joint was misnamed.
+5. **A retry can put a defect wholly on sound pipe.** B notices a crack at 31 to 32 m late, starts it at
+   31 and doesn't end it. A retry marks both edges exactly. It's listed from 30.000 to 31.000.
+6. **The order of the surveys decides whether a part is counted twice.** A closes a crack from 9.8 to 10 m
+   where it stops, and B, 0.3 m out, sees it whole from 10.1 to 12.1. That's two rows and 2.200 m damaged.
+   With B first, it's one row of 2.000.
