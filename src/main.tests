@@ -887,3 +887,27 @@ test "with no survey, the totals are in tenths too" with scenarios {
     """
   expect_output("--tenths --log", run_file("pipe 20; wheel 10"), expected)
 }
+
+// Slip that a joint shows when it's met again.
+
+test "a wheel that rocks at a blockage hides no unseen pipe" with scenarios {
+  lines = [
+    "pipe 20; wheel 10; joint J1 10",
+    "survey A; pulses 0; pulses 1320*250; at J1; pulses 2310*112 23; pulses 2013*125",
+    "pulses 13*30; at J1",
+    "survey B; pulses 0; pulses 1320*237 13",
+  ]
+  expected = """
+    Distances are in metres from manhole A.
+    Defects: 0
+
+    survey   from      to  length   cable
+    1 (A)   0.000  10.000  10.000  10.000
+
+    Damaged: 0.000 m
+    Clear: 19.500 m
+    Unseen: 10.000 to 10.500 (0.500 m)
+
+    """
+  expect_output("--log", run_file(lines.join("; ")), expected)
+}
