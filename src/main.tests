@@ -911,3 +911,72 @@ test "a wheel that rocks at a blockage hides no unseen pipe" with scenarios {
     """
   expect_output("--log", run_file(lines.join("; ")), expected)
 }
+
+test "a crack that's marked after backing up keeps its length" with scenarios {
+  lines = [
+    "pipe 20; wheel 10; joint J1 10",
+    "survey A; pulses 0; pulses 1320*250; at J1; pulses 2310*115; pulses 1320*105; start crack",
+    "pulses 1320*10; end crack; pulses 1320*10; at J1",
+  ]
+  expected = """
+    Distances are in metres from manhole A.
+    Defects: 1
+
+    defect  from   to  length  nearest  offset
+    crack    9.2  9.6     0.4  J1         -0.8
+
+    survey  from    to  length  cable
+    1 (A)    0.0  10.0    10.0   10.0
+
+    Damaged: 0.4 m
+    Clear: 9.6 m
+    Unseen: 10.0 to 20.0 (10.0 m)
+
+    """
+  expect_output("--log --tenths", run_file(lines.join("; ")), expected)
+}
+
+test "steady slip on a second way in doesn't double a crack" with scenarios {
+  lines = [
+    "pipe 40; wheel 10; joint J1 10; joint J2 20; joint J3 30",
+    "survey A; pulses 0; pulses 1320*250; at J1; pulses 1320*250; at J2; pulses 2310*225; at J1",
+    "pulses 1320*202 13; start crack; pulses 2013*22 20; end crack; at J2",
+  ]
+  expected = """
+    Distances are in metres from manhole A.
+    Defects that differ: 1 of 1
+
+    defect  logger     from      to  length
+    crack   old (A)  19.100  20.000   0.900
+    crack   new      19.000  20.000   1.000
+
+    Unseen: 20.000 to 40.000 (20.000 m)
+
+    """
+  expect_output("", run_file(lines.join("; ")), expected)
+}
+
+test "a little slack on a second way in doesn't take a crack's length" with scenarios {
+  lines = [
+    "pipe 40; wheel 10; joint J1 10; joint J2 20; joint J3 30",
+    "survey B; pulses 0; pulses 1320*250; at J3; pulses 1320*250; at J2; pulses 2310*250; at J3",
+    "pulses 1320*247 13; start crack; pulses 2013*2 20; end crack; pulses 1320*2 13; at J2",
+  ]
+  expected = """
+    Distances are in metres from manhole A.
+    Defects: 1
+
+    defect  from    to  length  nearest  offset
+    crack   20.1  20.2     0.1  J2         +0.1
+
+    survey  from    to  length  cable
+    1 (B)   30.0  40.0    10.0   10.0
+    1 (B)   20.0  30.0    10.0   10.0
+
+    Damaged: 0.1 m
+    Clear: 19.9 m
+    Unseen: 0.0 to 20.0 (20.0 m)
+
+    """
+  expect_output("--log --tenths", run_file(lines.join("; ")), expected)
+}
