@@ -1,11 +1,12 @@
 // What a crew relies on when a joint shows slip, whichever rule shares it out. Most of these tests
 // compare a drawn survey with one that's nearly the same.
 import ./placing { Placement }
+import ./run { Survey }
 import ./scripts { short_run }
+import ./track
 
-fn placed(lines: [Text]) -> Placement {
-  placing.place(short_run("survey A; {lines.join("; ")}").surveys[0], 1000, 1000)
-}
+fn survey_of(lines: [Text]) -> Survey { short_run("survey A; {lines.join("; ")}").surveys[0] }
+fn placed(lines: [Text]) -> Placement { placing.place(survey_of(lines), 1000, 1000) }
 
 type Place = Int where 0 <= it <= 700
 type Joint = Int where 1 <= it <= 3
@@ -38,4 +39,54 @@ test "a wheel that rocks, anywhere, adds nothing to the reach" (outings: [Outing
     rocked = placed(lines[..at] + [rocking] + lines[at..])
     if rocked.used_joints == steady.used_joints { expect rocked.reach <= steady.reach }
   }
+}
+
+// Turns the wheel, and starts a new defect after every ten steps.
+fn mark_along(edit lines: List<Text>, steps: Int) {
+  for _ in 0..steps.abs() / 10 { lines.extend(["{10 * steps.sign()}", "start d{lines.size}"]) }
+  lines.push("{steps % 10}")
+}
+
+// Where the joints put each mark, before any is moved to keep the order.
+fn corrected(lines: [Text]) -> List<Int> {
+  followed = track.follow(survey_of(lines), 1000, 1000)
+  followed.notes.map(note => followed.route.depth_of(note.reading))
+}
+
+type Tens = Int where 5 <= it <= 15
+
+test "slip is even over a trip back and in again, whatever an earlier trip counted" (
+  earlier: Slip,
+  tens: Tens,
+  slip: Slip,
+) {
+  // After J1 the camera backs up further, or doesn't, and goes in to a joint.
+  (back, joint) = each((10 * tens, 1), (10 * tens, 2), (0, 2))
+  forward = back + 200 * (joint - 1) + slip
+  var lines: List<Text> = ["200; at J1; 200; at J2; {earlier - 200}; at J1"]
+  mark_along(edit lines, -back)
+  mark_along(edit lines, forward)
+  for at, depth in corrected(lines + ["at J{joint}"]) {
+    steps = 10 * (at + 1)
+    counted = 200 - back + (steps - back).abs()
+    expect depth == counted + (-slip * steps).floor_div(back + forward)
+  }
+}
+
+test "a step more or less on an earlier trip hardly moves anything" (tens: Tens, slip: Slip) {
+  // The two trips have no joint between them, and turn at nearly the same places.
+  (further_back, further_in) = (each(-1, 0, 1), each(-1, 0, 1))
+  [level, uneven] = [(0, 0), (further_back, further_in)].map(((back, forward)) => {
+    var lines: List<Text> = ["200; at J1"]
+    steps = 10 * tens + 5
+    for move in [-steps - back, steps + back + forward, -steps - forward, steps + slip] {
+      mark_along(edit lines, move)
+    }
+
+    lines.push("at J1")
+    corrected(lines) + [Int(placed(lines).reach)]
+  }) else panic("there are two surveys")
+
+  // The step itself counts, as do the shares of going over it and back, and rounding.
+  for at, depth in level { expect (uneven[at] - depth).abs() <= 5 }
 }
