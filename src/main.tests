@@ -980,3 +980,55 @@ test "a little slack on a second way in doesn't take a crack's length" with scen
     """
   expect_output("--log --tenths", run_file(lines.join("; ")), expected)
 }
+
+test "passing a crack again on a slipping way out doesn't lengthen it" with scenarios {
+  lines = [
+    "pipe 40; wheel 10; joint J1 10; joint J2 20; joint J3 30",
+    "survey A; pulses 0; pulses 1320*250; at J1; pulses 1320*500; at J3; pulses 2310*112 23",
+    "start crack; pulses 1023*22 10; pulses 1320*22 13; pulses 1023*22 10; pulses 1320*22 13",
+    "pulses 1023*22 10; pulses 1320*22 13; pulses 1023*22 10; end crack; pulses 2310*315; at J1",
+  ]
+  expected = """
+    Distances are in metres from manhole A.
+    Defects: 1
+
+    defect    from      to  length  nearest  offset
+    crack   24.000  25.000   1.000  J3       -6.000
+
+    survey    from      to  length   cable
+    1 (A)    0.000  10.000  10.000  10.000
+    1 (A)   10.000  30.000  20.000  20.000
+
+    Damaged: 1.000 m
+    Clear: 29.000 m
+    Unseen: 30.000 to 40.000 (10.000 m)
+
+    """
+  expect_output("--log", run_file(lines.join("; ")), expected)
+}
+
+test "nor does a wheel that rocks inside it" with scenarios {
+  lines = [
+    "pipe 40; wheel 10; joint J1 10; joint J2 20; joint J3 30",
+    "survey B; pulses 0; pulses 1320*250; at J3; pulses 1320*500; at J1; pulses 2310*112 23",
+    "start crack; pulses 1023*12 10; pulses 20*5000; pulses 2310*10; end crack; pulses 2310*315",
+    "at J3",
+  ]
+  expected = """
+    Distances are in metres from manhole A.
+    Defects: 1
+
+    defect    from      to  length  nearest  offset
+    crack   15.000  16.000   1.000  J1       +5.000
+
+    survey    from      to  length   cable
+    1 (B)   30.000  40.000  10.000  10.000
+    1 (B)   10.000  30.000  20.000  20.000
+
+    Damaged: 1.000 m
+    Clear: 29.000 m
+    Unseen: 0.000 to 10.000 (10.000 m)
+
+    """
+  expect_output("--log", run_file(lines.join("; ")), expected)
+}
