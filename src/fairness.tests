@@ -90,3 +90,53 @@ test "a step more or less on an earlier trip hardly moves anything" (tens: Tens,
   // The step itself counts, as do the shares of going over it and back, and rounding.
   for at, depth in level { expect (uneven[at] - depth).abs() <= 5 }
 }
+
+// The depths of a defect's start and end, if the camera goes to each of the places in between. They
+// and `length` are in steps from the start.
+fn marked(before: [Text], places: [Int], length: Int, after: [Text]) -> (Int, Int, List<Text>) {
+  var lines = before + ["start d"], last = 0
+  for place in places + [length] {
+    lines.push("{place - last}")
+    last = place
+  }
+
+  placement = placed(lines + ["end d"] + after)
+  (placement.marks[0].pin.depth, placement.marks[1].pin.depth, placement.used_joints)
+}
+
+type Tenths = Int where 0 <= it <= 10
+
+test "going back over a defect, anywhere, adds nothing to its length" (
+  outings: [Outing; 3],
+  passes: List<Tenths>,
+) {
+  lines = drive(outings)
+  for at, line in lines {
+    length = line.to_int() else continue
+    (before, after) = (lines[..at], lines[at + 1..])
+    (start, end, joints) = marked(before, [], length, after)
+    places = [length, 0] + passes.map(tenths => length * tenths / 10)
+    (new_start, new_end, new_joints) = marked(before, places, length, after)
+    if new_joints == joints { expect (new_end - new_start).abs() <= (end - start).abs() }
+  }
+}
+
+type Overshoot = Int where -50 <= it <= 50
+
+test "nor does it move one on a slipping trip, even if the camera overshoots" (
+  slip: Slip,
+  passes: List<Overshoot>,
+) {
+  // Each has the way to the defect, and then the steps from its start to the next joint.
+  (before, rest, joint) = each(
+    ("400; -200", -200, "J1"),                   // On a way out.
+    ("400; -380", -20, "J1"),                    // At its end, so a pass may go behind the joint.
+    ("200; at J2; -200; at J1; 20", 180, "J2"),  // On a second way in, just after the joint.
+    ("400; at J3; -400; 200", 200, "J3"),        // On the way in again, after backing up.
+  )
+  length = each(-20, 20)
+  lines: List<Text> = ["200; at J1; {before}"]
+  after: List<Text> = ["{rest - length + slip}; at {joint}"]
+  expect marked(lines, passes.map(place => Int(place)), length, after)
+    == marked(lines, [], length, after)
+}
