@@ -20,8 +20,9 @@ The owner has settled these:
 
 ## Rules that must always hold
 
-1. Backing up and passing a defect again never adds to its length. A joint that's met after backing
-   up may still correct it, and so may a retry of a pass that isn't whole.
+1. With the same joints used, going back over a defect between its start and its end never adds to its
+   length, with or without slip. A joint that's met after backing up may still correct it, and so may
+   a retry of a pass that isn't whole.
 2. Corrections never change the order of observations along the pipe, also between a repeated defect
    and the others that the repeating survey marked.
 3. Any stretch that the camera didn't reach is reported as unseen, with exact start and end
@@ -44,6 +45,8 @@ The owner has settled these:
 14. `--tenths` never changes which rows are printed, their order or their notes.
 15. No printed distance is more than 5 cm from the exact one.
 16. Without `--tenths`, every distance is printed exactly, with three decimals.
+17. With the same joints used, a wheel that rocks back a step and forward again never turns more than
+    one step of unseen pipe into seen pipe.
 
 ## Other rules that a user would notice
 
@@ -51,11 +54,25 @@ The owner has settled these:
   millimetre counts, and whether a defect was ended doesn't.
 - The comparison lists defects in the order that the run first names them.
 - A sample in which both channels changed counts as no step.
-- When a joint is met again at another count, the gap is slip. It's spread over the way out: the
-  steps since the camera last left its deepest point after the last joint. If those are too few, it takes
-  as many earlier retraced steps as it needs. If this joint is then deeper than the last one, it takes
-  at least all those since the survey's most cable was out, or since the last joint if that's later.
-  What was marked has no say in this.
+- When a joint is met again at another count, the gap is slip. It's spread evenly over one **trip**: back
+  from where that starts to its lowest count, and then in to the joint. A point's share goes by its
+  count, so going over the same cable again takes no more. What was marked has no say in this.
+- The **way out** is the most cable that was out since the last joint, less the count at this one. The
+  trip starts at the first of these that applies:
+  - the last time that the most cable was out, if the way out is at least as long as the slip, and
+    longer than any overshoot behind this joint
+  - the last joint, if this one is deeper
+  - the first reversal from the most cable so far that's at least a third as long as the slip, if the way
+    out is less than twice the slip
+  - the last time that the most cable was out.
+- Going behind the shallower end of a way out or a second way in, by less than its length, is an
+  overshoot, and has the same share as that end. But backing straight on from the last joint, by more
+  than a step, is part of the trip.
+- Coming in from a turn that fell short of the trip's lowest count counts as the way back for as far as
+  it fell short, and as the way in after that.
+- For the reach, a point on a trip has all of any slack taken off, and none of any lost steps added. So
+  do the points before it, since the last joint, if the way out is too short for the slip and the trip
+  starts on cable that had been out before that joint.
 - A joint is left out, with a warning, if its count and distance put it on different sides of one
   that was met earlier, or if it's met again with a gap larger than all the steps retraced since the
   last joint. The earlier meeting is believed.

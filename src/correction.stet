@@ -1,30 +1,32 @@
 // Corrects one survey's readings by the joints that the camera met.
 //
 // The first meeting with a joint anchors the scale. A later meeting should have the same count, and
-// any gap is slip from a reversal. That's spread over the steps that were most recently retraced,
-// so that a slack cable on the way out of the pipe doesn't move what was logged on the way in.
+// any gap is slip from a reversal. trip.stet spreads that over the trip that led to the joint.
 //
 // It's told only of the joints, so marking one defect can't change how another is corrected.
 import ./decoder { Step }
-import ./pipe { Distance, Wheel }
-import ./reading { Reading, Retraced }
+import ./pipe { Count, Distance, Wheel }
+import ./reading { Reading }
 import ./scale { Anchor, Scale, TrueCount }
+import ./trip { Trip, Turns }
 
-// `gap` steps went uncounted while the steps retraced rose from `from` to `to`, and `earlier` steps
-// before that. A gap larger than the steps retraced would turn some of those steps around.
-data Slip { from: Retraced, to: Retraced, gap: Int, earlier: Int }
-  where from < to and from - to <= gap <= to - from and -from <= earlier <= from
+// `gap` steps went uncounted on the trip to a joint, and `earlier` steps before that. The slip may
+// really have been anywhere in the travel between `from` and `to`.
+data Slip { trip: Trip, from: Int, to: Int, gap: Count, earlier: Count }
+  where from <= trip.start.travel() <= to and Count.of(earlier + gap) is not none
 
 pub type Correction {
   pub readonly scale: Scale,
   slips: List<Slip> = [],
-  // The steps retraced at the last joint. No more slip is put before that.
-  pub readonly settled: Retraced = 0,
+  total: Count = 0,  // All the gaps together.
+  // The reading at the last joint. No more slip is put before that.
+  pub readonly settled: Reading = Reading {},
   last_depth: Distance = 0,  // That joint's.
 }
-  claim every slip in @slips { slip.to <= @settled }
+  claim every slip in @slips { slip.to <= @settled.travel() }
+  claim @total == if @slips.last() is some(slip) { slip.earlier + slip.gap } else { 0 }
   claim every later in 0..@slips.size {
-    every earlier in 0..later { @slips[earlier].to <= @slips[later].from }
+    every earlier in 0..later { @slips[earlier].to < @slips[later].to }
   }
 
 pub fn Correction.new(wheel: Wheel) -> Correction {
@@ -35,50 +37,62 @@ pub fn Correction.new(wheel: Wheel) -> Correction {
 
 // Whether the reading is at a joint of that depth, and no later slip can move it from there.
 pub spec fn Correction.is_fixed(self, reading: Reading, depth: Int) -> Bool {
-  reading.retraced <= @settled and any anchor in @scale.anchors {
-    anchor.depth == depth and anchor.count == reading.count + @slip_at(reading.retraced)
+  reading.travel() <= @settled.travel() and any anchor in @scale.anchors {
+    anchor.depth == depth and anchor.count == reading.count + @slip_at(reading)
   }
 }
 
 // Whether no joint has been met again at another count.
 pub spec fn Correction.has_no_slip(self) -> Bool { @slips.is_empty() }
 
+pub spec fn Correction.has_trip_from(self, turn: Reading) -> Bool {
+  any slip in @slips { slip.trip.start == turn }
+}
+
 // A joint's first meeting has to be in order with the others. A later one may show as much slip as
 // there were steps retraced since the last joint. The likelier cause of more than that is that the
 // crew named the wrong joint.
 pub spec fn Correction.fits(self, reading: Reading, depth: Int) -> Bool {
-  count = reading.count + @slip_at(reading.retraced)
+  count = reading.count + @total
   is_first_and_in_order = every anchor in @scale.anchors {
     (anchor.count < count and anchor.depth < depth)
       or (anchor.count > count and anchor.depth > depth)
   }
 
   is_first_and_in_order or any anchor in @scale.anchors {
-    anchor.depth == depth and (anchor.count - count).abs() <= reading.retraced - @settled
+    anchor.depth == depth and (anchor.count - count).abs() <= reading.retraced - @settled.retraced
   }
 }
 
-// Takes the reading to be at a joint. Returns false, and changes nothing, if it can't be. `turn` is
-// the steps that had been retraced when the camera began its way out to this joint.
-pub fn Correction.use_joint(edit self, reading: Reading, depth: Distance, turn: Retraced) -> Bool {
-  require @settled <= turn <= reading.retraced
+// Takes the reading to be at a joint. Returns false, and changes nothing, if it can't be.
+pub fn Correction.use_joint(edit self, reading: Reading, depth: Distance, turns: Turns) -> Bool {
+  require reading.highest >= @settled.highest, reading.retraced >= @settled.retraced
+  proved require every turn: Reading {
+    if turns.has(turn) { turn.travel() >= @settled.travel() }
+  }
+
   claim result == (old self).fits(reading, depth)
   claim if result {
-    @is_fixed(reading, depth) and @settled == reading.retraced
+    @is_fixed(reading, depth) and @settled == reading
   } else {
     identical(self, old self)
   }
 
   // What the camera did before the last joint keeps its slip, and every joint keeps its place.
-  claim every retraced in 0..=old @settled { @slip_at(retraced) == (old self).slip_at(retraced) }
+  claim @agrees_until(old self, old @settled.travel())
   claim every anchor in old @scale.anchors { @scale.anchors.has(anchor) }
 
-  // Slip that the way out is long enough for moves nothing that came before the turn.
+  // Slip that a straight way out is long enough for moves nothing that came before it.
   claim every anchor in old @scale.anchors {
-    gap = anchor.count - reading.count - (old self).slip_at(reading.retraced)
-    if anchor.depth == depth and gap.abs() <= reading.retraced - turn {
-      every retraced in 0..=turn { @slip_at(retraced) == (old self).slip_at(retraced) }
+    gap = anchor.count - reading.count - old @total
+    is_straight = turns.top.travel() < reading.travel() and turns.lowest == reading.count
+    if anchor.depth == depth and is_straight and gap.abs() <= turns.top.count - reading.count {
+      @agrees_until(old self, turns.top.travel())
     }
+  }
+
+  claim every turn: Reading {
+    if @has_trip_from(turn) { turns.has(turn) or (old self).has_trip_from(turn) }
   }
 
   // Backing up is never taken for slip unless a joint shows some.
@@ -88,16 +102,22 @@ pub fn Correction.use_joint(edit self, reading: Reading, depth: Distance, turn: 
     }
   }
 
-  count = @true_count(reading)
+  count = reading.count + @total
   is_used = match @scale.count_at_anchor(depth) {
-    some(first_count) => @spread_slip(reading, depth, first_count - count, turn)
+    some(first_count) => @spread_slip(reading, depth, first_count - count, turns)
     none => @scale.add(Anchor { count, depth })
   }
 
   if not is_used { return false }
-  @settled = reading.retraced
+  @settled = reading
   @last_depth = depth
   true
+}
+
+spec fn Correction.agrees_until(self, other: Correction, travel: Int) -> Bool {
+  every reading: Reading {
+    if reading.travel() <= travel { @slip_at(reading) == other.slip_at(reading) }
+  }
 }
 
 fn Correction.spread_slip(
@@ -105,50 +125,34 @@ fn Correction.spread_slip(
   reading: Reading,
   depth: Distance,
   gap: Int,
-  turn: Retraced,
+  turns: Turns,
 ) -> Bool {
-  require turn >= @settled
+  proved require reading.highest >= @settled.highest
 
   if gap == 0 { return true }
-  if gap.abs() > reading.retraced - @settled { return false }
+  if gap.abs() > reading.retraced - @settled.retraced { return false }
 
-  // The way out takes all that it can, since a share would stretch a defect on the way in. But if
-  // it's too short, and the camera has gone on to a deeper joint, it's the way in that slipped.
-  latest = reading.retraced - gap.abs()
-  is_on_way_in = turn > latest and depth > @last_depth
-  from = min(if is_on_way_in { max(reading.retraced_at_deepest, @settled) } else { turn }, latest)
-  @slips.push(Slip { from, to: reading.retraced, gap, earlier: @slip_at(@settled) })
-  @settled = reading.retraced
+  trip = turns.trip_to(reading.count, gap.abs(), depth > @last_depth)
+  from = turns.doubted_from(trip, gap.abs())
+  @slips.push(Slip { trip, from, to: reading.travel(), gap, earlier: @total })
+  @total += gap
+  @settled = reading
   true
 }
 
-// Returns the start of the first slip that wasn't over by the time that so many steps were
-// retraced.
-pub fn Correction.next_slip_start(self, retraced: Retraced) -> Retraced? {
-  claim if @has_no_slip() { result is none }
-
-  @slips.get(@slips.partition_point(slip => slip.to <= retraced))?.from
+// Returns the first slip that a joint showed at or after the reading.
+fn Correction.next_slip(self, reading: Reading) -> read Slip? {
+  @slips.get(@slips.partition_point(slip => slip.to < reading.travel()))
 }
 
-// Returns the steps that had gone uncounted by the time that so many were retraced.
-fn Correction.slip_at(self, retraced: Retraced) -> Int {
+// Returns the steps that are taken to have gone uncounted by the time of the reading.
+fn Correction.slip_at(self, reading: Reading) -> Int {
   claim never panics
 
-  begun = @slips.partition_point(slip => slip.from < retraced)
-  if begun == 0 { 0 } else { @slips[begun - 1].total_at(retraced) }
-}
-
-fn Slip.total_at(self, retraced: Retraced) -> Int {
-  require @from <= retraced
-
-  if retraced >= @to { return @earlier + @gap }
-  share = @gap.mul_div(retraced - @from, @to - @from, :floor)
-  @earlier + (share else panic("a share of the gap is no larger than the gap"))
-}
-
-// The reading's count, with the slip of reversals taken out.
-fn Correction.true_count(self, reading: Reading) -> TrueCount {
-  reading.count + @slip_at(reading.retraced)
+  slip = @next_slip(reading) else return @total
+  if reading.travel() == slip.to { return slip.earlier + slip.gap }
+  if reading.travel() <= slip.trip.start.travel() { return slip.earlier }
+  slip.earlier + slip.trip.share(slip.gap, reading)
 }
 
 // Rounds down. The result is outside the pipe if the count is.
@@ -160,11 +164,50 @@ pub fn Correction.depth_of(self, reading: Reading) -> Int {
 
   claim if @has_no_slip() { result == @scale.depth_at(reading.count) }
 
-  @scale.depth_at(@true_count(reading))
+  @scale.depth_at(reading.count + @slip_at(reading))
 }
 
-// Whether the camera was at least that deep, once corrected, at some moment while it took the
-// steps.
+// Returns how far the camera surely went after `first`, in a leg whose most cable since then was
+// out at `deepest`. That may be slack, which mustn't take back how far it had gone before its trip.
+pub fn Correction.furthest_after(self, first: Reading, deepest: Reading) -> Int {
+  claim result == 0
+    or result == @least_depth_of(deepest)
+    or any turn: Reading { @has_trip_from(turn) and result == @least_depth_of(turn) }
+
+  claim if deepest.count > first.count { result >= @least_depth_of(deepest) }
+
+  if deepest.count <= first.count { return 0 }
+  if @next_slip(deepest)?.trip.start is some(turn) and first.travel() < turn.travel() {
+    return max(@least_depth_of(turn), @least_depth_of(deepest))
+  }
+
+  @least_depth_of(deepest)
+}
+
+// How deep the camera was at least, wherever on its trip the cable slipped.
+pub fn Correction.least_depth_of(self, reading: Reading) -> Int {
+  // The exception is slack with no way back, which is only taken off at the joint itself.
+  claim result <= @depth_of(reading) or any slip in @slips {
+    slip.trip.start.travel() == reading.travel() and slip.to == reading.travel()
+  }
+
+  uncounted = match @next_slip(reading) {
+    some(slip) if reading.travel() > slip.from => slip.earlier + min(slip.gap, 0)
+    some(slip) => slip.earlier
+    none => @total
+  }
+
+  @scale.depth_at(reading.count + uncounted)
+}
+
+// Whether the camera was at least that deep, wherever on a trip the cable slipped, at some moment
+// while it took the steps.
 pub spec fn Correction.has_reached(self, steps: [Step], depth: Int) -> Bool {
-  any reading: Reading { reading.is_during(steps) and depth <= @depth_of(reading) }
+  any reading: Reading {
+    is_at_joint = any anchor in @scale.anchors {
+      depth <= anchor.depth and @is_fixed(reading, anchor.depth)
+    }
+
+    reading.is_during(steps) and (is_at_joint or depth <= @least_depth_of(reading))
+  }
 }

@@ -63,6 +63,7 @@ test "slip is even over a trip back and in again, whatever an earlier trip count
   // After J1 the camera backs up further, or doesn't, and goes in to a joint.
   (back, joint) = each((10 * tens, 1), (10 * tens, 2), (0, 2))
   forward = back + 200 * (joint - 1) + slip
+  if 2 * forward < back { return }  // That would be a way out, with an overshoot.
   var lines: List<Text> = ["200; at J1; 200; at J2; {earlier - 200}; at J1"]
   mark_along(edit lines, -back)
   mark_along(edit lines, forward)
@@ -75,10 +76,11 @@ test "slip is even over a trip back and in again, whatever an earlier trip count
 
 test "a step more or less on an earlier trip hardly moves anything" (tens: Tens, slip: Slip) {
   // The two trips have no joint between them, and turn at nearly the same places.
+  steps = 10 * tens + 5
+  if 2 * (steps + slip) <= steps + 2 { return }  // The second may be a way out, with an overshoot.
   (further_back, further_in) = (each(-1, 0, 1), each(-1, 0, 1))
   [level, uneven] = [(0, 0), (further_back, further_in)].map(((back, forward)) => {
     var lines: List<Text> = ["200; at J1"]
-    steps = 10 * tens + 5
     for move in [-steps - back, steps + back + forward, -steps - forward, steps + slip] {
       mark_along(edit lines, move)
     }

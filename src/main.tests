@@ -254,11 +254,6 @@ test "roots that B saw after a repeated crack stay after it" with scenarios {
   expect_report(surveys, expected)
 }
 
-// The camera goes to 10 m, back to 7, on to 9.9, and meets the joint at 4.7 on its way out.
-fn slipping_return(at_second_turn: Str) -> Text {
-  "joint J 5; survey A; +500; at J; +500; -300; +290; {at_second_turn}; -520; at J"
-}
-
 test "slip on the way out doesn't move the start of the unseen pipe" with scenarios {
   expected = """
     Distances are in metres from manhole A.
@@ -266,7 +261,9 @@ test "slip on the way out doesn't move the start of the unseen pipe" with scenar
     Unseen: 10.000 to 20.000 (10.000 m)
 
     """
-  expect_report([slipping_return("")], expected)
+
+  // The camera goes to 10 m, back to 7, on to 9.9, and meets the joint at 4.7 on its way out.
+  expect_report(["joint J 5; survey A; +500; at J; +500; -300; +290; -520; at J"], expected)
 }
 
 test "nor does a mark that the slip would put beyond it" with scenarios {
@@ -283,7 +280,8 @@ test "nor does a mark that the slip would put beyond it" with scenarios {
     Warning: line 11: hole was only partly corrected, or it would be further in than the camera went
 
     """
-  expect_report([slipping_return("start hole; end hole")], expected)
+  script = "joint J 8; survey A; +800; at J; +200; -500; +490; start hole; end hole; -220; at J"
+  expect_report([script], expected)
 }
 
 test "slack cable adds nothing to the reach" with scenarios {

@@ -1,6 +1,5 @@
 // Gives each of a survey's marks a depth, corrected by the joints that the camera met.
 import ./order { Pin }
-import ./peaks { Peaks }
 import ./pipe { Distance, Manhole, Wheel }
 import ./run { DefectId, Edge, Run, Survey }
 import ./route
@@ -66,13 +65,9 @@ pub fn place_all(run: Run) -> List<Placement> {
 pub fn place(survey: Survey, pipe_length: Distance, wheel: Wheel) -> Placement {
   claim result.entry == survey.entry and result.reach <= pipe_length
 
-  // With or without slip, the reach is never further than some corrected point that the camera was
-  // at. The pulses may be decoded twice, and that point is among the steps of one time or the
-  // other.
+  // The reach is never further than some point that the camera was at, wherever the cable slipped.
   claim last track.follow returned followed
-    and last peaks.find returned found
-    and (followed.route.correction.has_reached(followed.route.taken, result.reach)
-      or followed.route.correction.has_reached(found.taken, result.reach))
+    and followed.route.correction.has_reached(followed.route.taken, result.reach)
 
   // The used joints and the sections are those of the route that placed the marks.
   claim last track.follow returned followed
@@ -90,27 +85,18 @@ pub fn place(survey: Survey, pipe_length: Distance, wheel: Wheel) -> Placement {
     track.is_first_mark(survey.events, mark.line, mark.defect, mark.edge)
   }
 
-  followed = track.follow(survey, pipe_length, wheel)
-  before_slips = peaks.find(survey, followed.route.correction, pipe_length)
-  place_notes(followed, before_slips, survey.entry, pipe_length)
+  place_notes(track.follow(survey, pipe_length, wheel), survey.entry, pipe_length)
 }
 
-fn place_notes(
-  followed: Track,
-  before_slips: Peaks,
-  entry: Manhole,
-  pipe_length: Distance,
-) -> Placement {
-  proved require before_slips.furthest() <= pipe_length
-  proved require if followed.route.correction.has_no_slip() { before_slips.furthest() == 0 }
+fn place_notes(followed: Track, entry: Manhole, pipe_length: Distance) -> Placement {
   claim result.entry == entry and result.reach <= pipe_length
-  claim result.reach == max(followed.route.reaches(pipe_length)[0], before_slips.furthest())
+  claim result.reach == followed.route.reaches(pipe_length)[0]
   claim result.marks.size == followed.notes.size
   claim every at, note in followed.notes { is_made_from(result.marks[at], note) }
 
   // Unless a joint shows slip, the reach is just where the most cable was out.
   claim if followed.route.correction.has_no_slip() {
-    deepest = followed.route.correction.scale.depth_at(followed.route.highest_count)
+    deepest = followed.route.correction.scale.depth_at(followed.route.now.highest)
     result.reach == deepest.clamp(0, pipe_length)
   }
 
@@ -134,7 +120,7 @@ fn place_notes(
     Warning { line: joint.line, doubt: :joint_not_used(joint.name) }
   })
 
-  var marks = propose_marks(followed, reaches, before_slips, pipe_length, edit warnings)
+  var marks = propose_marks(followed, reaches, pipe_length, edit warnings)
   prove if followed.route.correction.has_no_slip() {
     are_in_order(marks) and every mark in marks {
       mark.pin.depth
@@ -149,7 +135,7 @@ fn place_notes(
   warnings.sort_by(warning => warning.line)
   Placement {
     entry,
-    reach: max(reaches[0], before_slips.furthest()),
+    reach: reaches[0],
     marks,
     used_joints: followed.used_joints,
     sections: sections.measure(followed.route.correction.scale),
@@ -166,7 +152,6 @@ spec fn is_made_from(mark: Mark, note: Note) -> Bool {
 fn propose_marks(
   followed: Track,
   reaches: [Distance],
-  before_slips: Peaks,
   pipe_length: Distance,
   edit warnings: List<Warning>,
 ) -> List<Mark> {
@@ -174,7 +159,7 @@ fn propose_marks(
   claim result.size == followed.notes.size
   claim every at, mark in result {
     corrected = followed.route.depth_of(followed.notes[at].reading)
-    reach = max(reaches[0], before_slips.furthest())
+    reach = reaches[0]
     is_made_from(mark, followed.notes[at])
       and not mark.is_held
       and mark.pin.depth == corrected.clamp(0, reach)
@@ -182,7 +167,7 @@ fn propose_marks(
       and (mark.pin.depth == corrected or any warning in warnings { warning.line == mark.line })
   }
 
-  reach = max(reaches[0], before_slips.furthest())
+  reach = reaches[0]
   deepest_in_leg = followed.deepest_after_each()
   var marks = List<Mark>()
   for at, note in followed.notes {
@@ -200,7 +185,8 @@ fn propose_marks(
     }
 
     furthest = max(followed.route.depth_of(deepest_in_leg[at]), reaches[note.leg + 1])
-    deepest_after = max(furthest, before_slips.furthest_after(note.line)).clamp(pin.depth, reach)
+    before_slip = followed.route.correction.furthest_after(note.reading, deepest_in_leg[at])
+    deepest_after = max(furthest, before_slip).clamp(pin.depth, reach)
     marks.push(Mark { line: note.line, defect: note.defect, edge: note.edge, pin, deepest_after })
   }
 

@@ -82,12 +82,27 @@ test "marking one defect doesn't change which steps a joint blames for slip" {
   expect depths_of(script).last() == 250
 }
 
-test "slip that the way out is too short for goes back no further than needed" {
-  // The joint shows 60 steps of slip. The way out has only 20, and the last reversal has the rest.
+test "slip that the way out is too short for is spread over the trip back and in again" {
+  // The joint shows 60 steps of slip. The way out has only 20, and the trip is 40 back and 50 in.
   other = each("", "start b")
   script = "survey A; +200; at J1; +50; -40; start a; +40; {other}; -30; +60; -20; at J1"
-  expect depths_of(script)[0] == 210
-  expect placed(script).reach == 250  // The first turn. The one at 280 takes 40 of the slip.
+  expect depths_of(script)[0] == 183
+  expect placed(script).reach == 250  // The first turn. The one at 280 takes all the slip.
+}
+
+test "a second look on the way in doesn't start that trip" {
+  script = "survey A; +200; at J1; +50; start a; +20; -20; +20; end a; +230; -290; +291; -20; at J1"
+  expect depths_of(script) == [250, 270]
+  expect placed(script).reach == 500
+}
+
+test "several runs at a blockage get no further than one" {
+  back = each("-44", "-45", "-50", "-51")
+  expect placed("survey A; +200; at J1; -45; +50; {back}; +55; at J1").reach == 200
+}
+
+test "slack that's wound in and paid out again at a joint adds nothing to the reach" {
+  expect placed("survey A; +200; at J1; -30; at J1; +30; at J1").reach == 200
 }
 
 test "neither a mark nor a joint that's left out changes the reach" {
@@ -100,7 +115,7 @@ test "neither a mark nor a joint that's left out changes the reach" {
 test "a defect that isn't ended stops at the same place whatever is marked after it" {
   other = each("", "start b")
   script = "survey A; +200; at J1; +200; -100; +50; start a; +20; -40; +39; {other}; -199; at J1"
-  expect placed(script).marks[0].deepest_after == 381
+  expect placed(script).marks[0].deepest_after == 373
 }
 
 test "more cable after a joint showed slip needn't be further in" {
@@ -110,7 +125,7 @@ test "more cable after a joint showed slip needn't be further in" {
 }
 
 test "a mark that slip puts past a manhole that wasn't reached stops at the reach" {
-  placement = placed("survey A; +600; at J3; +395; -300; +299; start a; -494; at J3")
+  placement = placed("survey A; +600; at J3; +395; -900; +899; start a; -414; at J3")
   expect placement.marks[0].pin.depth == 995
   expect placement.warnings == [Warning { line: 12, doubt: :beyond_reach(0) }]
 }
@@ -148,9 +163,14 @@ test "slack cable after a reversal doesn't take back the way in" {
   expect placement.warnings == []
 }
 
-test "nor does it shorten a defect that was started after the deepest turn" {
-  placement = placed("survey A; +200; at J1; +300; -150; start a; +50; -190; +291; -20; at J1")
-  expect (placement.marks[0].pin.depth, placement.marks[0].deepest_after) == (350, 400)
+test "nor does it shorten a defect that was started on a second look before the turn" {
+  placement = placed("survey A; +200; at J1; +300; -50; start a; +50; -290; +291; -20; at J1")
+  expect (placement.marks[0].pin.depth, placement.marks[0].deepest_after) == (450, 500)
+}
+
+test "one that was started after the turn takes its share" {
+  expect depths_of("survey A; +200; at J1; +300; -150; start a; +50; -190; +291; -20; at J1")
+    == [274]
 }
 
 test "the turn before the slack counts even inside one word of pulses" {

@@ -8,15 +8,18 @@ pub type Retraced = Count where it >= 0
 pub data Reading {
   count: Count = 0,
   retraced: Retraced = 0,
-  retraced_at_deepest: Retraced = 0,  // As it was when the count was last at its highest.
+  highest: Count = 0,  // The survey's highest count so far.
+  lowest: Count = 0,   // The lowest count since the camera last left the deepest point of its leg.
 }
 
-// `highest_count` is the survey's so far.
-pub fn Reading.take_step(edit self, step: Step, edit highest_count: Count) {
+// This leaves `lowest` to the caller, who knows the leg.
+pub fn Reading.take_step(edit self, step: Step) {
   @count += step
-  if @count > highest_count { highest_count = @count } else { @retraced += step.abs() }
-  if @count == highest_count { @retraced_at_deepest = @retraced }
+  if @count > @highest { @highest = @count } else { @retraced += step.abs() }
 }
+
+// All the steps so far, either way. It tells which of two readings came first.
+pub fn Reading.travel(self) -> Int { @highest + @retraced }
 
 // Returns the one with more cable out, or the earlier if they tie.
 pub fn deeper(earlier: Reading, later: Reading) -> Reading {
@@ -39,7 +42,8 @@ pub spec fn tally_of(steps: [Step]) -> Tally {
 }
 
 pub spec fn Reading.is_after(self, steps: [Step]) -> Bool {
-  @count == tally_of(steps).count and @retraced == tally_of(steps).retraced
+  tally = tally_of(steps)
+  @count == tally.count and @highest == tally.highest_count and @retraced == tally.retraced
 }
 
 // Whether the wheel showed this reading at some moment while it took the steps.

@@ -3,8 +3,9 @@
 import ./correction { Correction }
 import ./decoder { Step }
 import ./pipe { Count, Distance, Wheel }
-import ./reading { Reading, Retraced, deeper }
+import ./reading { Reading, deeper }
 import ./scale
+import ./trip { Turns }
 
 // The camera's travel from the manhole, or from a joint that was used, to the next one that was.
 // Counts can be compared within a leg, but a joint may show slip between one leg and another.
@@ -13,19 +14,29 @@ pub data Leg { start: Reading, start_depth: Distance, deepest: Reading }
 pub type Route {
   pub readonly now: Reading = Reading {},
   pub readonly legs: List<Leg> = [Leg { start: Reading {}, start_depth: 0, deepest: Reading {} }],
-  pub readonly highest_count: Count = 0,
   pub readonly correction: Correction,
   pub readonly taken: ProofOnly<List<Step>> = proof_only([]),  // Every step so far.
-  turn: Retraced = 0,  // The steps retraced when the count was last at its highest in this leg.
+  turns: Turns = Turns.new(Reading {}),                        // In this leg.
 }
-  claim @legs.size >= 1 and @correction.settled <= @turn <= @now.retraced
+  claim @legs.size >= 1
   claim every leg in @legs { @correction.is_fixed(leg.start, leg.start_depth) }
   claim @now.count <= @legs[@legs.size - 1].deepest.count
-  claim every leg in @legs { leg.start.count <= leg.deepest.count <= @highest_count }
-  claim any leg in @legs { leg.deepest.count == @highest_count }
-  claim @now.is_after(@taken) and @highest_count == reading.tally_of(@taken).highest_count
+  claim every leg in @legs { leg.start.count <= leg.deepest.count <= @now.highest }
+  claim any leg in @legs { leg.deepest.count == @now.highest }
+  claim @now.is_after(@taken)
   claim every leg in @legs {
     leg.start.is_during(@taken) and leg.deepest.is_during(@taken)
+  }
+
+  claim @correction.settled.travel() <= @now.travel()
+  claim every turn: Reading {
+    if @turns.has(turn) {
+      turn.is_during(@taken) and turn.travel() >= @correction.settled.travel()
+    }
+  }
+
+  claim every turn: Reading {
+    if @correction.has_trip_from(turn) { turn.is_during(@taken) }
   }
 
 pub fn Route.new(wheel: Wheel) -> Route { Route { correction: Correction.new(wheel) } }
@@ -43,7 +54,7 @@ pub fn Route.advance(edit self, steps: [Step]) -> Reading {
   claim every done in 0..=steps.size { old @now.count + steps[..done].sum() <= result.count }
   claim any done in 0..=steps.size { old @now.count + steps[..done].sum() == result.count }
   claim result.count >= old @now.count
-  claim @highest_count == max(old @highest_count, result.count)
+  claim @now.highest == max(old @now.highest, result.count)
   claim @legs.size == (old @legs).size
   claim every at, leg in old @legs {
     is_deeper = at == @legs.size - 1 and result.count > leg.deepest.count
@@ -51,20 +62,26 @@ pub fn Route.advance(edit self, steps: [Step]) -> Reading {
   }
 
   edit leg = @legs[@legs.size - 1]
-  var now = @now, deepest = @now, highest_count: Count = @highest_count, turn = @turn
+  var now = @now, deepest = @now
+  var turns = replace(edit @turns, Turns.new(now))  // The loop is faster with a local.
   for at, step in steps {
     invariant now.is_after(old @taken + steps[..at]) and deepest.is_during(old @taken + steps[..at])
-    invariant highest_count == reading.tally_of(old @taken + steps[..at]).highest_count
+    invariant now.travel() >= @correction.settled.travel()
+    invariant every turn: Reading {
+      if turns.has(turn) {
+        turn.is_during(old @taken + steps[..at]) and turn.travel() >= @correction.settled.travel()
+      }
+    }
 
-    now.take_step(step, edit highest_count)
+    now.take_step(step)
+    turns.add(now)
+    now.lowest = turns.lowest
     deepest = deeper(deepest, now)
-    if now.count >= max(deepest.count, leg.deepest.count) { turn = now.retraced }
   }
 
   leg.deepest = deeper(leg.deepest, deepest)
   @now = now
-  @highest_count = highest_count
-  @turn = turn
+  @turns = turns
   proof reading.more_steps_lose_no_reading(@taken, steps)
   @taken = proof_only(@taken + steps)
   deepest
@@ -72,7 +89,7 @@ pub fn Route.advance(edit self, steps: [Step]) -> Reading {
 
 // Takes the camera to be at a joint. Returns false, and changes nothing, if it can't be.
 pub fn Route.meet_joint(edit self, depth: Distance) -> Bool {
-  claim @now == old @now and @highest_count == old @highest_count
+  claim @now == old @now
   claim result == (old @correction).fits(@now, depth)
   claim if result {
     @legs == old @legs + [Leg { start: @now, start_depth: depth, deepest: @now }]
@@ -80,8 +97,8 @@ pub fn Route.meet_joint(edit self, depth: Distance) -> Bool {
     identical(self, old self)
   }
 
-  if not @correction.use_joint(@now, depth, @turn) { return false }
-  @turn = @now.retraced
+  if not @correction.use_joint(@now, depth, @turns) { return false }
+  @turns = Turns.new(@now)
   @legs.push(Leg { start: @now, start_depth: depth, deepest: @now })
   true
 }
@@ -99,11 +116,12 @@ pub fn Route.depth_of(self, reading: Reading) -> Int {
 }
 
 // For each leg, returns the furthest that the camera went from its start on, and then 0 for the end
-// of the survey. The survey's reach is the first, unless peaks.stet finds a point beyond that.
+// of the survey. The survey's reach is the first.
 //
-// A leg is taken to be deepest where the most cable was out. Its share of some slip may put another
-// moment deeper, but that's a guess, and no reason to say that the pipe was seen. The camera can't
-// leave the pipe, so any cable beyond its length is slack.
+// A leg is taken to be deepest where the most cable was out, less any that was slack, or else where
+// its slip began. A share of the slip may put some moment deeper, but that's a guess, and no reason
+// to say that the pipe was seen. The camera can't leave the pipe, so any cable beyond its length is
+// slack.
 pub fn Route.reaches(self, pipe_length: Distance) -> List<Distance> {
   claim result.size == @legs.size + 1
   claim every from, reach in result { @is_reach(from, pipe_length, reach) }
@@ -111,7 +129,7 @@ pub fn Route.reaches(self, pipe_length: Distance) -> List<Distance> {
 
   var reaches = List<Distance>.filled(@legs.size + 1, 0)
   for at, leg in reverse @legs {
-    furthest = max(@depth_of(leg.deepest), leg.start_depth)
+    furthest = max(@correction.furthest_after(leg.start, leg.deepest), leg.start_depth)
     reaches[at] = max(reaches[at + 1], min(furthest, pipe_length))
   }
 
@@ -125,17 +143,19 @@ pub spec fn Route.is_reach(self, from: Int, pipe_length: Int, reach: Int) -> Boo
     and (reach == 0 or any at in max(from, 0)..@legs.size { reach <= @furthest_in(@legs[at]) })
 }
 
-spec fn Route.furthest_in(self, leg: Leg) -> Int { max(@depth_of(leg.deepest), leg.start_depth) }
+spec fn Route.furthest_in(self, leg: Leg) -> Int {
+  max(@correction.furthest_after(leg.start, leg.deepest), leg.start_depth)
+}
 
 // Unless a joint shows slip in a reversal, the reach is just where the most cable was ever out.
 pub proof fn reach_is_at_the_highest_count(route: Route, pipe_length: Distance, reach: Distance) {
   require route.correction.has_no_slip(), route.is_reach(0, pipe_length, reach)
 
-  claim reach == route.correction.scale.depth_at(route.highest_count).clamp(0, pipe_length)
+  claim reach == route.correction.scale.depth_at(route.now.highest).clamp(0, pipe_length)
 
   prove every leg in route.legs {
-    route.furthest_in(leg) <= route.correction.scale.depth_at(route.highest_count)
+    route.furthest_in(leg) <= route.correction.scale.depth_at(route.now.highest)
   } by {
-    scale.more_cable_is_never_nearer(route.correction.scale, leg.deepest.count, route.highest_count)
+    scale.more_cable_is_never_nearer(route.correction.scale, leg.deepest.count, route.now.highest)
   }
 }

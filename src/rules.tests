@@ -229,21 +229,39 @@ test "what was reached before a reversal stays reached, whatever slack is paid o
   way_out: u8,
 ) {
   // The camera goes to each of these depths beyond the joint, and a defect is left open at each.
-  var lines = drive_forays(:a, earlier), depth = 0
+  // The steady part ends where it backs up far enough for the slip, or else at the deepest.
+  most = Int(way_in.max() else 0) + slack
+  var lines = drive_forays(:a, earlier), depth = 0, top = 0, is_steady = true
+  var steady = copy lines
   for at, next in way_in {
     lines.push("{Int(next) - depth}; start open{at}")
     depth = next
+    if depth < top and 3 * (top - depth) >= (most - way_out).abs() { is_steady = false }
+    if is_steady and depth >= top {
+      top = depth
+      steady = copy lines
+    }
+  }
+
+  // Cable that an earlier foray had out may be slack too.
+  var count = 0, paid_out = 0
+  for line in drive_forays(:a, earlier).join("; ").split_text("; ") {
+    count += line.to_int() else 0
+    paid_out = max(paid_out, count)
   }
 
   // The reversal is long enough for all the slip, and only the slack can have taken it further.
-  most = Int(way_in.max() else 0) + slack
-  before = outcome_of(lines)
   after = outcome_of(lines + ["-300; +300; {most - depth}; -{way_out}; at J1"])
+  before = outcome_of(steady)
   (reach, new_reach) = (before.unseen?.0 else 1000, after.unseen?.0 else 1000)
-  expect reach <= new_reach <= max(reach, 200 + most)
+  is_new_cable = count + top > paid_out
+  kept = if is_new_cable { reach } else { min(reach, new_reach) }
+  expect (outcome_of(drive_forays(:a, earlier)).unseen?.0 else 1000) <= kept
+  expect kept <= new_reach <= max(reach, 200 + most)
   for name, parts in before.defects {
     ((from, to), (new_from, new_to)) = (parts[0], after.defects[name][0])
-    expect new_from == from and to <= new_to <= max(to, 200 + most)
+    expect new_from == min(from, kept) and new_to <= max(to, 200 + most)
+    if is_new_cable { expect to <= new_to }
   }
 }
 

@@ -7,14 +7,13 @@ import ./run { Edge }
 import ./scripts { long_run }
 import ./sections { Section }
 
-// The wheel's count, that count without the slip, and the steps retraced.
-data Tick { count: Int, corrected: Int, retraced: Int, is_slipping: Bool = false }
-data Made { line: Int, defect: Int, edge: Edge, tick: Int }
+// The wheel's count, that count without the slip, the least that could be, and the steps retraced.
+data Tick { count: Int, corrected: Int, least: Int, retraced: Int }
+data Made { line: Int, defect: Int, edge: Edge, tick: Int, leg: Int }
 
 data Model {
-  ticks: List<Tick> = [Tick { count: 0, corrected: 0, retraced: 0 }],
+  ticks: List<Tick> = [Tick { count: 0, corrected: 0, least: 0, retraced: 0 }],
   highest: Int = 0,
-  departure: Int = 0,                   // The last tick with the highest count.
   joints: List<(Int, Int)> = [(0, 0)],  // The tick and the depth of each one that was used.
   used_names: List<Text> = [],
   made: List<Made> = [],
@@ -28,9 +27,9 @@ fn Model.turn(edit self, steps: Int) {
     last = @now()
     count = last.count + steps.sign()
     retraced = last.retraced + if count > @highest { 0 } else { 1 }
-    if count >= @highest { @departure = @ticks.size }
     @highest = max(@highest, count)
-    @ticks.push(Tick { count, corrected: last.corrected + steps.sign(), retraced })
+    corrected = last.corrected + steps.sign()
+    @ticks.push(Tick { count, corrected, least: corrected, retraced })
   }
 }
 
@@ -43,22 +42,10 @@ fn Model.meet(edit self, depth: Int) -> Bool {
   if @anchors().first_where(((_, known)) => known == depth) is some((first_count, _)) {
     gap = first_count - now.corrected
     (last_joint, last_depth) = @joints[@joints.size - 1]
-    var from = last_joint
-    for tick in last_joint..@ticks.size {
-      if @ticks[tick].count >= @ticks[from].count { from = tick }
-    }
-
-    is_short = now.retraced - @ticks[from].retraced < gap.abs()
-    if is_short and depth > last_depth { from = max(@departure, last_joint) }
-    while now.retraced - @ticks[from].retraced < gap.abs() {
-      if from == last_joint { return false }
-      from -= 1
-    }
-
-    before = @ticks[from].retraced
-    for edit tick in @ticks[from..] {
-      if gap != 0 and tick.retraced > before { tick.is_slipping = true }
-      tick.corrected += (gap * (tick.retraced - before)).floor_div(max(now.retraced - before, 1))
+    if gap.abs() > now.retraced - @ticks[last_joint].retraced { return false }
+    paid_out = @ticks[..last_joint + 1].map(tick => tick.count).max() else 0
+    if gap != 0 {
+      spread(edit @ticks[last_joint..], gap, depth > last_depth, paid_out)
     }
   } else if @anchors().any(((count, known)) => (now.corrected - count) * (depth - known) <= 0) {
     return false
@@ -68,8 +55,59 @@ fn Model.meet(edit self, depth: Int) -> Bool {
   true
 }
 
-fn Model.depth_at(self, tick: Int) -> Int {
-  count = @ticks[tick].corrected
+// Returns the tick of a leg at which its slipping trip starts, and the count at which that turns.
+fn trip_in(counts: [Int], slip: Int, is_deeper: Bool) -> (Int, Int) {
+  end = counts[counts.size - 1]
+
+  // Each tick that has the most cable out so far, and how far the camera backed up from it.
+  var backed = List<(Int, Int)>(), top = 0
+  for tick, count in counts {
+    if count >= counts[top] { top = tick }
+    backed.push((top, counts[top] - count))
+  }
+
+  way_out = counts[top] - end
+  if way_out >= slip and end - lowest_of(counts[top..]) < way_out { return (top, end) }
+
+  var from = top
+  if is_deeper {
+    from = 0
+    if backed.any(((tick, length)) => length > 1 and counts[tick] <= counts[0] + 1) {
+      return (0, lowest_of(counts))
+    }
+  } else if way_out < 2 * slip {
+    for (tick, length) in backed {
+      if 3 * length >= slip and tick < top { return (tick, lowest_of(counts[tick..])) }
+    }
+  }
+
+  (shallower, lowest) = (min(counts[from], end), lowest_of(counts[from..]))
+  (from, if shallower - lowest < (counts[from] - end).abs() { shallower } else { lowest })
+}
+
+fn lowest_of(counts: [Int]) -> Int { counts.min() else panic("a trip has a start") }
+
+// `paid_out` is the highest count before the leg.
+fn spread(edit leg: [Tick], gap: Int, is_deeper: Bool, paid_out: Int) {
+  (from, turn) = trip_in(leg.map(tick => tick.count), gap.abs(), is_deeper)
+  (start, end) = (leg[from].count, leg[leg.size - 1].count)
+  var lowest = start
+  for edit tick in leg[min(from + 1, leg.size - 1)..leg.size - 1] {
+    count = tick.count.clamp(turn, max(start, end))
+    lowest = min(lowest, count)
+    forward = (count + turn - 2 * lowest).clamp(0, end - turn)
+    along = max(start - count + 2 * forward, 0)
+    tick.corrected += (gap * along).floor_div(max(start + end - 2 * turn, 1))
+  }
+
+  leg[leg.size - 1].corrected += gap
+  is_sure = start > paid_out or leg.any(tick => tick.count - end >= gap.abs())
+  for edit tick in leg[if is_sure { from + 1 } else { 1 }..] { tick.least += min(gap, 0) }
+}
+
+fn Model.depth_at(self, tick: Int) -> Int { @depth_of(@ticks[tick].corrected) }
+
+fn Model.depth_of(self, count: Int) -> Int {
   (near_count, near) = @anchors().last_where(((other, _)) => other <= count) else return count * 100
   (far_count, far) = @anchors().first_where(((other, _)) => other > count)
     else return near + (count - near_count) * 100
@@ -77,28 +115,25 @@ fn Model.depth_at(self, tick: Int) -> Int {
   near + (far - near) * (count - near_count) / (far_count - near_count)
 }
 
-// The furthest that the camera went from a tick on: where each leg had the most cable out, or
-// anywhere that the cable wasn't slipping.
-fn Model.furthest(self, from: Int) -> Int {
-  var furthest = 0
-  for at, (start, _) in @joints {
-    end = @joints.get(at + 1)?.0 else @ticks.size - 1
-    if end < from { continue }
-    var deepest = max(start, from)
-    for tick in max(start, from)..=end {
-      if @ticks[tick].count > @ticks[deepest].count { deepest = tick }
-    }
+fn Model.reach(self) -> Int {
+  counts = @ticks.map(tick => tick.least) + @anchors().map(((count, _)) => count)
+  min(@depth_of(counts.max() else 0), 20_000)
+}
 
-    furthest = max(furthest, max(@depth_at(deepest), @depth_at(max(start, from))))
+// The furthest that the camera went from a mark on: where its leg had the most cable out, each
+// later joint, or anywhere that it was at least.
+fn Model.furthest(self, from: Int, leg: Int) -> Int {
+  var deepest = from
+  for tick in from..=(@joints.get(leg + 1)?.0 else (@ticks.size - 1)) {
+    if @ticks[tick].count > @ticks[deepest].count { deepest = tick }
   }
 
-  later = List.filled_by(@ticks.size - from, at => from + at)
-  steady = later.filter(tick => not @ticks[tick].is_slipping)
-  if steady.max_by(tick => @ticks[tick].corrected) is some(tick) {
-    furthest = max(furthest, @depth_at(tick))
+  var depths = @joints[leg + 1..].map(((_, depth)) => depth) + [@depth_at(deepest)]
+  if @ticks[from + 1..].map(tick => tick.least).max() is some(count) {
+    depths.push(@depth_of(count))
   }
 
-  min(furthest, 20_000)
+  depths.max() else 0
 }
 
 fn Model.sections(self) -> List<Section> {
@@ -116,9 +151,9 @@ fn Model.sections(self) -> List<Section> {
 }
 
 fn Model.marks(edit self) -> List<Mark> {
-  reach = @furthest(0)
+  reach = @reach()
   var marks = List<Mark>()
-  for Made { line, defect, edge, tick } in copy @made {
+  for Made { line, defect, edge, tick, leg } in copy @made {
     (count, corrected) = (@ticks[tick].count, @depth_at(tick))
     inside = corrected.clamp(0, reach)
     if inside != corrected {
@@ -138,7 +173,7 @@ fn Model.marks(edit self) -> List<Mark> {
       @warnings.push(Warning { line, doubt: :held_in_order(defect) })
     }
 
-    deepest_after = max(depth, min(@furthest(tick), reach))
+    deepest_after = max(depth, min(@furthest(tick, leg), reach))
     marks.push(Mark { line, defect, edge, pin: Pin { count, depth }, deepest_after, is_held })
   }
 
@@ -183,7 +218,13 @@ fn expect_as_modelled(entry: Manhole, moves: [Move]) {
         defect = model.made.size / 2
         edge: Edge = if model.made.size % 2 == 0 { :start } else { :end }
         lines.push("{edge.name} d{defect}")
-        model.made.push(Made { line, defect, edge, tick: model.ticks.size - 1 })
+        model.made.push(Made {
+          line,
+          defect,
+          edge,
+          tick: model.ticks.size - 1,
+          leg: model.joints.size - 1,
+        })
       }
       :reset => lines.push("reset")
       :go(_) | :jiggle(_) => {}
@@ -192,7 +233,7 @@ fn expect_as_modelled(entry: Manhole, moves: [Move]) {
 
   inspected = long_run("{joints}; {lines.join("; ")}")
   placement = placing.place(inspected.surveys[0], 20_000, inspected.wheel)
-  expect placement.reach == model.furthest(0)
+  expect placement.reach == model.reach()
   expect placement.marks == model.marks()
   expect placement.used_joints == model.used_names
   expect placement.sections == model.sections()

@@ -39,7 +39,7 @@ pub type Track {
     }
   }
 
-  claim every note in @notes { note.reading.count <= @route.highest_count }
+  claim every note in @notes { note.reading.count <= @route.now.highest }
 
 // Whether the line is the first among the events to make that mark.
 pub spec fn is_first_mark(events: [Event], line: Int, defect: DefectId, edge: Edge) -> Bool {

@@ -27,5 +27,5 @@ test "only a defect's first start and first end are kept" {
 
 test "backing up and coming forward again are retraced, and new ground isn't" {
   expect track_of("survey A; +50; -20; +100").route.now
-    == Reading { count: 130, retraced: 40, retraced_at_deepest: 40 }
+    == Reading { count: 130, retraced: 40, highest: 130, lowest: 130 }
 }
