@@ -1030,3 +1030,51 @@ test "nor does a wheel that rocks inside it" with scenarios {
     """
   expect_output("--log", run_file(lines.join("; ")), expected)
 }
+
+// A name that's used twice in one survey.
+
+test "roots that are marked again 20 m on get a warning for each mark" with scenarios {
+  lines = [
+    "pipe 40; wheel 10; joint J1 10; joint J2 20; joint J3 30",
+    "survey A; pulses 0; pulses 1320*125; start roots; pulses 1320*25; end roots; pulses 1320*475",
+    "start roots; pulses 1320*75; end roots; pulses 1320*300",
+  ]
+  expected = """
+    Distances are in metres from manhole A.
+    Defects: 1
+
+    defect   from     to  length  nearest    offset
+    roots   5.000  6.000   1.000  manhole A  +5.000  unchecked
+
+    Damaged: 1.000 m
+    Clear: 39.000 m
+    Unseen: nothing
+    Warning: line 13: roots is more than 1 m from where this survey first put it
+    Warning: line 15: roots is more than 1 m from where this survey first put it
+
+    """
+  expect_output("--log", run_file(lines.join("; ")), expected)
+}
+
+test "the metre goes by corrected distances, and exactly one gets no warning" with scenarios {
+  lines = [
+    "pipe 20; wheel 10; joint J1 10",
+    "survey B; pulses 0; pulses 1320*100; start roots; pulses 1320*20; end roots; pulses 1320*20",
+    "start roots; pulses 1; end roots; pulses 0231*60 0; start roots; pulses 2; end roots",
+    "pulses 0132*120 0; at J1",
+  ]
+  expected = """
+    Distances are in metres from manhole A.
+    Defects that differ: 1 of 1
+
+    defect  logger     from      to  length
+    roots   old (B)  15.180  16.000   0.820
+    roots   new      14.000  15.000   1.000
+
+    Unseen: 0.000 to 10.000 (10.000 m)
+    Warning: line 13: roots is more than 1 m from where this survey first put it
+    Warning: line 17: roots is more than 1 m from where this survey first put it
+
+    """
+  expect_output("", run_file(lines.join("; ")), expected)
+}
