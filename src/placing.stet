@@ -23,6 +23,7 @@ pub type Doubt =
   | beyond_reach(DefectId)
   | held_in_order(DefectId)
   | far_from_earlier(DefectId)
+  | far_from_first(DefectId)
 
 pub data Warning { line: Int, doubt: Doubt }
 

@@ -185,5 +185,8 @@ fn describe_doubt(warning: Warning, defect_names: [Text]) -> Text {
     :far_from_earlier(defect) => {
       "{defect_names[defect]} is more than 1 m from where an earlier survey put it"
     }
+    :far_from_first(defect) => {
+      "{defect_names[defect]} is more than 1 m from where this survey first put it"
+    }
   }
 }

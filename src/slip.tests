@@ -17,6 +17,7 @@ data Model {
   joints: List<(Int, Int)> = [(0, 0)],  // The tick and the depth of each one that was used.
   used_names: List<Text> = [],
   made: List<Made> = [],
+  made_again: List<Made> = [],
   warnings: List<Warning> = [],
 }
 
@@ -177,6 +178,15 @@ fn Model.marks(edit self) -> List<Mark> {
     marks.push(Mark { line, defect, edge, pin: Pin { count, depth }, deepest_after, is_held })
   }
 
+  for Made { line, defect, tick, .. } in copy @made_again {
+    [start, end] = marks.filter(mark => mark.defect == defect and mark.line < line) else continue
+    depth = @depth_at(tick).clamp(0, reach)
+    apart = [depth - start.pin.depth, depth - end.pin.depth]
+    if apart.all(distance => distance > 1000) or apart.all(distance => distance < -1000) {
+      @warnings.push(Warning { line, doubt: :far_from_first(defect) })
+    }
+  }
+
   marks
 }
 
@@ -186,7 +196,14 @@ type Joint = Int where 0 <= it <= 4
 
 // The joints are 5 m apart, which is 50 steps. The camera comes to one with some slip, or the crew
 // names one wherever it is.
-type Move = go(Place) | jiggle(Jiggle) | meet(Joint, Jiggle) | name(Joint) | mark | reset
+type Move =
+  | go(Place)
+  | jiggle(Jiggle)
+  | meet(Joint, Jiggle)
+  | name(Joint)
+  | mark
+  | mark_again(u8, Edge)
+  | reset
 
 const joints = "joint J0 0; joint J1 5; joint J2 10; joint J3 15; joint J4 20"
 
@@ -198,7 +215,7 @@ fn expect_as_modelled(entry: Manhole, moves: [Move]) {
       :go(place) => place - model.now().count
       :jiggle(jiggle) => Int(jiggle)
       :meet(joint, slip) => joint * 50 + slip - model.now().corrected
-      :name(_) | :mark | :reset => 0
+      :name(_) | :mark | :mark_again(_, _) | :reset => 0
     }
 
     model.turn(steps)
@@ -225,6 +242,14 @@ fn expect_as_modelled(entry: Manhole, moves: [Move]) {
           tick: model.ticks.size - 1,
           leg: model.joints.size - 1,
         })
+      }
+      :mark_again(choice, edge) => {
+        // It's of a defect that has been ended, or else the start of one that's still open.
+        defects = (model.made.size + if edge is :start { 1 } else { 0 }) / 2
+        if defects == 0 { continue }
+        (defect, tick) = (choice % defects, model.ticks.size - 1)
+        lines.push("{edge.name} d{defect}")
+        model.made_again.push(Made { line, defect, edge, tick, leg: model.joints.size - 1 })
       }
       :reset => lines.push("reset")
       :go(_) | :jiggle(_) => {}
