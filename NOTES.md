@@ -47,6 +47,7 @@ The owner has settled these:
 16. Without `--tenths`, every distance is printed exactly, with three decimals.
 17. With the same joints used, a wheel that rocks back a step and forward again never turns more than
     one step of unseen pipe into seen pipe.
+18. A mark more than 1 m outside a defect that its survey has already ended is never ignored silently.
 
 ## Other rules that a user would notice
 
@@ -79,6 +80,8 @@ The owner has settled these:
 - A mark that the cable puts outside the pipe goes to the manhole, with a warning, or to the survey's
   reach if that's short of the far manhole. Warnings are part of the report, and don't change the
   exit code.
+- A mark of a defect that its survey has ended is kept within that survey's reach, but isn't held in
+  order. It's compared with where the survey put the first start and end, after holding them.
 - A defect that isn't ended runs from its start to the deepest point that the camera reached after
   that, which is found as the survey's reach is.
 - Unless the later is a repeat, passes from opposite ends that meet become one ended defect. A pass

@@ -27,6 +27,9 @@ pub type Doubt =
 
 pub data Warning { line: Int, doubt: Doubt }
 
+// How far outside a defect a later mark may be, and still be taken for the same one.
+const margin: Distance = 1000
+
 // The marks are in the order they were made.
 pub type Placement {
   pub readonly entry: Manhole,
@@ -116,6 +119,14 @@ fn place_notes(followed: Track, entry: Manhole, pipe_length: Distance) -> Placem
     }
   }
 
+  // A mark more than a metre outside a defect that was already ended is never ignored silently.
+  claim every late in followed.late_marks {
+    depth = followed.route.depth_of(late.reading).clamp(0, result.reach)
+    if is_far_outside(depth, late.defect, result.marks) {
+      result.warnings.has(Warning { line: late.line, doubt: :far_from_first(late.defect) })
+    }
+  }
+
   reaches = followed.route.reaches(pipe_length)
   var warnings = followed.unused_joints.map(joint => {
     Warning { line: joint.line, doubt: :joint_not_used(joint.name) }
@@ -133,6 +144,12 @@ fn place_notes(followed: Track, entry: Manhole, pipe_length: Distance) -> Placem
   }
 
   hold_in_order(edit marks, edit warnings)
+  warnings.extend(stray_marks(followed, marks, reaches[0]))
+  prove every at, mark in marks {
+    mark.pin.depth == followed.route.depth_of(followed.notes[at].reading)
+      or any warning in warnings { warning.line == mark.line }
+  }
+
   warnings.sort_by(warning => warning.line)
   Placement {
     entry,
@@ -192,6 +209,35 @@ fn propose_marks(
   }
 
   marks
+}
+
+// Warns of each mark that's too far from its ended defect, as when a name is used twice.
+fn stray_marks(followed: Track, marks: [Mark], reach: Distance) -> List<Warning> {
+  claim every late in followed.late_marks {
+    if is_far_outside(followed.route.depth_of(late.reading).clamp(0, reach), late.defect, marks) {
+      result.has(Warning { line: late.line, doubt: :far_from_first(late.defect) })
+    }
+  }
+
+  var warnings = List<Warning>()
+  if followed.late_marks.is_empty() { return warnings }
+
+  depths = Map.of(marks, mark => ((mark.defect, mark.edge), mark.pin.depth))
+  for late in followed.late_marks {
+    (start, end) = (depths[(late.defect, :start)], depths[(late.defect, :end)])
+    depth = followed.route.depth_of(late.reading).clamp(0, reach)
+    if depth < min(start, end) - margin or depth > max(start, end) + margin {
+      warnings.push(Warning { line: late.line, doubt: :far_from_first(late.defect) })
+    }
+  }
+
+  warnings
+}
+
+// Whether the depth is over a metre short of all the defect's marks, or over a metre beyond them.
+spec fn is_far_outside(depth: Int, defect: DefectId, marks: [Mark]) -> Bool {
+  (every mark in marks { mark.defect != defect or mark.pin.depth - depth > 1000 })
+    or every mark in marks { mark.defect != defect or depth - mark.pin.depth > 1000 }
 }
 
 fn hold_in_order(edit marks: List<Mark>, edit warnings: List<Warning>) {

@@ -16,12 +16,16 @@ pub data Note {
   deepest: Reading,  // From here to the next note, or to the end of the leg.
 }
 
+// A start or an end of a defect that the survey had already ended.
+pub data LateMark { line: Int, defect: DefectId, reading: Reading }
+
 pub data UnusedJoint { line: Int, name: Text }
 
 // The notes are in the order they were made. A defect has at most one start and one end.
 pub type Track {
   pub readonly route: Route,
   pub readonly notes: List<Note> = [],
+  pub readonly late_marks: List<LateMark> = [],
   pub readonly used_joints: List<Text> = [],
   pub readonly unused_joints: List<UnusedJoint> = [],
   marked: Set<(DefectId, Edge)> = Set(),
@@ -49,6 +53,10 @@ pub spec fn is_first_mark(events: [Event], line: Int, defect: DefectId, edge: Ed
   }
 }
 
+spec fn has_ended(events: [Event], done: Int, defect: DefectId) -> Bool {
+  any at, event in events { at < done and event.action == :mark(defect, :end) }
+}
+
 spec fn is_anchored(joint: Str, survey: Survey, route: Route, pipe_length: Int) -> Bool {
   any event in survey.events {
     event.action is :at_joint(name, distance)
@@ -72,6 +80,13 @@ pub fn follow(survey: Survey, pipe_length: Distance, wheel: Wheel) -> Track {
 
   claim every note in result.notes {
     is_first_mark(survey.events, note.line, note.defect, note.edge)
+  }
+
+  // No mark that follows its defect's end is lost.
+  claim every at, event in survey.events {
+    if event.action is :mark(defect, _) and has_ended(survey.events, at, defect) {
+      any late in result.late_marks { late.line == event.line and late.defect == defect }
+    }
   }
 
   // A joint that's listed as used was named in this survey, and anchors its scale.
@@ -113,6 +128,12 @@ fn Track.add(
   }
 
   claim every at, note in old @notes { @notes[at] == Note { ..note, deepest: @notes[at].deepest } }
+
+  claim if event.action is :mark(defect, _) and (old @marked).has((defect, :end)) {
+    @late_marks == old @late_marks + [LateMark { line: event.line, defect, reading: @route.now }]
+  } else {
+    @late_marks == old @late_marks
+  }
 
   // A joint that fits starts a leg at its depth from this manhole, and any other is left out.
   claim if event.action is :at_joint(name, distance) {
@@ -162,9 +183,9 @@ fn Track.meet_joint(edit self, line: Int, name: Str, depth: Distance) {
 }
 
 fn Track.mark(edit self, line: Int, defect: DefectId, edge: Edge) {
-  // Passing a defect's start or end again changes nothing, and the first time is never lost.
+  // Passing a defect's start or end again moves nothing, and the first time is never lost.
   claim if (old @marked).has((defect, edge)) {
-    identical(self, old self)
+    identical(self, Track { ..old self, late_marks: @late_marks })
   } else {
     @notes.last() is some(note)
       and (note.line, note.defect, note.edge, note.reading) == (line, defect, edge, @route.now)
@@ -172,9 +193,10 @@ fn Track.mark(edit self, line: Int, defect: DefectId, edge: Edge) {
 
   claim @marked.has((defect, edge))
 
+  now = @route.now
+  if @marked.has((defect, :end)) { @late_marks.push(LateMark { line, defect, reading: now }) }
   if @marked.has((defect, edge)) { return }
   @marked.add((defect, edge))
-  now = @route.now
   @notes.push(Note { line, defect, edge, reading: now, leg: @route.current_leg(), deepest: now })
 }
 
