@@ -102,3 +102,13 @@ timeout 30 "$PROGRAM" many.run > out
 grep -qx 'Defects that differ: 0 of 220000' out
 timeout 30 "$PROGRAM" --log many.run > out
 test "$(grep -c 'manhole A  +0\.000  not ended$' out)" = 220000
+
+# An hour at 10 kHz is 36 million samples, here with a space after each. That takes a few seconds.
+awk 'BEGIN {
+  print "pipe 100"; print "wheel 2.5"
+  print "survey A"; print "pulses 0"
+  for (i = 0; i < 4000; i++) line = line " " substr("1320", int(i / 1000) + 1, 1)
+  for (i = 1; i <= 9000; i++) print "pulses" line
+}' > spaced.run
+timeout 30 "$PROGRAM" spaced.run > out
+grep -qx 'Unseen: 90.000 to 100.000 (10.000 m)' out
