@@ -102,3 +102,35 @@ test "batches hold every sample once, in order" {
   expect samples.size == 3 * repeats
   expect samples.chunks(3).all(chunk => chunk == [1, 3, 2])
 }
+
+type Times = Int where 1 <= it <= 12
+type Separator = space | tab | line | comment
+data Word { first: Sample, second: Sample?, times: Times?, separator: Separator }
+
+// Each batch is a call into C, and each event has at least one.
+test "short words make few batches, however they're laid out" (words: List<Word>) {
+  var input = header + "survey A\npulses 0", expected: List<Sample> = [0]
+  for Word { first, second, times, separator } in words {
+    input.add(match separator {
+      :space => " "
+      :tab => "\t"
+      :line => "\r\npulses "
+      :comment => " # 12\n\npulses "
+    })
+
+    var pattern: List<Sample> = [first]
+    if second is some(sample) { pattern.push(sample) }
+    for sample in pattern { input.add("{sample}") }
+    if times is some(count) { input.add("*{count}") }
+    for _ in 0..(times else 1) { expected.extend(pattern) }
+  }
+
+  var batches = List<List<Sample>>()
+  for event in parse(input).surveys[0].events {
+    :pulses(burst) = event.action else panic("there are only pulses")
+    burst.each_batch(batch => batches.push(batch))
+  }
+
+  expect batches.flat_map(batch => batch) == expected
+  expect batches.size <= 1 + expected.size / 1000
+}
