@@ -20,6 +20,7 @@ pub type Action =
   | at_joint(name: Text, distance: Distance)
   | mark(DefectId, Edge)
 
+// Pulses may run on over several lines, and then `line` is the first.
 pub data Event { line: Int, action: Action }
 
 // A defect's first mark in a survey is always its start.
@@ -81,14 +82,23 @@ type Parser {
 }
 
 fn Parser.read_line(edit self, line: [u8]) {
-  words = words_before_comment(line.strip_prefix("\u{feff}") else line)
+  text = line.strip_prefix("\u{feff}") else line
+
+  // Four words are enough to tell the kinds of line apart, and a line of pulses may have millions.
+  var words = List<Str>()
+  for word in text.words() {
+    if is_comment(word) { break }
+    checked = word.utf8() else fail Problem.not_utf8
+    if words.size < 4 { words.push(checked) }
+  }
+
   match words {
     [] => {}
     ["pipe", metres] => @set_pipe_length(metres)
     ["wheel", millimetres] => @set_wheel(millimetres)
     ["joint", name, metres] => @add_joint(name, metres)
     ["survey", label] => @start_survey(label)
-    ["pulses", _, ..] => for word in words[1..] { @add_burst(parse_burst(word)) }
+    ["pulses", _, ..] => @add_pulses(text.trim_start()["pulses".size..])
     ["reset"] => @record(:reset)
     ["at", name] => @record(:at_joint(name, @joints.get(name) else fail Problem.unknown_joint))
     ["start", name] => @start_defect(name)
@@ -97,15 +107,7 @@ fn Parser.read_line(edit self, line: [u8]) {
   }
 }
 
-fn words_before_comment(line: [u8]) -> List<Str> {
-  var words = List<Str>()
-  for word in line.words() {
-    if word.starts_with("#") { break }
-    words.push(word.utf8() else fail Problem.not_utf8)
-  }
-
-  words
-}
+fn is_comment(word: [u8]) -> Bool { word.starts_with("#") }
 
 fn Parser.set_pipe_length(edit self, metres: Str) {
   if @pipe_length is not none { fail Problem.given_twice }
@@ -136,11 +138,33 @@ fn Parser.start_survey(edit self, label: Str) {
   @started_in_survey = Set()
 }
 
+fn Parser.add_pulses(edit self, text: [u8]) {
+  for word in text.words() {
+    if is_comment(word) { break }
+    @add_burst(parse_burst(word))
+  }
+}
+
 fn Parser.add_burst(edit self, take burst: Burst) {
   if burst.pattern.size > (max_samples - @samples) / burst.repeats { fail Problem.too_many_samples }
-  @samples += burst.pattern.size * burst.repeats
-  @record(:pulses(burst))
+  size = burst.pattern.size * burst.repeats
+  @samples += size
+
+  // An event costs far more than a few samples, so a short burst joins the one before it.
+  if size <= max_joined_samples
+      and edit @surveys.last() is some(survey)
+      and edit survey.events.last() is some(event)
+      and edit event.action is :pulses(earlier)
+      and earlier.repeats == 1
+      and earlier.pattern.size < samples_per_batch {
+    for _ in 0..burst.repeats { earlier.pattern.extend(burst.pattern) }
+  } else {
+    @record(:pulses(burst))
+  }
 }
+
+// Written out, this many samples take about as much memory as an event.
+const max_joined_samples = 64
 
 fn Parser.start_defect(edit self, name: Str) {
   next_id = @defect_ids.size
@@ -165,16 +189,16 @@ type Thousandths = Decimal(3)
 fn parse_thousandths(word: Str) -> Int? { Thousandths.read(word)?.units }
 
 // Reads samples such as "0132", or "1320*25" for 25 turns of the same ones.
-fn parse_burst(word: Str) -> Burst {
+fn parse_burst(word: [u8]) -> Burst {
   (digits, times) = word.cut('*')
   if digits.is_empty() { fail Problem.bad_samples }
 
   var pattern = List<Sample>()
-  for digit in digits.bytes {
+  for digit in digits {
     pattern.push(Sample(digit.to_digit(4) else fail Problem.bad_samples))
   }
 
-  count = (times else "1").parse_digits(10) else fail Problem.bad_repeats
+  count = (times else "1".bytes).parse_digits(10) else fail Problem.bad_repeats
   Burst { pattern, repeats: Repeats.of(count) else fail Problem.bad_repeats }
 }
 

@@ -112,3 +112,9 @@ awk 'BEGIN {
 }' > spaced.run
 timeout 30 "$PROGRAM" spaced.run > out
 grep -qx 'Unseen: 90.000 to 100.000 (10.000 m)' out
+
+# So do the same samples on one line.
+awk 'NR <= 3 { print } NR == 4 { printf "%s", $0 } NR > 4 { printf "%s", substr($0, 7) }' \
+  spaced.run > one-line.run
+timeout 30 "$PROGRAM" one-line.run > same
+diff out same
