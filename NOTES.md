@@ -2,16 +2,19 @@
 
 ## Open questions about the spec
 
-- **Should `--tenths` round the ends of unseen pipe?** It doesn't. The ticket rounds distances, but
-  SPEC.md and rule 3 want these two exact, and the ticket doesn't name that rule. So an end that isn't a
-  whole tenth keeps its three decimals, as in `Unseen: 19.050 to 21.0 (2.0 m)`. Printing `19.1` would
-  pass off 5 cm as seen, and a gap from 10.010 to 10.040 would read `10.0 to 10.0`.
+- **Does rule 1 cover a pass that changes the slipping trip itself?** It's taken not to. Such a pass goes
+  beyond the trip's turn, or back across a joint inside the defect without naming it. The wheel then
+  shows a longer trip or another straight way out, and the ticket says how the slip of those is shared.
+  Doing otherwise would give the marks a say in it. README.md has two such runs under Limits, and each
+  adds 5 cm to a metre, however often the pass is made.
 
 The owner has settled these:
 
 - Order outranks a joint. It's the order of the cable counts at which one survey marked its defects.
 - Only a whole pass is final, even if a later one is longer. A crack that was seen whole, and turns out
   to go on, needs a new name.
+- `--tenths` keeps the ends of unseen pipe exact.
+- The other points that the two reviews left for the owner stay. README.md gives each under Limits.
 - The file format is the one in README.md.
 - Standing edges that a survey sees in the other order stay, and an end that a retry replaces loses its
   place. README.md gives both under Limits, and rules 2 and 10 don't cover them.
@@ -22,7 +25,7 @@ The owner has settled these:
 
 1. With the same joints used, going back over a defect between its start and its end never adds to its
    length, with or without slip. A joint that's met after backing up may still correct it, and so may
-   a retry of a pass that isn't whole.
+   a retry of a pass that isn't whole. See the open question.
 2. Corrections never change the order of observations along the pipe, also between a repeated defect
    and the others that the repeating survey marked.
 3. Any stretch that the camera didn't reach is reported as unseen, with exact start and end

@@ -122,6 +122,10 @@ Paying out goes 0, 1, 3, 2, 0, and winding in goes the other way. A survey's fir
 where the wheel stands. Lengths have up to three decimals. To rule out overflow, a pipe may be up to
 1,000 km, a step up to 1 m, and a run up to ten billion samples, which take a few minutes.
 
+A defect keeps the first start and the first end that a survey marks, so give each its own name. Once it's
+ended, each later `start` or `end` in that survey that's more than 1 m outside those two gets a warning.
+That goes by the survey's own corrected distances, and the rows stay as they are.
+
 ## A defect that two surveys saw
 
 Surveys are taken in the run's order, and a defect's first pass from each manhole stands. A pass is
@@ -158,13 +162,14 @@ A **mark** is a defect's start or end. Its **depth** is its distance from the su
 a survey's **reach** is the greatest depth that it's taken to have seen. Both go by the cable and the
 joints that the crew named, so slack or a wrongly named joint can make them wrong.
 
-**It isn't proved that slip is shared out fairly.** So a corrected defect can have the wrong length, or
-none, while all of these hold. REVIEWS.md has such a run.
+**It isn't proved that slip is shared out fairly.** That a rocking wheel hides no unseen pipe, and that
+passing a defect again adds no length when the cable slips, are only tested.
 
 **Within one survey**
 
 - **Marks.** Every start and end is placed, from the first line that marks it, and nothing else is.
-  Marking it again changes nothing. It's at its corrected depth, or its line has a warning.
+  Marking it again moves nothing. It's at its corrected depth, or its line has a warning. Every mark of a
+  defect that's already ended is kept, and gets a warning if it's more than 1 m outside the first two.
 - **Resets.** A reset never moves a defect. It's proved that it leaves the count, the marks and the
   joints so far as they were. That it changes nothing afterward is only tested.
 - **Backing up.** The count is the steps out less the steps in. Unless the survey meets some joint again
@@ -179,8 +184,9 @@ none, while all of these hold. REVIEWS.md has such a run.
   whatever the joints say. One that would pass an earlier mark stops level with it.
 - **Reach.** If no joint is met again at another count, the reach is just where the most cable was out.
   Otherwise it's at least as deep as each joint that was used, and as the point with the most cable out
-  between one and the next. A mark changes none of those. It's never deeper than the deepest corrected
-  count, and the survey puts none of its marks beyond it.
+  between one and the next, less any slack that the next showed. A mark changes none of those. It's never
+  deeper than the deepest corrected count, except for slack with no way back (see Limits). The survey puts
+  none of its marks beyond it.
 
 **Across surveys**
 
@@ -235,13 +241,14 @@ none, while all of these hold. REVIEWS.md has such a run.
   -1, 0 or 1.
 - Passing results from one proved stage to the next, and turning the rows into text.
 - Where a mark lands between two joints.
-- Which steps take the slip that's found by meeting a joint again, and how much each takes. So it's only
-  tested that slip on the way out adds no length to a defect that was marked before it.
-- That the reach also takes in the furthest point before each slip began, and leaves out the other
-  points that only a share of slip would put further, whatever was marked.
+- Which trip takes the slip that's found by meeting a joint again, and how much each point takes, apart
+  from its being between none and all of it.
+- That the reach also takes in the furthest point before each slip began, and leaves out the points that
+  may only be slack, whatever was marked.
 - How far a defect that isn't ended runs, apart from its being between its start and the reach.
 - Keeping each manhole's furthest reach so far, and which of two retries' far edges gives way.
-- Which warning a line gets, and the warnings about repeats and retries.
+- Which warning a moved mark gets, the warnings about repeats and retries, and that a mark within 1 m of
+  its ended defect gets none.
 - That a defect spans unseen pipe only if a repeat or a retry held it there.
 - In the log: which of two landmarks at one spot wins, the subtraction that gives an offset, that every
   name has a row, and putting each survey's sections in their table, numbered and measured from A.
@@ -251,7 +258,8 @@ none, while all of these hold. REVIEWS.md has such a run.
 src/rules.tests checks whole runs against a model of a real pipe, with slip that differs by section,
 direction and reversal, and reads the printed report back. It also compares both reports in tenths with
 the exact ones, rounded digit by digit. src/slip.tests compares one survey with a slow model that keeps
-every step. src/repeats.tests tries surveys that disagree, and src/model.tests compares repeats,
+every step, and src/fairness.tests compares drawn surveys with and without rocking, extra passes and
+earlier trips. src/repeats.tests tries surveys that disagree, and src/model.tests compares repeats,
 retries, their warnings and trust with a slow model. src/crew_log.tests checks the log's rows, totals
 and landmarks on drawn runs.
 
@@ -263,9 +271,23 @@ and landmarks on drawn runs.
 - A joint that's met after backing up may change a length in its section. That's a correction. Mark a
   crack from 1 to 3 m, go on, and first name the joint at 5 m on the way back, with 4 m out: the crack
   is 2.500 m long.
-- Pipe that only a share of slip would reach is unseen. Between one used joint and the next, the
-  camera is taken to have reached the point with the most cable out, and any point that takes no
-  share of the slip. A mark that the slip would put further goes level with the reach, with a warning.
+- The wheel can't show where it slipped. What a joint shows when it's met again is spread evenly over one
+  trip: the way out if that's long enough, and otherwise the trip back and in again, as far as that's
+  after the last joint. A point's share goes by its count, so rocking and extra passes take none. NOTES.md
+  has the exact rule.
+  - If the cable really slipped in one place, a mark on the trip can be out by up to the whole slip. Back
+    up from a joint with 4.6 m counted and return with 5, and a 0.4 m crack on the return is 0.380.
+  - A pass that changes the trip changes the shares. Back up 5.5 m, start a crack and return with 5 m
+    counted: a metre of it is 1.040, or 1.090 if a second look goes 0.5 m behind its start.
+  - So does one that crosses a joint without naming it. On a way out with 10% of slip, a 1.000 m crack
+    across a joint becomes 1.050. On a second way in, it can gain the whole slip. Name the joint each time.
+  - If the way out is too short for some slack, the first reversal that's a third as long is taken for
+    the start of its trip, and the defects from there on shrink.
+- Pipe that only a share of slip would reach is unseen. Between one used joint and the next, the camera
+  is taken to have reached the start of the slipping trip, and the point with the most cable out, less any
+  slack. A mark that the slip would put further goes level with the reach, with a warning.
+- Slack with no way back is taken for pipe that was seen. Pay out 0.5 m of new cable while stuck at a
+  joint, without ever backing up a third of that, and it's clear even if the joint is named again.
 - Two limits conflict only for a mark that can't meet both. Every other mark keeps its side of both.
 - A mark that's held to keep the order may take a defect across unseen pipe. The mark has its "only
   partly corrected" warning, and the pipe is still reported as unseen.
@@ -291,3 +313,22 @@ and landmarks on drawn runs.
     row has no note, though its offset is measured to that far edge.
   - A mark that's held level with an unchecked edge goes by its own survey. If that repeats an unchecked
     crack, and its hole at 5.2 m is held level with the crack at 6, the hole has its warning but no note.
+- A mark on the way out is trusted for the joints that were met on the way in. Pull back from 30 m with 10%
+  of slip and no joint named, and a crack from 4 to 5 m is 6.600 to 7.500, and isn't `unchecked`.
+- A second look can let a wrongly named joint through. Naming the joint at 10 m again when at 20 is refused,
+  but it's believed if the camera first went back 5 m and forward again.
+- Unseen pipe can be called clear, if slack is paid out at a blockage or a deeper joint is named by mistake.
+  Joints that were never met don't count against it, and the totals have no `unchecked`.
+- A defect that isn't ended can fill the pipe. If A starts a hole at 10 m and B at 9.9, and both go right
+  through 40 m, 39.900 m is damaged.
+- One that's started on the way out, and never ended, has no length.
+- One step of the wheel after `end` makes a pass whole, even at a blockage. The other half, if B marks it
+  within a metre, is then a repeat, and is called clear.
+- So does closing a defect after pulling back from a blockage, and a retry can't mend it.
+- A repeat that's started on the way out, and not ended, stands for the near edge. The defects that its
+  survey marked with less cable out go level with that, with a warning, even from metres away.
+- A retry keeps a near edge that was marked late. If B first starts a crack from 31 to 32 m at 31, an exact
+  retry lists it from 30.000 to 31.000, on sound pipe.
+- The order of the surveys can decide whether a part is counted twice. If A closes a crack from 9.8 to 10 m
+  where it stops, and B sees it whole from 10.1 to 12.1, that's two rows. With B first, it's one.
+- With `--tenths`, a gap under 5 cm reads as having no length: `Unseen: 10.025 to 10.050 (0.0 m)`.
