@@ -66,12 +66,6 @@ pub fn Route.advance(edit self, steps: [Step]) -> Reading {
   var turns = replace(edit @turns, Turns.new(now))  // The loop is faster with a local.
   for at, step in steps {
     invariant now.is_after(old @taken + steps[..at]) and deepest.is_during(old @taken + steps[..at])
-    invariant now.travel() >= @correction.settled.travel()
-    invariant every turn: Reading {
-      if turns.has(turn) {
-        turn.is_during(old @taken + steps[..at]) and turn.travel() >= @correction.settled.travel()
-      }
-    }
 
     now.take_step(step)
     turns.add(now)

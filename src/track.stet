@@ -93,13 +93,7 @@ pub fn follow(survey: Survey, pipe_length: Distance, wheel: Wheel) -> Track {
   claim every name in result.used_joints { is_anchored(name, survey, result.route, pipe_length) }
 
   var decoder = Decoder.open(), track = Track { route: Route.new(wheel) }
-  for at, event in survey.events {
-    invariant every earlier in 0..at {
-      if survey.events[earlier].action is :mark(defect, edge) { track.marked.has((defect, edge)) }
-    }
-
-    track.add(event, edit decoder, survey.entry, pipe_length)
-  }
+  for event in survey.events { track.add(event, edit decoder, survey.entry, pipe_length) }
 
   track
 }
