@@ -186,7 +186,14 @@ pub fn Correction.furthest_after(self, first: Reading, deepest: Reading) -> Int 
 
 // How deep the camera was at least, wherever on its trip the cable slipped.
 pub fn Correction.least_depth_of(self, reading: Reading) -> Int {
-  // The exception is slack with no way back, which is only taken off at the joint itself.
+  // No more is taken off than the slack that the next joint showed.
+  claim if @next_slip(reading) is some(slip) {
+    result >= @scale.depth_at(reading.count + min(slip.earlier, slip.earlier + slip.gap))
+  } else {
+    result == @depth_of(reading)
+  }
+
+  // It's no deeper than a mark would be, except that slack with no way back stays until the joint.
   claim result <= @depth_of(reading) or any slip in @slips {
     slip.trip.start.travel() == reading.travel() and slip.to == reading.travel()
   }
@@ -197,6 +204,7 @@ pub fn Correction.least_depth_of(self, reading: Reading) -> Int {
     none => @total
   }
 
+  proof scale.keeps_order(@scale)
   @scale.depth_at(reading.count + uncounted)
 }
 
