@@ -129,7 +129,7 @@ fn Model.furthest(self, from: Int, leg: Int) -> Int {
     if @ticks[tick].count > @ticks[deepest].count { deepest = tick }
   }
 
-  var depths = @joints[leg + 1..].map(((_, depth)) => depth) + [@depth_at(deepest)]
+  var depths = @joints[leg + 1..].map(((_, depth)) => depth) + [@depth_at(from), @depth_at(deepest)]
   if @ticks[from + 1..].map(tick => tick.least).max() is some(count) {
     depths.push(@depth_of(count))
   }
@@ -283,4 +283,9 @@ test "they match on reversals between two meetings with a joint" (
 
   moves.push(:meet(1, slip))
   expect_as_modelled(:a, moves + after)
+}
+
+test "they match on a mark in slack that's then held in order" {
+  way_in: List<Move> = [:jiggle(1), :name(1), :mark, :go(49)]
+  expect_as_modelled(:b, way_in + [:go(0), :name(1), :jiggle(1), :mark, :meet(1, 0)])
 }
