@@ -142,3 +142,9 @@ test "nor does it move one on a slipping trip, even if the camera overshoots" (
   expect marked(lines, passes.map(place => Int(place)), length, after)
     == marked(lines, [], length, after)
 }
+
+test "nor one that runs a step to each side of a joint, on a second way in" {
+  before: List<Text> = ["200; at J1; 200; at J2; -200; at J1; -1"]
+  after: List<Text> = ["139; at J2"]
+  expect marked(before, [2, 0], 2, after) == marked(before, [], 2, after)
+}

@@ -73,7 +73,8 @@ fn trip_in(counts: [Int], slip: Int, is_deeper: Bool) -> (Int, Int) {
   var from = top
   if is_deeper {
     from = 0
-    if backed.any(((tick, length)) => length > 1 and counts[tick] <= counts[0] + 1) {
+    if counts.first_where(count => (count - counts[0]).abs() > 1) is some(away)
+        and away < counts[0] {
       return (0, lowest_of(counts))
     }
   } else if way_out < 2 * slip {

@@ -87,8 +87,9 @@ fn is_one_way(start: Count, lowest: Count, end: Count) -> Bool {
 
 // A step either way is only the wheel rocking.
 fn Turns.began_by_backing_up(self) -> Bool {
-  first = @reversals.first_where(one => one.length() > 1)?.start else @top
-  first.count <= @start.count + 1
+  (behind, beyond) = (@start.count - 1, @start.count + 1)
+  @reversals.any(one => one.start.count <= beyond and one.lowest < behind)
+    or (@top.count <= beyond and @lowest < behind)
 }
 
 // If `allows_overshoot`, a trip that's mainly one way leaves out any going behind its shallower
