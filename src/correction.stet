@@ -7,7 +7,7 @@
 import ./decoder { Step }
 import ./pipe { Count, Distance, Wheel }
 import ./reading { Reading }
-import ./scale { Anchor, Scale, TrueCount }
+import ./scale { Anchor, Scale }
 import ./trip { Trip, Turns }
 
 // `gap` steps went uncounted on the trip to a joint, and `earlier` steps before that. The slip may

@@ -2,7 +2,7 @@
 // a mark, so how far it reached can't depend on what the crew marked.
 import ./correction { Correction }
 import ./decoder { Step }
-import ./pipe { Count, Distance, Wheel }
+import ./pipe { Distance, Wheel }
 import ./reading { Reading, deeper }
 import ./scale
 import ./trip { Turns }
