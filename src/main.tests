@@ -1078,3 +1078,152 @@ test "the metre goes by corrected distances, and exactly one gets no warning" wi
     """
   expect_output("", run_file(lines.join("; ")), expected)
 }
+
+// Slack that's paid out at a blockage.
+
+test "slack at a blocked joint leaves the pipe beyond it unseen" with scenarios {
+  lines = [
+    "pipe 20; wheel 10; joint J1 10",
+    "survey A; pulses 0; pulses 1320*250; at J1; pulses 2310*2 23; pulses 2013*2 20",
+    "pulses 2310*2 23; pulses 2013*2 20; pulses 2310*2 23; pulses 2013*2 20; pulses 1320*12 13",
+    "at J1",
+    "survey B; pulses 0; pulses 1320*237 13",
+  ]
+  expected = """
+    Distances are in metres from manhole A.
+    Defects: 0
+
+    survey   from      to  length   cable
+    1 (A)   0.000  10.000  10.000  10.000
+
+    Damaged: 0.000 m
+    Clear: 19.500 m
+    Unseen: 10.000 to 10.500 (0.500 m)
+
+    """
+  expect_output("--log", run_file(lines.join("; ")), expected)
+}
+
+test "roots that are left open there don't grow by the slack" with scenarios {
+  lines = [
+    "pipe 20; wheel 10; joint J1 10",
+    "survey A; pulses 0; pulses 1320*240; start roots; pulses 1320*10; at J1; pulses 2310*2 23",
+    "pulses 2013*2 20; pulses 2310*2 23; pulses 2013*2 20; pulses 2310*2 23; pulses 2013*2 20",
+    "pulses 1320*12 13; at J1",
+  ]
+  expected = """
+    Distances are in metres from manhole A.
+    Defects that differ: 1 of 1
+
+    defect  logger    from      to  length
+    roots   old (A)  9.600  11.100   1.500  not ended
+    roots   new      9.600  10.000   0.400  not ended
+
+    Unseen: 10.000 to 20.000 (10.000 m)
+
+    """
+  expect_output("", run_file(lines.join("; ")), expected)
+}
+
+test "roots that are closed there aren't whole, so B's half is listed" with scenarios {
+  lines = [
+    "pipe 20; wheel 10; joint J1 10",
+    "survey A; pulses 0; pulses 1320*240; start roots; pulses 1320*10; at J1; end roots",
+    "pulses 2310*2 23; pulses 2013*2 20; pulses 2310*2 23; pulses 2013*2 20; pulses 2310*2 23",
+    "pulses 2013*2 20; pulses 1320*12 13; at J1",
+    "survey B; pulses 0; pulses 1320*227 13; start roots; pulses 2013*10; end roots",
+  ]
+  expected = """
+    Distances are in metres from manhole A.
+    Defects: 1
+
+    defect    from      to  length  nearest    offset
+    roots    9.600  10.000   0.400  J1         -0.400
+    roots   10.500  10.900   0.400  manhole B  -9.500  unchecked
+
+    survey   from      to  length   cable
+    1 (A)   0.000  10.000  10.000  10.000
+
+    Damaged: 0.800 m
+    Clear: 18.700 m
+    Unseen: 10.000 to 10.500 (0.500 m)
+
+    """
+  expect_output("--log", run_file(lines.join("; ")), expected)
+}
+
+test "and a retry can mend them" with scenarios {
+  lines = [
+    "pipe 20; wheel 10; joint J1 10",
+    "survey A; pulses 0; pulses 1320*240; start roots; pulses 1320*10; at J1; end roots",
+    "pulses 2310*2 23; pulses 2013*2 20; pulses 2310*2 23; pulses 2013*2 20; pulses 2310*2 23",
+    "pulses 2013*2 20; pulses 1320*12 13; at J1",
+    "survey A; pulses 0; pulses 1320*240; start roots; pulses 1320*10; at J1; pulses 1320*22 13",
+    "end roots; pulses 2013*27 20",
+  ]
+  expected = """
+    Distances are in metres from manhole A.
+    Defects that differ: 1 of 1
+
+    defect  logger    from      to  length
+    roots   old (A)  9.600  10.000   0.400
+    roots   old (A)  9.600  10.900   1.300
+    roots   new      9.600  10.900   1.300
+
+    Unseen: 12.000 to 20.000 (8.000 m)
+
+    """
+  expect_output("", run_file(lines.join("; ")), expected)
+}
+
+test "slack after a rocking wheel is unseen too, from B and in tenths" with scenarios {
+  lines = [
+    "pipe 20; wheel 10; joint J1 7.95",
+    "survey B; pulses 0; pulses 1320*301 1; at J1; pulses 01*50; pulses 3201*20; at J1",
+    "survey A; pulses 0; pulses 1320*187 13",
+  ]
+  expected = """
+    Distances are in metres from manhole A.
+    Defects: 0
+
+    survey  from    to  length  cable
+    1 (B)    8.0  20.0    12.1   12.1
+
+    Damaged: 0.0 m
+    Clear: 19.6 m
+    Unseen: 7.5 to 7.950 (0.5 m)
+
+    """
+  expect_output("--log --tenths", run_file(lines.join("; ")), expected)
+}
+
+test "cable that goes out after the joint is named again counts" with scenarios {
+  lines = [
+    "pipe 20; wheel 10; joint J1 10",
+    "survey A; pulses 0; pulses 1320*250; at J1; pulses 2310*2 23; pulses 2013*2 20",
+    "pulses 2310*2 23; pulses 2013*2 20; pulses 2310*2 23; pulses 2013*2 20; pulses 1320*12 13",
+    "at J1; pulses 2013*5",
+  ]
+  expected = """
+    Distances are in metres from manhole A.
+    Defects that differ: 0 of 0
+    Unseen: 10.200 to 20.000 (9.800 m)
+
+    """
+  expect_output("", run_file(lines.join("; ")), expected)
+}
+
+test "slack with no steps retraced still leaves the joint out" with scenarios {
+  lines = [
+    "pipe 20; wheel 10; joint J1 10",
+    "survey A; pulses 0; pulses 1320*250; at J1; pulses 1320*12 13; at J1",
+  ]
+  expected = """
+    Distances are in metres from manhole A.
+    Defects that differ: 0 of 0
+    Unseen: 10.500 to 20.000 (9.500 m)
+    Warning: line 9: J1 doesn't fit the joints met before it, so it wasn't used here
+
+    """
+  expect_output("", run_file(lines.join("; ")), expected)
+}
