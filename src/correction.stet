@@ -193,10 +193,8 @@ pub fn Correction.least_depth_of(self, reading: Reading) -> Int {
     result == @depth_of(reading)
   }
 
-  // It's no deeper than a mark would be, except that slack with no way back stays until the joint.
-  claim result <= @depth_of(reading) or any slip in @slips {
-    slip.trip.start.travel() == reading.travel() and slip.to == reading.travel()
-  }
+  // It's no deeper than a mark would be.
+  claim result <= @depth_of(reading)
 
   uncounted = match @next_slip(reading) {
     some(slip) if reading.travel() > slip.from => slip.earlier + min(slip.gap, 0)
@@ -208,14 +206,16 @@ pub fn Correction.least_depth_of(self, reading: Reading) -> Int {
   @scale.depth_at(reading.count + uncounted)
 }
 
-// Whether the camera was at least that deep, wherever on a trip the cable slipped, at some moment
-// while it took the steps.
+// Whether the camera was at least that deep at some moment while it took the steps, both by its
+// corrected count and wherever on a trip the cable slipped.
 pub spec fn Correction.has_reached(self, steps: [Step], depth: Int) -> Bool {
   any reading: Reading {
     is_at_joint = any anchor in @scale.anchors {
       depth <= anchor.depth and @is_fixed(reading, anchor.depth)
     }
 
-    reading.is_during(steps) and (is_at_joint or depth <= @least_depth_of(reading))
+    reading.is_during(steps)
+      and depth <= @depth_of(reading)
+      and (is_at_joint or depth <= @least_depth_of(reading))
   }
 }
