@@ -2,11 +2,7 @@
 
 ## Open questions about the spec
 
-- **Does rule 1 cover a pass that changes the slipping trip itself?** It's taken not to. Such a pass goes
-  beyond the trip's turn, or back across a joint inside the defect without naming it. The wheel then
-  shows a longer trip or another straight way out, and the ticket says how the slip of those is shared.
-  Doing otherwise would give the marks a say in it. README.md has two such runs under Limits, and each
-  adds 5 cm to a metre, however often the pass is made.
+There are none.
 
 The owner has settled these:
 
@@ -20,12 +16,16 @@ The owner has settled these:
   place. README.md gives both under Limits, and rules 2 and 10 don't cover them.
 - The rule for trust stays, since a run can't show for certain that a joint was wrongly named. README.md
   gives, under Limits, four cases in which a row that may be wrong isn't `unchecked`.
+- A pass that changes the slipping trip itself may change a length, and so may a long second look before
+  metres of slack. README.md gives both under Limits.
+- If a mark has to go level with the reach, with its warning, unseen pipe outranks that defect's length.
 
 ## Rules that must always hold
 
 1. With the same joints used, going back over a defect between its start and its end never adds to its
    length, with or without slip. A joint that's met after backing up may still correct it, and so may
-   a retry of a pass that isn't whole. See the open question.
+   a retry of a pass that isn't whole. This doesn't cover a pass that changes the slipping trip itself,
+   or a mark that had to go level with the reach.
 2. Corrections never change the order of observations along the pipe, also between a repeated defect
    and the others that the repeating survey marked.
 3. Any stretch that the camera didn't reach is reported as unseen, with exact start and end
@@ -51,6 +51,8 @@ The owner has settled these:
 17. With the same joints used, a wheel that rocks back a step and forward again never turns more than
     one step of unseen pipe into seen pipe.
 18. A mark more than 1 m outside a defect that its survey has already ended is never ignored silently.
+19. A last push that ends at a used joint never makes pipe beyond that joint seen.
+20. A survey's reach is never deeper than its deepest corrected count.
 
 ## Other rules that a user would notice
 
@@ -74,9 +76,13 @@ The owner has settled these:
   than a step, is part of the trip.
 - Coming in from a turn that fell short of the trip's lowest count counts as the way back for as far as
   it fell short, and as the way in after that.
-- For the reach, a point on a trip has all of any slack taken off, and none of any lost steps added. So
-  do the points before it, since the last joint, if the way out is too short for the slip and the trip
-  starts on cable that had been out before that joint.
+- For the reach, a point on a trip has all of any slack taken off, and none of any lost steps added. If the
+  way out is at least as long as the slack, the points before the trip have none taken off.
+- If it's shorter, all the slack comes off the most cable that was out since the last joint. Each reversal
+  since then gives back as much as it's longer than all before it, up to its own start, and never beyond
+  the trip's. One that the camera doesn't come all the way back from is as long as its furthest way in
+  again. Nothing is given back if the trip starts on cable that had been out before the last joint.
+- A **last push** is the cable that goes out, up to a joint, after any was last wound in.
 - A joint is left out, with a warning, if its count and distance put it on different sides of one
   that was met earlier, or if it's met again with a gap larger than all the steps retraced since the
   last joint. The earlier meeting is believed.
@@ -86,7 +92,8 @@ The owner has settled these:
 - A mark of a defect that its survey has ended is kept within that survey's reach, but isn't held in
   order. It's compared with where the survey put the first start and end, after holding them.
 - A defect that isn't ended runs from its start to the deepest point that the camera reached after
-  that, which is found as the survey's reach is.
+  that, which is found as the survey's reach is. Within that reach, the point with the most cable out
+  before the next joint takes only its share of slip, if it's on the trip.
 - Unless the later is a repeat, passes from opposite ends that meet become one ended defect. A pass
   that wasn't ended stops where the other one started. Passes that don't meet are listed as two
   parts, and the gap isn't counted.

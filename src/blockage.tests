@@ -67,3 +67,44 @@ test "one rock, anywhere among the nudges, adds a step at most" (places: [Place;
     if rocked.used_joints == steady.used_joints { expect rocked.reach <= steady.reach + 1 }
   }
 }
+
+type Nudge = Int where 1 <= it <= 10
+
+test "nudging again between pushes adds nothing" (pushes: List<(Push, Nudge)>) {
+  var lines: List<Text> = ["200; at J1; -10; 10"]
+  for (push, nudge) in pushes {
+    lines.push("{push}" + "; {-nudge}; {nudge}".repeat(push.ceil_div(2 * nudge)))
+  }
+
+  expect placed(lines + ["at J1"]).reach == 200
+}
+
+const nudged = "200; at J1; -10; 10; -10; 10; -10; 10"
+
+test "a longer reversal in the slack adds the difference, up to where it began" {
+  (back, reach) = each((11, 201), (16, 206), (17, 207), (35, 225), (90, 225))
+  expect placed([nudged, "25; {-back}; {back}; 25; at J1"]).reach == reach
+}
+
+test "a first one adds its own length" {
+  expect placed(["200; at J1; 50; -10; 10; -10; 10; -10; 10; at J1"]).reach == 210
+  expect placed(["200; at J1; 30; -30; 50; at J1"]).reach == 230
+}
+
+test "a way out that's as long as the slack that's left takes it all" {
+  expect placed([nudged, "50; -24; at J1"]).reach == 224
+  expect placed([nudged, "50; -25; at J1"]).reach == 250
+}
+
+test "a mark that's made in the slack goes level with the reach, with a warning" {
+  placement = placed([nudged, "start roots; 30; end roots; 20; at J1"])
+  expect placement.marks.map(mark => mark.pin.depth) == [200, 200]
+  expect placement.warnings.map(warning => warning.doubt) == [:beyond_reach(0)]
+}
+
+test "so a second pass that adds to the reach may take that mark along" {
+  // The longer pass starts the slipping trip, so the mark takes a share of the slack.
+  (back, reach, end) = each((15, 205, 205), (30, 220, 200))
+  placement = placed([nudged, "start roots; 30; {-back}; {back}; end roots; 20; at J1"])
+  expect (placement.reach, placement.marks[1].pin.depth) == (reach, end)
+}

@@ -8,11 +8,11 @@ import ./decoder { Step }
 import ./pipe { Count, Distance, Wheel }
 import ./reading { Reading }
 import ./scale { Anchor, Scale }
-import ./trip { Trip, Turns }
+import ./trip { Look, Trip, Turns }
 
-// `gap` steps went uncounted on the trip to a joint, and `earlier` steps before that. The slip may
-// really have been anywhere in the travel between `from` and `to`.
-data Slip { trip: Trip, from: Int, to: Int, gap: Count, earlier: Count }
+// `gap` steps went uncounted on the trip to a joint, and `earlier` steps before that. `from` is the
+// travel at the joint before, and `to` at this one.
+data Slip { trip: Trip, look: Look, from: Int, to: Int, gap: Count, earlier: Count }
   where from <= trip.start.travel() <= to and Count.of(earlier + gap) is not none
 
 pub type Correction {
@@ -23,7 +23,8 @@ pub type Correction {
   pub readonly settled: Reading = Reading {},
   last_depth: Distance = 0,  // That joint's.
 }
-  claim every slip in @slips { slip.to <= @settled.travel() }
+  claim every slip in @slips { slip.from < slip.to <= @settled.travel() }
+  claim every slip in @slips { slip.look.suits(slip.trip, max(-slip.gap, 0), slip.to) }
   claim @total == if @slips.last() is some(slip) { slip.earlier + slip.gap } else { 0 }
   claim every later in 0..@slips.size {
     every earlier in 0..later { @slips[earlier].to < @slips[later].to }
@@ -45,8 +46,8 @@ pub spec fn Correction.is_fixed(self, reading: Reading, depth: Int) -> Bool {
 // Whether no joint has been met again at another count.
 pub spec fn Correction.has_no_slip(self) -> Bool { @slips.is_empty() }
 
-pub spec fn Correction.has_trip_from(self, turn: Reading) -> Bool {
-  any slip in @slips { slip.trip.start == turn }
+pub spec fn Correction.has_look_at(self, turn: Reading) -> Bool {
+  any slip in @slips { slip.look.turn == turn }
 }
 
 // A joint's first meeting has to be in order with the others. A later one may show as much slip as
@@ -67,10 +68,7 @@ pub spec fn Correction.fits(self, reading: Reading, depth: Int) -> Bool {
 // Takes the reading to be at a joint. Returns false, and changes nothing, if it can't be.
 pub fn Correction.use_joint(edit self, reading: Reading, depth: Distance, turns: Turns) -> Bool {
   require reading.highest >= @settled.highest, reading.retraced >= @settled.retraced
-  proved require every turn: Reading {
-    if turns.has(turn) { turn.travel() >= @settled.travel() }
-  }
-
+  proved require turns.start == @settled, turns.lead_to(reading)
   claim result == (old self).fits(reading, depth)
   claim if result {
     @is_fixed(reading, depth) and @settled == reading
@@ -92,7 +90,7 @@ pub fn Correction.use_joint(edit self, reading: Reading, depth: Distance, turns:
   }
 
   claim every turn: Reading {
-    if @has_trip_from(turn) { turns.has(turn) or (old self).has_trip_from(turn) }
+    if @has_look_at(turn) { turns.has(turn) or (old self).has_look_at(turn) }
   }
 
   // Backing up is never taken for slip unless a joint shows some.
@@ -128,13 +126,15 @@ fn Correction.spread_slip(
   turns: Turns,
 ) -> Bool {
   proved require reading.highest >= @settled.highest
+  proved require turns.start == @settled, turns.lead_to(reading)
 
   if gap == 0 { return true }
   if gap.abs() > reading.retraced - @settled.retraced { return false }
 
   trip = turns.trip_to(reading.count, gap.abs(), depth > @last_depth)
-  from = turns.doubted_from(trip, gap.abs())
-  @slips.push(Slip { trip, from, to: reading.travel(), gap, earlier: @total })
+  look = turns.last_look(trip, max(-gap, 0))
+  (from, to) = (@settled.travel(), reading.travel())
+  @slips.push(Slip { trip, look, from, to, gap, earlier: @total })
   @total += gap
   @settled = reading
   true
@@ -155,6 +155,11 @@ fn Correction.slip_at(self, reading: Reading) -> Int {
   slip.earlier + slip.trip.share(slip.gap, reading)
 }
 
+// Whether the reading takes a share of some slip.
+pub fn Correction.is_on_trip(self, reading: Reading) -> Bool {
+  @next_slip(reading) is some(slip) and reading.travel() > slip.trip.start.travel()
+}
+
 // Rounds down. The result is outside the pipe if the count is.
 pub fn Correction.depth_of(self, reading: Reading) -> Int {
   claim never panics
@@ -172,12 +177,12 @@ pub fn Correction.depth_of(self, reading: Reading) -> Int {
 pub fn Correction.furthest_after(self, first: Reading, deepest: Reading) -> Int {
   claim result == 0
     or result == @least_depth_of(deepest)
-    or any turn: Reading { @has_trip_from(turn) and result == @least_depth_of(turn) }
+    or any turn: Reading { @has_look_at(turn) and result == @least_depth_of(turn) }
 
   claim if deepest.count > first.count { result >= @least_depth_of(deepest) }
 
   if deepest.count <= first.count { return 0 }
-  if @next_slip(deepest)?.trip.start is some(turn) and first.travel() < turn.travel() {
+  if @next_slip(deepest)?.look.turn is some(turn) and first.travel() < turn.travel() {
     return max(@least_depth_of(turn), @least_depth_of(deepest))
   }
 
@@ -196,14 +201,15 @@ pub fn Correction.least_depth_of(self, reading: Reading) -> Int {
   // It's no deeper than a mark would be.
   claim result <= @depth_of(reading)
 
-  uncounted = match @next_slip(reading) {
-    some(slip) if reading.travel() > slip.from => slip.earlier + min(slip.gap, 0)
-    some(slip) => slip.earlier
-    none => @total
-  }
-
   proof scale.keeps_order(@scale)
-  @scale.depth_at(reading.count + uncounted)
+  @scale.depth_at(reading.count + @least_slip_at(reading))
+}
+
+fn Correction.least_slip_at(self, reading: Reading) -> Int {
+  slip = @next_slip(reading) else return @total
+  if reading.travel() <= slip.from { return slip.earlier }
+  if reading.travel() <= slip.look.turn.travel() { return slip.earlier - slip.look.slack }
+  slip.earlier + min(slip.gap, 0)
 }
 
 // Whether the camera was at least that deep at some moment while it took the steps, both by its

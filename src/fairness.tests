@@ -31,13 +31,13 @@ fn drive(outings: [Outing]) -> List<Text> {
   lines
 }
 
-test "a wheel that rocks, anywhere, adds nothing to the reach" (outings: [Outing; 3], rocks: u8) {
+test "a wheel that rocks, anywhere, adds a step at most" (outings: [Outing; 3], rocks: u8) {
   lines = drive(outings)
   steady = placed(lines)
   rocking: Text = "-1; 1" + "; -1; 1".repeat(rocks / 8)
   for at in 0..=lines.size {
     rocked = placed(lines[..at] + [rocking] + lines[at..])
-    if rocked.used_joints == steady.used_joints { expect rocked.reach <= steady.reach }
+    if rocked.used_joints == steady.used_joints { expect rocked.reach <= steady.reach + 1 }
   }
 }
 
@@ -93,16 +93,25 @@ test "a step more or less on an earlier trip hardly moves anything" (tens: Tens,
   for at, depth in level { expect (uneven[at] - depth).abs() <= 5 }
 }
 
-// The depths of a defect's start and end, if the camera goes to each of the places in between. They
-// and `length` are in steps from the start.
-fn marked(before: [Text], places: [Int], length: Int, after: [Text]) -> (Int, Int, List<Text>) {
+// Marks a defect, and goes to each of the places between its start and its end. They and `length`
+// are in steps from the start.
+fn passed(before: [Text], places: [Int], length: Int, after: [Text]) -> Placement {
   var lines = before + ["start d"], last = 0
   for place in places + [length] {
     lines.push("{place - last}")
     last = place
   }
 
-  placement = placed(lines + ["end d"] + after)
+  placed(lines + ["end d"] + after)
+}
+
+fn length_in(placement: Placement) -> Int {
+  (placement.marks[1].pin.depth - placement.marks[0].pin.depth).abs()
+}
+
+// The depths of that defect's start and end, and the joints that were used.
+fn marked(before: [Text], places: [Int], length: Int, after: [Text]) -> (Int, Int, List<Text>) {
+  placement = passed(before, places, length, after)
   (placement.marks[0].pin.depth, placement.marks[1].pin.depth, placement.used_joints)
 }
 
@@ -116,10 +125,15 @@ test "going back over a defect, anywhere, adds nothing to its length" (
   for at, line in lines {
     length = line.to_int() else continue
     (before, after) = (lines[..at], lines[at + 1..])
-    (start, end, joints) = marked(before, [], length, after)
+    once = passed(before, [], length, after)
     places = [length, 0] + passes.map(tenths => length * tenths / 10)
-    (new_start, new_end, new_joints) = marked(before, places, length, after)
-    if new_joints == joints { expect (new_end - new_start).abs() <= (end - start).abs() }
+    again = passed(before, places, length, after)
+    if again.used_joints != once.used_joints { continue }
+
+    // A mark that had to go level with the reach may follow it.
+    is_cut_short = once.warnings.any(warning => warning.doubt is :beyond_reach(_))
+    regained = if is_cut_short { max(again.reach - once.reach, 0) } else { 0 }
+    expect length_in(again) <= length_in(once) + regained
   }
 }
 

@@ -186,6 +186,7 @@ fn propose_marks(
   }
 
   reach = reaches[0]
+  correction = followed.route.correction
   deepest_in_leg = followed.deepest_after_each()
   var marks = List<Mark>()
   for at, note in followed.notes {
@@ -202,9 +203,11 @@ fn propose_marks(
       warnings.push(Warning { line: note.line, doubt })
     }
 
-    furthest = max(followed.route.depth_of(deepest_in_leg[at]), reaches[note.leg + 1])
-    before_slip = followed.route.correction.furthest_after(note.reading, deepest_in_leg[at])
-    deepest_after = max(furthest, before_slip).clamp(pin.depth, reach)
+    // Before a trip, the corrected count still has all the slack in it.
+    deepest = deepest_in_leg[at]
+    var furthest = max(correction.furthest_after(note.reading, deepest), reaches[note.leg + 1])
+    if correction.is_on_trip(deepest) { furthest = max(furthest, correction.depth_of(deepest)) }
+    deepest_after = furthest.clamp(pin.depth, reach)
     marks.push(Mark { line: note.line, defect: note.defect, edge: note.edge, pin, deepest_after })
   }
 

@@ -21,6 +21,9 @@ pub fn Reading.take_step(edit self, step: Step) {
 // All the steps so far, either way. It tells which of two readings came first.
 pub fn Reading.travel(self) -> Int { @highest + @retraced }
 
+// The steps so far that cancel each other. It grows just when cable is wound in.
+pub spec fn Reading.detour(self) -> Int { @travel() - @count }
+
 // Returns the one with more cable out, or the earlier if they tie.
 pub fn deeper(earlier: Reading, later: Reading) -> Reading {
   if later.count > earlier.count { later } else { earlier }

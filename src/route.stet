@@ -28,15 +28,13 @@ pub type Route {
     leg.start.is_during(@taken) and leg.deepest.is_during(@taken)
   }
 
-  claim @correction.settled.travel() <= @now.travel()
+  claim @turns.start == @correction.settled and @turns.lead_to(@now)
   claim every turn: Reading {
-    if @turns.has(turn) {
-      turn.is_during(@taken) and turn.travel() >= @correction.settled.travel()
-    }
+    if @turns.has(turn) { turn.is_during(@taken) }
   }
 
   claim every turn: Reading {
-    if @correction.has_trip_from(turn) { turn.is_during(@taken) }
+    if @correction.has_look_at(turn) { turn.is_during(@taken) }
   }
 
 pub fn Route.new(wheel: Wheel) -> Route { Route { correction: Correction.new(wheel) } }
@@ -66,6 +64,7 @@ pub fn Route.advance(edit self, steps: [Step]) -> Reading {
   var turns = replace(edit @turns, Turns.new(now))  // The loop is faster with a local.
   for at, step in steps {
     invariant now.is_after(old @taken + steps[..at]) and deepest.is_during(old @taken + steps[..at])
+    invariant turns.lead_to(now)
 
     now.take_step(step)
     turns.add(now)
@@ -112,8 +111,8 @@ pub fn Route.depth_of(self, reading: Reading) -> Int {
 // For each leg, returns the furthest that the camera went from its start on, and then 0 for the end
 // of the survey. The survey's reach is the first.
 //
-// A leg is taken to be deepest where the most cable was out, less any that was slack, or else where
-// its slip began. A share of the slip may put some moment deeper, but that's a guess, and no reason
+// A leg is taken to be deepest where the most cable was out, less any that was slack, or else at
+// its last look. A share of the slip may put some moment deeper, but that's a guess, and no reason
 // to say that the pipe was seen. The camera can't leave the pipe, so any cable beyond its length is
 // slack.
 pub fn Route.reaches(self, pipe_length: Distance) -> List<Distance> {

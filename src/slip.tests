@@ -8,7 +8,7 @@ import ./scripts { long_run }
 import ./sections { Section }
 
 // The wheel's count, that count without the slip, the least that could be, and the steps retraced.
-data Tick { count: Int, corrected: Int, least: Int, retraced: Int }
+data Tick { count: Int, corrected: Int, least: Int, retraced: Int, is_on_trip: Bool = false }
 data Made { line: Int, defect: Int, edge: Edge, tick: Int, leg: Int }
 
 data Model {
@@ -103,8 +103,38 @@ fn spread(edit leg: [Tick], gap: Int, is_deeper: Bool, paid_out: Int) {
   }
 
   leg[leg.size - 1].corrected += gap
-  is_sure = start > paid_out or leg.any(tick => tick.count - end >= gap.abs())
-  for edit tick in leg[if is_sure { from + 1 } else { 1 }..] { tick.least += min(gap, 0) }
+  for edit tick in leg[from + 1..] { tick.is_on_trip = true }
+  if gap < 0 { take_off(edit leg, -gap, from, paid_out) }
+}
+
+// Takes slack off the least that each tick could be. `from` is the tick at which its trip starts.
+fn take_off(edit leg: [Tick], slack: Int, from: Int, paid_out: Int) {
+  counts = leg.map(tick => tick.count)
+  most = counts.max() else panic("a leg has a start")
+  if most - counts[counts.size - 1] >= slack {
+    for edit tick in leg[from + 1..] { tick.least -= slack }
+    return
+  }
+
+  // Each step that comes further in again than any before it gives one step back.
+  var furthest = most - slack, longest = 0, top = 0, lowest = counts[0], look = 0
+  for tick, count in counts {
+    lowest = min(lowest, count)
+    if count <= counts[top] and count - lowest > longest {
+      longest += 1
+      if furthest < counts[top] { furthest += 1 }
+      if top <= from and counts[from] > paid_out { look = top }
+    }
+
+    if count >= counts[top] {
+      top = tick
+      lowest = count
+    }
+  }
+
+  for tick in 1..leg.size {
+    leg[tick].least -= if tick > look { slack } else { max(counts[look] - furthest, 0) }
+  }
 }
 
 fn Model.depth_at(self, tick: Int) -> Int { @depth_of(@ticks[tick].corrected) }
@@ -122,15 +152,16 @@ fn Model.reach(self) -> Int {
   min(@depth_of(counts.max() else 0), 20_000)
 }
 
-// The furthest that the camera went from a mark on: where its leg had the most cable out, each
-// later joint, or anywhere that it was at least.
+// The furthest that the camera went from a mark on: where its leg had the most cable out, if that
+// takes a share of slip, each later joint, or anywhere that it was at least.
 fn Model.furthest(self, from: Int, leg: Int) -> Int {
   var deepest = from
   for tick in from..=(@joints.get(leg + 1)?.0 else (@ticks.size - 1)) {
     if @ticks[tick].count > @ticks[deepest].count { deepest = tick }
   }
 
-  var depths = @joints[leg + 1..].map(((_, depth)) => depth) + [@depth_at(from), @depth_at(deepest)]
+  var depths = @joints[leg + 1..].map(((_, depth)) => depth) + [@depth_at(from)]
+  if @ticks[deepest].is_on_trip { depths.push(@depth_at(deepest)) }
   if @ticks[from + 1..].map(tick => tick.least).max() is some(count) {
     depths.push(@depth_of(count))
   }

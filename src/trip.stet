@@ -20,8 +20,14 @@ pub type Turns {
   // The reversals that were longer than all before them. No other can start a trip or lower one,
   // and keeping every one could take gigabytes for a short file.
   pub readonly reversals: List<Reversal> = [],
-  longest: Int = 0,  // The length of the last of those.
+  longest: Int = 0,   // The length of the last of those.
+  in_again: Int = 0,  // The furthest that it has come in from a turn, since `top`.
 }
+  claim @longest >= 0 and if @in_again > 0 { @lowest < @top.count }
+  claim @start.count <= @top.count and @start.travel() <= @top.travel()
+  claim every one in @reversals {
+    one.start.count <= @top.count and @start.travel() <= one.start.travel() <= @top.travel()
+  }
 
 pub fn Turns.new(start: Reading) -> Turns { Turns { start, top: start, lowest: start.count } }
 
@@ -30,8 +36,22 @@ pub spec fn Turns.has(self, reading: Reading) -> Bool {
   reading == @start or reading == @top or any reversal in @reversals { reversal.start == reading }
 }
 
+pub spec fn Turns.backed_up_from(self, turn: Reading) -> Bool {
+  (turn == @top and @lowest < @top.count) or any reversal in @reversals { reversal.start == turn }
+}
+
+// Whether these can be the turns so far, when the wheel shows `now`.
+pub spec fn Turns.lead_to(self, now: Reading) -> Bool {
+  @lowest <= now.count <= @top.count and @top.travel() <= now.travel() and every turn: Reading {
+    if @backed_up_from(turn) {
+      turn.travel() < now.travel() and turn.detour() < now.detour()
+    }
+  }
+}
+
 // Takes the reading after each step.
 pub fn Turns.add(edit self, now: Reading) {
+  proved require @top.travel() <= now.travel()
   claim @start == old @start
   claim every reading: Reading {
     if @has(reading) { reading == now or (old self).has(reading) }
@@ -39,6 +59,7 @@ pub fn Turns.add(edit self, now: Reading) {
 
   if now.count < @top.count {
     @lowest = min(@lowest, now.count)
+    @in_again = max(@in_again, now.count - @lowest)
     return
   }
 
@@ -49,6 +70,7 @@ pub fn Turns.add(edit self, now: Reading) {
 
   @top = now
   @lowest = now.count
+  @in_again = 0
 }
 
 // Returns the trip for a joint that's met at the count `end`, and shows `slip` steps either way.
@@ -72,12 +94,44 @@ pub fn Turns.trip_to(self, end: Count, slip: Int, is_deeper: Bool) -> Trip {
   @trip_from(@top, end, true)
 }
 
-// Returns the travel at which the slip may have begun, for judging how far the camera surely went.
-// Cable that's only been paid out again may be slack, unless the way out is long enough for the
-// slip.
-pub fn Turns.doubted_from(self, trip: Trip, slip: Int) -> Int {
-  is_sure = trip.start.count > @start.highest or @top.count - trip.end >= slip
-  if is_sure { trip.start.travel() } else { @start.travel() }
+// The last turn that counts toward the reach without all of a joint's slack being taken off, and
+// how much of that is taken to have been out already.
+pub data Look { turn: Reading, slack: Int = 0 }
+
+// Whether it's no later than the trip's start, and leaves some travel for any slack to come off.
+pub spec fn Look.suits(self, trip: Trip, slack: Int, travel_at_joint: Int) -> Bool {
+  @turn.travel() <= trip.start.travel()
+    and 0 <= @slack <= slack
+    and (slack == 0 or @turn.travel() < travel_at_joint)
+}
+
+pub fn Turns.last_look(self, trip: Trip, slack: Int) -> Look {
+  claim result.turn == trip.start or @has(result.turn)
+
+  if @top.count - trip.end >= slack { return Look { turn: trip.start } }
+
+  // The way out is too short, so cable that's only been paid out again may all be slack.
+  if trip.start.count <= @start.highest { return Look { turn: @start } }
+
+  // Nor is the most cable a look, unless a reversal starts there. It's just where a push ended.
+  is_reversal = trip.start != @top or @in_again > @longest
+  turn = if is_reversal { trip.start } else { @reversals.last()?.start else @start }
+  Look { turn, slack: max(turn.count - @most_without(slack), 0) }
+}
+
+// Takes the slack off the most cable. Each reversal gives back as much as it's longer than all
+// before it, up to its own start. There's no length at which one begins to count in full, since a
+// rock can make it a step longer, and that mustn't add more than a step.
+fn Turns.most_without(self, slack: Int) -> Int {
+  claim result >= @top.count - slack
+
+  var most = @top.count - slack, longest = 0
+  for reversal in @reversals {
+    most = max(most, min(most + reversal.length() - longest, reversal.start.count))
+    longest = reversal.length()
+  }
+
+  max(most, min(most + @in_again - longest, @top.count))
 }
 
 // Whether the camera went behind the shallower of two counts by less than the way between them.
