@@ -43,6 +43,13 @@ pub spec fn Correction.is_fixed(self, reading: Reading, depth: Int) -> Bool {
   }
 }
 
+// Whether the reading shows no pipe beyond a joint of that depth, whatever slip is found later.
+pub spec fn Correction.is_within(self, reading: Reading, depth: Int) -> Bool {
+  reading.travel() <= @settled.travel() and any anchor in @scale.anchors {
+    anchor.depth == depth and reading.count + @least_slip_at(reading) <= anchor.count
+  }
+}
+
 // Whether no joint has been met again at another count.
 pub spec fn Correction.has_no_slip(self) -> Bool { @slips.is_empty() }
 
@@ -80,6 +87,18 @@ pub fn Correction.use_joint(edit self, reading: Reading, depth: Distance, turns:
   claim @agrees_until(old self, old @settled.travel())
   claim every anchor in old @scale.anchors { @scale.anchors.has(anchor) }
 
+  claim every moment: Reading {
+    if moment.travel() <= old @settled.travel() {
+      @least_slip_at(moment) == (old self).least_slip_at(moment)
+    }
+  }
+
+  // Cable that goes out after the last turn shows no pipe beyond the joint.
+  claim every moment: Reading {
+    is_pushed = moment.travel() <= reading.travel() and moment.count <= reading.count
+    if result and is_pushed and turns.are_before(moment) { @is_within(moment, depth) }
+  }
+
   // Slip that a straight way out is long enough for moves nothing that came before it.
   claim every anchor in old @scale.anchors {
     gap = anchor.count - reading.count - old @total
@@ -109,6 +128,14 @@ pub fn Correction.use_joint(edit self, reading: Reading, depth: Distance, turns:
   if not is_used { return false }
   @settled = reading
   @last_depth = depth
+  prove any anchor in @scale.anchors {
+    anchor.depth == depth and anchor.count == reading.count + @total
+  }
+
+  prove every moment: Reading {
+    if turns.are_before(moment) { @least_slip_at(moment) <= @total }
+  }
+
   true
 }
 
@@ -133,6 +160,7 @@ fn Correction.spread_slip(
 
   trip = turns.trip_to(reading.count, gap.abs(), depth > @last_depth)
   look = turns.last_look(trip, max(-gap, 0))
+  prove gap > 0 or look.turn == turns.start or turns.backed_up_from(look.turn)
   (from, to) = (@settled.travel(), reading.travel())
   @slips.push(Slip { trip, look, from, to, gap, earlier: @total })
   @total += gap
@@ -200,6 +228,9 @@ pub fn Correction.least_depth_of(self, reading: Reading) -> Int {
 
   // It's no deeper than a mark would be.
   claim result <= @depth_of(reading)
+  claim every depth: Distance {
+    if @is_within(reading, depth) { result <= depth }
+  }
 
   proof scale.keeps_order(@scale)
   @scale.depth_at(reading.count + @least_slip_at(reading))

@@ -54,6 +54,28 @@ pub spec fn Reading.is_during(self, steps: [Step]) -> Bool {
   @is_after(steps) or (steps.size > 0 and @is_during(steps[..steps.size - 1]))
 }
 
+pub proof fn detour_never_falls(steps: [Step]) {
+  claim every reading: Reading {
+    tally = tally_of(steps)
+    travel = tally.highest_count + tally.retraced
+    if reading.is_during(steps) {
+      (tally.count - reading.count).abs() <= travel - reading.travel()
+    }
+  }
+
+  claim every earlier: Reading {
+    every later: Reading {
+      if earlier.is_during(steps)
+          and later.is_during(steps)
+          and earlier.travel() <= later.travel() {
+        earlier.detour() <= later.detour()
+      }
+    }
+  }
+
+  if steps.size > 0 { detour_never_falls(steps[..steps.size - 1]) }
+}
+
 pub proof fn more_steps_lose_no_reading(steps: [Step], more: [Step]) {
   claim every reading: Reading {
     if reading.is_during(steps) { reading.is_during(steps + more) }

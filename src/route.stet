@@ -90,10 +90,29 @@ pub fn Route.meet_joint(edit self, depth: Distance) -> Bool {
     identical(self, old self)
   }
 
+  // A last push shows no pipe beyond the joint that it ends at, whatever later joints show.
+  claim every moment: Reading {
+    if result and (old self).is_on_last_push(moment) { @correction.is_within(moment, depth) }
+  }
+
+  claim every moment: Reading {
+    every joint: Distance {
+      if (old @correction).is_within(moment, joint) { @correction.is_within(moment, joint) }
+    }
+  }
+
+  proof reading.detour_never_falls(@taken)
   if not @correction.use_joint(@now, depth, @turns) { return false }
   @turns = Turns.new(@now)
   @legs.push(Leg { start: @now, start_depth: depth, deepest: @now })
   true
+}
+
+// Whether the wheel showed the reading after the last joint, and no cable has been wound in since.
+pub spec fn Route.is_on_last_push(self, moment: Reading) -> Bool {
+  moment.is_during(@taken)
+    and moment.travel() > @correction.settled.travel()
+    and moment.detour() == @now.detour()
 }
 
 // A later joint can change the answer. It's outside the pipe if the count is.

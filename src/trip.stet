@@ -49,6 +49,12 @@ pub spec fn Turns.lead_to(self, now: Reading) -> Bool {
   }
 }
 
+pub spec fn Turns.are_before(self, moment: Reading) -> Bool {
+  @start.travel() < moment.travel() and every turn: Reading {
+    if @backed_up_from(turn) { turn.travel() < moment.travel() }
+  }
+}
+
 // Takes the reading after each step.
 pub fn Turns.add(edit self, now: Reading) {
   proved require @top.travel() <= now.travel()
