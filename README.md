@@ -162,8 +162,8 @@ A **mark** is a defect's start or end. Its **depth** is its distance from the su
 a survey's **reach** is the greatest depth that it's taken to have seen. Both go by the cable and the
 joints that the crew named, so slack or a wrongly named joint can make them wrong.
 
-**It isn't proved that slip is shared out fairly.** That a rocking wheel hides no unseen pipe, and that
-passing a defect again adds no length when the cable slips, are only tested.
+**It isn't proved that slip is shared out fairly.** That a rock of the wheel hides at most a step of
+unseen pipe, and that passing a defect again adds no length when the cable slips, are only tested.
 
 **Within one survey**
 
@@ -185,8 +185,9 @@ passing a defect again adds no length when the cable slips, are only tested.
 - **Reach.** If no joint is met again at another count, the reach is just where the most cable was out.
   Otherwise it's at least as deep as each joint that was used, and as the point with the most cable out
   between one and the next, less any slack that the next showed. A mark changes none of those. It's never
-  deeper than the deepest corrected count, except for slack with no way back (see Limits). The survey puts
-  none of its marks beyond it.
+  deeper than the deepest corrected count, and the survey puts none of its marks beyond it.
+- **A last push.** The cable that goes out up to a used joint, after any was last wound in, never takes the
+  reach beyond that joint, whatever later joints show.
 
 **Across surveys**
 
@@ -243,8 +244,8 @@ passing a defect again adds no length when the cable slips, are only tested.
 - Where a mark lands between two joints.
 - Which trip takes the slip that's found by meeting a joint again, and how much each point takes, apart
   from its being between none and all of it.
-- That the reach also takes in the furthest point before each slip began, and leaves out the points that
-  may only be slack, whatever was marked.
+- How much the turns before a last push add to the reach when a joint shows slip, whatever was marked, and
+  that a short pull back after the push adds only its own length.
 - How far a defect that isn't ended runs, apart from its being between its start and the reach.
 - Keeping each manhole's furthest reach so far, and which of two retries' far edges gives way.
 - Which warning a moved mark gets, the warnings about repeats and retries, and that a mark within 1 m of
@@ -284,10 +285,20 @@ and landmarks on drawn runs.
   - If the way out is too short for some slack, the first reversal that's a third as long is taken for
     the start of its trip, and the defects from there on shrink.
 - Pipe that only a share of slip would reach is unseen. Between one used joint and the next, the camera
-  is taken to have reached the start of the slipping trip, and the point with the most cable out, less any
-  slack. A mark that the slip would put further goes level with the reach, with a warning.
-- Slack with no way back is taken for pipe that was seen. Pay out 0.5 m of new cable while stuck at a
-  joint, without ever backing up a third of that, and it's clear even if the joint is named again.
+  is taken to have reached the point with the most cable out, less any slack, and at most the start of the
+  slipping trip besides. A mark that would be further goes level with the reach, with a warning. Unseen pipe
+  outranks that defect's length, so it may lose all of it, and get some back from a second pass.
+- The cable can't tell a look beyond a joint from slack that was partly wound in. If the way out is too
+  short for the slack, all of it comes off the most cable, and each reversal gives back at most as much
+  as it's longer than those before it. Say that the camera is stuck at a joint at 10 m, and is nudged 0.1 m
+  back and forward three times. After 0.5 m of slack, the joint is named again. The reach is 10.000, however
+  many more such nudges there are, but:
+  - One of 0.16 m, halfway through the push, makes it 10.060. If all three come after the push, it's 10.100.
+  - Pulling back 0.03 m before naming the joint makes it 10.030. Pulling back half of the slack is a way out
+    that takes the rest, and makes it 10.500.
+  - With no nudges, the joint doesn't fit. It's left out, with a warning, and the reach is 10.500.
+  - A real look is cut short by the same rule. Go 3 m beyond the joint, back with 2.9 m counted, and push
+    out 2 m of slack: the reach is 12.900.
 - Two limits conflict only for a mark that can't meet both. Every other mark keeps its side of both.
 - A mark that's held to keep the order may take a defect across unseen pipe. The mark has its "only
   partly corrected" warning, and the pipe is still reported as unseen.
