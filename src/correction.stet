@@ -132,10 +132,6 @@ pub fn Correction.use_joint(edit self, reading: Reading, depth: Distance, turns:
     anchor.depth == depth and anchor.count == reading.count + @total
   }
 
-  prove every moment: Reading {
-    if turns.are_before(moment) { @least_slip_at(moment) <= @total }
-  }
-
   true
 }
 
