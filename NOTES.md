@@ -2,7 +2,9 @@
 
 ## Open questions about the spec
 
-There are none.
+- **What if pulling back a few centimetres is half of the slack?** After 6 cm of slack, pulling back 3 is also
+  a straight way out that takes all the slip, and those stay as they were. So the reach is 6 cm beyond the
+  joint, and not 3. README.md gives this under Limits.
 
 The owner has settled these:
 

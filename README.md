@@ -328,8 +328,8 @@ and landmarks on drawn runs.
   of slip and no joint named, and a crack from 4 to 5 m is 6.600 to 7.500, and isn't `unchecked`.
 - A second look can let a wrongly named joint through. Naming the joint at 10 m again when at 20 is refused,
   but it's believed if the camera first went back 5 m and forward again.
-- Unseen pipe can be called clear, if slack is paid out at a blockage or a deeper joint is named by mistake.
-  Joints that were never met don't count against it, and the totals have no `unchecked`.
+- Unseen pipe can be called clear, if no used joint shows the slack at a blockage, or a deeper joint is named
+  by mistake. Joints that were never met don't count against it, and the totals have no `unchecked`.
 - A defect that isn't ended can fill the pipe. If A starts a hole at 10 m and B at 9.9, and both go right
   through 40 m, 39.900 m is damaged.
 - One that's started on the way out, and never ended, has no length.
