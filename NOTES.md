@@ -2,9 +2,7 @@
 
 ## Open questions about the spec
 
-- **What if pulling back a few centimetres is half of the slack?** After 6 cm of slack, pulling back 3 is also
-  a straight way out that takes all the slip, and those stay as they were. So the reach is 6 cm beyond the
-  joint, and not 3. README.md gives this under Limits.
+There are none.
 
 The owner has settled these:
 
@@ -21,6 +19,7 @@ The owner has settled these:
 - A pass that changes the slipping trip itself may change a length, and so may a long second look before
   metres of slack. README.md gives both under Limits.
 - If a mark has to go level with the reach, with its warning, unseen pipe outranks that defect's length.
+- Pulling back half of the slack or more is a way out that takes it all. README.md gives this under Limits.
 
 ## Rules that must always hold
 
