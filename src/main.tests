@@ -10,6 +10,14 @@ fn with_tool(scene: fn()) {
   scenarios.run(main, autostart: false, files: [("in", example)], scene)
 }
 
+// Gives the script's run as standard input, and expects just that output, with exit code 0.
+fn expect_output(options: Str, script: [Str], expected: Str) {
+  input = run_file(script.join("; "))
+  with_tool(() => {
+    expect run_command(options, input: input) == CommandResult { stdout: expected }
+  })
+}
+
 test "the example is read from a file or from standard input" with scenarios {
   with_tool(() => {
     expected = CommandResult { stdout: example_report.utf8_lossy() }
@@ -49,9 +57,7 @@ test "each warning has its line, and names can't reach the terminal" with scenar
     Warning: line 21: b was only partly corrected, or it would have passed an earlier mark
 
     """
-  with_tool(() => {
-    expect run_command("", input: run_file(script)) == CommandResult { stdout: expected }
-  })
+  expect_output("", [script], expected)
 }
 
 test "each way of failing has its exit code" with scenarios {
@@ -75,17 +81,11 @@ test "a reader that goes away ends the tool with 141" with scenarios {
 
 // Defects that two surveys saw, in a 20 m pipe with no joints.
 
-fn expect_report(surveys: [Str], expected: Str) {
-  input = run_file("pipe 20; wheel 10; " + surveys.join("; "))
-  with_tool(() => {
-    expect run_command("", input: input) == CommandResult { stdout: expected }
-  })
-}
-
 test "passing a crack again from B doesn't lengthen it" with scenarios {
-  surveys = [
-    "survey A; pulses 0 1320*225; start crack; pulses 1320*25; end crack; pulses 1320*25",
-    "survey B; pulses 0 1320*240; start crack; pulses 1320*25; end crack; pulses 1320*10",
+  script = [
+    "pipe 20; wheel 10",
+    "survey A; +900; start crack; +100; end crack; +100",
+    "survey B; +960; start crack; +100; end crack; +40",
   ]
   expected = """
     Distances are in metres from manhole A.
@@ -99,13 +99,14 @@ test "passing a crack again from B doesn't lengthen it" with scenarios {
     Unseen: nothing
 
     """
-  expect_report(surveys, expected)
+  expect_output("", script, expected)
 }
 
 test "passing a crack again from A doesn't lengthen it" with scenarios {
-  surveys = [
-    "survey B; pulses 0 1320*240; start crack; pulses 1320*25; end crack; pulses 1320*10",
-    "survey A; pulses 0 1320*225; start crack; pulses 1320*25; end crack; pulses 1320*25",
+  script = [
+    "pipe 20; wheel 10",
+    "survey B; +960; start crack; +100; end crack; +40",
+    "survey A; +900; start crack; +100; end crack; +100",
   ]
   expected = """
     Distances are in metres from manhole A.
@@ -119,13 +120,14 @@ test "passing a crack again from A doesn't lengthen it" with scenarios {
     Unseen: nothing
 
     """
-  expect_report(surveys, expected)
+  expect_output("", script, expected)
 }
 
 test "a hole that two surveys put a little apart is one hole" with scenarios {
-  surveys = [
-    "survey A; pulses 0 1320*225; start hole; pulses 1320*5; end hole; pulses 1320*45",
-    "survey B; pulses 0 1320*260; start hole; pulses 1320*5; end hole; pulses 1320*10",
+  script = [
+    "pipe 20; wheel 10",
+    "survey A; +900; start hole; +20; end hole; +180",
+    "survey B; +1040; start hole; +20; end hole; +40",
   ]
   expected = """
     Distances are in metres from manhole A.
@@ -139,13 +141,14 @@ test "a hole that two surveys put a little apart is one hole" with scenarios {
     Unseen: nothing
 
     """
-  expect_report(surveys, expected)
+  expect_output("", script, expected)
 }
 
 test "a repeat that isn't ended changes nothing" with scenarios {
-  surveys = [
-    "survey A; pulses 0 1320*225; start crack; pulses 1320*75; end crack; pulses 1320*25",
-    "survey B; pulses 0 1320*190; start crack; pulses 1320*35",
+  script = [
+    "pipe 20; wheel 10",
+    "survey A; +900; start crack; +300; end crack; +100",
+    "survey B; +760; start crack; +140",
   ]
   expected = """
     Distances are in metres from manhole A.
@@ -159,13 +162,14 @@ test "a repeat that isn't ended changes nothing" with scenarios {
     Unseen: nothing
 
     """
-  expect_report(surveys, expected)
+  expect_output("", script, expected)
 }
 
 test "halves that were closed at a blockage still join" with scenarios {
-  surveys = [
-    "survey A; pulses 0 1320*240; start crack; pulses 1320*10; end crack",
-    "survey B; pulses 0 1320*240; start crack; pulses 1320*10; end crack",
+  script = [
+    "pipe 20; wheel 10",
+    "survey A; +960; start crack; +40; end crack",
+    "survey B; +960; start crack; +40; end crack",
   ]
   expected = """
     Distances are in metres from manhole A.
@@ -179,15 +183,14 @@ test "halves that were closed at a blockage still join" with scenarios {
     Unseen: nothing
 
     """
-  expect_report(surveys, expected)
+  expect_output("", script, expected)
 }
 
 test "a pass a metre away is a repeat, and one further off gets a warning" with scenarios {
-  surveys = [
-    "survey A; pulses 0 1320*125; start hole; end hole; pulses 1320*100; start roots",
-    "end roots; pulses 1320*50",
-    "survey B; pulses 0 1320*249; start roots; end roots; pulses 1320*101; start hole",
-    "end hole; pulses 1320*25",
+  script = [
+    "pipe 20; wheel 10",
+    "survey A; +500; start hole; end hole; +400; start roots; end roots; +200",
+    "survey B; +996; start roots; end roots; +404; start hole; end hole; +100",
   ]
   expected = """
     Distances are in metres from manhole A.
@@ -202,14 +205,14 @@ test "a pass a metre away is a repeat, and one further off gets a warning" with 
     Warning: line 13: roots is more than 1 m from where an earlier survey put it
 
     """
-  expect_report(surveys, expected)
+  expect_output("", script, expected)
 }
 
 test "roots that were seen after a repeated hole stay after it" with scenarios {
-  surveys = [
-    "survey A; pulses 0 1320*250; start hole; end hole; pulses 1320*25",
-    "survey A; pulses 0 1320*240; start hole; end hole; pulses 1320*5; start roots; end roots",
-    "pulses 1320*30",
+  script = [
+    "pipe 20; wheel 10",
+    "survey A; +1000; start hole; end hole; +100",
+    "survey A; +960; start hole; end hole; +20; start roots; end roots; +120",
   ]
   expected = """
     Distances are in metres from manhole A.
@@ -227,14 +230,14 @@ test "roots that were seen after a repeated hole stay after it" with scenarios {
     Warning: line 14: roots was only partly corrected, or it would have passed an earlier mark
 
     """
-  expect_report(surveys, expected)
+  expect_output("", script, expected)
 }
 
 test "roots that B saw after a repeated crack stay after it" with scenarios {
-  surveys = [
-    "survey A; pulses 0 1320*225; start crack; pulses 1320*25; end crack; pulses 1320*25",
-    "survey B; pulses 0 1320*240; start crack; pulses 1320*25; end crack; pulses 1320*5",
-    "start roots; pulses 1320*20; end roots; pulses 1320*10",
+  script = [
+    "pipe 20; wheel 10",
+    "survey A; +900; start crack; +100; end crack; +100",
+    "survey B; +960; start crack; +100; end crack; +20; start roots; +80; end roots; +40",
   ]
   expected = """
     Distances are in metres from manhole A.
@@ -251,7 +254,7 @@ test "roots that B saw after a repeated crack stay after it" with scenarios {
     Warning: line 15: roots was only partly corrected, or it would have passed an earlier mark
 
     """
-  expect_report(surveys, expected)
+  expect_output("", script, expected)
 }
 
 test "slip on the way out doesn't move the start of the unseen pipe" with scenarios {
@@ -263,7 +266,8 @@ test "slip on the way out doesn't move the start of the unseen pipe" with scenar
     """
 
   // The camera goes to 10 m, back to 7, on to 9.9, and meets the joint at 4.7 on its way out.
-  expect_report(["joint J 5; survey A; +500; at J; +500; -300; +290; -520; at J"], expected)
+  script = ["pipe 20; wheel 10; joint J 5", "survey A; +500; at J; +500; -300; +290; -520; at J"]
+  expect_output("", script, expected)
 }
 
 test "nor does a mark that the slip would put beyond it" with scenarios {
@@ -280,12 +284,18 @@ test "nor does a mark that the slip would put beyond it" with scenarios {
     Warning: line 11: hole was only partly corrected, or it would be further in than the camera went
 
     """
-  script = "joint J 8; survey A; +800; at J; +200; -500; +490; start hole; end hole; -220; at J"
-  expect_report([script], expected)
+  script = [
+    "pipe 20; wheel 10; joint J 8",
+    "survey A; +800; at J; +200; -500; +490; start hole; end hole; -220; at J",
+  ]
+  expect_output("", script, expected)
 }
 
 test "slack cable adds nothing to the reach" with scenarios {
-  surveys = ["joint J1 5; survey A; +500; at J1; +900; start crack; +100; -900; +901; -100; at J1"]
+  script = [
+    "pipe 20; wheel 10; joint J1 5",
+    "survey A; +500; at J1; +900; start crack; +100; -900; +901; -100; at J1",
+  ]
   expected = """
     Distances are in metres from manhole A.
     Defects that differ: 1 of 1
@@ -297,13 +307,14 @@ test "slack cable adds nothing to the reach" with scenarios {
     Unseen: 15.000 to 20.000 (5.000 m)
 
     """
-  expect_report(surveys, expected)
+  expect_output("", script, expected)
 }
 
 test "names that differ only after a # are two defects" with scenarios {
-  surveys = [
-    "survey A; +500; start crack#1 # by the lateral; +100; end crack#1; reset",
-    "+600; start crack#2; +100; end crack#2; +200",
+  script = [
+    "pipe 20; wheel 10",
+    "survey A; +500; start crack#1 # by the lateral; +100; end crack#1; reset; +600",
+    "start crack#2; +100; end crack#2; +200",
   ]
   expected = """
     Distances are in metres from manhole A.
@@ -316,13 +327,14 @@ test "names that differ only after a # are two defects" with scenarios {
     Unseen: 15.000 to 20.000 (5.000 m)
 
     """
-  expect_report(surveys, expected)
+  expect_output("", script, expected)
 }
 
 // Going in again from the same manhole.
 
 test "a whole retry replaces a pass that was closed at a blockage" with scenarios {
-  surveys = [
+  script = [
+    "pipe 20; wheel 10",
     "survey A; +900; start roots; +30; end roots",
     "survey A; +900; start roots; +100; end roots; +500",
     "survey B; +950; start roots; +100; end roots; +150",
@@ -340,11 +352,15 @@ test "a whole retry replaces a pass that was closed at a blockage" with scenario
     Unseen: nothing
 
     """
-  expect_report(surveys, expected)
+  expect_output("", script, expected)
 }
 
 test "two open passes don't add up" with scenarios {
-  surveys = ["survey A; +900; start crack; +100", "survey A; +940; start crack; +100"]
+  script = [
+    "pipe 20; wheel 10",
+    "survey A; +900; start crack; +100",
+    "survey A; +940; start crack; +100",
+  ]
   expected = """
     Distances are in metres from manhole A.
     Defects that differ: 1 of 1
@@ -357,11 +373,12 @@ test "two open passes don't add up" with scenarios {
     Unseen: 10.400 to 20.000 (9.600 m)
 
     """
-  expect_report(surveys, expected)
+  expect_output("", script, expected)
 }
 
 test "a retry leaves the crack before the hole" with scenarios {
-  surveys = [
+  script = [
+    "pipe 20; wheel 10",
     "survey A; +1000; start crack; +10; start hole",
     "survey A; +1030; start crack; +10; start hole; +10; end crack; +50",
   ]
@@ -380,13 +397,14 @@ test "a retry leaves the crack before the hole" with scenarios {
     Unseen: 11.000 to 20.000 (9.000 m)
 
     """
-  expect_report(surveys, expected)
+  expect_output("", script, expected)
 }
 
 test "a hole that was seen before retried roots stays before them" with scenarios {
-  surveys = [
-    "survey B; pulses 0; +900; start roots; +30; end roots",
-    "survey B; pulses 3; +920; start hole; end hole; +80; start roots; +100; end roots; +400",
+  script = [
+    "pipe 20; wheel 10",
+    "survey B; +900; start roots; +30; end roots",
+    "survey B; +920; start hole; end hole; +80; start roots; +100; end roots; +400",
   ]
   expected = """
     Distances are in metres from manhole A.
@@ -400,15 +418,19 @@ test "a hole that was seen before retried roots stays before them" with scenario
     hole    new      11.000  11.000   0.000
 
     Unseen: 0.000 to 5.000 (5.000 m)
-    Warning: line 12: hole was only partly corrected, or it would have passed an earlier mark
-    Warning: line 13: hole was only partly corrected, or it would have passed an earlier mark
+    Warning: line 10: hole was only partly corrected, or it would have passed an earlier mark
+    Warning: line 11: hole was only partly corrected, or it would have passed an earlier mark
 
     """
-  expect_report(surveys, expected)
+  expect_output("", script, expected)
 }
 
 test "a retry is cut short where the cameras stopped" with scenarios {
-  surveys = ["survey A; +940; start roots; +30; end roots", "survey A; +900; start roots; +100"]
+  script = [
+    "pipe 20; wheel 10",
+    "survey A; +940; start roots; +30; end roots",
+    "survey A; +900; start roots; +100",
+  ]
   expected = """
     Distances are in metres from manhole A.
     Defects that differ: 1 of 1
@@ -421,13 +443,14 @@ test "a retry is cut short where the cameras stopped" with scenarios {
     Unseen: 10.000 to 20.000 (10.000 m)
 
     """
-  expect_report(surveys, expected)
+  expect_output("", script, expected)
 }
 
 test "a pass that begins over a metre away isn't a retry" with scenarios {
-  surveys = [
-    "survey A; pulses 0; +900; start roots; +30",
-    "survey A; pulses 3; +1001; start roots; +99; end roots; +400",
+  script = [
+    "pipe 20; wheel 10",
+    "survey A; +900; start roots; +30",
+    "survey A; +1001; start roots; +99; end roots; +400",
   ]
   expected = """
     Distances are in metres from manhole A.
@@ -439,10 +462,10 @@ test "a pass that begins over a metre away isn't a retry" with scenarios {
     roots   new       9.000   9.300   0.300  not ended
 
     Unseen: 15.000 to 20.000 (5.000 m)
-    Warning: line 11: roots is more than 1 m from where an earlier survey put it
+    Warning: line 9: roots is more than 1 m from where an earlier survey put it
 
     """
-  expect_report(surveys, expected)
+  expect_output("", script, expected)
 }
 
 // The corrected log.
@@ -473,13 +496,6 @@ test "a bad run gets no log" with scenarios {
   })
 }
 
-fn expect_log(lines: [Str], expected: Str) {
-  input = run_file("pipe 20; wheel 10; " + lines.join("; "))
-  with_tool(() => {
-    expect run_command("--log", input: input) == CommandResult { stdout: expected }
-  })
-}
-
 test "with no survey, nothing is clear and there are no tables" with scenarios {
   expected = """
     Distances are in metres from manhole A.
@@ -489,7 +505,7 @@ test "with no survey, nothing is clear and there are no tables" with scenarios {
     Unseen: 0.000 to 20.000 (20.000 m)
 
     """
-  expect_log(["joint J1 4"], expected)
+  expect_output("--log", ["pipe 20; wheel 10; joint J1 4"], expected)
 }
 
 test "an offset is always signed, and a joint's name can't reach the terminal" with scenarios {
@@ -507,14 +523,11 @@ test "an offset is always signed, and a joint's name can't reach the terminal" w
 const four_joints = "joint J1 4; joint J2 8; joint J3 12; joint J4 16"
 
 test "from B, defects are in pipe order and sections run inward" with scenarios {
-  lines = [
-    four_joints,
-    "joint END 0",
-    "survey B; pulses 0; pulses 1320*25; start hole; end hole; pulses 1320*75; at J4",
-    "pulses 1320*112 13; start stain; pulses 2013*12 20; end stain; pulses 1320*75; at J2",
-    "pulses 1320*12 13; start crack; pulses 2013*12 20; start roots; start leak; pulses 1320*25",
-    "end roots; end leak; end crack; pulses 1320*50; at J1; pulses 1320*87 13; start lip",
-    "pulses 2013*12 20; end lip; at END",
+  script = [
+    "pipe 20; wheel 10; {four_joints}; joint END 0",
+    "survey B; +100; start hole; end hole; +300; at J4; +450; start stain; +50; end stain; +300",
+    "at J2; +50; start crack; +50; start roots; start leak; +100; end roots; end leak; end crack",
+    "+200; at J1; +350; start lip; +50; end lip; at END",
   ]
   expected = """
     Distances are in metres from manhole A.
@@ -539,7 +552,7 @@ test "from B, defects are in pipe order and sections run inward" with scenarios 
     Unseen: nothing
 
     """
-  expect_log(lines, expected)
+  expect_output("--log", script, expected)
 }
 
 test "a survey without sections keeps its number, and sections need no defects" with scenarios {
@@ -555,7 +568,8 @@ test "a survey without sections keeps its number, and sections need no defects" 
     Unseen: 1.000 to 16.000 (15.000 m)
 
     """
-  expect_log([four_joints, "survey A; +100", "survey B; +300; at J4"], expected)
+  script = ["pipe 20; wheel 10; {four_joints}", "survey A; +100", "survey B; +300; at J4"]
+  expect_output("--log", script, expected)
 }
 
 test "the example's log is printed from a file or from standard input" with scenarios {
@@ -567,11 +581,10 @@ test "the example's log is printed from a file or from standard input" with scen
 }
 
 test "nothing beyond the start of a suspect section is checked" with scenarios {
-  lines = [
-    four_joints,
-    "survey A; pulses 0; pulses 1320*100; at J1; start leak; end leak; pulses 1320*25",
-    "start crack; pulses 1320*25; end crack; pulses 1320*150; at J2; pulses 1320*25; start roots",
-    "pulses 1320*12 13; end roots; pulses 2013*62 20; at J3; pulses 1320*25",
+  script = [
+    "pipe 20; wheel 10; {four_joints}",
+    "survey A; +400; at J1; start leak; end leak; +100; start crack; +100; end crack; +600; at J2",
+    "+100; start roots; +50; end roots; +250; at J3; +100",
   ]
   expected = """
     Distances are in metres from manhole A.
@@ -592,18 +605,15 @@ test "nothing beyond the start of a suspect section is checked" with scenarios {
     Unseen: 13.000 to 20.000 (7.000 m)
 
     """
-  expect_log(lines, expected)
+  expect_output("--log", script, expected)
 }
 
 test "neither a repeat nor a retry makes a pass checked" with scenarios {
-  lines = [
-    four_joints,
-    "survey A; pulses 0; pulses 1320*100; at J1; pulses 1320*25; start crack; pulses 1320*12 13",
-    "end crack; pulses 2013*37 20; start roots; pulses 1320*7 13; end roots",
-    "survey A; pulses 0; pulses 1320*100; at J1; pulses 1320*20; pulses 2310*15; at J1; reset",
-    "pulses 1320*27 13; start crack; pulses 2013*12 20; end crack; pulses 1320*10; start hole",
-    "end hole; pulses 1320*30; start roots; pulses 1320*15; end roots; pulses 1320*5; at J2",
-    "pulses 1320*25",
+  script = [
+    "pipe 20; wheel 10; {four_joints}",
+    "survey A; +400; at J1; +100; start crack; +50; end crack; +150; start roots; +30; end roots",
+    "survey A; +400; at J1; +80; -60; at J1; reset; +110; start crack; +50; end crack; +40",
+    "start hole; end hole; +120; start roots; +60; end roots; +20; at J2; +100",
   ]
   expected = """
     Distances are in metres from manhole A.
@@ -624,16 +634,14 @@ test "neither a repeat nor a retry makes a pass checked" with scenarios {
     Unseen: 9.000 to 20.000 (11.000 m)
 
     """
-  expect_log(lines, expected)
+  expect_output("--log", script, expected)
 }
 
 test "a joined row is unchecked if either pass is" with scenarios {
-  lines = [
-    four_joints,
-    "survey A; pulses 0; pulses 1320*100; at J1; pulses 1320*75; start crack; pulses 1320*25",
-    "at J2; pulses 1320*25; start sag; pulses 1320*25",
-    "survey B; pulses 0; pulses 1320*100; at J4; pulses 1320*75; start crack; pulses 1320*12 13",
-    "start sag; pulses 2013*12 20; at J3; pulses 1320*50",
+  script = [
+    "pipe 20; wheel 10; {four_joints}",
+    "survey A; +400; at J1; +300; start crack; +100; at J2; +100; start sag; +100",
+    "survey B; +400; at J4; +300; start crack; +50; start sag; +50; at J3; +200",
   ]
   expected = """
     Distances are in metres from manhole A.
@@ -654,15 +662,14 @@ test "a joined row is unchecked if either pass is" with scenarios {
     Unseen: nothing
 
     """
-  expect_log(lines, expected)
+  expect_output("--log", script, expected)
 }
 
 test "unseen pipe stays unseen under a defect that's held across it" with scenarios {
-  lines = [
-    "survey A; pulses 0; pulses 1320*225; start crack; pulses 1320*12 13; end crack",
-    "pulses 2013*2 20",
-    "survey B; pulses 0; pulses 1320*225; start roots; pulses 1320*17 13; start crack",
-    "pulses 2013*5; end roots; pulses 2013*2 20",
+  script = [
+    "pipe 20; wheel 10",
+    "survey A; +900; start crack; +50; end crack; +10",
+    "survey B; +900; start roots; +70; start crack; +20; end roots; +10",
   ]
   expected = """
     Distances are in metres from manhole A.
@@ -675,10 +682,10 @@ test "unseen pipe stays unseen under a defect that's held across it" with scenar
     Damaged: 1.600 m
     Clear: 18.000 m
     Unseen: 9.600 to 10.000 (0.400 m)
-    Warning: line 17: roots was only partly corrected, or it would have passed an earlier mark
+    Warning: line 15: roots was only partly corrected, or it would have passed an earlier mark
 
     """
-  expect_log(lines, expected)
+  expect_output("--log", script, expected)
 }
 
 // Printing to a tenth of a metre.
@@ -686,12 +693,6 @@ test "unseen pipe stays unseen under a defect that's held across it" with scenar
 test "the help explains tenths" with scenarios {
   with_tool(() => {
     expect run_command("--help").stdout.contains("--tenths  print distances and lengths")
-  })
-}
-
-fn expect_output(options: Str, input: [u8], expected: Str) {
-  with_tool(() => {
-    expect run_command(options, input: input) == CommandResult { stdout: expected }
   })
 }
 
@@ -713,7 +714,7 @@ test "the example's comparison in tenths" with scenarios {
     Unseen: 19.0 to 21.0 (2.0 m)
 
     """
-  expect_output("--tenths in", "", expected)
+  expect_output("--tenths in", [], expected)
 }
 
 test "the example's log in tenths, with the options in either order" with scenarios {
@@ -738,7 +739,7 @@ test "the example's log in tenths, with the options in either order" with scenar
     Unseen: 19.0 to 21.0 (2.0 m)
 
     """
-  expect_output(each("--log --tenths in", "--tenths --log in"), "", expected)
+  expect_output(each("--log --tenths in", "--tenths --log in"), [], expected)
 }
 
 test "in tenths, the ends of unseen pipe stay exact" with scenarios {
@@ -762,12 +763,10 @@ test "tenths change nothing about a bad run or a missing file" with scenarios {
 }
 
 test "each number is rounded from its own exact value" with scenarios {
-  lines = [
+  script = [
     "pipe 10; wheel 10; joint J1 3; joint J2 6.42",
-    "survey A; pulses 0; pulses 1320*26; start chip; pulses 1320*3; end chip; pulses 1320*27 1",
-    "start crack; pulses 3201*6 3; end crack; pulses 2013*11 201; start gasket; pulses 320",
-    "end gasket; at J1; pulses 1320*85 13; at J2; pulses 2013*32 201; start roots",
-    "pulses 3201*32 32; end roots; pulses 0132*24 0",
+    "survey A; +104; start chip; +12; end chip; +109; start crack; +25; end crack; +47",
+    "start gasket; +3; end gasket; at J1; +342; at J2; +131; start roots; +130; end roots; +97",
   ]
   expected = """
     Distances are in metres from manhole A.
@@ -788,15 +787,14 @@ test "each number is rounded from its own exact value" with scenarios {
     Unseen: nothing
 
     """
-  expect_output("--tenths --log", run_file(lines.join("; ")), expected)
+  expect_output("--tenths --log", script, expected)
 }
 
 test "a defect that differs by millimetres is listed, though its rows read alike" with scenarios {
-  lines = [
+  script = [
     "pipe 10; wheel 10; joint J1 5",
-    "survey A; pulses 0; pulses 1320*50; start crack; pulses 1320*25; end crack",
-    "pulses 1320*49 13; at J1; reset; pulses 102; start hole; end hole; pulses 3102*18",
-    "start roots; pulses 0132*6 0; end roots; pulses 1320*137 13",
+    "survey A; +200; start crack; +100; end crack; +198; at J1; reset; -3; start hole; end hole",
+    "-72; start roots; +25; end roots; +550",
   ]
   expected = """
     Distances are in metres from manhole A.
@@ -813,15 +811,14 @@ test "a defect that differs by millimetres is listed, though its rows read alike
     Unseen: nothing
 
     """
-  expect_output("--tenths", run_file(lines.join("; ")), expected)
+  expect_output("--tenths", script, expected)
 }
 
 test "order, landmarks, suspect and unchecked go by the exact distances" with scenarios {
-  lines = [
+  script = [
     "pipe 12; wheel 10; joint J1 4; joint J2 7",
-    "survey A; pulses 0; pulses 1320*51; start hole; pulses 1320*2 13; end hole; pulses 1023*4 10",
-    "start crack; pulses 1320*12 13; end crack; pulses 2013*38 20; at J1; pulses 13; start gasket",
-    "end gasket; pulses 2013*66 201; at J2; pulses 3201*125",
+    "survey A; +204; start hole; +10; end hole; -18; start crack; +50; end crack; +154; at J1; +2",
+    "start gasket; end gasket; +267; at J2; +500",
   ]
   expected = """
     Distances are in metres from manhole A.
@@ -841,16 +838,14 @@ test "order, landmarks, suspect and unchecked go by the exact distances" with sc
     Unseen: nothing
 
     """
-  expect_output("--log --tenths", run_file(lines.join("; ")), expected)
+  expect_output("--log --tenths", script, expected)
 }
 
 test "rounding can widen a number, and leaves the warnings alone" with scenarios {
-  lines = [
+  script = [
     "pipe 20; wheel 10; joint J1 9.96",
-    "survey A; pulses 0; pulses 1320*75; start crack; pulses 1320*12 13; end crack",
-    "pulses 2013*161 20; at J1; start roots; pulses 1320*12 13; end roots; pulses 2013*13 20",
-    "survey B; pulses 0; pulses 1320*125; start crack; pulses 1320*7 13; end crack",
-    "pulses 2013*118 20; at J1",
+    "survey A; +300; start crack; +50; end crack; +646; at J1; start roots; +50; end roots; +54",
+    "survey B; +500; start crack; +30; end crack; +474; at J1",
   ]
   expected = """
     Distances are in metres from manhole A.
@@ -868,10 +863,10 @@ test "rounding can widen a number, and leaves the warnings alone" with scenarios
     Damaged: 1.3 m
     Clear: 18.7 m
     Unseen: nothing
-    Warning: line 19: crack is more than 1 m from where an earlier survey put it
+    Warning: line 17: crack is more than 1 m from where an earlier survey put it
 
     """
-  expect_output("--log --tenths", run_file(lines.join("; ")), expected)
+  expect_output("--log --tenths", script, expected)
 }
 
 test "with no survey, the totals are in tenths too" with scenarios {
@@ -883,17 +878,16 @@ test "with no survey, the totals are in tenths too" with scenarios {
     Unseen: 0.0 to 20.0 (20.0 m)
 
     """
-  expect_output("--tenths --log", run_file("pipe 20; wheel 10"), expected)
+  expect_output("--tenths --log", ["pipe 20; wheel 10"], expected)
 }
 
 // Slip that a joint shows when it's met again.
 
 test "a wheel that rocks at a blockage hides no unseen pipe" with scenarios {
-  lines = [
+  script = [
     "pipe 20; wheel 10; joint J1 10",
-    "survey A; pulses 0; pulses 1320*250; at J1; pulses 2310*112 23; pulses 2013*125",
-    "pulses 13*30; at J1",
-    "survey B; pulses 0; pulses 1320*237 13",
+    "survey A; +1000; at J1; -450; +500; rock 30; at J1",
+    "survey B; +950",
   ]
   expected = """
     Distances are in metres from manhole A.
@@ -907,14 +901,13 @@ test "a wheel that rocks at a blockage hides no unseen pipe" with scenarios {
     Unseen: 10.000 to 10.500 (0.500 m)
 
     """
-  expect_output("--log", run_file(lines.join("; ")), expected)
+  expect_output("--log", script, expected)
 }
 
 test "a crack that's marked after backing up keeps its length" with scenarios {
-  lines = [
+  script = [
     "pipe 20; wheel 10; joint J1 10",
-    "survey A; pulses 0; pulses 1320*250; at J1; pulses 2310*115; pulses 1320*105; start crack",
-    "pulses 1320*10; end crack; pulses 1320*10; at J1",
+    "survey A; +1000; at J1; -460; +420; start crack; +40; end crack; +40; at J1",
   ]
   expected = """
     Distances are in metres from manhole A.
@@ -931,14 +924,13 @@ test "a crack that's marked after backing up keeps its length" with scenarios {
     Unseen: 10.0 to 20.0 (10.0 m)
 
     """
-  expect_output("--log --tenths", run_file(lines.join("; ")), expected)
+  expect_output("--log --tenths", script, expected)
 }
 
 test "steady slip on a second way in doesn't double a crack" with scenarios {
-  lines = [
+  script = [
     "pipe 40; wheel 10; joint J1 10; joint J2 20; joint J3 30",
-    "survey A; pulses 0; pulses 1320*250; at J1; pulses 1320*250; at J2; pulses 2310*225; at J1",
-    "pulses 1320*202 13; start crack; pulses 2013*22 20; end crack; at J2",
+    "survey A; +1000; at J1; +1000; at J2; -900; at J1; +810; start crack; +90; end crack; at J2",
   ]
   expected = """
     Distances are in metres from manhole A.
@@ -951,14 +943,14 @@ test "steady slip on a second way in doesn't double a crack" with scenarios {
     Unseen: 20.000 to 40.000 (20.000 m)
 
     """
-  expect_output("", run_file(lines.join("; ")), expected)
+  expect_output("", script, expected)
 }
 
 test "a little slack on a second way in doesn't take a crack's length" with scenarios {
-  lines = [
+  script = [
     "pipe 40; wheel 10; joint J1 10; joint J2 20; joint J3 30",
-    "survey B; pulses 0; pulses 1320*250; at J3; pulses 1320*250; at J2; pulses 2310*250; at J3",
-    "pulses 1320*247 13; start crack; pulses 2013*2 20; end crack; pulses 1320*2 13; at J2",
+    "survey B; +1000; at J3; +1000; at J2; -1000; at J3; +990; start crack; +10; end crack; +10",
+    "at J2",
   ]
   expected = """
     Distances are in metres from manhole A.
@@ -976,15 +968,14 @@ test "a little slack on a second way in doesn't take a crack's length" with scen
     Unseen: 0.0 to 20.0 (20.0 m)
 
     """
-  expect_output("--log --tenths", run_file(lines.join("; ")), expected)
+  expect_output("--log --tenths", script, expected)
 }
 
 test "passing a crack again on a slipping way out doesn't lengthen it" with scenarios {
-  lines = [
+  script = [
     "pipe 40; wheel 10; joint J1 10; joint J2 20; joint J3 30",
-    "survey A; pulses 0; pulses 1320*250; at J1; pulses 1320*500; at J3; pulses 2310*112 23",
-    "start crack; pulses 1023*22 10; pulses 1320*22 13; pulses 1023*22 10; pulses 1320*22 13",
-    "pulses 1023*22 10; pulses 1320*22 13; pulses 1023*22 10; end crack; pulses 2310*315; at J1",
+    "survey A; +1000; at J1; +2000; at J3; -450; start crack; -90; +90; -90; +90; -90; +90; -90",
+    "end crack; -1260; at J1",
   ]
   expected = """
     Distances are in metres from manhole A.
@@ -1002,15 +993,14 @@ test "passing a crack again on a slipping way out doesn't lengthen it" with scen
     Unseen: 30.000 to 40.000 (10.000 m)
 
     """
-  expect_output("--log", run_file(lines.join("; ")), expected)
+  expect_output("--log", script, expected)
 }
 
 test "nor does a wheel that rocks inside it" with scenarios {
-  lines = [
+  script = [
     "pipe 40; wheel 10; joint J1 10; joint J2 20; joint J3 30",
-    "survey B; pulses 0; pulses 1320*250; at J3; pulses 1320*500; at J1; pulses 2310*112 23",
-    "start crack; pulses 1023*12 10; pulses 20*5000; pulses 2310*10; end crack; pulses 2310*315",
-    "at J3",
+    "survey B; +1000; at J3; +2000; at J1; -450; start crack; -50; rock 5000; -40; end crack",
+    "-1260; at J3",
   ]
   expected = """
     Distances are in metres from manhole A.
@@ -1028,16 +1018,15 @@ test "nor does a wheel that rocks inside it" with scenarios {
     Unseen: 0.000 to 10.000 (10.000 m)
 
     """
-  expect_output("--log", run_file(lines.join("; ")), expected)
+  expect_output("--log", script, expected)
 }
 
 // A name that's used twice in one survey.
 
 test "roots that are marked again 20 m on get a warning for each mark" with scenarios {
-  lines = [
+  script = [
     "pipe 40; wheel 10; joint J1 10; joint J2 20; joint J3 30",
-    "survey A; pulses 0; pulses 1320*125; start roots; pulses 1320*25; end roots; pulses 1320*475",
-    "start roots; pulses 1320*75; end roots; pulses 1320*300",
+    "survey A; +500; start roots; +100; end roots; +1900; start roots; +300; end roots; +1200",
   ]
   expected = """
     Distances are in metres from manhole A.
@@ -1049,19 +1038,18 @@ test "roots that are marked again 20 m on get a warning for each mark" with scen
     Damaged: 1.000 m
     Clear: 39.000 m
     Unseen: nothing
-    Warning: line 13: roots is more than 1 m from where this survey first put it
-    Warning: line 15: roots is more than 1 m from where this survey first put it
+    Warning: line 12: roots is more than 1 m from where this survey first put it
+    Warning: line 14: roots is more than 1 m from where this survey first put it
 
     """
-  expect_output("--log", run_file(lines.join("; ")), expected)
+  expect_output("--log", script, expected)
 }
 
 test "the metre goes by corrected distances, and exactly one gets no warning" with scenarios {
-  lines = [
+  script = [
     "pipe 20; wheel 10; joint J1 10",
-    "survey B; pulses 0; pulses 1320*100; start roots; pulses 1320*20; end roots; pulses 1320*20",
-    "start roots; pulses 1; end roots; pulses 0231*60 0; start roots; pulses 2; end roots",
-    "pulses 0132*120 0; at J1",
+    "survey B; +400; start roots; +80; end roots; +80; start roots; +1; end roots; -241",
+    "start roots; -1; end roots; +481; at J1",
   ]
   expected = """
     Distances are in metres from manhole A.
@@ -1072,22 +1060,20 @@ test "the metre goes by corrected distances, and exactly one gets no warning" wi
     roots   new      14.000  15.000   1.000
 
     Unseen: 0.000 to 10.000 (10.000 m)
-    Warning: line 13: roots is more than 1 m from where this survey first put it
-    Warning: line 17: roots is more than 1 m from where this survey first put it
+    Warning: line 12: roots is more than 1 m from where this survey first put it
+    Warning: line 16: roots is more than 1 m from where this survey first put it
 
     """
-  expect_output("", run_file(lines.join("; ")), expected)
+  expect_output("", script, expected)
 }
 
 // Slack that's paid out at a blockage.
 
 test "slack at a blocked joint leaves the pipe beyond it unseen" with scenarios {
-  lines = [
+  script = [
     "pipe 20; wheel 10; joint J1 10",
-    "survey A; pulses 0; pulses 1320*250; at J1; pulses 2310*2 23; pulses 2013*2 20",
-    "pulses 2310*2 23; pulses 2013*2 20; pulses 2310*2 23; pulses 2013*2 20; pulses 1320*12 13",
-    "at J1",
-    "survey B; pulses 0; pulses 1320*237 13",
+    "survey A; +1000; at J1; -10; +10; -10; +10; -10; +10; +50; at J1",
+    "survey B; +950",
   ]
   expected = """
     Distances are in metres from manhole A.
@@ -1101,15 +1087,13 @@ test "slack at a blocked joint leaves the pipe beyond it unseen" with scenarios 
     Unseen: 10.000 to 10.500 (0.500 m)
 
     """
-  expect_output("--log", run_file(lines.join("; ")), expected)
+  expect_output("--log", script, expected)
 }
 
 test "roots that are left open there don't grow by the slack" with scenarios {
-  lines = [
+  script = [
     "pipe 20; wheel 10; joint J1 10",
-    "survey A; pulses 0; pulses 1320*240; start roots; pulses 1320*10; at J1; pulses 2310*2 23",
-    "pulses 2013*2 20; pulses 2310*2 23; pulses 2013*2 20; pulses 2310*2 23; pulses 2013*2 20",
-    "pulses 1320*12 13; at J1",
+    "survey A; +960; start roots; +40; at J1; -10; +10; -10; +10; -10; +10; +50; at J1",
   ]
   expected = """
     Distances are in metres from manhole A.
@@ -1122,16 +1106,14 @@ test "roots that are left open there don't grow by the slack" with scenarios {
     Unseen: 10.000 to 20.000 (10.000 m)
 
     """
-  expect_output("", run_file(lines.join("; ")), expected)
+  expect_output("", script, expected)
 }
 
 test "roots that are closed there aren't whole, so B's half is listed" with scenarios {
-  lines = [
+  script = [
     "pipe 20; wheel 10; joint J1 10",
-    "survey A; pulses 0; pulses 1320*240; start roots; pulses 1320*10; at J1; end roots",
-    "pulses 2310*2 23; pulses 2013*2 20; pulses 2310*2 23; pulses 2013*2 20; pulses 2310*2 23",
-    "pulses 2013*2 20; pulses 1320*12 13; at J1",
-    "survey B; pulses 0; pulses 1320*227 13; start roots; pulses 2013*10; end roots",
+    "survey A; +960; start roots; +40; at J1; end roots; -10; +10; -10; +10; -10; +10; +50; at J1",
+    "survey B; +910; start roots; +40; end roots",
   ]
   expected = """
     Distances are in metres from manhole A.
@@ -1149,17 +1131,14 @@ test "roots that are closed there aren't whole, so B's half is listed" with scen
     Unseen: 10.000 to 10.500 (0.500 m)
 
     """
-  expect_output("--log", run_file(lines.join("; ")), expected)
+  expect_output("--log", script, expected)
 }
 
 test "and a retry can mend them" with scenarios {
-  lines = [
+  script = [
     "pipe 20; wheel 10; joint J1 10",
-    "survey A; pulses 0; pulses 1320*240; start roots; pulses 1320*10; at J1; end roots",
-    "pulses 2310*2 23; pulses 2013*2 20; pulses 2310*2 23; pulses 2013*2 20; pulses 2310*2 23",
-    "pulses 2013*2 20; pulses 1320*12 13; at J1",
-    "survey A; pulses 0; pulses 1320*240; start roots; pulses 1320*10; at J1; pulses 1320*22 13",
-    "end roots; pulses 2013*27 20",
+    "survey A; +960; start roots; +40; at J1; end roots; -10; +10; -10; +10; -10; +10; +50; at J1",
+    "survey A; +960; start roots; +40; at J1; +90; end roots; +110",
   ]
   expected = """
     Distances are in metres from manhole A.
@@ -1173,14 +1152,14 @@ test "and a retry can mend them" with scenarios {
     Unseen: 12.000 to 20.000 (8.000 m)
 
     """
-  expect_output("", run_file(lines.join("; ")), expected)
+  expect_output("", script, expected)
 }
 
 test "slack after a rocking wheel is unseen too, from B and in tenths" with scenarios {
-  lines = [
+  script = [
     "pipe 20; wheel 10; joint J1 7.95",
-    "survey B; pulses 0; pulses 1320*301 1; at J1; pulses 01*50; pulses 3201*20; at J1",
-    "survey A; pulses 0; pulses 1320*187 13",
+    "survey B; +1205; at J1; rock 50; +80; at J1",
+    "survey A; +750",
   ]
   expected = """
     Distances are in metres from manhole A.
@@ -1194,15 +1173,13 @@ test "slack after a rocking wheel is unseen too, from B and in tenths" with scen
     Unseen: 7.5 to 7.950 (0.5 m)
 
     """
-  expect_output("--log --tenths", run_file(lines.join("; ")), expected)
+  expect_output("--log --tenths", script, expected)
 }
 
 test "cable that goes out after the joint is named again counts" with scenarios {
-  lines = [
+  script = [
     "pipe 20; wheel 10; joint J1 10",
-    "survey A; pulses 0; pulses 1320*250; at J1; pulses 2310*2 23; pulses 2013*2 20",
-    "pulses 2310*2 23; pulses 2013*2 20; pulses 2310*2 23; pulses 2013*2 20; pulses 1320*12 13",
-    "at J1; pulses 2013*5",
+    "survey A; +1000; at J1; -10; +10; -10; +10; -10; +10; +50; at J1; +20",
   ]
   expected = """
     Distances are in metres from manhole A.
@@ -1210,20 +1187,17 @@ test "cable that goes out after the joint is named again counts" with scenarios 
     Unseen: 10.200 to 20.000 (9.800 m)
 
     """
-  expect_output("", run_file(lines.join("; ")), expected)
+  expect_output("", script, expected)
 }
 
 test "slack with no steps retraced still leaves the joint out" with scenarios {
-  lines = [
-    "pipe 20; wheel 10; joint J1 10",
-    "survey A; pulses 0; pulses 1320*250; at J1; pulses 1320*12 13; at J1",
-  ]
+  script = ["pipe 20; wheel 10; joint J1 10", "survey A; +1000; at J1; +50; at J1"]
   expected = """
     Distances are in metres from manhole A.
     Defects that differ: 0 of 0
     Unseen: 10.500 to 20.000 (9.500 m)
-    Warning: line 9: J1 doesn't fit the joints met before it, so it wasn't used here
+    Warning: line 8: J1 doesn't fit the joints met before it, so it wasn't used here
 
     """
-  expect_output("", run_file(lines.join("; ")), expected)
+  expect_output("", script, expected)
 }
