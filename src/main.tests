@@ -46,6 +46,34 @@ test "a run with nothing to report" with scenarios {
   })
 }
 
+test "raw pulses are read, with CR LF and a jump of both channels" with scenarios {
+  lines = [
+    "pipe 5",
+    "wheel 7.5",
+    "survey A",
+    "pulses 0 1320*25 1",
+    "start crack",
+    "pulses 2 0132*10 # Both channels change at first.",
+    "pulses 3102*2 0132*2",
+    "end crack",
+    "pulses 0132*5",
+  ]
+  expected = """
+    Distances are in metres from manhole A.
+    Defects that differ: 1 of 1
+
+    defect  logger    from     to  length
+    crack   old (A)  0.757  1.177   0.420
+    crack   new      0.757  1.057   0.300
+
+    Unseen: 1.207 to 5.000 (3.793 m)
+
+    """
+  with_tool(() => {
+    expect run_command("", input: lines.join("\r\n") + "\r\n") == CommandResult { stdout: expected }
+  })
+}
+
 test "the help explains the log" with scenarios {
   with_tool(() => {
     expect run_command("--help").stdout.contains("--log     print the corrected log")
@@ -85,6 +113,14 @@ test "tenths change nothing about a bad run or a missing file" with scenarios {
   with_tool(() => {
     expect run_command("--tenths", input: "pipe 0\n") == run_command("", input: "pipe 0\n")
     expect run_command("--tenths x") == run_command("x")
+  })
+}
+
+test "a joint that wasn't declared is a mistake in the run" with scenarios {
+  input = run_file("pipe 20; wheel 10; joint J1 10; survey A; +1000; at J2")
+  with_tool(() => {
+    expect run_command("--tenths", input: input)
+      == CommandResult { exit_code: 1, stderr: "downpipe: line 6: no joint has that name\n" }
   })
 }
 

@@ -90,3 +90,47 @@ test "the metre goes by corrected distances, and exactly one gets no warning" wi
     """
   expect_output("", script, expected)
 }
+
+test "from B, a mark beyond either manhole is moved to it" with scenarios {
+  script = [
+    "pipe 20; wheel 10",
+    "survey B; -20; start seal; +50; end seal; +1950; start lip; +60; end lip",
+  ]
+  expected = """
+    Distances are in metres from manhole A.
+    Defects that differ: 2 of 2
+
+    defect  logger     from      to  length
+    seal    old (B)  19.700  20.200   0.500
+    seal    new      19.700  20.000   0.300
+    lip     old (B)  -0.400   0.200   0.600
+    lip     new       0.000   0.200   0.200
+
+    Unseen: nothing
+    Warning: line 5: the cable puts seal outside the pipe, so it was moved to the manhole
+    Warning: line 11: the cable puts lip outside the pipe, so it was moved to the manhole
+
+    """
+  expect_output("", script, expected)
+}
+
+test "a start that slip would put before an earlier mark stops level with it" with scenarios {
+  script = [
+    "pipe 20; wheel 10; joint J1 5",
+    "survey A; +500; at J1; +100; start hole; end hole; +100; -160; at J1; +80; start crack; +100",
+    "end crack; +80",
+  ]
+  expected = """
+    Distances are in metres from manhole A.
+    Defects that differ: 1 of 2
+
+    defect  logger    from     to  length
+    crack   old (A)  6.200  7.200   1.000
+    crack   new      6.000  6.800   0.800
+
+    Unseen: 7.600 to 20.000 (12.400 m)
+    Warning: line 14: crack was only partly corrected, or it would have passed an earlier mark
+
+    """
+  expect_output("", script, expected)
+}

@@ -208,3 +208,70 @@ test "slack with no steps retraced still leaves the joint out" with scenarios {
     """
   expect_output("", script, expected)
 }
+
+test "a pull back adds its own length, or all the slack if it's half of that" with scenarios {
+  script = [
+    "pipe 20; wheel 10; joint J1 8; joint J2 12",
+    "survey A; +800; at J1; -10; +10; -10; +10; -10; +10; +50; -3; at J1",
+    "survey B; +800; at J2; +6; -3; at J2",
+  ]
+  expected = """
+    Distances are in metres from manhole A.
+    Defects: 0
+
+    survey    from      to  length  cable
+    1 (A)    0.000   8.000   8.000  8.000
+    2 (B)   12.000  20.000   8.000  8.000
+
+    Damaged: 0.000 m
+    Clear: 16.090 m
+    Unseen: 8.030 to 11.940 (3.910 m)
+
+    """
+  expect_output("--log", script, expected)
+}
+
+test "an end that's marked in the slack goes level with the reach, with a warning" with scenarios {
+  script = [
+    "pipe 20; wheel 10; joint J1 10",
+    "survey A; +960; start roots; +40; at J1; -10; +10; -10; +10; -10; +10; +30; end roots; +20",
+    "at J1",
+  ]
+  expected = """
+    Distances are in metres from manhole A.
+    Defects that differ: 1 of 1
+
+    defect  logger    from      to  length
+    roots   old (A)  9.600  10.900   1.300
+    roots   new      9.600  10.000   0.400
+
+    Unseen: 10.000 to 20.000 (10.000 m)
+    Warning: line 16: roots was only partly corrected, or it would be further in than the camera went
+
+    """
+  expect_output("", script, expected)
+}
+
+test "a longer nudge halfway through the slack adds the difference" with scenarios {
+  script = [
+    "pipe 20; wheel 10; joint J1 10",
+    "survey A; +960; start roots; +40; at J1; -10; +10; -10; +10; -10; +10; +25; -16; +16; +25",
+    "at J1",
+  ]
+  expected = """
+    Distances are in metres from manhole A.
+    Defects: 1
+
+    defect  from    to  length  nearest  offset
+    roots    9.6  10.1     0.5  J1         -0.4  not ended
+
+    survey  from    to  length  cable
+    1 (A)    0.0  10.0    10.0   10.0
+
+    Damaged: 0.5 m
+    Clear: 9.6 m
+    Unseen: 10.060 to 20.0 (9.9 m)
+
+    """
+  expect_output("--log --tenths", script, expected)
+}

@@ -137,3 +137,26 @@ test "a pass that begins over a metre away isn't a retry" with scenarios {
     """
   expect_output("", script, expected)
 }
+
+test "a retry's new far edge is held to keep the order of the ends" with scenarios {
+  script = [
+    "pipe 20; wheel 10",
+    "survey A; +500; start crack; +40; start roots",
+    "survey A; +500; start crack; +10; start roots; +50; end roots; +10; end crack; +130",
+  ]
+  expected = """
+    Distances are in metres from manhole A.
+    Defects: 2
+
+    defect   from     to  length  nearest    offset
+    crack   5.000  5.900   0.900  manhole A  +5.000  unchecked
+    roots   5.400  5.900   0.500  manhole A  +5.400  unchecked
+
+    Damaged: 0.900 m
+    Clear: 6.100 m
+    Unseen: 7.000 to 20.000 (13.000 m)
+    Warning: line 16: crack was only partly corrected, or it would have passed an earlier mark
+
+    """
+  expect_output("--log", script, expected)
+}
