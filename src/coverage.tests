@@ -2,7 +2,8 @@ import ./placing
 import ./scripts { short_run }
 
 fn unseen_in(script: Str) -> Stretch? {
-  unseen(short_run(script).surveys.map(survey => placing.place(survey, 1000, 1000)), 1000)
+  inspected = short_run(script)
+  unseen(placing.place_all(inspected), inspected.pipe_length)
 }
 
 test "with no survey, the whole pipe is unseen" {

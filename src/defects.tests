@@ -1,10 +1,8 @@
-import ./placing
-import ./scripts { short_run }
+import ./scripts { gathered, short_run }
 
 // Returns the first defect's parts, each with whether it's ended.
 fn parts_of(script: Str) -> List<(Int, Int, Bool)> {
-  placements = short_run(script).surveys.map(survey => placing.place(survey, 1000, 1000))
-  gather(placements, 1, 1000).defects[0]
+  gathered(short_run(script)).defects[0]
     .parts()
     .map(part => (Int(part.stretch.from), Int(part.stretch.to), part.is_ended))
 }
@@ -74,9 +72,7 @@ test "halves that don't meet leave the gap out" {
 
 // Returns where each defect is, and the lines that have a warning.
 fn places_of(script: Str) -> (List<(Int, Int)>, List<Int>) {
-  inspected = short_run(script)
-  placements = inspected.surveys.map(survey => placing.place(survey, 1000, 1000))
-  found = gather(placements, inspected.defect_names.size, 1000)
+  found = gathered(short_run(script))
   parts = found.defects.flat_map(defect => defect.parts())
   places = parts.map(part => (Int(part.stretch.from), Int(part.stretch.to)))
   (places, found.warnings.map(warning => warning.line))

@@ -1,12 +1,7 @@
 // What a crew relies on when a joint shows slip, whichever rule shares it out. Most of these tests
 // compare a drawn survey with one that's nearly the same.
 import ./placing { Placement }
-import ./run { Survey }
-import ./scripts { short_run }
-import ./track
-
-fn survey_of(lines: [Text]) -> Survey { short_run("survey A; {lines.join("; ")}").surveys[0] }
-fn placed(lines: [Text]) -> Placement { placing.place(survey_of(lines), 1000, 1000) }
+import ./scripts { from_a, placed, track_of }
 
 type Place = Int where 0 <= it <= 700
 type Joint = Int where 1 <= it <= 3
@@ -33,10 +28,10 @@ fn drive(outings: [Outing]) -> List<Text> {
 
 test "a wheel that rocks, anywhere, adds a step at most" (outings: [Outing; 3], rocks: u8) {
   lines = drive(outings)
-  steady = placed(lines)
+  steady = placed(from_a(lines))
   rocking: Text = "-1; 1" + "; -1; 1".repeat(rocks / 8)
   for at in 0..=lines.size {
-    rocked = placed(lines[..at] + [rocking] + lines[at..])
+    rocked = placed(from_a(lines[..at] + [rocking] + lines[at..]))
     if rocked.used_joints == steady.used_joints { expect rocked.reach <= steady.reach + 1 }
   }
 }
@@ -49,7 +44,7 @@ fn mark_along(edit lines: List<Text>, steps: Int) {
 
 // Where the joints put each mark, before any is moved to keep the order.
 fn corrected(lines: [Text]) -> List<Int> {
-  followed = track.follow(survey_of(lines), 1000, 1000)
+  followed = track_of(from_a(lines))
   followed.notes.map(note => followed.route.depth_of(note.reading))
 }
 
@@ -86,7 +81,7 @@ test "a step more or less on an earlier trip hardly moves anything" (tens: Tens,
     }
 
     lines.push("at J1")
-    corrected(lines) + [Int(placed(lines).reach)]
+    corrected(lines) + [Int(placed(from_a(lines)).reach)]
   }) else panic("there are two surveys")
 
   // The step itself counts, as do the shares of going over it and back, and rounding.
@@ -102,7 +97,7 @@ fn passed(before: [Text], places: [Int], length: Int, after: [Text]) -> Placemen
     last = place
   }
 
-  placed(lines + ["end d"] + after)
+  placed(from_a(lines + ["end d"] + after))
 }
 
 fn length_in(placement: Placement) -> Int {

@@ -1,9 +1,8 @@
 // Checks how surveys are put together against a slow model of the rules in README.md. The model
 // starts from each survey's own placement, and shares no other code with the program.
-import ./defects
 import ./pipe { Manhole }
 import ./placing { Mark, Placement, Warning }
-import ./scripts { long_run }
+import ./scripts { gathered, long_run }
 
 // Distances are from A. `survey` is the one that first placed the near edge.
 data Kept {
@@ -216,11 +215,10 @@ fn script_of(visits: [Visit]) -> Text {
 
 fn expect_as_modelled(visits: [Visit]) {
   inspected = long_run(script_of(visits))
-  placements = inspected.surveys.map(survey => placing.place(survey, 20_000, inspected.wheel))
   var model = Model {}
-  for placement in placements { model.add(placement) }
+  for placement in placing.place_all(inspected) { model.add(placement) }
 
-  found = defects.gather(placements, inspected.defect_names.size, 20_000)
+  found = gathered(inspected)
   expect found.warnings == model.warnings.sorted_by(warning => warning.line)
   for id, defect in found.defects {
     parts = defect.parts().map(part => {

@@ -1,6 +1,5 @@
-import ./scripts { short_run }
+import ./scripts { placed }
 
-fn placed(script: Str) -> Placement { place(short_run(script).surveys[0], 1000, 1000) }
 fn depths_of(script: Str) -> List<Int> { placed(script).marks.map(mark => Int(mark.pin.depth)) }
 
 test "a later joint corrects the marks before it" {

@@ -1,16 +1,11 @@
 // Checks the rules in NOTES.md on surveys that disagree about where the same defects are.
 import ./defects { Pass }
 import ./pipe { Manhole }
-import ./placing
-import ./scripts { long_run }
+import ./scripts { gathered, long_run }
 
 fn parts_by_name(lines: [Text]) -> Map<Text, List<Pass>> {
   inspected = long_run(lines.join("; "))
-  placements = inspected.surveys.map(survey => {
-    placing.place(survey, inspected.pipe_length, inspected.wheel)
-  })
-
-  found = defects.gather(placements, inspected.defect_names.size, inspected.pipe_length)
+  found = gathered(inspected)
   var parts = Map<Text, List<Pass>>()
   for id, defect in found.defects { parts[inspected.defect_names[id]] = defect.parts() }
 

@@ -2,11 +2,11 @@
 import ./comparison
 import ./coverage
 import ./crew_log
-import ./defects
 import ./pipe { Manhole }
 import ./placing { Warning }
 import ./report
-import ./scripts { short_run }
+import ./run { Run }
+import ./scripts { gathered, short_run }
 
 data Outcome {
   defects: Map<Text, List<(Int, Int)>>,
@@ -16,8 +16,7 @@ data Outcome {
 
 fn outcome_of(lines: [Text]) -> Outcome {
   inspected = short_run(lines.join("; "))
-  placements = inspected.surveys.map(survey => placing.place(survey, 1000, 1000))
-  findings = defects.gather(placements, inspected.defect_names.size, 1000)
+  findings = gathered(inspected)
   var found = Map<Text, List<(Int, Int)>>(), held = Set<Text>()
   for id, defect in findings.defects {
     found[inspected.defect_names[id]] =
@@ -28,8 +27,8 @@ fn outcome_of(lines: [Text]) -> Outcome {
     if warning.doubt is :held_in_order(id) { held.add(inspected.defect_names[id]) }
   }
 
-  unseen = coverage.unseen(placements, 1000).map(gap => (Int(gap.from), Int(gap.to)))
-  Outcome { defects: found, unseen, held }
+  unseen = coverage.unseen(placing.place_all(inspected), inspected.pipe_length)
+  Outcome { defects: found, unseen: unseen.map(gap => (Int(gap.from), Int(gap.to))), held }
 }
 
 // A model of a real pipe. The camera moves 50 mm at a time, and the crew marks all that it passes.
@@ -299,10 +298,9 @@ fn script_of(lines: [Line]) -> List<Text> {
 // manhole is a retry.
 fn is_held_across(script: [Text], name: Str, gap_from: Int, gap_to: Int) -> Bool {
   inspected = short_run(script.join("; "))
-  placements = inspected.surveys.map(survey => placing.place(survey, 1000, 1000))
-  warnings = defects.gather(placements, inspected.defect_names.size, 1000).warnings
-  for at, survey in placements {
-    earlier = defects.gather(placements[..at], inspected.defect_names.size, 1000).defects
+  warnings = gathered(inspected).warnings
+  for at, survey in placing.place_all(inspected) {
+    earlier = gathered(Run { ..inspected, surveys: inspected.surveys[..at] }).defects
     for mark in survey.marks {
       if inspected.defect_names[mark.defect] != name
           or not earlier[mark.defect].wholes.is_empty()

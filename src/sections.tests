@@ -1,8 +1,8 @@
 import ./placing
 import ./run
-import ./scripts { run_file, short_run }
+import ./scripts { placed, run_file }
 
-fn sections_in(script: Str) -> List<Section> { placing.place_all(short_run(script))[0].sections }
+fn sections_in(script: Str) -> List<Section> { placed(script).sections }
 
 fn section(from: Int, to: Int, cable: Int) -> Section {
   Section { depths: Stretch { from, to }, cable }

@@ -289,7 +289,7 @@ fn expect_as_modelled(entry: Manhole, moves: [Move]) {
   }
 
   inspected = long_run("{joints}; {lines.join("; ")}")
-  placement = placing.place(inspected.surveys[0], 20_000, inspected.wheel)
+  placement = placing.place_all(inspected)[0]
   expect placement.reach == model.reach()
   expect placement.marks == model.marks()
   expect placement.used_joints == model.used_names

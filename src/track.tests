@@ -1,6 +1,4 @@
-import ./scripts { short_run }
-
-fn track_of(script: Str) -> Track { follow(short_run(script).surveys[0], 1000, 1000) }
+import ./scripts { track_of }
 
 test "the deepest count between observations is kept, even inside one line of pulses" {
   followed = track_of("survey A; pulses 0132 3; start a; pulses 10")
