@@ -256,8 +256,9 @@ unseen pipe, and that passing a defect again adds no length when the cable slips
 - That `--tenths` changes no row, order or note, and that each number in a report is written in the
   form that's meant for it, with the right count of decimals.
 
-src/rules.tests checks whole runs against a model of a real pipe, with slip that differs by section,
-direction and reversal, and reads the printed report back. It also compares both reports in tenths with
+src/true_pipe.tests checks whole runs against a model of a real pipe, with slip that differs by section,
+direction and reversal,
+and src/old_logger_model.tests reads the printed report back. src/rounding.tests compares both reports in tenths with
 the exact ones, rounded digit by digit. src/slip.tests compares one survey with a slow model that keeps
 every step, and src/fairness.tests compares drawn surveys with and without rocking, extra passes and
 earlier trips. src/repeats.tests tries surveys that disagree, and src/model.tests compares repeats,
