@@ -259,9 +259,9 @@ unseen pipe, and that passing a defect again adds no length when the cable slips
 src/true_pipe.tests checks whole runs against a model of a real pipe, with slip that differs by section,
 direction and reversal,
 and src/old_logger_model.tests reads the printed report back. src/rounding.tests compares both reports in tenths with
-the exact ones, rounded digit by digit. src/slip.tests compares one survey with a slow model that keeps
+the exact ones, rounded digit by digit. src/placing_model.tests compares one survey with a slow model that keeps
 every step, and src/fairness.tests compares drawn surveys with and without rocking, extra passes and
-earlier trips. src/repeats.tests tries surveys that disagree, and src/model.tests compares repeats,
+earlier trips. src/repeats.tests tries surveys that disagree, and src/defects_model.tests compares repeats,
 retries, their warnings and trust with a slow model. src/crew_log.tests checks the log's rows, totals
 and landmarks on drawn runs.
 
