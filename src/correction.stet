@@ -1,33 +1,33 @@
 // Corrects one survey's readings by the joints that the camera met.
 //
 // The first meeting with a joint anchors the scale. A later meeting should have the same count, and
-// any gap is slip from a reversal. trip.stet spreads that over the trip that led to the joint.
+// any difference is slip from a reversal. trip.stet spreads that over the trip to the joint.
 //
 // It's told only of the joints, so marking one defect can't change how another is corrected.
 import ./decoder { Step }
 import ./pipe { Count, Distance, Wheel }
 import ./reading { Reading }
 import ./scale { Anchor, Scale }
-import ./trip { Look, Trip, Turns }
+import ./trip { Look, Slip, Trip, Turns, slack_in }
 
-// `gap` steps went uncounted on the trip to a joint, and `earlier` steps before that. `from` is the
+// A leg whose last joint showed `slip`, on top of the `earlier` slip of other legs. `from` is the
 // travel at the joint before, and `to` at this one.
-data Slip { trip: Trip, look: Look, from: Int, to: Int, gap: Count, earlier: Count }
-  where from <= trip.start.travel() <= to and Count.of(earlier + gap) is not none
+data SlippedLeg { trip: Trip, look: Look, from: Int, to: Int, slip: Slip, earlier: Slip }
+  where from <= trip.start.travel() <= to and Slip.of(earlier + slip) is not none
 
 pub type Correction {
   pub readonly scale: Scale,
-  slips: List<Slip> = [],
-  total: Count = 0,  // All the gaps together.
+  slipped: List<SlippedLeg> = [],
+  total_slip: Slip = 0,
   // The reading at the last joint. No more slip is put before that.
   pub readonly settled: Reading = Reading {},
   last_depth: Distance = 0,  // That joint's.
 }
-  claim every slip in @slips { slip.from < slip.to <= @settled.travel() }
-  claim every slip in @slips { slip.look.suits(slip.trip, max(-slip.gap, 0), slip.to) }
-  claim @total == if @slips.last() is some(slip) { slip.earlier + slip.gap } else { 0 }
-  claim every later in 0..@slips.size {
-    every earlier in 0..later { @slips[earlier].to < @slips[later].to }
+  claim every leg in @slipped { leg.from < leg.to <= @settled.travel() }
+  claim every leg in @slipped { leg.look.suits(leg.trip, slack_in(leg.slip), leg.to) }
+  claim @total_slip == if @slipped.last() is some(leg) { leg.earlier + leg.slip } else { 0 }
+  claim every later in 0..@slipped.size {
+    every earlier in 0..later { @slipped[earlier].to < @slipped[later].to }
   }
 
 pub fn Correction.new(wheel: Wheel) -> Correction {
@@ -39,29 +39,29 @@ pub fn Correction.new(wheel: Wheel) -> Correction {
 // Whether the reading is at a joint of that depth, and no later slip can move it from there.
 pub spec fn Correction.is_fixed(self, reading: Reading, depth: Int) -> Bool {
   reading.travel() <= @settled.travel() and any anchor in @scale.anchors {
-    anchor.depth == depth and anchor.count == reading.count + @slip_at(reading)
+    anchor.depth == depth and anchor.count == reading.count - @slip_at(reading)
   }
 }
 
 // Whether the reading shows no pipe beyond a joint of that depth, whatever slip is found later.
 pub spec fn Correction.is_within(self, reading: Reading, depth: Int) -> Bool {
   reading.travel() <= @settled.travel() and any anchor in @scale.anchors {
-    anchor.depth == depth and reading.count + @least_slip_at(reading) <= anchor.count
+    anchor.depth == depth and reading.count - @most_slip_at(reading) <= anchor.count
   }
 }
 
 // Whether no joint has been met again at another count.
-pub spec fn Correction.has_no_slip(self) -> Bool { @slips.is_empty() }
+pub spec fn Correction.has_no_slip(self) -> Bool { @slipped.is_empty() }
 
 pub spec fn Correction.has_look_at(self, turn: Reading) -> Bool {
-  any slip in @slips { slip.look.turn == turn }
+  any leg in @slipped { leg.look.turn == turn }
 }
 
 // A joint's first meeting has to be in order with the others. A later one may show as much slip as
 // there were steps retraced since the last joint. The likelier cause of more than that is that the
 // crew named the wrong joint.
 pub spec fn Correction.fits(self, reading: Reading, depth: Int) -> Bool {
-  count = reading.count + @total
+  count = reading.count - @total_slip
   is_first_and_in_order = every anchor in @scale.anchors {
     (anchor.count < count and anchor.depth < depth)
       or (anchor.count > count and anchor.depth > depth)
@@ -89,7 +89,7 @@ pub fn Correction.use_joint(edit self, reading: Reading, depth: Distance, turns:
 
   claim every moment: Reading {
     if moment.travel() <= old @settled.travel() {
-      @least_slip_at(moment) == (old self).least_slip_at(moment)
+      @most_slip_at(moment) == (old self).most_slip_at(moment)
     }
   }
 
@@ -101,9 +101,9 @@ pub fn Correction.use_joint(edit self, reading: Reading, depth: Distance, turns:
 
   // Slip that a straight way out is long enough for moves nothing that came before it.
   claim every anchor in old @scale.anchors {
-    gap = anchor.count - reading.count - old @total
+    slip = reading.count - old @total_slip - anchor.count
     is_straight = turns.top.travel() < reading.travel() and turns.lowest == reading.count
-    if anchor.depth == depth and is_straight and gap.abs() <= turns.top.count - reading.count {
+    if anchor.depth == depth and is_straight and slip.abs() <= turns.top.count - reading.count {
       @agrees_until(old self, turns.top.travel())
     }
   }
@@ -119,9 +119,9 @@ pub fn Correction.use_joint(edit self, reading: Reading, depth: Distance, turns:
     }
   }
 
-  count = reading.count + @total
+  count = reading.count - @total_slip
   is_used = match @scale.count_at_anchor(depth) {
-    some(first_count) => @spread_slip(reading, depth, first_count - count, turns)
+    some(first_count) => @spread_slip(reading, depth, count - first_count, turns)
     none => @scale.add(Anchor { count, depth })
   }
 
@@ -129,7 +129,7 @@ pub fn Correction.use_joint(edit self, reading: Reading, depth: Distance, turns:
   @settled = reading
   @last_depth = depth
   prove any anchor in @scale.anchors {
-    anchor.depth == depth and anchor.count == reading.count + @total
+    anchor.depth == depth and anchor.count == reading.count - @total_slip
   }
 
   true
@@ -145,43 +145,43 @@ fn Correction.spread_slip(
   edit self,
   reading: Reading,
   depth: Distance,
-  gap: Int,
+  slip: Int,
   turns: Turns,
 ) -> Bool {
   proved require reading.highest >= @settled.highest
   proved require turns.start == @settled, turns.lead_to(reading)
 
-  if gap == 0 { return true }
-  if gap.abs() > reading.retraced - @settled.retraced { return false }
+  if slip == 0 { return true }
+  if slip.abs() > reading.retraced - @settled.retraced { return false }
 
-  trip = turns.trip_to(reading.count, gap.abs(), depth > @last_depth)
-  look = turns.last_look(trip, max(-gap, 0))
-  prove gap > 0 or look.turn == turns.start or turns.backed_up_from(look.turn)
+  trip = turns.trip_to(reading.count, slip, depth > @last_depth)
+  look = turns.last_look(trip, slack_in(slip))
+  prove slip < 0 or look.turn == turns.start or turns.backed_up_from(look.turn)
   (from, to) = (@settled.travel(), reading.travel())
-  @slips.push(Slip { trip, look, from, to, gap, earlier: @total })
-  @total += gap
+  @slipped.push(SlippedLeg { trip, look, from, to, slip, earlier: @total_slip })
+  @total_slip += slip
   @settled = reading
   true
 }
 
-// Returns the first slip that a joint showed at or after the reading.
-fn Correction.next_slip(self, reading: Reading) -> read Slip? {
-  @slips.get(@slips.partition_point(slip => slip.to < reading.travel()))
+// Returns the first leg that slipped, of those that end at or after the reading.
+fn Correction.next_slipped_leg(self, reading: Reading) -> read SlippedLeg? {
+  @slipped.get(@slipped.partition_point(leg => leg.to < reading.travel()))
 }
 
-// Returns the steps that are taken to have gone uncounted by the time of the reading.
+// Returns the slip that's taken to have built up by the time of the reading.
 fn Correction.slip_at(self, reading: Reading) -> Int {
   claim never panics
 
-  slip = @next_slip(reading) else return @total
-  if reading.travel() == slip.to { return slip.earlier + slip.gap }
-  if reading.travel() <= slip.trip.start.travel() { return slip.earlier }
-  slip.earlier + slip.trip.share(slip.gap, reading)
+  leg = @next_slipped_leg(reading) else return @total_slip
+  if reading.travel() == leg.to { return leg.earlier + leg.slip }
+  if reading.travel() <= leg.trip.start.travel() { return leg.earlier }
+  leg.earlier + leg.trip.share(leg.slip, reading)
 }
 
 // Whether the reading takes a share of some slip.
 pub fn Correction.is_on_trip(self, reading: Reading) -> Bool {
-  @next_slip(reading) is some(slip) and reading.travel() > slip.trip.start.travel()
+  @next_slipped_leg(reading) is some(leg) and reading.travel() > leg.trip.start.travel()
 }
 
 // Rounds down. The result is outside the pipe if the count is.
@@ -193,7 +193,7 @@ pub fn Correction.depth_of(self, reading: Reading) -> Int {
 
   claim if @has_no_slip() { result == @scale.depth_at(reading.count) }
 
-  @scale.depth_at(reading.count + @slip_at(reading))
+  @scale.depth_at(reading.count - @slip_at(reading))
 }
 
 // Returns how far the camera surely went after `first`, in a leg whose most cable since then was
@@ -206,7 +206,7 @@ pub fn Correction.furthest_after(self, first: Reading, deepest: Reading) -> Int 
   claim if deepest.count > first.count { result >= @least_depth_of(deepest) }
 
   if deepest.count <= first.count { return 0 }
-  if @next_slip(deepest)?.look.turn is some(turn) and first.travel() < turn.travel() {
+  if @next_slipped_leg(deepest)?.look.turn is some(turn) and first.travel() < turn.travel() {
     return max(@least_depth_of(turn), @least_depth_of(deepest))
   }
 
@@ -216,8 +216,8 @@ pub fn Correction.furthest_after(self, first: Reading, deepest: Reading) -> Int 
 // How deep the camera was at least, wherever on its trip the cable slipped.
 pub fn Correction.least_depth_of(self, reading: Reading) -> Int {
   // No more is taken off than the slack that the next joint showed.
-  claim if @next_slip(reading) is some(slip) {
-    result >= @scale.depth_at(reading.count + min(slip.earlier, slip.earlier + slip.gap))
+  claim if @next_slipped_leg(reading) is some(leg) {
+    result >= @scale.depth_at(reading.count - max(leg.earlier, leg.earlier + leg.slip))
   } else {
     result == @depth_of(reading)
   }
@@ -229,14 +229,14 @@ pub fn Correction.least_depth_of(self, reading: Reading) -> Int {
   }
 
   proof scale.keeps_order(@scale)
-  @scale.depth_at(reading.count + @least_slip_at(reading))
+  @scale.depth_at(reading.count - @most_slip_at(reading))
 }
 
-fn Correction.least_slip_at(self, reading: Reading) -> Int {
-  slip = @next_slip(reading) else return @total
-  if reading.travel() <= slip.from { return slip.earlier }
-  if reading.travel() <= slip.look.turn.travel() { return slip.earlier - slip.look.slack }
-  slip.earlier + min(slip.gap, 0)
+fn Correction.most_slip_at(self, reading: Reading) -> Int {
+  leg = @next_slipped_leg(reading) else return @total_slip
+  if reading.travel() <= leg.from { return leg.earlier }
+  if reading.travel() <= leg.look.turn.travel() { return leg.earlier + leg.look.slack }
+  leg.earlier + slack_in(leg.slip)
 }
 
 // Whether the camera was at least that deep at some moment while it took the steps, both by its

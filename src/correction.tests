@@ -26,10 +26,10 @@ test "joints that are used land exactly, and no move is turned around" (moves: L
 
   for (reading, depth) in used { expect correction.depth_of(reading) == depth }
   for at in 1..readings.size {
-    // Only a gap that's longer than its whole trip can outrun the wheel.
-    if correction.next_slip(readings[at]) is some(slip)
-        and readings[at].travel() >= slip.trip.start.travel()
-        and slip.gap.abs() > slip.trip.length() {
+    // Only slip that's longer than its whole trip can outrun the wheel.
+    if correction.next_slipped_leg(readings[at]) is some(leg)
+        and readings[at].travel() >= leg.trip.start.travel()
+        and leg.slip.abs() > leg.trip.length() {
       continue
     }
 

@@ -6,6 +6,13 @@
 import ./pipe { Count }
 import ./reading { Reading }
 
+// The steps by which a count is too high, as a joint shows when it's met again. So a count is
+// corrected by taking its slip off. Slip is below zero if the count is too low.
+pub type Slip = Count
+
+// Slip above zero is slack: cable that's out, but didn't take the camera any further.
+pub fn slack_in(slip: Slip) -> Count { max(slip, 0) }
+
 // The camera backed up from the most cable that was out since the last joint, and had come as far
 // in again when its travel was `end`.
 pub data Reversal { start: Reading, lowest: Count, end: Int }
@@ -79,21 +86,25 @@ pub fn Turns.add(edit self, now: Reading) {
   @in_again = 0
 }
 
-// Returns the trip for a joint that's met at the count `end`, and shows `slip` steps either way.
+// Returns the trip for a joint that's met at the count `end`, and shows `slip`.
 // `is_deeper` is whether it's further in than the last joint.
-pub fn Turns.trip_to(self, end: Count, slip: Int, is_deeper: Bool) -> Trip {
+pub fn Turns.trip_to(self, end: Count, slip: Slip, is_deeper: Bool) -> Trip {
   claim @has(result.start)
-  claim if @lowest == end and 0 < slip <= @top.count - end { result.start == @top }
+  claim if @lowest == end and 0 < slip.abs() <= @top.count - end { result.start == @top }
 
   way_out = @top.count - end
-  if way_out >= slip and is_one_way(@top.count, @lowest, end) { return @trip_from(@top, end, true) }
+  if way_out >= slip.abs() and is_one_way(@top.count, @lowest, end) {
+    return @trip_from(@top, end, true)
+  }
+
   if is_deeper { return @trip_from(@start, end, not @began_by_backing_up()) }
 
   // Unless the camera was clearly further in than the joint, the trip starts with a reversal.
   // It's the first that's long enough, and not the longest or the last, so that rocking can only
   // make the trip start sooner. A later start would add to the reach. A third is enough because the
   // slip may be in the way back, the way in again or the way out.
-  if way_out < 2 * slip and @reversals.first_where(one => 3 * one.length() >= slip) is some(first) {
+  if way_out < 2 * slip.abs()
+      and @reversals.first_where(one => 3 * one.length() >= slip.abs()) is some(first) {
     return @trip_from(first.start, end, false)
   }
 
@@ -172,14 +183,15 @@ data Low { travel: Int, count: Count }
 pub type Trip { pub readonly start: Reading, lowest: Count, end: Count, lows: List<Low> }
   where lowest <= start.count and lowest <= end
 
-// Returns how much of a gap had built up by a reading that's on the trip. Rounds down.
-pub fn Trip.share(self, gap: Count, reading: Reading) -> Int {
+// Returns how much of the slip had built up by a reading that's on the trip. Rounds up, so that the
+// corrected count is rounded down.
+pub fn Trip.share(self, slip: Slip, reading: Reading) -> Int {
   claim never panics
-  claim min(gap, 0) <= result <= max(gap, 0)
+  claim min(slip, 0) <= result <= max(slip, 0)
 
   done = @steps_to(reading)
   if done == 0 { return 0 }
-  gap.mul_div(done, @length(), :floor) else panic("a share of the gap is no larger than the gap")
+  slip.mul_div(done, @length(), :ceiling) else panic("a share is no larger than the slip")
 }
 
 pub fn Trip.length(self) -> Int { (@start.count - @lowest) + (@end - @lowest) }
