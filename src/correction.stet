@@ -8,7 +8,8 @@ import ./decoder { Step }
 import ./pipe { Count, Distance, Wheel }
 import ./reading { Reading }
 import ./scale { Anchor, Scale }
-import ./trip { Look, Slip, Trip, Turns, slack_in }
+import ./trip { Look, Slip, Trip, last_look, slack_in, trip_to_joint }
+import ./turns { Turns }
 
 // A leg whose last joint showed `slip`, on top of the `earlier` slip of other legs. `from` is the
 // travel at the joint before, and `to` at this one.
@@ -72,13 +73,13 @@ pub spec fn Correction.fits(self, reading: Reading, depth: Int) -> Bool {
   }
 }
 
-// Takes the reading to be at a joint. Returns false, and changes nothing, if it can't be.
-pub fn Correction.use_joint(edit self, reading: Reading, depth: Distance, turns: Turns) -> Bool {
-  require reading.highest >= @settled.highest, reading.retraced >= @settled.retraced
-  proved require turns.start == @settled, turns.lead_to(reading)
-  claim result == (old self).fits(reading, depth)
+// Takes the camera to be at a joint now. Returns false, and changes nothing, if it can't be.
+pub fn Correction.use_joint(edit self, turns: Turns, depth: Distance) -> Bool {
+  require turns.now.highest >= @settled.highest, turns.now.retraced >= @settled.retraced
+  proved require turns.start == @settled
+  claim result == (old self).fits(turns.now, depth)
   claim if result {
-    @is_fixed(reading, depth) and @settled == reading
+    @is_fixed(turns.now, depth) and @settled == turns.now
   } else {
     identical(self, old self)
   }
@@ -95,15 +96,15 @@ pub fn Correction.use_joint(edit self, reading: Reading, depth: Distance, turns:
 
   // Cable that goes out after the last turn shows no pipe beyond the joint.
   claim every moment: Reading {
-    is_pushed = moment.travel() <= reading.travel() and moment.count <= reading.count
+    is_pushed = moment.travel() <= turns.now.travel() and moment.count <= turns.now.count
     if result and is_pushed and turns.are_before(moment) { @is_within(moment, depth) }
   }
 
   // Slip that a straight way out is long enough for moves nothing that came before it.
   claim every anchor in old @scale.anchors {
-    slip = reading.count - old @total_slip - anchor.count
-    is_straight = turns.top.travel() < reading.travel() and turns.lowest == reading.count
-    if anchor.depth == depth and is_straight and slip.abs() <= turns.top.count - reading.count {
+    slip = turns.now.count - old @total_slip - anchor.count
+    is_straight = turns.top.travel() < turns.now.travel() and turns.lowest == turns.now.count
+    if anchor.depth == depth and is_straight and slip.abs() <= turns.top.count - turns.now.count {
       @agrees_until(old self, turns.top.travel())
     }
   }
@@ -115,21 +116,21 @@ pub fn Correction.use_joint(edit self, reading: Reading, depth: Distance, turns:
   // Backing up is never taken for slip unless a joint shows some.
   claim if (old self).has_no_slip() {
     @has_no_slip() or any anchor in old @scale.anchors {
-      anchor.depth == depth and anchor.count != reading.count
+      anchor.depth == depth and anchor.count != turns.now.count
     }
   }
 
-  count = reading.count - @total_slip
+  count = turns.now.count - @total_slip
   is_used = match @scale.count_at_anchor(depth) {
-    some(first_count) => @spread_slip(reading, depth, count - first_count, turns)
+    some(first_count) => @spread_slip(turns, depth, count - first_count)
     none => @scale.add(Anchor { count, depth })
   }
 
   if not is_used { return false }
-  @settled = reading
+  @settled = turns.now
   @last_depth = depth
   prove any anchor in @scale.anchors {
-    anchor.depth == depth and anchor.count == reading.count - @total_slip
+    anchor.depth == depth and anchor.count == turns.now.count - @total_slip
   }
 
   true
@@ -141,26 +142,20 @@ spec fn Correction.agrees_until(self, other: Correction, travel: Int) -> Bool {
   }
 }
 
-fn Correction.spread_slip(
-  edit self,
-  reading: Reading,
-  depth: Distance,
-  slip: Int,
-  turns: Turns,
-) -> Bool {
-  proved require reading.highest >= @settled.highest
-  proved require turns.start == @settled, turns.lead_to(reading)
+fn Correction.spread_slip(edit self, turns: Turns, depth: Distance, slip: Int) -> Bool {
+  proved require turns.now.highest >= @settled.highest
+  proved require turns.start == @settled
 
   if slip == 0 { return true }
-  if slip.abs() > reading.retraced - @settled.retraced { return false }
+  if slip.abs() > turns.now.retraced - @settled.retraced { return false }
 
-  trip = turns.trip_to(reading.count, slip, depth > @last_depth)
-  look = turns.last_look(trip, slack_in(slip))
+  trip = trip_to_joint(turns, slip, depth > @last_depth)
+  look = last_look(turns, trip, slack_in(slip))
   prove slip < 0 or look.turn == turns.start or turns.backed_up_from(look.turn)
-  (from, to) = (@settled.travel(), reading.travel())
+  (from, to) = (@settled.travel(), turns.now.travel())
   @slipped.push(SlippedLeg { trip, look, from, to, slip, earlier: @total_slip })
   @total_slip += slip
-  @settled = reading
+  @settled = turns.now
   true
 }
 

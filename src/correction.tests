@@ -4,23 +4,19 @@ type Move = turn(Turn) | meet(Joint)
 
 // The joints are met at random, so the run has every kind of slip and of mistake.
 test "joints that are used land exactly, and no move is turned around" (moves: List<Move>) {
-  var correction = Correction.new(1000), now = Reading {}
-  var readings: List<Reading> = [now], used = List<(Reading, Int)>()
-  var turns = Turns.new(now)
+  var correction = Correction.new(1000), turns = Turns.new(Reading {})
+  var readings: List<Reading> = [turns.now], used = List<(Reading, Int)>()
   for move in moves {
     if move is :turn(steps) {
       for _ in 0..steps.abs() {
-        now.count += steps.sign()
-        if now.count > now.highest { now.highest = now.count } else { now.retraced += 1 }
-        turns.add(now)
-        now.lowest = turns.lowest
-        readings.push(now)
+        turns.take_step(Step(steps.sign()))
+        readings.push(turns.now)
       }
     }
 
-    if move is :meet(joint) and correction.use_joint(now, joint * 30, turns) {
-      turns = Turns.new(now)
-      used.push((now, joint * 30))
+    if move is :meet(joint) and correction.use_joint(turns, joint * 30) {
+      used.push((turns.now, joint * 30))
+      turns = Turns.new(turns.now)
     }
   }
 

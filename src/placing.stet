@@ -100,7 +100,7 @@ fn place_notes(followed: Track, entry: Manhole, pipe_length: Distance) -> Placem
 
   // Unless a joint shows slip, the reach is just where the most cable was out.
   claim if followed.route.correction.has_no_slip() {
-    deepest = followed.route.correction.scale.depth_at(followed.route.now.highest)
+    deepest = followed.route.correction.scale.depth_at(followed.route.now().highest)
     result.reach == deepest.clamp(0, pipe_length)
   }
 

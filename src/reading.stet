@@ -12,10 +12,12 @@ pub data Reading {
   lowest: Count = 0,   // The lowest count since the camera last left the deepest point of its leg.
 }
 
-// This leaves `lowest` to the caller, who knows the leg.
-pub fn Reading.take_step(edit self, step: Step) {
+// `lowest_before` is the lowest count since the camera left the deepest point of its leg, or none
+// if this step ends at that point or beyond.
+pub fn Reading.take_step(edit self, step: Step, lowest_before: Count?) {
   @count += step
   if @count > @highest { @highest = @count } else { @retraced += step.abs() }
+  @lowest = min(lowest_before else @count, @count)
 }
 
 // All the steps so far, either way. It tells which of two readings came first.

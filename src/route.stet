@@ -5,14 +5,13 @@ import ./decoder { Step }
 import ./pipe { Distance, Wheel }
 import ./reading { Reading, deeper }
 import ./scale
-import ./trip { Turns }
+import ./turns { Turns }
 
 // The camera's travel from the manhole, or from a joint that was used, to the next one that was.
 // Counts can be compared within a leg, but a joint may show slip between one leg and another.
 pub data Leg { start: Reading, start_depth: Distance, deepest: Reading }
 
 pub type Route {
-  pub readonly now: Reading = Reading {},
   pub readonly legs: List<Leg> = [Leg { start: Reading {}, start_depth: 0, deepest: Reading {} }],
   pub readonly correction: Correction,
   pub readonly taken: ProofOnly<List<Step>> = proof_only([]),  // Every step so far.
@@ -20,15 +19,15 @@ pub type Route {
 }
   claim @legs.size >= 1
   claim every leg in @legs { @correction.is_fixed(leg.start, leg.start_depth) }
-  claim @now.count <= @legs[@legs.size - 1].deepest.count
-  claim every leg in @legs { leg.start.count <= leg.deepest.count <= @now.highest }
-  claim any leg in @legs { leg.deepest.count == @now.highest }
-  claim @now.is_after(@taken)
+  claim @now().count <= @legs[@legs.size - 1].deepest.count
+  claim every leg in @legs { leg.start.count <= leg.deepest.count <= @now().highest }
+  claim any leg in @legs { leg.deepest.count == @now().highest }
+  claim @now().is_after(@taken)
   claim every leg in @legs {
     leg.start.is_during(@taken) and leg.deepest.is_during(@taken)
   }
 
-  claim @turns.start == @correction.settled and @turns.lead_to(@now)
+  claim @turns.start == @correction.settled
   claim every turn: Reading {
     if @turns.has(turn) { turn.is_during(@taken) }
   }
@@ -39,20 +38,25 @@ pub type Route {
 
 pub fn Route.new(wheel: Wheel) -> Route { Route { correction: Correction.new(wheel) } }
 
+pub fn Route.now(self) -> Reading { @turns.now }
+
 pub fn Route.current_leg(self) -> Size { @legs.size - 1 }
 
 // Turns the wheel, and returns the reading at which the most cable was out while it did.
 pub fn Route.advance(edit self, steps: [Step]) -> Reading {
   // Steps back cancel steps forward, and change nothing that the joints have shown.
-  claim @now.count == old @now.count + steps.sum()
+  claim @now().count == (old self).now().count + steps.sum()
   claim identical(@correction, old @correction)
   claim @taken == old @taken + steps
 
   // No moment is missed, however briefly the camera was there, and none is made up.
-  claim every done in 0..=steps.size { old @now.count + steps[..done].sum() <= result.count }
-  claim any done in 0..=steps.size { old @now.count + steps[..done].sum() == result.count }
-  claim result.count >= old @now.count
-  claim @now.highest == max(old @now.highest, result.count)
+  claim every done in 0..=steps.size {
+    (old self).now().count + steps[..done].sum() <= result.count
+  }
+
+  claim any done in 0..=steps.size { (old self).now().count + steps[..done].sum() == result.count }
+  claim result.count >= (old self).now().count
+  claim @now().highest == max((old self).now().highest, result.count)
   claim @legs.size == (old @legs).size
   claim every at, leg in old @legs {
     is_deeper = at == @legs.size - 1 and result.count > leg.deepest.count
@@ -60,20 +64,20 @@ pub fn Route.advance(edit self, steps: [Step]) -> Reading {
   }
 
   edit leg = @legs[@legs.size - 1]
-  var now = @now, deepest = @now
-  var turns = replace(edit @turns, Turns.new(now))  // The loop is faster with a local.
+  var deepest = @turns.now
+  var turns = replace(edit @turns, Turns.new(deepest))  // The loop is faster with a local.
   for at, step in steps {
-    invariant now.is_after(old @taken + steps[..at]) and deepest.is_during(old @taken + steps[..at])
-    invariant turns.lead_to(now)
+    invariant turns.now.is_after(old @taken + steps[..at])
+    invariant deepest.is_during(old @taken + steps[..at])
+    invariant every turn: Reading {
+      if turns.has(turn) { turn.is_during(old @taken + steps[..at]) }
+    }
 
-    now.take_step(step)
-    turns.add(now)
-    now.lowest = turns.lowest
-    deepest = deeper(deepest, now)
+    turns.take_step(step)
+    deepest = deeper(deepest, turns.now)
   }
 
   leg.deepest = deeper(leg.deepest, deepest)
-  @now = now
   @turns = turns
   proof reading.more_steps_lose_no_reading(@taken, steps)
   @taken = proof_only(@taken + steps)
@@ -82,10 +86,10 @@ pub fn Route.advance(edit self, steps: [Step]) -> Reading {
 
 // Takes the camera to be at a joint. Returns false, and changes nothing, if it can't be.
 pub fn Route.meet_joint(edit self, depth: Distance) -> Bool {
-  claim @now == old @now
-  claim result == (old @correction).fits(@now, depth)
+  claim @now() == (old self).now()
+  claim result == (old @correction).fits(@now(), depth)
   claim if result {
-    @legs == old @legs + [Leg { start: @now, start_depth: depth, deepest: @now }]
+    @legs == old @legs + [Leg { start: @now(), start_depth: depth, deepest: @now() }]
   } else {
     identical(self, old self)
   }
@@ -102,9 +106,10 @@ pub fn Route.meet_joint(edit self, depth: Distance) -> Bool {
   }
 
   proof reading.detour_never_falls(@taken)
-  if not @correction.use_joint(@now, depth, @turns) { return false }
-  @turns = Turns.new(@now)
-  @legs.push(Leg { start: @now, start_depth: depth, deepest: @now })
+  now = @now()
+  if not @correction.use_joint(@turns, depth) { return false }
+  @turns = Turns.new(now)
+  @legs.push(Leg { start: now, start_depth: depth, deepest: now })
   true
 }
 
@@ -112,7 +117,7 @@ pub fn Route.meet_joint(edit self, depth: Distance) -> Bool {
 pub spec fn Route.is_on_last_push(self, moment: Reading) -> Bool {
   moment.is_during(@taken)
     and moment.travel() > @correction.settled.travel()
-    and moment.detour() == @now.detour()
+    and moment.detour() == @now().detour()
 }
 
 // A later joint can change the answer. It's outside the pipe if the count is.
@@ -163,11 +168,11 @@ spec fn Route.furthest_in(self, leg: Leg) -> Int {
 pub proof fn reach_is_at_the_highest_count(route: Route, pipe_length: Distance, reach: Distance) {
   require route.correction.has_no_slip(), route.is_reach(0, pipe_length, reach)
 
-  claim reach == route.correction.scale.depth_at(route.now.highest).clamp(0, pipe_length)
+  claim reach == route.correction.scale.depth_at(route.now().highest).clamp(0, pipe_length)
 
   prove every leg in route.legs {
-    route.furthest_in(leg) <= route.correction.scale.depth_at(route.now.highest)
+    route.furthest_in(leg) <= route.correction.scale.depth_at(route.now().highest)
   } by {
-    scale.more_cable_is_never_nearer(route.correction.scale, leg.deepest.count, route.now.highest)
+    scale.more_cable_is_never_nearer(route.correction.scale, leg.deepest.count, route.now().highest)
   }
 }

@@ -43,7 +43,7 @@ pub type Track {
     }
   }
 
-  claim every note in @notes { note.reading.count <= @route.now.highest }
+  claim every note in @notes { note.reading.count <= @route.now().highest }
 
 // Whether the line is the first among the events to make that mark.
 pub spec fn is_first_mark(events: [Event], line: Int, defect: DefectId, edge: Edge) -> Bool {
@@ -116,7 +116,7 @@ fn Track.add(
     @notes.size == (old @notes).size + 1
       and @notes.last() is some(note)
       and (note.line, note.defect, note.edge, note.reading)
-        == (event.line, defect, edge, @route.now)
+        == (event.line, defect, edge, @route.now())
   } else {
     @notes.size == (old @notes).size
   }
@@ -124,7 +124,7 @@ fn Track.add(
   claim every at, note in old @notes { @notes[at] == Note { ..note, deepest: @notes[at].deepest } }
 
   claim if event.action is :mark(defect, _) and (old @marked).has((defect, :end)) {
-    @late_marks == old @late_marks + [LateMark { line: event.line, defect, reading: @route.now }]
+    @late_marks == old @late_marks + [LateMark { line: event.line, defect, reading: @route.now() }]
   } else {
     @late_marks == old @late_marks
   }
@@ -132,7 +132,7 @@ fn Track.add(
   // A joint that fits starts a leg at its depth from this manhole, and any other is left out.
   claim if event.action is :at_joint(name, distance) {
     depth = if entry is :a { distance } else { pipe_length - distance }
-    now = old @route.now
+    now = (old @route).now()
     if (old @route).correction.fits(now, depth) {
       @route.legs.last() is some(leg) and leg.start == now and leg.start_depth == depth
     } else {
@@ -146,7 +146,7 @@ fn Track.add(
   }
 
   claim if event.action is :at_joint(name, distance)
-      and (old @route).correction.fits(old @route.now, entry.convert(pipe_length, distance)) {
+      and (old @route).correction.fits((old @route).now(), entry.convert(pipe_length, distance)) {
     @used_joints == old @used_joints + [name]
   } else {
     @used_joints == old @used_joints
@@ -182,12 +182,12 @@ fn Track.mark(edit self, line: Int, defect: DefectId, edge: Edge) {
     identical(self, Track { ..old self, late_marks: @late_marks })
   } else {
     @notes.last() is some(note)
-      and (note.line, note.defect, note.edge, note.reading) == (line, defect, edge, @route.now)
+      and (note.line, note.defect, note.edge, note.reading) == (line, defect, edge, @route.now())
   }
 
   claim @marked.has((defect, edge))
 
-  now = @route.now
+  now = @route.now()
   if @marked.has((defect, :end)) { @late_marks.push(LateMark { line, defect, reading: now }) }
   if @marked.has((defect, edge)) { return }
   @marked.add((defect, edge))

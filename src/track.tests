@@ -8,7 +8,7 @@ test "the deepest count between observations is kept, even inside one line of pu
 }
 
 test "a reset doesn't change the count" {
-  expect track_of("survey A; +30; reset; +5").route.now.count == 35
+  expect track_of("survey A; +30; reset; +5").route.now().count == 35
 }
 
 test "a joint's depth is measured from where the camera went in" {
@@ -24,6 +24,6 @@ test "only a defect's first start and first end are kept" {
 }
 
 test "backing up and coming forward again are retraced, and new ground isn't" {
-  expect track_of("survey A; +50; -20; +100").route.now
+  expect track_of("survey A; +50; -20; +100").route.now()
     == Reading { count: 130, retraced: 40, highest: 130, lowest: 130 }
 }

@@ -5,6 +5,7 @@
 // there. Otherwise a rocking wheel, or another pass over a defect, would draw the slip to itself.
 import ./pipe { Count }
 import ./reading { Reading }
+import ./turns { Turns }
 
 // The steps by which a count is too high, as a joint shows when it's met again. So a count is
 // corrected by taking its slip off. Slip is below zero if the count is too low.
@@ -13,102 +14,51 @@ pub type Slip = Count
 // Slip above zero is slack: cable that's out, but didn't take the camera any further.
 pub fn slack_in(slip: Slip) -> Count { max(slip, 0) }
 
-// The camera backed up from the most cable that was out since the last joint, and had come as far
-// in again when its travel was `end`.
-pub data Reversal { start: Reading, lowest: Count, end: Int }
+// The kinds of trip that can take a joint's slip. Each is named for how the camera came to the
+// joint.
+type Kind =
+  | way_out                     // Straight back from the most cable, and far enough for the slip.
+  | way_in                      // In again from the last joint, to a deeper one.
+  | back_and_way_in             // The same, but it first backed on from the last joint.
+  | back_and_in_again(Reading)  // Back from this turn, and in again.
+  | since_most_cable            // Any other way.
 
-fn Reversal.length(self) -> Int { @start.count - @lowest }
-
-// The camera's turns since the last joint that was used.
-pub type Turns {
-  pub readonly start: Reading,
-  pub readonly top: Reading,   // The last time that the most cable was out. The way out follows it.
-  pub readonly lowest: Count,  // Since then.
-  // The reversals that were longer than all before them. No other can start a trip or lower one,
-  // and keeping every one could take gigabytes for a short file.
-  pub readonly reversals: List<Reversal> = [],
-  longest: Int = 0,   // The length of the last of those.
-  in_again: Int = 0,  // The furthest that it has come in from a turn, since `top`.
-}
-  claim @longest >= 0 and if @in_again > 0 { @lowest < @top.count }
-  claim @start.count <= @top.count and @start.travel() <= @top.travel()
-  claim every one in @reversals {
-    one.start.count <= @top.count and @start.travel() <= one.start.travel() <= @top.travel()
+// `is_deeper` is whether the joint is further in than the last one.
+fn kind_of(turns: Turns, slip: Slip, is_deeper: Bool) -> Kind {
+  (size, way_out) = (slip.abs(), turns.way_out())
+  if way_out >= size and is_one_way(turns.top.count, turns.lowest, turns.now.count) {
+    return :way_out
   }
 
-pub fn Turns.new(start: Reading) -> Turns { Turns { start, top: start, lowest: start.count } }
-
-// Whether a trip could start at the reading.
-pub spec fn Turns.has(self, reading: Reading) -> Bool {
-  reading == @start or reading == @top or any reversal in @reversals { reversal.start == reading }
-}
-
-pub spec fn Turns.backed_up_from(self, turn: Reading) -> Bool {
-  (turn == @top and @lowest < @top.count) or any reversal in @reversals { reversal.start == turn }
-}
-
-// Whether these can be the turns so far, when the wheel shows `now`.
-pub spec fn Turns.lead_to(self, now: Reading) -> Bool {
-  @lowest <= now.count <= @top.count and @top.travel() <= now.travel() and every turn: Reading {
-    if @backed_up_from(turn) {
-      turn.travel() < now.travel() and turn.detour() < now.detour()
-    }
+  if is_deeper {
+    return if began_by_backing_up(turns) { :back_and_way_in } else { :way_in }
   }
-}
-
-pub spec fn Turns.are_before(self, moment: Reading) -> Bool {
-  @start.travel() < moment.travel() and every turn: Reading {
-    if @backed_up_from(turn) { turn.travel() < moment.travel() }
-  }
-}
-
-// Takes the reading after each step.
-pub fn Turns.add(edit self, now: Reading) {
-  proved require @top.travel() <= now.travel()
-  claim @start == old @start
-  claim every reading: Reading {
-    if @has(reading) { reading == now or (old self).has(reading) }
-  }
-
-  if now.count < @top.count {
-    @lowest = min(@lowest, now.count)
-    @in_again = max(@in_again, now.count - @lowest)
-    return
-  }
-
-  if @top.count - @lowest > @longest {
-    @longest = @top.count - @lowest
-    @reversals.push(Reversal { start: @top, lowest: @lowest, end: now.travel() })
-  }
-
-  @top = now
-  @lowest = now.count
-  @in_again = 0
-}
-
-// Returns the trip for a joint that's met at the count `end`, and shows `slip`.
-// `is_deeper` is whether it's further in than the last joint.
-pub fn Turns.trip_to(self, end: Count, slip: Slip, is_deeper: Bool) -> Trip {
-  claim @has(result.start)
-  claim if @lowest == end and 0 < slip.abs() <= @top.count - end { result.start == @top }
-
-  way_out = @top.count - end
-  if way_out >= slip.abs() and is_one_way(@top.count, @lowest, end) {
-    return @trip_from(@top, end, true)
-  }
-
-  if is_deeper { return @trip_from(@start, end, not @began_by_backing_up()) }
 
   // Unless the camera was clearly further in than the joint, the trip starts with a reversal.
   // It's the first that's long enough, and not the longest or the last, so that rocking can only
   // make the trip start sooner. A later start would add to the reach. A third is enough because the
   // slip may be in the way back, the way in again or the way out.
-  if way_out < 2 * slip.abs()
-      and @reversals.first_where(one => 3 * one.length() >= slip.abs()) is some(first) {
-    return @trip_from(first.start, end, false)
+  if way_out < 2 * size
+      and turns.reversals.first_where(one => 3 * one.length() >= size) is some(first) {
+    return :back_and_in_again(first.start)
   }
 
-  @trip_from(@top, end, true)
+  :since_most_cable
+}
+
+// Returns the trip for a joint that's met now, and shows `slip`.
+pub fn trip_to_joint(turns: Turns, slip: Slip, is_deeper: Bool) -> Trip {
+  claim turns.has(result.start)
+  claim if turns.lowest == turns.now.count and 0 < slip.abs() <= turns.top.count - turns.now.count {
+    result.start == turns.top
+  }
+
+  match kind_of(turns, slip, is_deeper) {
+    :way_out | :since_most_cable => without_overshoot(trip_from(turns.top, turns))
+    :way_in => without_overshoot(trip_from(turns.start, turns))
+    :back_and_way_in => trip_from(turns.start, turns)
+    :back_and_in_again(turn) => trip_from(turn, turns)
+  }
 }
 
 // The last turn that counts toward the reach without all of a joint's slack being taken off, and
@@ -122,33 +72,33 @@ pub spec fn Look.suits(self, trip: Trip, slack: Int, travel_at_joint: Int) -> Bo
     and (slack == 0 or @turn.travel() < travel_at_joint)
 }
 
-pub fn Turns.last_look(self, trip: Trip, slack: Int) -> Look {
-  claim result.turn == trip.start or @has(result.turn)
+pub fn last_look(turns: Turns, trip: Trip, slack: Int) -> Look {
+  claim result.turn == trip.start or turns.has(result.turn)
 
-  if @top.count - trip.end >= slack { return Look { turn: trip.start } }
+  if turns.way_out() >= slack { return Look { turn: trip.start } }
 
   // The way out is too short, so cable that's only been paid out again may all be slack.
-  if trip.start.count <= @start.highest { return Look { turn: @start } }
+  if trip.start.count <= turns.start.highest { return Look { turn: turns.start } }
 
   // Nor is the most cable a look, unless a reversal starts there. It's just where a push ended.
-  is_reversal = trip.start != @top or @in_again > @longest
-  turn = if is_reversal { trip.start } else { @reversals.last()?.start else @start }
-  Look { turn, slack: max(turn.count - @most_without(slack), 0) }
+  is_reversal = trip.start != turns.top or turns.in_again > turns.longest
+  turn = if is_reversal { trip.start } else { turns.reversals.last()?.start else turns.start }
+  Look { turn, slack: max(turn.count - most_without(turns, slack), 0) }
 }
 
 // Takes the slack off the most cable. Each reversal gives back as much as it's longer than all
 // before it, up to its own start. There's no length at which one begins to count in full, since a
 // rock can make it a step longer, and that mustn't add more than a step.
-fn Turns.most_without(self, slack: Int) -> Int {
-  claim result >= @top.count - slack
+fn most_without(turns: Turns, slack: Int) -> Int {
+  claim result >= turns.top.count - slack
 
-  var most = @top.count - slack, longest = 0
-  for reversal in @reversals {
+  var most = turns.top.count - slack, longest = 0
+  for reversal in turns.reversals {
     most = max(most, min(most + reversal.length() - longest, reversal.start.count))
     longest = reversal.length()
   }
 
-  max(most, min(most + @in_again - longest, @top.count))
+  max(most, min(most + turns.in_again - longest, turns.top.count))
 }
 
 // Whether the camera went behind the shallower of two counts by less than the way between them.
@@ -157,24 +107,26 @@ fn is_one_way(start: Count, lowest: Count, end: Count) -> Bool {
 }
 
 // A step either way is only the wheel rocking.
-fn Turns.began_by_backing_up(self) -> Bool {
-  (behind, beyond) = (@start.count - 1, @start.count + 1)
-  @reversals.any(one => one.start.count <= beyond and one.lowest < behind)
-    or (@top.count <= beyond and @lowest < behind)
+fn began_by_backing_up(turns: Turns) -> Bool {
+  (behind, beyond) = (turns.start.count - 1, turns.start.count + 1)
+  turns.reversals.any(one => one.start.count <= beyond and one.lowest < behind)
+    or (turns.top.count <= beyond and turns.lowest < behind)
 }
 
-// If `allows_overshoot`, a trip that's mainly one way leaves out any going behind its shallower
-// end.
-fn Turns.trip_from(self, start: Reading, end: Count, allows_overshoot: Bool) -> Trip {
+fn trip_from(start: Reading, turns: Turns) -> Trip {
   var lows = List<Low>(), lowest = start.count
-  for reversal in @reversals.filter(one => one.end > start.travel()) {
+  for reversal in turns.reversals.filter(one => one.end > start.travel()) {
     lowest = min(lowest, reversal.lowest)
     lows.push(Low { travel: reversal.end, count: lowest })
   }
 
-  lowest = min(lowest, @lowest)
-  if allows_overshoot and is_one_way(start.count, lowest, end) { lowest = min(start.count, end) }
-  Trip { start, lowest, end, lows }
+  Trip { start, lowest: min(lowest, turns.lowest), end: turns.now.count, lows }
+}
+
+// If the trip is mainly one way, this leaves out any going behind its shallower end.
+fn without_overshoot(take trip: Trip) -> Trip {
+  if not is_one_way(trip.start.count, trip.lowest, trip.end) { return trip }
+  Trip { ..trip, lowest: min(trip.start.count, trip.end) }
 }
 
 // The lowest count of a trip so far, at the end of one of its reversals.
