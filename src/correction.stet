@@ -4,22 +4,22 @@
 // any difference is slip from a reversal. trip.stet spreads that over the trip to the joint.
 //
 // It's told only of the joints, so marking one defect can't change how another is corrected.
-import ./decoder { Step }
 import ./pipe { Count, Distance, Wheel }
+import ./reach { Look }
 import ./reading { Reading }
 import ./scale { Anchor, Scale }
-import ./trip { Look, Slip, Trip, last_look, slack_in, trip_to_joint }
+import ./trip { Slip, Trip, slack_in, trip_to_joint }
 import ./turns { Turns }
 
 // A leg whose last joint showed `slip`, on top of the `earlier` slip of other legs. `from` is the
-// travel at the joint before, and `to` at this one.
-data SlippedLeg { trip: Trip, look: Look, from: Int, to: Int, slip: Slip, earlier: Slip }
+// travel at the joint before, and `to` at this one. `look` is kept for reach.stet.
+pub data SlippedLeg { trip: Trip, look: Look, from: Int, to: Int, slip: Slip, earlier: Slip }
   where from <= trip.start.travel() <= to and Slip.of(earlier + slip) is not none
 
 pub type Correction {
   pub readonly scale: Scale,
   slipped: List<SlippedLeg> = [],
-  total_slip: Slip = 0,
+  pub readonly total_slip: Slip = 0,
   // The reading at the last joint. No more slip is put before that.
   pub readonly settled: Reading = Reading {},
   last_depth: Distance = 0,  // That joint's.
@@ -41,13 +41,6 @@ pub fn Correction.new(wheel: Wheel) -> Correction {
 pub spec fn Correction.is_fixed(self, reading: Reading, depth: Int) -> Bool {
   reading.travel() <= @settled.travel() and any anchor in @scale.anchors {
     anchor.depth == depth and anchor.count == reading.count - @slip_at(reading)
-  }
-}
-
-// Whether the reading shows no pipe beyond a joint of that depth, whatever slip is found later.
-pub spec fn Correction.is_within(self, reading: Reading, depth: Int) -> Bool {
-  reading.travel() <= @settled.travel() and any anchor in @scale.anchors {
-    anchor.depth == depth and reading.count - @most_slip_at(reading) <= anchor.count
   }
 }
 
@@ -90,14 +83,14 @@ pub fn Correction.use_joint(edit self, turns: Turns, depth: Distance) -> Bool {
 
   claim every moment: Reading {
     if moment.travel() <= old @settled.travel() {
-      @most_slip_at(moment) == (old self).most_slip_at(moment)
+      reach.most_slip_at(self, moment) == reach.most_slip_at(old self, moment)
     }
   }
 
   // Cable that goes out after the last turn shows no pipe beyond the joint.
   claim every moment: Reading {
     is_pushed = moment.travel() <= turns.now.travel() and moment.count <= turns.now.count
-    if result and is_pushed and turns.are_before(moment) { @is_within(moment, depth) }
+    if result and is_pushed and turns.are_before(moment) { reach.is_within(self, moment, depth) }
   }
 
   // Slip that a straight way out is long enough for moves nothing that came before it.
@@ -150,7 +143,7 @@ fn Correction.spread_slip(edit self, turns: Turns, depth: Distance, slip: Int) -
   if slip.abs() > turns.now.retraced - @settled.retraced { return false }
 
   trip = trip_to_joint(turns, slip, depth > @last_depth)
-  look = last_look(turns, trip, slack_in(slip))
+  look = reach.last_look(turns, trip, slack_in(slip))
   prove slip < 0 or look.turn == turns.start or turns.backed_up_from(look.turn)
   (from, to) = (@settled.travel(), turns.now.travel())
   @slipped.push(SlippedLeg { trip, look, from, to, slip, earlier: @total_slip })
@@ -160,7 +153,7 @@ fn Correction.spread_slip(edit self, turns: Turns, depth: Distance, slip: Int) -
 }
 
 // Returns the first leg that slipped, of those that end at or after the reading.
-fn Correction.next_slipped_leg(self, reading: Reading) -> read SlippedLeg? {
+pub fn Correction.next_slipped_leg(self, reading: Reading) -> read SlippedLeg? {
   @slipped.get(@slipped.partition_point(leg => leg.to < reading.travel()))
 }
 
@@ -189,61 +182,4 @@ pub fn Correction.depth_of(self, reading: Reading) -> Int {
   claim if @has_no_slip() { result == @scale.depth_at(reading.count) }
 
   @scale.depth_at(reading.count - @slip_at(reading))
-}
-
-// Returns how far the camera surely went after `first`, in a leg whose most cable since then was
-// out at `deepest`. That may be slack, which mustn't take back how far it had gone before its trip.
-pub fn Correction.furthest_after(self, first: Reading, deepest: Reading) -> Int {
-  claim result == 0
-    or result == @least_depth_of(deepest)
-    or any turn: Reading { @has_look_at(turn) and result == @least_depth_of(turn) }
-
-  claim if deepest.count > first.count { result >= @least_depth_of(deepest) }
-
-  if deepest.count <= first.count { return 0 }
-  if @next_slipped_leg(deepest)?.look.turn is some(turn) and first.travel() < turn.travel() {
-    return max(@least_depth_of(turn), @least_depth_of(deepest))
-  }
-
-  @least_depth_of(deepest)
-}
-
-// How deep the camera was at least, wherever on its trip the cable slipped.
-pub fn Correction.least_depth_of(self, reading: Reading) -> Int {
-  // No more is taken off than the slack that the next joint showed.
-  claim if @next_slipped_leg(reading) is some(leg) {
-    result >= @scale.depth_at(reading.count - max(leg.earlier, leg.earlier + leg.slip))
-  } else {
-    result == @depth_of(reading)
-  }
-
-  // It's no deeper than a mark would be.
-  claim result <= @depth_of(reading)
-  claim every depth: Distance {
-    if @is_within(reading, depth) { result <= depth }
-  }
-
-  proof scale.keeps_order(@scale)
-  @scale.depth_at(reading.count - @most_slip_at(reading))
-}
-
-fn Correction.most_slip_at(self, reading: Reading) -> Int {
-  leg = @next_slipped_leg(reading) else return @total_slip
-  if reading.travel() <= leg.from { return leg.earlier }
-  if reading.travel() <= leg.look.turn.travel() { return leg.earlier + leg.look.slack }
-  leg.earlier + slack_in(leg.slip)
-}
-
-// Whether the camera was at least that deep at some moment while it took the steps, both by its
-// corrected count and wherever on a trip the cable slipped.
-pub spec fn Correction.has_reached(self, steps: [Step], depth: Int) -> Bool {
-  any reading: Reading {
-    is_at_joint = any anchor in @scale.anchors {
-      depth <= anchor.depth and @is_fixed(reading, anchor.depth)
-    }
-
-    reading.is_during(steps)
-      and depth <= @depth_of(reading)
-      and (is_at_joint or depth <= @least_depth_of(reading))
-  }
 }

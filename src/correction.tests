@@ -1,3 +1,5 @@
+import ./decoder { Step }
+
 type Turn = Int where -40 <= it <= 60
 type Joint = Int where 0 <= it <= 3
 type Move = turn(Turn) | meet(Joint)

@@ -2,7 +2,7 @@
 import ./order { Pin }
 import ./pipe { Distance, Manhole, Wheel }
 import ./run { DefectId, Edge, Run, Survey }
-import ./route
+import ./reach { furthest_after_mark, has_reached, reach_is_at_the_highest_count, reaches_of }
 import ./scale
 import ./sections { Section }
 import ./track { Note, Track }
@@ -70,8 +70,7 @@ pub fn place(survey: Survey, pipe_length: Distance, wheel: Wheel) -> Placement {
   claim result.entry == survey.entry and result.reach <= pipe_length
 
   // The reach is never further than some point that the camera was at, wherever the cable slipped.
-  claim last track.follow returned followed
-    and followed.route.correction.has_reached(followed.route.taken, result.reach)
+  claim last track.follow returned followed and has_reached(followed.route, result.reach)
 
   // The used joints and the sections are those of the route that placed the marks.
   claim last track.follow returned followed
@@ -94,7 +93,7 @@ pub fn place(survey: Survey, pipe_length: Distance, wheel: Wheel) -> Placement {
 
 fn place_notes(followed: Track, entry: Manhole, pipe_length: Distance) -> Placement {
   claim result.entry == entry and result.reach <= pipe_length
-  claim result.reach == followed.route.reaches(pipe_length)[0]
+  claim result.reach == reaches_of(followed.route, pipe_length)[0]
   claim result.marks.size == followed.notes.size
   claim every at, note in followed.notes { is_made_from(result.marks[at], note) }
 
@@ -127,7 +126,7 @@ fn place_notes(followed: Track, entry: Manhole, pipe_length: Distance) -> Placem
     }
   }
 
-  reaches = followed.route.reaches(pipe_length)
+  reaches = reaches_of(followed.route, pipe_length)
   var warnings = followed.unused_joints.map(joint => {
     Warning { line: joint.line, doubt: :joint_not_used(joint.name) }
   })
@@ -139,7 +138,7 @@ fn place_notes(followed: Track, entry: Manhole, pipe_length: Distance) -> Placem
         == followed.route.correction.scale.depth_at(mark.pin.count).clamp(0, pipe_length)
     }
   } by {
-    route.reach_is_at_the_highest_count(followed.route, pipe_length, reaches[0])
+    reach_is_at_the_highest_count(followed.route, pipe_length, reaches[0])
     scale.keeps_order(followed.route.correction.scale)
   }
 
@@ -186,7 +185,6 @@ fn propose_marks(
   }
 
   reach = reaches[0]
-  correction = followed.route.correction
   deepest_in_leg = followed.deepest_after_each()
   var marks = List<Mark>()
   for at, note in followed.notes {
@@ -203,10 +201,8 @@ fn propose_marks(
       warnings.push(Warning { line: note.line, doubt })
     }
 
-    // Before a trip, the corrected count still has all the slack in it.
-    deepest = deepest_in_leg[at]
-    var furthest = max(correction.furthest_after(note.reading, deepest), reaches[note.leg + 1])
-    if correction.is_on_trip(deepest) { furthest = max(furthest, correction.depth_of(deepest)) }
+    later_reach = reaches[note.leg + 1]
+    furthest = furthest_after_mark(followed.route, note.reading, deepest_in_leg[at], later_reach)
     deepest_after = furthest.clamp(pin.depth, reach)
     marks.push(Mark { line: note.line, defect: note.defect, edge: note.edge, pin, deepest_after })
   }

@@ -3,8 +3,8 @@
 import ./correction { Correction }
 import ./decoder { Step }
 import ./pipe { Distance, Wheel }
+import ./reach
 import ./reading { Reading, deeper }
-import ./scale
 import ./turns { Turns }
 
 // The camera's travel from the manhole, or from a joint that was used, to the next one that was.
@@ -96,12 +96,14 @@ pub fn Route.meet_joint(edit self, depth: Distance) -> Bool {
 
   // A last push shows no pipe beyond the joint that it ends at, whatever later joints show.
   claim every moment: Reading {
-    if result and (old self).is_on_last_push(moment) { @correction.is_within(moment, depth) }
+    if result and (old self).is_on_last_push(moment) { reach.is_within(@correction, moment, depth) }
   }
 
   claim every moment: Reading {
     every joint: Distance {
-      if (old @correction).is_within(moment, joint) { @correction.is_within(moment, joint) }
+      if reach.is_within(old @correction, moment, joint) {
+        reach.is_within(@correction, moment, joint)
+      }
     }
   }
 
@@ -130,49 +132,4 @@ pub fn Route.depth_of(self, reading: Reading) -> Int {
   }
 
   @correction.depth_of(reading)
-}
-
-// For each leg, returns the furthest that the camera went from its start on, and then 0 for the end
-// of the survey. The survey's reach is the first.
-//
-// A leg is taken to be deepest where the most cable was out, less any that was slack, or else at
-// its last look. A share of the slip may put some moment deeper, but that's a guess, and no reason
-// to say that the pipe was seen. The camera can't leave the pipe, so any cable beyond its length is
-// slack.
-pub fn Route.reaches(self, pipe_length: Distance) -> List<Distance> {
-  claim result.size == @legs.size + 1
-  claim every from, reach in result { @is_reach(from, pipe_length, reach) }
-  claim @correction.has_reached(@taken, result[0])
-
-  var reaches = List<Distance>.filled(@legs.size + 1, 0)
-  for at, leg in reverse @legs {
-    furthest = max(@correction.furthest_after(leg.start, leg.deepest), leg.start_depth)
-    reaches[at] = max(reaches[at + 1], min(furthest, pipe_length))
-  }
-
-  reaches
-}
-
-// Whether `reach` is the depth of the furthest joint or deepest point in the legs from `from` on.
-pub spec fn Route.is_reach(self, from: Int, pipe_length: Int, reach: Int) -> Bool {
-  0 <= reach <= pipe_length
-    and every at in max(from, 0)..@legs.size { reach >= min(@furthest_in(@legs[at]), pipe_length) }
-    and (reach == 0 or any at in max(from, 0)..@legs.size { reach <= @furthest_in(@legs[at]) })
-}
-
-spec fn Route.furthest_in(self, leg: Leg) -> Int {
-  max(@correction.furthest_after(leg.start, leg.deepest), leg.start_depth)
-}
-
-// Unless a joint shows slip in a reversal, the reach is just where the most cable was ever out.
-pub proof fn reach_is_at_the_highest_count(route: Route, pipe_length: Distance, reach: Distance) {
-  require route.correction.has_no_slip(), route.is_reach(0, pipe_length, reach)
-
-  claim reach == route.correction.scale.depth_at(route.now().highest).clamp(0, pipe_length)
-
-  prove every leg in route.legs {
-    route.furthest_in(leg) <= route.correction.scale.depth_at(route.now().highest)
-  } by {
-    scale.more_cable_is_never_nearer(route.correction.scale, leg.deepest.count, route.now().highest)
-  }
 }

@@ -61,46 +61,6 @@ pub fn trip_to_joint(turns: Turns, slip: Slip, is_deeper: Bool) -> Trip {
   }
 }
 
-// The last turn that counts toward the reach without all of a joint's slack being taken off, and
-// how much of that is taken to have been out already.
-pub data Look { turn: Reading, slack: Int = 0 }
-
-// Whether it's no later than the trip's start, and leaves some travel for any slack to come off.
-pub spec fn Look.suits(self, trip: Trip, slack: Int, travel_at_joint: Int) -> Bool {
-  @turn.travel() <= trip.start.travel()
-    and 0 <= @slack <= slack
-    and (slack == 0 or @turn.travel() < travel_at_joint)
-}
-
-pub fn last_look(turns: Turns, trip: Trip, slack: Int) -> Look {
-  claim result.turn == trip.start or turns.has(result.turn)
-
-  if turns.way_out() >= slack { return Look { turn: trip.start } }
-
-  // The way out is too short, so cable that's only been paid out again may all be slack.
-  if trip.start.count <= turns.start.highest { return Look { turn: turns.start } }
-
-  // Nor is the most cable a look, unless a reversal starts there. It's just where a push ended.
-  is_reversal = trip.start != turns.top or turns.in_again > turns.longest
-  turn = if is_reversal { trip.start } else { turns.reversals.last()?.start else turns.start }
-  Look { turn, slack: max(turn.count - most_without(turns, slack), 0) }
-}
-
-// Takes the slack off the most cable. Each reversal gives back as much as it's longer than all
-// before it, up to its own start. There's no length at which one begins to count in full, since a
-// rock can make it a step longer, and that mustn't add more than a step.
-fn most_without(turns: Turns, slack: Int) -> Int {
-  claim result >= turns.top.count - slack
-
-  var most = turns.top.count - slack, longest = 0
-  for reversal in turns.reversals {
-    most = max(most, min(most + reversal.length() - longest, reversal.start.count))
-    longest = reversal.length()
-  }
-
-  max(most, min(most + turns.in_again - longest, turns.top.count))
-}
-
 // Whether the camera went behind the shallower of two counts by less than the way between them.
 fn is_one_way(start: Count, lowest: Count, end: Count) -> Bool {
   min(start, end) - lowest < (start - end).abs()
