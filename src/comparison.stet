@@ -3,14 +3,16 @@ import ./coverage
 import ./defects { Defect, Pass }
 import ./old_logger
 import ./pipe { Distance, Manhole, Stretch }
-import ./placing { Placement, Warning }
+import ./placing { Placement }
 import ./run { DefectId, Run }
+import ./warning { Warning }
 
 // One survey's entry in the old logger, as distances from A. The crew had to turn an entry from B
 // around by hand, so that's done here too. It may be outside the pipe.
 pub data OldSpan { entry: Manhole, from: Int, to: Int, is_ended: Bool }
 
 pub data Difference { defect: DefectId, old_spans: List<OldSpan>, new_parts: List<Pass> }
+
 pub data Comparison { differences: List<Difference>, unseen: Stretch?, warnings: List<Warning> }
 
 pub fn compare(run: Run) -> Comparison {

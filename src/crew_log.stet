@@ -4,10 +4,11 @@ import ./coverage
 import ./defects { Defect, Pass }
 import ./landmarks { Landmark }
 import ./pipe { Distance, Manhole, Stretch }
-import ./placing { Placement, Warning }
+import ./placing { Placement }
 import ./run { DefectId, Run }
 import ./sections { Section }
 import ./totals { Totals }
+import ./warning { Warning }
 
 pub data DefectRow { defect: DefectId, part: Pass, nearest: Landmark }
 

@@ -2,7 +2,7 @@
 // apart from the code that they judge, and call none of it.
 part of defects
 
-spec fn is_near(mark: Mark, entry: Manhole, pipe_length: Int, whole: Stretch) -> Bool {
+spec fn is_near(mark: PlacedMark, entry: Manhole, pipe_length: Int, whole: Stretch) -> Bool {
   distance = if entry is :a { mark.pin.depth } else { pipe_length - mark.pin.depth }
   whole.from - 1000 <= distance <= whole.to + 1000
 }
@@ -20,7 +20,7 @@ spec fn was_seen_whole(seen: Sighting, placement: Placement) -> Bool {
 }
 
 // Whether the mark is the one of the sighting's with less cable out. A tie goes to the start.
-spec fn is_shallower(mark: Mark, seen: Sighting) -> Bool {
+spec fn is_shallower(mark: PlacedMark, seen: Sighting) -> Bool {
   last = seen.end else seen.start
   (mark.edge is :start) == (seen.start.pin.count <= last.pin.count)
 }
@@ -119,13 +119,13 @@ spec fn are_revisits_for(
   }
 }
 
-spec fn pin_at(mark: Mark, depth: Int?) -> Pin? {
+spec fn pin_at(mark: PlacedMark, depth: Int?) -> Pin? {
   Pin { count: mark.pin.count, depth: try Distance.of(try depth) }
 }
 
 // The limit that a mark sets by standing for an edge that was there before its survey.
 spec fn fixed_limit_for(
-  mark: Mark,
+  mark: PlacedMark,
   before: [Defect],
   placement: Placement,
   pipe_length: Int,
@@ -141,7 +141,7 @@ spec fn fixed_limit_for(
 
 // Whether the mark is the deeper one of a retry that replaces.
 spec fn is_new_far_edge(
-  mark: Mark,
+  mark: PlacedMark,
   before: [Defect],
   placement: Placement,
   pipe_length: Int,
@@ -153,7 +153,7 @@ spec fn is_new_far_edge(
 }
 
 spec fn limit_for(
-  mark: Mark,
+  mark: PlacedMark,
   before: [Defect],
   after: [Defect],
   placement: Placement,
@@ -180,7 +180,7 @@ spec fn fixed_limits_for(before: [Defect], placement: Placement, pipe_length: In
 }
 
 spec fn unheld_edge_for(
-  mark: Mark,
+  mark: PlacedMark,
   before: [Defect],
   placement: Placement,
   furthest: Int,
@@ -204,7 +204,7 @@ spec fn unheld_edges_for(
 
 // The depth of the edge that the mark stands for after its survey, if it stands for any.
 spec fn edge_for(
-  mark: Mark,
+  mark: PlacedMark,
   before: [Defect],
   after: [Defect],
   placement: Placement,
@@ -266,7 +266,12 @@ spec fn is_at_held_marks(
 }
 
 // The depth of the edge that stands for the mark, in the defect's pass from that survey's manhole.
-spec fn shown_depth(defects: [Defect], placement: Placement, mark: Mark, pipe_length: Int) -> Int? {
+spec fn shown_depth(
+  defects: [Defect],
+  placement: Placement,
+  mark: PlacedMark,
+  pipe_length: Int,
+) -> Int? {
   seen = try sighting_of(placement.marks, mark.defect)
   pass = try (try defects.get(mark.defect)).pass_from(placement.entry)
   if is_shallower(mark, seen) {
@@ -280,8 +285,8 @@ spec fn shown_depth(defects: [Defect], placement: Placement, mark: Mark, pipe_le
 spec fn are_shown_in_order(
   defects: [Defect],
   placement: Placement,
-  a: Mark,
-  b: Mark,
+  a: PlacedMark,
+  b: PlacedMark,
   pipe_length: Int,
 ) -> Bool {
   shown_depth(defects, placement, a, pipe_length) is some(a_depth)
@@ -307,7 +312,7 @@ spec fn has_seen_whole(placement: Placement, id: Int) -> Bool {
 
 // Whether that survey was the first to mark the defect, and no retry can take this mark's place:
 // it's the shallower one, or the pass is whole, or the survey was also the last to mark the defect.
-spec fn is_settled_by(placements: [Placement], survey: Int, mark: Mark) -> Bool {
+spec fn is_settled_by(placements: [Placement], survey: Int, mark: PlacedMark) -> Bool {
   0 <= survey < placements.size
     and every earlier in 0..survey { not has_marked(placements[earlier], mark.defect) }
     and (has_seen_whole(placements[survey], mark.defect)

@@ -1,13 +1,16 @@
 // Makes one defect out of all the passes that the surveys made along it.
 part defect_proofs, defect_rules
 
+import ./holding
+import ./marks { PlacedMark, same_defect_margin }
 import ./order { Pin }
 import ./pipe { Distance, Manhole, Stretch }
-import ./placing { Mark, Placement, Warning }
+import ./placing { Placement }
 import ./revisits { Revisit }
 import ./run { DefectId }
 import ./sections
 import ./sighting { Sighting, sighting_of, sightings_in }
+import ./warning { Warning }
 
 // One that isn't ended runs as far as the camera went, and the defect may really stop short of that
 // or go on. Only one that's whole is final. It's checked if the survey that first placed its near
@@ -24,9 +27,6 @@ pub type Defect {
 
 // The defects are listed by their ids. The warnings include each placement's own.
 pub data Findings { defects: List<Defect>, warnings: List<Warning> }
-
-// How far outside a whole pass a repeat's marks may be, and how far from a near edge a retry's.
-const margin: Distance = 1000
 
 pub fn gather(placements: [Placement], defect_count: Size, pipe_length: Distance) -> Findings {
   proved require every placement in placements { placement.reach <= pipe_length }
@@ -342,9 +342,9 @@ fn hold_others(
   claim every id: DefectId {
     if sighting_of(placement.marks, id) is some(seen) and not revisited.has(id) {
       result.get(id) is some(held)
-        and held.start == placing.held(seen.start, limits)
+        and held.start == holding.held(seen.start, limits)
         and if seen.end is some(end) {
-          held.end == placing.held(end, limits)
+          held.end == holding.held(end, limits)
         } else {
           held.end is none
         }
@@ -354,7 +354,7 @@ fn hold_others(
   }
 
   var others = placement.marks.filter(mark => not revisited.has(mark.defect))
-  placing.hold_to_limits(edit others, limits, edit warnings)
+  holding.hold_to_limits(edit others, limits, edit warnings)
   sightings_in(others)
 }
 
@@ -399,8 +399,8 @@ fn find_revisits(
     retry = defect.retry_by(seen, placement, furthest, pipe_length)
     if retry is some(revisit) { revisited[id] = revisit }
 
-    is_stray = retry is none and defect.standing(placement.entry) is not none
-    if is_stray or not defect.wholes.is_empty() {
+    misses_standing_pass = retry is none and defect.standing(placement.entry) is not none
+    if misses_standing_pass or not defect.wholes.is_empty() {
       warnings.push(Warning { line: seen.start.line, doubt: :far_from_earlier(id) })
     }
   }
@@ -418,7 +418,7 @@ fn Defect.repeat_by(self, seen: Sighting, placement: Placement, pipe_length: Dis
   last = seen.end else seen.start
   marked = placement.entry.convert_ends(pipe_length, seen.start.pin.depth, last.pin.depth)
   repeated = try @wholes.first_where(whole => {
-    whole.from - margin <= marked.from and marked.to <= whole.to + margin
+    whole.from - same_defect_margin <= marked.from and marked.to <= whole.to + same_defect_margin
   })
 
   edges = placement.entry.convert_ends(pipe_length, repeated.from, repeated.to)
@@ -442,7 +442,7 @@ fn Defect.retry_by(
   pass = try @standing(placement.entry)
   edges = placement.entry.convert_ends(pipe_length, pass.stretch.from, pass.stretch.to)
   measured = seen.depths()
-  if pass.is_whole or (measured.from - edges.from).abs() > margin { return none }
+  if pass.is_whole or (measured.from - edges.from).abs() > same_defect_margin { return none }
 
   var retry = Revisit { shallower: seen.shallower(), near: edges.from }
   is_only_ended = seen.end is not none and not pass.is_ended

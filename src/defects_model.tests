@@ -1,8 +1,10 @@
 // Checks how surveys are put together against a slow model of the rules in README.md. The model
 // starts from each survey's own placement, and shares no other code with the program.
+import ./marks { PlacedMark }
 import ./pipe { Manhole }
-import ./placing { Mark, Placement, Warning }
+import ./placing { Placement }
 import ./scripts { gathered, long_run }
+import ./warning { Warning }
 
 // Distances are from A. `survey` is the one that first placed the near edge.
 data Kept {
@@ -28,7 +30,7 @@ fn turned(entry: Manhole, distance: Int) -> Int {
   if entry is :a { distance } else { 20_000 - distance }
 }
 
-fn is_whole(own: [Mark], reach: Int) -> Bool {
+fn is_whole(own: [PlacedMark], reach: Int) -> Bool {
   own.size == 2 and own.all(mark => mark.pin.depth < reach)
 }
 
@@ -38,11 +40,11 @@ fn edges_of(pass: Kept, entry: Manhole) -> List<Int> {
 }
 
 // The same for one survey's marks of a defect, if they're put at these depths.
-fn ends_of(own: [Mark], depths: [Int]) -> List<Int> {
+fn ends_of(own: [PlacedMark], depths: [Int]) -> List<Int> {
   if own.size == 2 { depths.sorted() } else { [depths[0], max(depths[0], own[0].deepest_after)] }
 }
 
-fn limit_at(mark: Mark, depth: Int) -> Limit {
+fn limit_at(mark: PlacedMark, depth: Int) -> Limit {
   Limit { line: mark.line, count: mark.pin.count, depth }
 }
 
@@ -72,8 +74,8 @@ fn Model.add(edit self, survey: Placement) {
   furthest = @reaches.filter(((entry, _)) => entry == survey.entry).map(((_, reach)) => reach).max()
     else panic("this survey is among them")
 
-  var limits = List<Limit>(), others = List<List<Mark>>()
-  var replacing = List<(List<Mark>, Int, Int)>()
+  var limits = List<Limit>(), others = List<List<PlacedMark>>()
+  var replacing = List<(List<PlacedMark>, Int, Int)>()
   for start in survey.marks.filter(mark => mark.edge is :start) {
     own = survey.marks.filter(mark => mark.defect == start.defect).sorted_by(mark => mark.pin.count)
     wholes = @kept.filter(pass => pass.defect == start.defect and pass.is_whole)
@@ -134,12 +136,12 @@ fn Model.add(edit self, survey: Placement) {
   }
 }
 
-fn Model.warn_of_hold(edit self, mark: Mark) {
+fn Model.warn_of_hold(edit self, mark: PlacedMark) {
   @warnings.push_unique(Warning { line: mark.line, doubt: :held_in_order(mark.defect) })
 }
 
 // Each limit narrows the room that the earlier ones left.
-fn limited(mark: Mark, depth: Int, limits: [Limit]) -> Int {
+fn limited(mark: PlacedMark, depth: Int, limits: [Limit]) -> Int {
   var low = 0, high = 20_000
   for limit in limits {
     edge = limit.depth.clamp(low, high)
@@ -150,7 +152,7 @@ fn limited(mark: Mark, depth: Int, limits: [Limit]) -> Int {
   depth.clamp(low, high)
 }
 
-fn Model.keep(edit self, survey: Placement, own: [Mark], depths: [Int]) {
+fn Model.keep(edit self, survey: Placement, own: [PlacedMark], depths: [Int]) {
   (defect, entry) = (own[0].defect, survey.entry)
   ends = depths.map(depth => turned(entry, depth)).sorted()
   first_survey = @standing(defect, entry)?.survey else (@reaches.size - 1)

@@ -45,7 +45,7 @@ fn mark_along(edit lines: List<Text>, steps: Int) {
 // Where the joints put each mark, before any is moved to keep the order.
 fn corrected(lines: [Text]) -> List<Int> {
   followed = track_of(from_a(lines))
-  followed.notes.map(note => followed.route.depth_of(note.reading))
+  followed.first_marks.map(first => followed.route.depth_of(first.reading))
 }
 
 type Tens = Int where 5 <= it <= 15

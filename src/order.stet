@@ -145,15 +145,22 @@ fn hold_each(proposed: [Pin], limits: [Pin]) -> List<Pin> {
   // Trying every limit on every pin would take quadratic time. So this holds two lines of pins that
   // are in order, one on each side of those proposed, and keeps each pin between them.
   line = keep_sides(proposed, [])
-  var margin: Distance = 0
-  for at, pin in proposed { margin = max(margin, (pin.depth - line[at].depth).abs()) }
+  var widest_shift: Distance = 0
+  for at, pin in proposed {
+    widest_shift = max(widest_shift, (pin.depth - line[at].depth).abs())
+  }
 
-  least = keep_sides(line.map(pin => pin.shifted(-margin)), limits)
-  most = keep_sides(line.map(pin => pin.shifted(margin)), limits)
+  least = keep_sides(line.map(pin => pin.shifted(-widest_shift)), limits)
+  most = keep_sides(line.map(pin => pin.shifted(widest_shift)), limits)
   prove every at, pin in proposed {
     held_depth(pin, limits) == max(least[at].depth, min(pin.depth, most[at].depth))
   } by {
-    holding_is_clamping(line[at].shifted(-margin), pin, line[at].shifted(margin), limits)
+    holding_is_clamping(
+      line[at].shifted(-widest_shift),
+      pin,
+      line[at].shifted(widest_shift),
+      limits,
+    )
   }
 
   List.filled_by(proposed.size, at => {

@@ -1,11 +1,13 @@
 // Checks how one survey is placed against a slow model of the rules in README.md and NOTES.md. The
 // model keeps every step of the wheel, and shares no code with the program.
+import ./marks { PlacedMark }
 import ./order { Pin }
 import ./pipe { Manhole, Stretch }
-import ./placing { Doubt, Mark, Warning }
+import ./placing
 import ./run { Edge }
 import ./scripts { long_run }
 import ./sections { Section }
+import ./warning { Doubt, Warning }
 
 // The wheel's count, that count without the slip, the least that could be, and the steps retraced.
 data Tick { count: Int, corrected: Int, least: Int, retraced: Int, is_on_trip: Bool = false }
@@ -183,15 +185,16 @@ fn Model.sections(self) -> List<Section> {
   found
 }
 
-fn Model.marks(edit self) -> List<Mark> {
+fn Model.marks(edit self) -> List<PlacedMark> {
   reach = @reach()
-  var marks = List<Mark>()
+  var marks = List<PlacedMark>()
   for Made { line, defect, edge, tick, leg } in copy @made {
     (count, corrected) = (@ticks[tick].count, @depth_at(tick))
     inside = corrected.clamp(0, reach)
     if inside != corrected {
       is_at_manhole = corrected < 0 or inside == 20_000
       doubt: Doubt = if is_at_manhole { :outside_pipe(defect) } else { :beyond_reach(defect) }
+
       @warnings.push(Warning { line, doubt })
     }
 
@@ -207,7 +210,7 @@ fn Model.marks(edit self) -> List<Mark> {
     }
 
     deepest_after = max(depth, min(@furthest(tick, leg), reach))
-    marks.push(Mark { line, defect, edge, pin: Pin { count, depth }, deepest_after, is_held })
+    marks.push(PlacedMark { line, defect, edge, pin: Pin { count, depth }, deepest_after, is_held })
   }
 
   for Made { line, defect, tick, .. } in copy @made_again {

@@ -4,9 +4,9 @@ import unicode
 import ./comparison { Comparison, Difference, OldSpan }
 import ./crew_log { CrewLog, DefectRow, SectionRow }
 import ./pipe { Manhole, Stretch }
-import ./placing { Warning }
 import ./precision { Precision }
 import ./run { DefectId }
+import ./warning { Warning }
 
 pub fn format(compared: Comparison, defect_names: [Text], precision: Precision) -> Text {
   var report = "Distances are in metres from manhole A.\n"

@@ -1,9 +1,11 @@
 // A repeat or a retry ties a survey to the passes that already stand. Its marks stand for their
 // edges, which become limits for the survey's other marks.
+import ./holding
+import ./marks { PlacedMark, are_distinct, are_in_order }
 import ./order { Pin }
 import ./pipe { Distance, Stretch }
-import ./placing { Mark, Warning }
 import ./run { DefectId, Edge }
+import ./warning { Warning }
 
 // The distances are depths from the survey's own manhole.
 pub data Revisit {
@@ -20,14 +22,14 @@ pub fn Revisit.replacement(self) -> Stretch? {
 }
 
 // Returns the edge that the mark stands for, at the mark's count.
-pub fn limit_at(revisited: Map<DefectId, Revisit>, mark: Mark) -> Pin? {
+pub fn limit_at(revisited: Map<DefectId, Revisit>, mark: PlacedMark) -> Pin? {
   revisit = try revisited.get(mark.defect)
   depth = if mark.edge == revisit.shallower { revisit.near } else { try revisit.far }
   Pin { count: mark.pin.count, depth }
 }
 
 // Returns where the mark would go, if it's the deeper one of a retry that replaces.
-pub fn new_far_at(revisited: Map<DefectId, Revisit>, mark: Mark) -> Pin? {
+pub fn new_far_at(revisited: Map<DefectId, Revisit>, mark: PlacedMark) -> Pin? {
   revisit = try revisited.get(mark.defect)
   if mark.edge == revisit.shallower { return none }
   Pin { count: mark.pin.count, depth: try revisit.new_far }
@@ -36,10 +38,10 @@ pub fn new_far_at(revisited: Map<DefectId, Revisit>, mark: Mark) -> Pin? {
 // Gives each ended retry that replaces its `far`, as near to `new_far` as the order allows.
 pub fn hold_far_edges(
   edit revisited: Map<DefectId, Revisit>,
-  marks: [Mark],
+  marks: [PlacedMark],
   edit warnings: List<Warning>,
 ) {
-  proved require placing.are_distinct(marks)
+  proved require are_distinct(marks)
   claim has_only_new_far_edges(revisited, old revisited, marks)
   claim every mark in marks {
     if new_far_at(old revisited, mark) is not none {
@@ -88,9 +90,9 @@ pub fn hold_far_edges(
 // Returns the deeper marks of the retries that replace, each at its new far edge.
 fn held_far_marks(
   revisited: Map<DefectId, Revisit>,
-  marks: [Mark],
+  marks: [PlacedMark],
   edit warnings: List<Warning>,
-) -> List<Mark> {
+) -> List<PlacedMark> {
   claim every mark in marks {
     if new_far_at(revisited, mark) is not none {
       any held in result {
@@ -115,7 +117,7 @@ fn held_far_marks(
 
   claim if order.is_in_order(marks.filter_map(mark => limit_at(revisited, mark)))
       and every mark in marks { has_near_mark(revisited, marks, mark) } {
-    placing.are_in_order(result) and every held in result {
+    are_in_order(result) and every held in result {
       every limit in marks.filter_map(mark => limit_at(revisited, mark)) {
         order.is_on_its_side(held.pin, limit)
       }
@@ -129,7 +131,7 @@ fn held_far_marks(
   }
 
   limits = marks.filter_map(mark => limit_at(revisited, mark))
-  var deeper = marks.filter_map(mark => Mark { ..mark, pin: try new_far_at(revisited, mark) })
+  var deeper = marks.filter_map(mark => PlacedMark { ..mark, pin: try new_far_at(revisited, mark) })
   pins = order.keep_sides_and_order(deeper.map(mark => mark.pin), limits)
 
   // An earlier limit may conflict with a defect's own near edge, which never moves.
@@ -173,7 +175,7 @@ fn held_far_marks(
     every at, pin in pins { far_edges[at] == pin }
   }
 
-  placing.move_marks(edit deeper, far_edges, edit warnings)
+  holding.move_marks(edit deeper, far_edges, edit warnings)
   deeper
 }
 
@@ -181,7 +183,7 @@ fn held_far_marks(
 pub spec fn has_only_new_far_edges(
   after: Map<DefectId, Revisit>,
   before: Map<DefectId, Revisit>,
-  marks: [Mark],
+  marks: [PlacedMark],
 ) -> Bool {
   (every id: DefectId { after.has(id) == before.has(id) }) and every id, revisit in before {
     after.get(id) is some(held)
@@ -202,7 +204,11 @@ pub spec fn is_held_as_needed(far: Pin, near: Int, unheld: [Pin], fixed: [Pin]) 
 }
 
 // Whether the shallower mark of this one's defect is among the marks, with no more cable out.
-pub spec fn has_near_mark(revisited: Map<DefectId, Revisit>, marks: [Mark], mark: Mark) -> Bool {
+pub spec fn has_near_mark(
+  revisited: Map<DefectId, Revisit>,
+  marks: [PlacedMark],
+  mark: PlacedMark,
+) -> Bool {
   revisit = revisited.get(mark.defect) else return true
   any other in marks {
     other.defect == mark.defect

@@ -1,17 +1,17 @@
 // What one survey marked of one defect.
+import ./marks { PlacedMark, are_distinct }
 import ./pipe { Distance, Stretch }
-import ./placing { Mark }
 import ./run { DefectId, Edge }
 
-pub data Sighting { start: Mark, end: Mark? }
+pub data Sighting { start: PlacedMark, end: PlacedMark? }
 
-pub spec fn sighting_of(marks: [Mark], id: Int) -> Sighting? {
+pub spec fn sighting_of(marks: [PlacedMark], id: Int) -> Sighting? {
   start = try marks.first_where(mark => mark.defect == id and mark.edge is :start)
   Sighting { start, end: marks.first_where(mark => mark.defect == id and mark.edge is :end) }
 }
 
 // Returns the sightings in the order that they were started.
-pub fn sightings_in(marks: [Mark]) -> Map<DefectId, Sighting> {
+pub fn sightings_in(marks: [PlacedMark]) -> Map<DefectId, Sighting> {
   claim every id, seen in result {
     marks.has(seen.start)
       and seen.start.defect == id
@@ -19,7 +19,7 @@ pub fn sightings_in(marks: [Mark]) -> Map<DefectId, Sighting> {
   }
 
   claim every mark in marks { result.has(mark.defect) }
-  claim if placing.are_distinct(marks) {
+  claim if are_distinct(marks) {
     every id: DefectId { result.get(id) == sighting_of(marks, id) }
   }
 
@@ -35,7 +35,7 @@ pub fn sightings_in(marks: [Mark]) -> Map<DefectId, Sighting> {
     }
 
     invariant every earlier in marks[..at] { sightings.has(earlier.defect) }
-    invariant if placing.are_distinct(marks) {
+    invariant if are_distinct(marks) {
       every earlier in marks[..at] {
         seen = sightings[earlier.defect]
         if earlier.edge is :start { seen.start == earlier } else { seen.end == earlier }

@@ -1,49 +1,38 @@
 // Decodes a survey's pulses, follows its route, and keeps the reading at each mark. The count is
 // the sum of the decoder's steps, so resetting the old logger's counter doesn't touch it.
 import ./decoder { Decoder, Step }
+import ./marks { FirstMark, MarkAfterEnd }
 import ./pipe { Distance, Manhole, Wheel }
 import ./reading { Reading, deeper }
 import ./route { Route }
 import ./run { DefectId, Edge, Event, Survey }
 
-// A mark as it was made.
-pub data Note {
-  line: Int,
-  defect: DefectId,
-  edge: Edge,
-  reading: Reading,
-  leg: Size,
-  deepest: Reading,  // From here to the next note, or to the end of the leg.
-}
-
-// A start or an end of a defect that the survey had already ended.
-pub data LateMark { line: Int, defect: DefectId, reading: Reading }
-
 pub data UnusedJoint { line: Int, name: Text }
 
-// The notes are in the order they were made. A defect has at most one start and one end.
+// The marks are in the order they were made.
 pub type Track {
   pub readonly route: Route,
-  pub readonly notes: List<Note> = [],
-  pub readonly late_marks: List<LateMark> = [],
+  pub readonly first_marks: List<FirstMark> = [],
+  pub readonly marks_after_end: List<MarkAfterEnd> = [],
   pub readonly used_joints: List<Text> = [],
   pub readonly unused_joints: List<UnusedJoint> = [],
   marked: Set<(DefectId, Edge)> = Set(),
 }
   // A mark is never forgotten, however the camera moves afterward.
   claim every method { @marked.has_all(old @marked) }
-  claim every note in @notes { @marked.has((note.defect, note.edge)) }
+  claim every first in @first_marks { @marked.has((first.defect, first.edge)) }
   claim every (defect, edge) in @marked {
-    any note in @notes { note.defect == defect and note.edge == edge }
+    any first in @first_marks { first.defect == defect and first.edge == edge }
   }
 
-  claim every later in 0..@notes.size {
+  claim every later in 0..@first_marks.size {
     every earlier in 0..later {
-      @notes[earlier].defect != @notes[later].defect or @notes[earlier].edge != @notes[later].edge
+      @first_marks[earlier].defect != @first_marks[later].defect
+        or @first_marks[earlier].edge != @first_marks[later].edge
     }
   }
 
-  claim every note in @notes { note.reading.count <= @route.now().highest }
+  claim every first in @first_marks { first.reading.count <= @route.now().highest }
 
 // Whether the line is the first among the events to make that mark.
 pub spec fn is_first_mark(events: [Event], line: Int, defect: DefectId, edge: Edge) -> Bool {
@@ -74,18 +63,18 @@ pub fn follow(survey: Survey, pipe_length: Distance, wheel: Wheel) -> Track {
 
   claim every event in survey.events {
     if event.action is :mark(defect, edge) {
-      any note in result.notes { note.defect == defect and note.edge == edge }
+      any first in result.first_marks { first.defect == defect and first.edge == edge }
     }
   }
 
-  claim every note in result.notes {
-    is_first_mark(survey.events, note.line, note.defect, note.edge)
+  claim every first in result.first_marks {
+    is_first_mark(survey.events, first.line, first.defect, first.edge)
   }
 
   // No mark that follows its defect's end is lost.
   claim every at, event in survey.events {
     if event.action is :mark(defect, _) and has_ended(survey.events, at, defect) {
-      any late in result.late_marks { late.line == event.line and late.defect == defect }
+      any again in result.marks_after_end { again.line == event.line and again.defect == defect }
     }
   }
 
@@ -111,22 +100,25 @@ fn Track.add(
   claim if event.action is not :pulses(_) { Decoder.decode never called }
   claim before Route.advance(_, steps) { last Decoder.decode returned decoded and decoded == steps }
 
-  // Only a first mark adds a note, and nothing changes where an earlier one was made.
+  // Only a first mark is added to those, and nothing changes where an earlier one was made.
   claim if event.action is :mark(defect, edge) and not (old @marked).has((defect, edge)) {
-    @notes.size == (old @notes).size + 1
-      and @notes.last() is some(note)
-      and (note.line, note.defect, note.edge, note.reading)
+    @first_marks.size == (old @first_marks).size + 1
+      and @first_marks.last() is some(first)
+      and (first.line, first.defect, first.edge, first.reading)
         == (event.line, defect, edge, @route.now())
   } else {
-    @notes.size == (old @notes).size
+    @first_marks.size == (old @first_marks).size
   }
 
-  claim every at, note in old @notes { @notes[at] == Note { ..note, deepest: @notes[at].deepest } }
+  claim every at, first in old @first_marks {
+    @first_marks[at] == FirstMark { ..first, deepest: @first_marks[at].deepest }
+  }
 
   claim if event.action is :mark(defect, _) and (old @marked).has((defect, :end)) {
-    @late_marks == old @late_marks + [LateMark { line: event.line, defect, reading: @route.now() }]
+    @marks_after_end
+      == old @marks_after_end + [MarkAfterEnd { line: event.line, defect, reading: @route.now() }]
   } else {
-    @late_marks == old @late_marks
+    @marks_after_end == old @marks_after_end
   }
 
   // A joint that fits starts a leg at its depth from this manhole, and any other is left out.
@@ -163,8 +155,8 @@ fn Track.add(
 fn Track.advance(edit self, steps: [Step]) {
   deepest = @route.advance(steps)
   leg = @route.current_leg()
-  if edit @notes.last() is some(note) and note.leg == leg {
-    note.deepest = deeper(note.deepest, deepest)
+  if edit @first_marks.last() is some(first) and first.leg == leg {
+    first.deepest = deeper(first.deepest, deepest)
   }
 }
 
@@ -179,26 +171,37 @@ fn Track.meet_joint(edit self, line: Int, name: Str, depth: Distance) {
 fn Track.mark(edit self, line: Int, defect: DefectId, edge: Edge) {
   // Passing a defect's start or end again moves nothing, and the first time is never lost.
   claim if (old @marked).has((defect, edge)) {
-    identical(self, Track { ..old self, late_marks: @late_marks })
+    identical(self, Track { ..old self, marks_after_end: @marks_after_end })
   } else {
-    @notes.last() is some(note)
-      and (note.line, note.defect, note.edge, note.reading) == (line, defect, edge, @route.now())
+    @first_marks.last() is some(first)
+      and (first.line, first.defect, first.edge, first.reading)
+        == (line, defect, edge, @route.now())
   }
 
   claim @marked.has((defect, edge))
 
   now = @route.now()
-  if @marked.has((defect, :end)) { @late_marks.push(LateMark { line, defect, reading: now }) }
+  if @marked.has((defect, :end)) {
+    @marks_after_end.push(MarkAfterEnd { line, defect, reading: now })
+  }
+
   if @marked.has((defect, edge)) { return }
   @marked.add((defect, edge))
-  @notes.push(Note { line, defect, edge, reading: now, leg: @route.current_leg(), deepest: now })
+  @first_marks.push(FirstMark {
+    line,
+    defect,
+    edge,
+    reading: now,
+    leg: @route.current_leg(),
+    deepest: now,
+  })
 }
 
-// For each note, returns the reading at which the most cable was out in the rest of its leg.
+// For each first mark, returns the reading at which the most cable was out in the rest of its leg.
 pub fn Track.deepest_after_each(self) -> List<Reading> {
-  var deepest = @notes.map(note => note.deepest)
-  for at in reverse 1..@notes.size {
-    if @notes[at - 1].leg == @notes[at].leg {
+  var deepest = @first_marks.map(first => first.deepest)
+  for at in reverse 1..@first_marks.size {
+    if @first_marks[at - 1].leg == @first_marks[at].leg {
       deepest[at - 1] = deeper(deepest[at - 1], deepest[at])
     }
   }

@@ -3,7 +3,7 @@ import ./scripts { track_of }
 test "the deepest count between observations is kept, even inside one line of pulses" {
   followed = track_of("survey A; pulses 0132 3; start a; pulses 10")
   expect followed.route.legs[0].deepest.count == 3
-  expect followed.notes.map(note => (note.line, note.reading.count, note.deepest.count))
+  expect followed.first_marks.map(first => (first.line, first.reading.count, first.deepest.count))
     == [(8, 2, 2)]
 }
 
@@ -19,8 +19,9 @@ test "a joint's depth is measured from where the camera went in" {
 
 test "only a defect's first start and first end are kept" {
   followed = track_of("survey A; +5; start a; -2; start a; +9; end a; -20; start a; +30; end a")
-  expect followed.notes.map(note => (note.reading.count, note.line, note.defect, note.edge))
-    == [(5, 8, 0, :start), (12, 12, 0, :end)]
+  expect followed.first_marks.map(
+    first => (first.reading.count, first.line, first.defect, first.edge)
+  ) == [(5, 8, 0, :start), (12, 12, 0, :end)]
 }
 
 test "backing up and coming forward again are retraced, and new ground isn't" {

@@ -2,9 +2,10 @@
 // order.
 import ./outcomes { Outcome, outcome_of }
 import ./pipe { Manhole }
-import ./placing { Warning }
+import ./placing
 import ./run { Run }
 import ./scripts { gathered, short_run }
+import ./warning { Warning }
 
 pub type Steps = Int where -300 <= it <= 500
 pub type OneOfThree = Int where 1 <= it <= 3
