@@ -18,12 +18,11 @@ pub fn hold_in_order(edit marks: List<PlacedMark>, edit warnings: List<Warning>)
 
 // Keeps a survey's marks on their sides of limits that earlier surveys set.
 pub fn hold_to_limits(edit marks: List<PlacedMark>, limits: [Pin], edit warnings: List<Warning>) {
+  proved require are_in_order(marks)
   claim every mark in marks { order.respects(mark.pin, limits) }
   claim are_in_order(marks)
   claim marks.size == (old marks).size
-  claim if are_in_order(old marks) {
-    every at, mark in old marks { marks[at] == held(mark, limits) }
-  }
+  claim every at, mark in old marks { marks[at] == held(mark, limits) }
 
   move_marks(edit marks, order.keep_sides(marks.map(mark => mark.pin), limits), edit warnings)
 }

@@ -1,4 +1,6 @@
-// The last word on a correction: it may move a mark, but not past another one.
+// The last word on a correction: it may move a mark, but not past another one. There are two jobs.
+// `keep_order` keeps pins from passing each other, and `keep_sides` keeps them from passing limits,
+// which are pins that can't move.
 import ./pipe { Count, Distance, max_distance }
 
 // `count` is the wheel's own, before any correction.
@@ -88,33 +90,23 @@ pub proof fn holding_keeps_order(a: Pin, b: Pin, limits: [Pin]) {
 }
 
 // Keeps each pin on its side of each limit, going by count. One that would cross a limit, or has
-// its count, goes level with it. If a pin can't meet two limits, the earlier one wins.
-pub fn keep_sides(proposed: [Pin], limits: [Pin]) -> List<Pin> {
+// its count, goes level with it. If a pin can't meet two limits, the earlier one wins. The pins
+// have to be in order, and they stay so.
+pub fn keep_sides(ordered: [Pin], limits: [Pin]) -> List<Pin> {
+  proved require is_in_order(ordered)
   claim is_in_order(result)
-  claim result.size == proposed.size
-  claim every at in 0..result.size { result[at].count == proposed[at].count }
+  claim result.size == ordered.size
+  claim every at, pin in ordered { result[at] == Pin { ..pin, depth: held_depth(pin, limits) } }
   claim every pin in result { respects(pin, limits) }
-  claim if is_in_order(proposed) {
-    every at, pin in proposed { result[at].depth == held_depth(pin, limits) }
-  }
 
-  var line = PinLine {}
-  for pin in proposed.sorted_by(pin => pin.count) {
-    invariant if is_in_order(proposed) {
-      every added in line.pins { proposed.has(added) }
-    }
-
-    _ = line.add(pin)
-  }
-
+  var line = PinLine.of(ordered)
   line.keep_sides(limits)
-  proposed.map(pin => line.with_count(pin.count))
+  ordered.map(pin => line.with_count(pin.count))
 }
 
-// Keeps each pin on its side of each limit, and then of each pin that was made before it. Unlike
-// `keep_sides`, this is for pins that may be out of order, where a limit may already part two of
-// them.
-pub fn keep_sides_and_order(proposed: [Pin], limits: [Pin]) -> List<Pin> {
+// Does both jobs, for pins that may be out of order. The limits go first, since one may already
+// part two pins that would otherwise cross.
+pub fn keep_sides_then_order(proposed: [Pin], limits: [Pin]) -> List<Pin> {
   claim is_in_order(result)
   claim result.size == proposed.size
   claim every at in 0..result.size { result[at].count == proposed[at].count }
@@ -124,7 +116,7 @@ pub fn keep_sides_and_order(proposed: [Pin], limits: [Pin]) -> List<Pin> {
   claim every pin in result { is_pushed_by(pin, proposed) or is_pushed_by(pin, limits) }
   claim every pin in result { is_stopped_by(pin, proposed) or is_stopped_by(pin, limits) }
 
-  keep_order(hold_each(proposed, limits))
+  keep_order(keep_sides_unordered(proposed, limits))
 }
 
 // Whether the pin couldn't be any shallower without passing one of the others.
@@ -137,14 +129,14 @@ pub spec fn is_stopped_by(pin: Pin, others: [Pin]) -> Bool {
   any other in others { other.count >= pin.count and other.depth <= pin.depth }
 }
 
-// Keeps each pin on its side of each limit, whatever the other pins are.
-fn hold_each(proposed: [Pin], limits: [Pin]) -> List<Pin> {
+// Does what `keep_sides` does, for pins that may be out of order, and doesn't put them in order.
+fn keep_sides_unordered(proposed: [Pin], limits: [Pin]) -> List<Pin> {
   claim result.size == proposed.size
   claim every at, pin in proposed { result[at] == Pin { ..pin, depth: held_depth(pin, limits) } }
 
   // Trying every limit on every pin would take quadratic time. So this holds two lines of pins that
   // are in order, one on each side of those proposed, and keeps each pin between them.
-  line = keep_sides(proposed, [])
+  line = levelled(proposed)
   var widest_shift: Distance = 0
   for at, pin in proposed {
     widest_shift = max(widest_shift, (pin.depth - line[at].depth).abs())
@@ -168,6 +160,17 @@ fn hold_each(proposed: [Pin], limits: [Pin]) -> List<Pin> {
   })
 }
 
+// Returns pins with the same counts that are in order. One that's too shallow for that goes
+// level with the one before it.
+fn levelled(pins: [Pin]) -> List<Pin> {
+  claim is_in_order(result)
+  claim result.size == pins.size
+  claim every at in 0..result.size { result[at].count == pins[at].count }
+
+  line = PinLine.of(pins)
+  pins.map(pin => line.with_count(pin.count))
+}
+
 proof fn holding_is_clamping(least: Pin, pin: Pin, most: Pin, limits: [Pin]) {
   require least.count == pin.count, pin.count == most.count
   require least.depth <= pin.depth <= most.depth
@@ -188,6 +191,24 @@ type PinLine { pins: List<Pin> = [] }
       @pins[earlier].count < @pins[later].count and @pins[earlier].depth <= @pins[later].depth
     }
   }
+
+// Adds the pins by count, which is quick whatever order they were made in.
+fn PinLine.of(pins: [Pin]) -> PinLine {
+  claim if is_in_order(pins) {
+    every added in result.pins { pins.has(added) }
+  }
+
+  var line = PinLine {}
+  for pin in pins.sorted_by(pin => pin.count) {
+    invariant if is_in_order(pins) {
+      every added in line.pins { pins.has(added) }
+    }
+
+    _ = line.add(pin)
+  }
+
+  line
+}
 
 // Adds the pin as near as it can go to where it was proposed, and returns it.
 fn PinLine.add(edit self, proposed: Pin) -> Pin {

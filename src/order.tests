@@ -34,7 +34,7 @@ test "the earlier limit wins, but only for the pins that can't meet both" {
 }
 
 fn sided_and_kept(pins: [(Count, Distance)], limits: [(Count, Distance)]) -> List<Int> {
-  keep_sides_and_order(pins_of(pins), pins_of(limits)).map(pin => Int(pin.depth))
+  keep_sides_then_order(pins_of(pins), pins_of(limits)).map(pin => Int(pin.depth))
 }
 
 test "pins that are out of order give way to the limits first, and then to the earlier pin" {

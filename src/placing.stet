@@ -102,7 +102,7 @@ fn place_track(followed: Track, entry: Manhole, pipe_length: Distance) -> Placem
     }
   } by {
     reach_is_at_the_highest_count(followed.route, pipe_length, reaches[0])
-    scale.keeps_order(followed.route.correction.scale)
+    scale.more_cable_is_never_nearer(followed.route.correction.scale)
   }
 
   holding.hold_in_order(edit marks, edit warnings)

@@ -74,7 +74,7 @@ fn least_depth_of(correction: Correction, reading: Reading) -> Int {
     if is_within(correction, reading, depth) { result <= depth }
   }
 
-  proof scale.keeps_order(correction.scale)
+  proof scale.more_cable_is_never_nearer(correction.scale)
   correction.scale.depth_at(reading.count - most_slip_at(correction, reading))
 }
 
@@ -173,5 +173,5 @@ pub proof fn reach_is_at_the_highest_count(route: Route, pipe_length: Distance, 
 
   claim reach == route.correction.scale.depth_at(route.now().highest).clamp(0, pipe_length)
 
-  scale.keeps_order(route.correction.scale)
+  scale.more_cable_is_never_nearer(route.correction.scale)
 }

@@ -132,7 +132,7 @@ fn held_far_marks(
 
   limits = marks.filter_map(mark => limit_at(revisited, mark))
   var deeper = marks.filter_map(mark => PlacedMark { ..mark, pin: try new_far_at(revisited, mark) })
-  pins = order.keep_sides_and_order(deeper.map(mark => mark.pin), limits)
+  pins = order.keep_sides_then_order(deeper.map(mark => mark.pin), limits)
 
   // An earlier limit may conflict with a defect's own near edge, which never moves.
   far_edges = List.filled_by(pins.size, at => {

@@ -72,13 +72,7 @@ fn between(near: Anchor, far: Anchor, count: TrueCount) -> Int {
 }
 
 // However the cable slipped, more cable is never less depth.
-pub proof fn more_cable_is_never_nearer(scale: Scale, less: TrueCount, more: TrueCount) {
-  require less <= more
-
-  claim scale.depth_at(less) <= scale.depth_at(more)
-}
-
-pub proof fn keeps_order(scale: Scale) {
+pub proof fn more_cable_is_never_nearer(scale: Scale) {
   claim every less: TrueCount {
     every more: TrueCount {
       if less <= more { scale.depth_at(less) <= scale.depth_at(more) }
