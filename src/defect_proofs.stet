@@ -19,51 +19,47 @@ proof fn limits_are_as_ruled(
 
   claim every mark in placement.marks { revisits.has_near_mark(revisited, placement.marks, mark) }
   claim every mark in placement.marks {
-    revisits.limit_at(revisited, mark) == fixed_limit_for(mark, defects, placement, pipe_length)
+    revisits.fixed_limit_at(revisited, mark)
+      == fixed_limit_for(mark, defects, placement, pipe_length)
   }
 
   claim every mark in placement.marks {
-    revisits.new_far_at(revisited, mark)
+    revisits.unheld_edge_at(revisited, mark)
         == unheld_edge_for(mark, defects, placement, furthest, pipe_length)
-      and (revisits.new_far_at(revisited, mark) is not none)
+      and (revisits.unheld_edge_at(revisited, mark) is not none)
         == is_new_far_edge(mark, defects, placement, pipe_length)
   }
 
-  claim placement.marks.filter_map(mark => revisits.limit_at(revisited, mark))
+  claim placement.marks.filter_map(mark => revisits.fixed_limit_at(revisited, mark))
     == fixed_limits_for(defects, placement, pipe_length)
-  claim placement.marks.filter_map(mark => revisits.new_far_at(revisited, mark))
+  claim placement.marks.filter_map(mark => revisits.unheld_edge_at(revisited, mark))
     == unheld_edges_for(defects, placement, furthest, pipe_length)
 }
 
 // Once those are held and taken, each defect is as the rules have it.
 proof fn passes_are_as_ruled(
-  unheld: Map<DefectId, Revisit>,
   revisited: Map<DefectId, Revisit>,
+  far_edges: FarEdges,
   before: [Defect],
   after: [Defect],
   placement: Placement,
   furthest: Int,
   pipe_length: Int,
 ) {
-  require are_revisits_for(unheld, before, placement, furthest, pipe_length)
+  require are_revisits_for(revisited, before, placement, furthest, pipe_length)
   require every mark in placement.marks { sighting_of(placement.marks, mark.defect) is not none }
-  require revisits.has_only_new_far_edges(revisited, unheld, placement.marks)
-  require every mark in placement.marks {
-    if revisits.new_far_at(unheld, mark) is not none {
-      revisits.limit_at(revisited, mark) is not none
-    }
-  }
-
+  require revisits.has_each_new_far_edge(far_edges, revisited, placement.marks)
   require after.size == before.size, Size.of(before.size) is not none
   require every id, defect in before {
-    has_applied(after[id], defect, id, placement, revisited, pipe_length)
+    has_applied(after[id], defect, id, placement, revisited, far_edges, pipe_length)
   }
 
   claim every mark in placement.marks {
-    revisits.limit_at(revisited, mark) == limit_for(mark, before, after, placement, pipe_length)
+    revisits.limit_at(revisited, far_edges, mark)
+      == limit_for(mark, before, after, placement, pipe_length)
   }
 
-  claim placement.marks.filter_map(mark => revisits.limit_at(revisited, mark))
+  claim placement.marks.filter_map(mark => revisits.limit_at(revisited, far_edges, mark))
     == limits_for(before, after, placement, pipe_length)
 
   claim every id, defect in before {
@@ -72,13 +68,18 @@ proof fn passes_are_as_ruled(
         not revisited.has(id) and has_taken(after[id], defect, seen, placement)
       } else if replaces(defect, seen, placement, pipe_length) {
         revisited.get(id) is some(revisit)
-          and revisit.new_far is some(far)
+          and revisit.kind is :replacing_retry(far)
           and new_far_for(defect, seen, placement, furthest, pipe_length) == far
           and defect.pass_from(placement.entry) is some(pass)
           and not pass.is_whole
           and revisit.near == pass.stretch.near_edge(placement.entry, pipe_length)
           and has_taken(after[id], defect, seen, placement)
-          and after[id].has_edges(placement.entry, pipe_length, revisit.near, revisit.far else far)
+          and after[id].has_edges(
+            placement.entry,
+            pipe_length,
+            revisit.near,
+            far_edges.get(id) else far,
+          )
       } else {
         after[id] == defect
       }
@@ -117,32 +118,29 @@ proof fn passes_are_as_ruled(
     }
   }
 
-  limits_are_as_ruled(unheld, before, placement, furthest, pipe_length)
+  limits_are_as_ruled(revisited, before, placement, furthest, pipe_length)
   prove every id, defect in before {
     if sighting_of(placement.marks, id) is some(seen) {
-      is_revisit_for(unheld.get(id), defect, seen, placement, furthest, pipe_length)
+      is_revisit_for(revisited.get(id), defect, seen, placement, furthest, pipe_length)
     }
   }
 
-  prove every id, revisit in unheld {
-    if (sighting_of(placement.marks, id) is some(seen) and seen.end is none)
-        or revisit.new_far is none {
-      revisited[id] == revisit
-    }
+  prove every id: DefectId {
+    if sighting_of(placement.marks, id) is some(seen) and seen.end is none { not far_edges.has(id) }
   }
 
   prove every mark in placement.marks {
     if not is_new_far_edge(mark, before, placement, pipe_length) {
-      revisits.limit_at(revisited, mark) == revisits.limit_at(unheld, mark)
+      revisits.limit_at(revisited, far_edges, mark) == revisits.fixed_limit_at(revisited, mark)
     }
   }
 
   prove every mark in placement.marks {
     if is_new_far_edge(mark, before, placement, pipe_length) {
       revisited.get(mark.defect) is some(revisit)
-        and revisit.new_far is not none
+        and revisit.kind is :replacing_retry(_)
         and revisit.shallower != mark.edge
-        and revisit.far is some(far)
+        and far_edges.get(mark.defect) is some(far)
         and shown_depth(after, placement, mark, pipe_length) == far
     }
   }

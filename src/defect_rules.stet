@@ -77,7 +77,7 @@ spec fn new_far_for(
   near + min(measured_length(seen), max(furthest - near, 0))
 }
 
-spec fn has_edges_for(
+spec fn has_near_edge_for(
   revisit: Revisit,
   defect: Defect,
   seen: Sighting,
@@ -86,7 +86,22 @@ spec fn has_edges_for(
 ) -> Bool {
   (revisit.shallower is :start) == (seen.start.pin.count <= (seen.end else seen.start).pin.count)
     and near_edge_for(defect, seen, placement.entry, pipe_length) == revisit.near
-    and far_edge_for(defect, seen, placement, pipe_length) == revisit.far
+}
+
+// Whether the sighting is a repeat, and of that kind.
+spec fn is_repeat_for(
+  kind: Kind,
+  defect: Defect,
+  seen: Sighting,
+  placement: Placement,
+  pipe_length: Int,
+) -> Bool {
+  far_edge = far_edge_for(defect, seen, placement, pipe_length)
+  whole_near(defect, seen, placement.entry, pipe_length) is not none and match kind {
+    :partial_repeat => far_edge is none
+    :whole_repeat(far) => far_edge == far
+    :dropped_retry | :replacing_retry(_) => false
+  }
 }
 
 spec fn is_revisit_for(
@@ -98,8 +113,14 @@ spec fn is_revisit_for(
   pipe_length: Int,
 ) -> Bool {
   revisit = found else return near_edge_for(defect, seen, placement.entry, pipe_length) is none
-  has_edges_for(revisit, defect, seen, placement, pipe_length)
-    and new_far_for(defect, seen, placement, furthest, pipe_length) == revisit.new_far
+  new_far = new_far_for(defect, seen, placement, furthest, pipe_length)
+  has_near_edge_for(revisit, defect, seen, placement, pipe_length) and match revisit.kind {
+    :partial_repeat | :whole_repeat(_) =>
+      is_repeat_for(revisit.kind, defect, seen, placement, pipe_length)
+    :dropped_retry =>
+      retried(defect, seen, placement.entry, pipe_length) is not none and new_far is none
+    :replacing_retry(unheld_far) => new_far == unheld_far
+  }
 }
 
 spec fn are_revisits_for(

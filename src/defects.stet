@@ -6,7 +6,7 @@ import ./marks { PlacedMark, same_defect_margin }
 import ./order { Pin }
 import ./pipe { Distance, Manhole, Stretch }
 import ./placing { Placement }
-import ./revisits { Revisit }
+import ./revisits { FarEdges, Kind, Revisit }
 import ./run { DefectId }
 import ./sections
 import ./sighting { Sighting, sighting_of, sightings_in }
@@ -228,15 +228,14 @@ fn add_survey(
 
   // Whether a pass is a repeat, a retry or whole depends only on where its own survey placed it.
   sightings = sightings_in(placement.marks)
-  var revisited = find_revisits(defects, sightings, placement, furthest, pipe_length, edit warnings)
-  spec unheld = revisited
-  revisits.hold_far_edges(edit revisited, placement.marks, edit warnings)
-  take_passes(edit defects, placement, sightings, revisited, pipe_length, edit warnings)
+  revisited = find_revisits(defects, sightings, placement, furthest, pipe_length, edit warnings)
+  far_edges = revisits.hold_far_edges(revisited, placement.marks, edit warnings)
+  take_passes(edit defects, placement, sightings, revisited, far_edges, pipe_length, edit warnings)
 
-  proof limits_are_as_ruled(unheld, old defects, placement, furthest, pipe_length)
+  proof limits_are_as_ruled(revisited, old defects, placement, furthest, pipe_length)
   proof passes_are_as_ruled(
-    unheld,
     revisited,
+    far_edges,
     old defects,
     defects,
     placement,
@@ -249,11 +248,11 @@ fn add_survey(
       and every defect in old defects { defect.is_inside(pipe_length) } {
     every id in 0..defects.size { defects[id].is_inside(pipe_length) }
   } by {
-    prove every id, revisit in unheld { revisit.is_inside(pipe_length) } by {
+    prove every id, revisit in revisited { revisit.is_inside(pipe_length) } by {
       revisit_is_inside(revisit, (old defects)[id], sightings[id], placement, furthest, pipe_length)
     }
 
-    prove every _, revisit in revisited { revisit.is_inside(pipe_length) }
+    prove every _, far in far_edges { far <= pipe_length }
     limits = limits_for(old defects, defects, placement, pipe_length)
     prove every limit in limits { limit.depth <= pipe_length }
     prove every mark in placement.marks { order.held_depth(mark.pin, limits) <= pipe_length }
@@ -266,20 +265,21 @@ fn take_passes(
   placement: Placement,
   sightings: Map<DefectId, Sighting>,
   revisited: Map<DefectId, Revisit>,
+  far_edges: FarEdges,
   pipe_length: Distance,
   edit warnings: List<Warning>,
 ) {
   proved require every id: DefectId { sightings.get(id) == sighting_of(placement.marks, id) }
   claim defects.size == (old defects).size
   claim every id, defect in old defects {
-    has_applied(defects[id], defect, id, placement, revisited, pipe_length)
+    has_applied(defects[id], defect, id, placement, revisited, far_edges, pipe_length)
   }
 
   claim every id, defect in old defects { has_trust(defects[id], defect, placement, pipe_length) }
 
   entry = placement.entry
   checked_depth = sections.checked_depth(placement.sections)
-  limits = placement.marks.filter_map(mark => revisits.limit_at(revisited, mark))
+  limits = placement.marks.filter_map(mark => revisits.limit_at(revisited, far_edges, mark))
   others = hold_others(placement, revisited, limits, edit warnings)
   for id, seen in sightings {
     invariant defects.size == (old defects).size
@@ -287,7 +287,7 @@ fn take_passes(
       if _rest.has(other) {
         defects[other] == defect
       } else {
-        has_applied(defects[other], defect, other, placement, revisited, pipe_length)
+        has_applied(defects[other], defect, other, placement, revisited, far_edges, pipe_length)
       }
     }
 
@@ -296,7 +296,7 @@ fn take_passes(
     }
 
     depths = match revisited.get(id) {
-      some(revisit) => revisit.replacement() else continue
+      some(revisit) => revisit.replacement(far_edges.get(id)) else continue
       none if defects[id].standing(entry) is none => others[id].depths()
       none => continue
     }
@@ -317,17 +317,19 @@ spec fn has_applied(
   id: DefectId,
   placement: Placement,
   revisited: Map<DefectId, Revisit>,
+  far_edges: FarEdges,
   pipe_length: Int,
 ) -> Bool {
   seen = sighting_of(placement.marks, id) else return after == before
   if revisited.get(id) is some(revisit) {
-    unheld = revisit.new_far else return after == before
+    :replacing_retry(unheld_far) = revisit.kind else return after == before
+    far = far_edges.get(id) else unheld_far
     return has_taken(after, before, seen, placement)
-      and after.has_edges(placement.entry, pipe_length, revisit.near, revisit.far else unheld)
+      and after.has_edges(placement.entry, pipe_length, revisit.near, far)
   }
 
   if before.pass_from(placement.entry) is not none { return after == before }
-  limits = placement.marks.filter_map(mark => revisits.limit_at(revisited, mark))
+  limits = placement.marks.filter_map(mark => revisits.limit_at(revisited, far_edges, mark))
   has_taken(after, before, seen, placement)
     and is_at_held_marks(after, seen, placement.entry, limits, pipe_length)
 }
@@ -412,7 +414,8 @@ fn find_revisits(
 fn Defect.repeat_by(self, seen: Sighting, placement: Placement, pipe_length: Distance) -> Revisit? {
   claim (result is none) == (whole_near(self, seen, placement.entry, pipe_length) is none)
   claim if result is some(repeat) {
-    has_edges_for(repeat, self, seen, placement, pipe_length) and repeat.new_far is none
+    has_near_edge_for(repeat, self, seen, placement, pipe_length)
+      and is_repeat_for(repeat.kind, self, seen, placement, pipe_length)
   }
 
   last = seen.end else seen.start
@@ -422,9 +425,13 @@ fn Defect.repeat_by(self, seen: Sighting, placement: Placement, pipe_length: Dis
   })
 
   edges = placement.entry.convert_ends(pipe_length, repeated.from, repeated.to)
-  var repeat = Revisit { shallower: seen.shallower(), near: edges.from }
-  if seen.is_whole(placement.reach) { repeat.far = edges.to }
-  repeat
+  kind: Kind = if seen.is_whole(placement.reach) {
+    :whole_repeat(edges.to)
+  } else {
+    :partial_repeat
+  }
+
+  Revisit { kind, shallower: seen.shallower(), near: edges.from }
 }
 
 // Returns none unless the sighting, which isn't a repeat, is a retry.
@@ -444,16 +451,15 @@ fn Defect.retry_by(
   measured = seen.depths()
   if pass.is_whole or (measured.from - edges.from).abs() > same_defect_margin { return none }
 
-  var retry = Revisit { shallower: seen.shallower(), near: edges.from }
   is_only_ended = seen.end is not none and not pass.is_ended
-  if seen.is_whole(placement.reach)
-      or measured.length() > edges.length()
-      or (measured.length() == edges.length() and is_only_ended) {
-    // A near edge that was held across unseen pipe is itself beyond the furthest reach.
-    retry.new_far = max(edges.from, min(edges.from + measured.length(), furthest))
-  }
+  is_better = seen.is_whole(placement.reach)
+    or measured.length() > edges.length()
+    or (measured.length() == edges.length() and is_only_ended)
 
-  retry
+  // A near edge that was held across unseen pipe is itself beyond the furthest reach.
+  unheld_far = max(edges.from, min(edges.from + measured.length(), furthest))
+  kind: Kind = if is_better { :replacing_retry(unheld_far) } else { :dropped_retry }
+  Revisit { kind, shallower: seen.shallower(), near: edges.from }
 }
 
 pub fn Defect.standing(self, entry: Manhole) -> Pass? {

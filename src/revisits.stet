@@ -7,84 +7,95 @@ import ./pipe { Distance, Stretch }
 import ./run { DefectId, Edge }
 import ./warning { Warning }
 
-// The distances are depths from the survey's own manhole.
-pub data Revisit {
-  shallower: Edge,
-  near: Distance,             // The edge that the shallower mark stands for.
-  far: Distance? = none,      // The edge that the deeper mark stands for, if it does.
-  new_far: Distance? = none,  // How far a retry that replaces would run, were it not for the order.
-} where (new_far else near) >= near
+// Its distances are depths from the survey's own manhole. The shallower mark of every kind stands
+// for `near`, an edge that was there already.
+pub data Revisit { kind: Kind, shallower: Edge, near: Distance }
+  where if kind is :replacing_retry(unheld_far) { unheld_far >= near }
 
-// Returns the depths of the pass that's to replace the one that stands, if any is.
-pub fn Revisit.replacement(self) -> Stretch? {
-  unheld = try @new_far
-  Stretch { from: @near, to: @far else unheld }
+pub type Kind =
+  // A repeat that isn't itself whole. Its deeper mark stands for nothing.
+  | partial_repeat
+  // Its deeper mark stands for the other edge of the pass that it repeats.
+  | whole_repeat(far: Distance)
+  // A retry that's no better than the pass that stands. Its deeper mark stands for nothing.
+  | dropped_retry
+  // It would run this far, were it not for the order.
+  | replacing_retry(unheld_far: Distance)
+
+// Where each replacing retry that was ended runs to, once it's held to keep the order.
+pub type FarEdges = Map<DefectId, Distance>
+
+// Returns the depths of the pass that's to replace the one that stands, if any is. A retry that
+// wasn't ended has no deeper mark to hold, and so no `held_far`.
+pub fn Revisit.replacement(self, held_far: Distance?) -> Stretch? {
+  :replacing_retry(unheld_far) = @kind else return none
+  Stretch { from: @near, to: held_far else unheld_far }
 }
 
-// Returns the edge that the mark stands for, at the mark's count.
-pub fn limit_at(revisited: Map<DefectId, Revisit>, mark: PlacedMark) -> Pin? {
+// Returns the edge that the mark stands for, at the mark's count, if it was there before the
+// survey.
+pub fn fixed_limit_at(revisited: Map<DefectId, Revisit>, mark: PlacedMark) -> Pin? {
   revisit = try revisited.get(mark.defect)
-  depth = if mark.edge == revisit.shallower { revisit.near } else { try revisit.far }
-  Pin { count: mark.pin.count, depth }
+  if mark.edge == revisit.shallower { return Pin { count: mark.pin.count, depth: revisit.near } }
+  :whole_repeat(far) = revisit.kind else return none
+  Pin { count: mark.pin.count, depth: far }
 }
 
 // Returns where the mark would go, if it's the deeper one of a retry that replaces.
-pub fn new_far_at(revisited: Map<DefectId, Revisit>, mark: PlacedMark) -> Pin? {
+pub fn unheld_edge_at(revisited: Map<DefectId, Revisit>, mark: PlacedMark) -> Pin? {
   revisit = try revisited.get(mark.defect)
   if mark.edge == revisit.shallower { return none }
-  Pin { count: mark.pin.count, depth: try revisit.new_far }
+  :replacing_retry(unheld_far) = revisit.kind else return none
+  Pin { count: mark.pin.count, depth: unheld_far }
 }
 
-// Gives each ended retry that replaces its `far`, as near to `new_far` as the order allows.
+// Returns the edge that the mark stands for, whether that's a fixed one or a new far edge.
+pub fn limit_at(revisited: Map<DefectId, Revisit>, far_edges: FarEdges, mark: PlacedMark) -> Pin? {
+  if fixed_limit_at(revisited, mark) is some(fixed) { return fixed }
+  Pin { count: mark.pin.count, depth: try far_edges.get(mark.defect) }
+}
+
+// Puts each new far edge as near to its `unheld_far` as the order allows.
 pub fn hold_far_edges(
-  edit revisited: Map<DefectId, Revisit>,
+  revisited: Map<DefectId, Revisit>,
   marks: [PlacedMark],
   edit warnings: List<Warning>,
-) {
+) -> FarEdges {
   proved require are_distinct(marks)
-  claim has_only_new_far_edges(revisited, old revisited, marks)
+  claim has_each_new_far_edge(result, revisited, marks)
   claim every mark in marks {
-    if new_far_at(old revisited, mark) is not none {
-      fixed = marks.filter_map(other => limit_at(old revisited, other))
-      unheld = marks.filter_map(other => new_far_at(old revisited, other))
-      limit_at(revisited, mark) is some(far)
-        and is_held_as_needed(far, (old revisited)[mark.defect].near, unheld, fixed)
+    if unheld_edge_at(revisited, mark) is not none {
+      fixed = marks.filter_map(other => fixed_limit_at(revisited, other))
+      unheld = marks.filter_map(other => unheld_edge_at(revisited, other))
+      limit_at(revisited, result, mark) is some(far)
+        and is_held_as_needed(far, revisited[mark.defect].near, unheld, fixed)
     }
   }
 
-  claim if order.is_in_order(marks.filter_map(mark => limit_at(old revisited, mark)))
-      and every mark in marks { has_near_mark(old revisited, marks, mark) } {
-    order.is_in_order(marks.filter_map(mark => limit_at(revisited, mark)))
+  claim if order.is_in_order(marks.filter_map(mark => fixed_limit_at(revisited, mark)))
+      and every mark in marks { has_near_mark(revisited, marks, mark) } {
+    order.is_in_order(marks.filter_map(mark => limit_at(revisited, result, mark)))
   }
 
   claim every pipe_length: Distance {
-    if every _, revisit in old revisited { revisit.is_inside(pipe_length) } {
-      every _, revisit in revisited { revisit.is_inside(pipe_length) }
+    if every _, revisit in revisited { revisit.is_inside(pipe_length) } {
+      every _, far in result { far <= pipe_length }
     }
   }
 
   deeper = held_far_marks(revisited, marks, edit warnings)
-  for at, mark in deeper {
-    invariant every id: DefectId { revisited.has(id) == (old revisited).has(id) }
-    invariant every id, revisit in old revisited {
-      revisited[id] == Revisit { ..revisit, far: revisited[id].far }
-        and (revisited[id] == revisit or any other in deeper { other.defect == id })
-    }
-
-    invariant every done in 0..at { revisited[deeper[done].defect].far == deeper[done].pin.depth }
-
-    revisited[mark.defect].far = mark.pin.depth
-  }
-
+  far_edges = Map.of(deeper, mark => (mark.defect, mark.pin.depth))
   prove every mark in marks {
-    if new_far_at(old revisited, mark) is none {
-      limit_at(revisited, mark) == limit_at(old revisited, mark)
+    if unheld_edge_at(revisited, mark) is none {
+      limit_at(revisited, far_edges, mark) == fixed_limit_at(revisited, mark)
     } else {
       any held in deeper {
-        held.defect == mark.defect and limit_at(revisited, mark) == held.pin
+        held.defect == mark.defect and limit_at(revisited, far_edges, mark) == held.pin
       }
     }
   }
+
+  far_edges
 }
 
 // Returns the deeper marks of the retries that replace, each at its new far edge.
@@ -94,7 +105,7 @@ fn held_far_marks(
   edit warnings: List<Warning>,
 ) -> List<PlacedMark> {
   claim every mark in marks {
-    if new_far_at(revisited, mark) is not none {
+    if unheld_edge_at(revisited, mark) is not none {
       any held in result {
         held.defect == mark.defect and held.pin.count == mark.pin.count
       }
@@ -103,22 +114,22 @@ fn held_far_marks(
 
   claim every held in result {
     any mark in marks {
-      new_far_at(revisited, mark) is not none
+      unheld_edge_at(revisited, mark) is not none
         and held.defect == mark.defect
         and held.pin.count == mark.pin.count
     }
   }
 
   claim every held in result {
-    fixed = marks.filter_map(mark => limit_at(revisited, mark))
-    unheld = marks.filter_map(mark => new_far_at(revisited, mark))
+    fixed = marks.filter_map(mark => fixed_limit_at(revisited, mark))
+    unheld = marks.filter_map(mark => unheld_edge_at(revisited, mark))
     is_held_as_needed(held.pin, revisited[held.defect].near, unheld, fixed)
   }
 
-  claim if order.is_in_order(marks.filter_map(mark => limit_at(revisited, mark)))
+  claim if order.is_in_order(marks.filter_map(mark => fixed_limit_at(revisited, mark)))
       and every mark in marks { has_near_mark(revisited, marks, mark) } {
     are_in_order(result) and every held in result {
-      every limit in marks.filter_map(mark => limit_at(revisited, mark)) {
+      every limit in marks.filter_map(mark => fixed_limit_at(revisited, mark)) {
         order.is_on_its_side(held.pin, limit)
       }
     }
@@ -130,24 +141,25 @@ fn held_far_marks(
     }
   }
 
-  limits = marks.filter_map(mark => limit_at(revisited, mark))
-  var deeper = marks.filter_map(mark => PlacedMark { ..mark, pin: try new_far_at(revisited, mark) })
+  limits = marks.filter_map(mark => fixed_limit_at(revisited, mark))
+  var deeper =
+    marks.filter_map(mark => PlacedMark { ..mark, pin: try unheld_edge_at(revisited, mark) })
   pins = order.keep_sides_then_order(deeper.map(mark => mark.pin), limits)
 
   // An earlier limit may conflict with a defect's own near edge, which never moves.
-  far_edges = List.filled_by(pins.size, at => {
+  held_pins = List.filled_by(pins.size, at => {
     Pin { ..pins[at], depth: max(pins[at].depth, revisited[deeper[at].defect].near) }
   })
 
   prove every mark in deeper {
-    marks.filter_map(other => new_far_at(revisited, other)).has(mark.pin)
+    marks.filter_map(other => unheld_edge_at(revisited, other)).has(mark.pin)
   }
 
-  prove every at, far in far_edges {
+  prove every at, far in held_pins {
     is_held_as_needed(
       far,
       revisited[deeper[at].defect].near,
-      marks.filter_map(other => new_far_at(revisited, other)),
+      marks.filter_map(other => unheld_edge_at(revisited, other)),
       limits,
     )
   }
@@ -172,24 +184,23 @@ fn held_far_marks(
 
   prove if order.is_in_order(limits)
       and every mark in marks { has_near_mark(revisited, marks, mark) } {
-    every at, pin in pins { far_edges[at] == pin }
+    every at, pin in pins { held_pins[at] == pin }
   }
 
-  holding.move_marks(edit deeper, far_edges, edit warnings)
+  holding.move_marks(edit deeper, held_pins, edit warnings)
   deeper
 }
 
-// Whether the two differ only in the `far` of ended retries that replace.
-pub spec fn has_only_new_far_edges(
-  after: Map<DefectId, Revisit>,
-  before: Map<DefectId, Revisit>,
+// Whether there's a far edge for each replacing retry that was ended, and for nothing else.
+pub spec fn has_each_new_far_edge(
+  far_edges: FarEdges,
+  revisited: Map<DefectId, Revisit>,
   marks: [PlacedMark],
 ) -> Bool {
-  (every id: DefectId { after.has(id) == before.has(id) }) and every id, revisit in before {
-    after.get(id) is some(held)
-      and held == Revisit { ..revisit, far: held.far }
-      and (held == revisit
-        or any mark in marks { mark.defect == id and new_far_at(before, mark) is not none })
+  every id: DefectId {
+    far_edges.has(id) == any mark in marks {
+      mark.defect == id and unheld_edge_at(revisited, mark) is not none
+    }
   }
 }
 
@@ -218,5 +229,8 @@ pub spec fn has_near_mark(
 }
 
 pub spec fn Revisit.is_inside(self, pipe_length: Int) -> Bool {
-  @near <= pipe_length and (@far else 0) <= pipe_length and (@new_far else 0) <= pipe_length
+  @near <= pipe_length and match @kind {
+    :whole_repeat(far) | :replacing_retry(far) => far <= pipe_length
+    :partial_repeat | :dropped_retry => true
+  }
 }
