@@ -4,7 +4,7 @@
 // any difference is slip from a reversal. trip.stet spreads that over the trip to the joint.
 //
 // It's told only of the joints, so marking one defect can't change how another is corrected.
-import ./pipe { Count, Distance, Wheel }
+import ./pipe { Distance, Wheel }
 import ./reach { Look }
 import ./reading { Reading }
 import ./scale { Anchor, Scale }

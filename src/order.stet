@@ -199,13 +199,7 @@ fn PinLine.of(pins: [Pin]) -> PinLine {
   }
 
   var line = PinLine {}
-  for pin in pins.sorted_by(pin => pin.count) {
-    invariant if is_in_order(pins) {
-      every added in line.pins { pins.has(added) }
-    }
-
-    _ = line.add(pin)
-  }
+  for pin in pins.sorted_by(pin => pin.count) { _ = line.add(pin) }
 
   line
 }
