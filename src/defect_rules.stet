@@ -1,5 +1,5 @@
-// README.md's rules for a defect that two surveys saw, for the claims in defects.stet. They're kept
-// apart from the code that they judge, and call none of it.
+// The rules of README.md and NOTES.md for a defect that two surveys saw, for the claims in
+// defects.stet. They're kept apart from the code that they judge, and call none of it.
 part of defects
 
 spec fn is_near(mark: PlacedMark, entry: Manhole, pipe_length: Int, whole: Stretch) -> Bool {

@@ -1,5 +1,5 @@
-// Checks how surveys are put together against a slow model of the rules in README.md. The model
-// starts from each survey's own placement, and shares no other code with the program.
+// Checks how surveys are put together against a slow model of the rules in README.md and NOTES.md.
+// The model starts from each survey's own placement, and shares no other code with the program.
 import ./marks { PlacedMark }
 import ./pipe { Manhole }
 import ./placing { Placement }

@@ -8,6 +8,14 @@ diff "$examples/mill-lane.txt" out
 "$PROGRAM" --log "$examples/mill-lane.run" > out
 diff "$examples/mill-lane-log.txt" out
 
+# README.md's first run is its first block, and the third and fourth are what that prints.
+block() { awk -v n="$1" '/^```/ { fences++; next } fences == 2 * n - 1' "$examples/../README.md"; }
+block 1 | diff - "$examples/crack.run"
+"$PROGRAM" "$examples/crack.run" > out
+block 3 | diff - out
+"$PROGRAM" --log "$examples/crack.run" > out
+block 4 | diff - out
+
 code=0
 echo 'pipe long' | "$PROGRAM" > out 2> err || code=$?
 test "$code" = 1
